@@ -1,0 +1,37 @@
+# Notes
+
+## Open questions
+The brief leaves these open. Each says what the app does until the owner decides otherwise.
+
+1. **Which department does a stand-in count for?** The absent colleague's. So a Finance manager who stands in for the Export manager can sign with another Finance manager as "two managers from different departments". If that's too loose, appoint stand-ins from the colleague's own department.
+2. **May the secretary enter an absence for someone who can't, as after an accident?** No. The secretary can take that person's authority away, and give authority to someone else.
+3. **Does "smallest" mean the fewest people, or that nobody could be left out?** The app shows both: first the groups with the fewest people, and under them any larger group that needs all of its members.
+4. **Does a director count as a manager?** No. A rule can ask for "a director or manager" where either will do.
+5. **Which currency?** US dollars, in which coffee is exported. Nothing is converted.
+
+## Rules that must always hold
+
+### Who may see and do what
+- A visitor sees only the sign-in form. Nobody gets an account unless the secretary invites them.
+- Everyone who is signed in sees the signing rules, who has authority, the stand-ins, who is away when, and the history.
+- I enter, change and remove my own absences, and nobody else can, not even the secretary.
+- Only the secretary and I can read the note on my absence. Only the secretary sees email addresses.
+- Only the secretary changes who has authority: the rules, people, their offices, departments and stand-ins.
+- Every change of authority goes in the history, which nobody can edit.
+
+### Who can sign
+- A rule calls for one, two or three people.
+- Amount bands are exact to the cent, and include both of their ends.
+- A group is listed only if it meets a rule whose band has the amount.
+- One person never fills two places in a group, even while standing in for a colleague.
+- One person's authority never fills two places either, even if they have two stand-ins.
+- Nobody is listed for a day on which they're away.
+- A stand-in signs for a colleague only during their appointment, and only while that colleague is away. They can't pass that on to a stand-in of their own.
+- Every valid group that needs all of its members is listed, and no other.
+- The calendar shows an amount as unsignable exactly when no group could sign for it on that day.
+- Someone who has left has no authority, and stands in for nobody.
+
+## Other rules that a user would notice
+- Rules whose bands overlap are alternatives. A rule doesn't apply below its band, and nobody can sign for an amount that no rule covers.
+- An absence is whole days, and includes its first and last. Weekends and holidays are like any other day.
+- "Today" is the date in Addis Ababa.
