@@ -1,0 +1,29 @@
+// The company's departments. They have ids, so that a rule about "different departments" never
+// depends on how a name was spelled.
+import calls
+import unicode
+import server/backend { Staff, Tx, User }
+import ./state { State }
+
+pub type Name = state.Name
+pub data Department { key id: Text, name: Name }
+
+export query list(_: User, db: State) -> List<Department> {
+  departments = db.departments.all().map(row => Department { id: row.key(), name: row.value() })
+  departments.sorted_by(department => unicode.lower(department.name))
+}
+
+export mutation add(_: Staff, edit db: State, edit tx: Tx, name: Name) -> Text {
+  id = tx.new_id()
+  check_name_is_free(db, id, name)
+  db.departments.insert(id, name)
+  id
+}
+
+fn check_name_is_free(db: State, id: Str, name: Str) {
+  for row in db.departments.all() {
+    if row.key() != id and unicode.name_key(row.value()) == unicode.name_key(name) {
+      fail calls.invalid("There's already a department with that name.", field: "name")
+    }
+  }
+}
