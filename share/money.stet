@@ -86,8 +86,15 @@ pub spec fn covers(bands: [Band], cents: Cents) -> Bool {
 pub fn uncovered(bands: [Band]) -> List<Band> {
   claim every cents: Cents { covers(result, cents) != covers(bands, cents) }
 
+  in_order = bands.sorted_by(band => band.low())
   var gaps = List<Band>(), next = 1
-  for band in bands.sorted_by(band => band.low()) {
+  for i, band in in_order {
+    // Each amount below `next` is in a gap or in a band, but not in both.
+    invariant 1 <= next <= max_cents + 1
+    invariant every gap in gaps { gap.high() < next }
+    invariant every done in in_order[..i] { done.high() < next }
+    invariant every cents: Cents { cents >= next or covers(gaps, cents) != covers(in_order, cents) }
+
     if next < band.low() { gaps.push(Band(next, band.low() - 1)) }
     next = max(next, band.high() + 1)
   }
