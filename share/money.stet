@@ -93,7 +93,9 @@ pub fn uncovered(bands: [Band]) -> List<Band> {
     invariant 1 <= next <= max_cents + 1
     invariant every gap in gaps { gap.high() < next }
     invariant every done in in_order[..i] { done.high() < next }
-    invariant every cents: Cents { cents >= next or covers(gaps, cents) != covers(in_order, cents) }
+    invariant every cents: Cents {
+      cents >= next or covers(gaps, cents) != covers(in_order, cents)
+    }
 
     if next < band.low() { gaps.push(Band(next, band.low() - 1)) }
     next = max(next, band.high() + 1)
