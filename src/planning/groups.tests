@@ -1,0 +1,175 @@
+import random
+import /share/days { march }
+import /share/money { Band, band, dollars }
+import /share/policy { Office, Place }
+import ./company { Holder, appoint, exporter, holder, send_away }
+
+pub const director = Place { office: :director }
+pub const manager = Place { office: :manager }
+
+// Up to $50,000.00 takes one director, or two managers from different departments. More than that
+// takes a director and a manager.
+pub fn usual_rules() -> List<Rule> {
+  [
+    Rule { band: band("0.01", "50000"), places: [manager, manager], different_departments: true },
+    Rule { band: band("0.01", "50000"), places: [director] },
+    Rule { band: band("50000.01"), places: [director, manager] },
+  ]
+}
+
+fn listed(company: Company, amount: Str) -> List<Text> {
+  smallest(company, dollars(amount).cents, march(5)).map(
+    group => group.signers
+      .map(signer => {
+        if signer.is_standing_in() {
+          "{signer.person_id} for {signer.holder.id}"
+        } else {
+          signer.person_id
+        }
+      })
+      .join(" + ")
+  )
+}
+
+test "one cent more calls for different signers" {
+  company = exporter(usual_rules())
+  expect listed(company, "50000.00") == ["almaz", "dawit + hana", "dawit + yonas"]
+  expect listed(company, "50000.01") == ["almaz + dawit", "almaz + hana", "almaz + yonas"]
+}
+
+test "a stand-in doesn't also sign as themselves" {
+  var company = exporter(usual_rules())
+  appoint(edit company, "hana", "almaz")
+  for person in ["almaz", "yonas"] { send_away(edit company, person) }
+  expect listed(company, "60000") == ["hana for almaz + dawit"]
+  send_away(edit company, "dawit")
+  expect listed(company, "60000").is_empty()
+}
+
+test "two stand-ins for one director aren't two directors" {
+  var company = exporter([Rule { band: band("0.01"), places: [director, director] }])
+  for person in ["hana", "dawit"] { appoint(edit company, person, "almaz") }
+  send_away(edit company, "almaz")
+  expect listed(company, "1").is_empty()
+}
+
+test "a group isn't listed if one of its members could sign alone" {
+  var company = exporter(usual_rules())
+  appoint(edit company, "hana", "almaz")
+  send_away(edit company, "almaz")
+  expect listed(company, "100") == ["hana for almaz", "dawit + yonas"]
+}
+
+test "a stand-in counts for their colleague's department" {
+  var company = exporter(usual_rules())
+  appoint(edit company, "hana", "dawit")
+  for person in ["almaz", "dawit"] { send_away(edit company, person) }
+  expect listed(company, "100") == ["hana for dawit + yonas"]
+}
+
+test "the only person who fits a later place isn't used up on an earlier one" {
+  places: List<Place> = [manager, Place { office: none, department_id: "finance" }]
+  expect listed(exporter([Rule { band: band("0.01"), places }]), "1")
+    == ["hana + dawit", "yonas + dawit"]
+}
+
+// ## Against a slow model
+
+const everyone: List<Text> = ["a", "b", "c", "d", "e"]
+
+// Its bands are within 1 to 12 cents and its dates within 1 to 12 March, so that they often
+// collide.
+pub fn random_company(seed: u64) -> Company {
+  var rng = random.new(seed), company = Company {}
+  for person in everyone {
+    if rng.below(5) > 0 {
+      company.holders.push(holder(person, Office.all[rng.below(2)], "{rng.below(3)}"))
+    }
+
+    for _ in 0..rng.below(3) {
+      first = 1 + rng.below(8)
+      send_away(edit company, person, first, first + rng.below(5))
+    }
+
+    for other in everyone {
+      first = 1 + rng.below(6)
+      last: Int? = if rng.below(2) == 0 { none } else { first + rng.below(6) }
+      if other != person and rng.below(3) == 0 { appoint(edit company, person, other, first, last) }
+    }
+  }
+
+  for _ in 0..rng.below(6) { company.rules.push(random_rule(edit rng)) }
+  company
+}
+
+fn random_rule(edit rng: random.Rng) -> Rule {
+  low = 1 + rng.below(6)
+  high = if rng.below(3) == 0 { money.max_cents } else { low + rng.below(6) }
+  var places = List<Place>()
+  for _ in 0..=rng.below(3) {
+    department_id: Text? = if rng.below(4) == 0 { "{rng.below(3)}" } else { none }
+    places.push(Place { office: Office.all.get(rng.below(4)), department_id })
+  }
+
+  Rule { band: Band(low, high), places, different_departments: rng.below(2) == 0 }
+}
+
+// Whether these people can fill the places that are left, each with an authority that isn't `used`.
+fn model_fills(
+  company: Company,
+  rule: Rule,
+  day: Date,
+  people: [Text],
+  used: List<Holder>,
+) -> Bool {
+  place = rule.places.get(used.size) else return true
+  away =
+    company.absences.filter(it => it.period.first <= day <= it.period.last).map(it => it.person_id)
+  for person in people {
+    for source in company.holders {
+      stands_in = away.has(source.id) and company.appointments.any(it => {
+        (it.stand_in_id, it.holder_id) == (person, source.id)
+          and it.first <= day <= (it.last else march(31))
+      })
+
+      if away.has(person) or used.has(source) or not (person == source.id or stands_in) { continue }
+
+      (office, department) = (source.authority.office, source.authority.department_id)
+      if (place.office else office) != office
+          or (place.department_id else department) != department {
+        continue
+      }
+
+      if rule.different_departments and used.any(it => it.authority.department_id == department) {
+        continue
+      }
+
+      if model_fills(company, rule, day, people.filter(it => it != person), used + [source]) {
+        return true
+      }
+    }
+  }
+
+  false
+}
+
+test "the groups are just the sets of people who can sign and can't spare anyone" (seed: u64) {
+  company = random_company(seed)
+  for cents in [2, 5, 7] {
+    day = march(cents + 1)
+    all_sets = List.filled_by(32, bits => everyone.filter(it => (bits >> (it[0] - 'a')) % 2 == 1))
+    able = all_sets.filter(
+      people => company.rules.any(
+        rule => rule.band.has(cents) and model_fills(company, rule, day, people, [])
+      )
+    )
+    expected = able.filter(
+      people => not able.any(fewer => fewer != people and fewer.all(it => people.has(it)))
+    )
+
+    found =
+      smallest(company, cents, day).map(group => group.signers.map(it => it.person_id).sorted())
+    expect found.sorted() == expected.sorted()
+    expect found.map(it => it.size) == expected.map(it => it.size).sorted()
+  }
+}

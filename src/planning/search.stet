@@ -1,0 +1,77 @@
+// Finds the ways to fill one rule's places. A way is a list with a signer for each place, in order.
+import /share/policy { Rule }
+import ./company { Signer }
+
+fn can_sign_together(rule: Rule, a: Signer, b: Signer) -> Bool {
+  a.person_id != b.person_id
+    and a.holder.id != b.holder.id
+    and not (rule.different_departments
+      and a.holder.authority.department_id == b.holder.authority.department_id)
+}
+
+// Whether `way` fills as many of the rule's places as it has signers.
+pub spec fn begins_to_meet(rule: Rule, signers: [Signer], way: [Signer]) -> Bool {
+  way.size <= rule.places.size
+    and every i in 0..way.size {
+      signers.has(way[i]) and rule.places[i].accepts(way[i].holder.authority)
+    }
+    and every i in 0..way.size {
+      every j in 0..i { can_sign_together(rule, way[j], way[i]) }
+    }
+}
+
+pub spec fn meets(rule: Rule, signers: [Signer], way: [Signer]) -> Bool {
+  way.size == rule.places.size and begins_to_meet(rule, signers, way)
+}
+
+pub fn ways_to_meet(rule: Rule, signers: [Signer]) -> List<List<Signer>> {
+  claim every way in result { meets(rule, signers, way) }
+  claim every way: List<Signer> {
+    if meets(rule, signers, way) { result.has(way) }
+  }
+
+  complete(rule, signers, [], is_one_enough: false)
+}
+
+pub fn can_be_met(rule: Rule, signers: [Signer]) -> Bool {
+  claim result == any way: List<Signer> { meets(rule, signers, way) }
+
+  not complete(rule, signers, [], is_one_enough: true).is_empty()
+}
+
+// Returns the ways that begin with `chosen`. It tries each signer in the next place, since the
+// first who fits may be the only one who fits a later place.
+fn complete(
+  rule: Rule,
+  signers: [Signer],
+  chosen: List<Signer>,
+  is_one_enough: Bool,
+) -> List<List<Signer>> {
+  proved require begins_to_meet(rule, signers, chosen)
+  decreases rule.places.size - chosen.size
+  claim every way in result { meets(rule, signers, way) }
+  claim (is_one_enough and not result.is_empty()) or every way: List<Signer> {
+    if meets(rule, signers, way) and way[..chosen.size] == chosen { result.has(way) }
+  }
+
+  place = rule.places.get(chosen.size) else return [chosen]
+  var found = List<List<Signer>>()
+  for i, signer in signers {
+    invariant every way in found { meets(rule, signers, way) }
+    invariant every way: List<Signer> {
+      if meets(rule, signers, way)
+          and way[..chosen.size] == chosen
+          and signers[..i].has(way[chosen.size]) {
+        found.has(way)
+      }
+    }
+
+    if place.accepts(signer.holder.authority)
+        and chosen.all(other => can_sign_together(rule, other, signer)) {
+      found += complete(rule, signers, copy chosen + [signer], is_one_enough)
+      if is_one_enough and not found.is_empty() { return found }
+    }
+  }
+
+  found
+}
