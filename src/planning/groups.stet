@@ -12,6 +12,12 @@ spec fn is_valid(group: Group, rules: [Rule], signers: [Signer], cents: Cents) -
   rules.has(group.rule) and group.rule.band.has(cents) and meets(group.rule, signers, group.signers)
 }
 
+pub spec fn can_sign(company: Company, cents: Cents, day: Date) -> Bool {
+  any rule in company.rules {
+    rule.band.has(cents) and any way: List<Signer> { meets(rule, company.signers_on(day), way) }
+  }
+}
+
 fn all_valid(rules: [Rule], signers: [Signer], cents: Cents) -> List<Group> {
   claim every group in result { is_valid(group, rules, signers, cents) }
   claim every group: Group {
@@ -40,9 +46,7 @@ pub fn smallest(company: Company, cents: Cents, day: Date) -> List<Group> {
     is_valid(group, company.rules, company.signers_on(day), cents)
   }
 
-  claim every group: Group {
-    if is_valid(group, company.rules, company.signers_on(day), cents) { not result.is_empty() }
-  }
+  claim result.is_empty() != can_sign(company, cents, day)
 
   // Whatever the rules say, no person and no authority counts twice, and nobody signs while away.
   claim every group in result { has_nobody_twice(group.signers) }

@@ -1,0 +1,58 @@
+import /share/days { date, in_march, march }
+import /share/money { band, dollars }
+import ./company { appoint, exporter, send_away }
+import ./groups { random_company, usual_rules }
+
+fn due_to_absence(company: Company, period: Period) -> List<Shortfall> {
+  shortfalls(Company { ..company, absences: [] }, company.absences, period)
+}
+
+test "a stand-in closes a gap on just the days when they can sign" {
+  var company = exporter(usual_rules())
+  send_away(edit company, "almaz", 10, 20)
+  appoint(edit company, "hana", "almaz", 13, 18)
+  send_away(edit company, "hana", 18, 19)
+  expect due_to_absence(company, in_march(1, 31)) == [
+    Shortfall { period: in_march(10, 12), bands: [band("50000.01")] },
+    Shortfall { period: in_march(18, 20), bands: [band("50000.01")] },
+  ]
+
+  expect next_chance(company, dollars("60000").cents, march(10)) == march(13)
+  expect next_chance(company, dollars("60000").cents, march(18)) == march(21)
+}
+
+test "an absence may run to the end of the calendar" {
+  var company = exporter(usual_rules())
+  always = Period { first: date("0000-01-01"), last: date("9999-12-31") }
+  company.absences.push(Absence { person_id: "almaz", period: always })
+  expect due_to_absence(company, always)
+    == [Shortfall { period: always, bands: [band("50000.01")] }]
+  expect next_chance(company, dollars("60000").cents, march(1)) is none
+}
+
+test "with no rules, nobody can sign for anything" {
+  expect gaps_on(exporter(), march(1)) == [band("0.01")]
+  expect tiers_on(exporter(), march(1))
+    == [Tier { band: band("0.01"), has_rule: false, fewest: none }]
+}
+
+test "shortfalls, tiers and the next chance agree with the groups on each day" (seed: u64) {
+  company = random_company(seed)
+  found = due_to_absence(company, in_march(2, 11))
+  for cents in [1 + Int(seed % 12), max_cents] {
+    is_usual = not groups.smallest(Company { ..company, absences: [] }, cents, march(1)).is_empty()
+    var next_signable: Date? = none
+    for day in march(2).through(march(14)).reversed() {
+      fewest = groups.smallest(company, cents, day).first().map(group => Int(group.signers.size))
+      is_shown = found.any(it => it.period.has(day) and it.bands.any(lost => lost.has(cents)))
+      expect is_shown == (is_usual and fewest is none and day <= march(11))
+      expect tiers_on(company, day).filter(tier => tier.band.has(cents)).map(tier => tier.fewest)
+        == [fewest]
+      if fewest is none {
+        expect next_chance(company, cents, day) == next_signable
+      } else {
+        next_signable = day
+      }
+    }
+  }
+}
