@@ -5,10 +5,8 @@ import ./state { database, State }
 
 pub data Me { name: Text, is_secretary: Bool }
 
-pub fn name_of(db: State, user_id: Str) -> Text { db.names.get(user_id) else "" }
-
 export query me(user: User, db: State) -> Me {
-  Me { name: name_of(db, user.id), is_secretary: access.is_secretary(user) }
+  Me { name: db.name_of(user.id), is_secretary: access.is_secretary(user) }
 }
 
 export mutation sign_in(edit session: Session, email: Text, password: Password) by anyone {

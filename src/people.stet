@@ -6,7 +6,6 @@
 import server/backend { After, Staff, Tx }
 import server/members
 import server/password_reset
-import ./account
 import ./account_mail
 import ./roles
 import ./roles { Role }
@@ -22,7 +21,9 @@ pub fn add_first_secretary() {
     "ADMIN_PASSWORD",
     database,
     Role.secretary.rank(),
-    (draft, secretary) => { draft.state.names.insert(secretary.id, "Company secretary") },
+    (draft, secretary) => {
+      draft.state.people.insert(secretary.id, state.Person { name: "Company secretary" })
+    },
   )
 }
 
@@ -39,7 +40,7 @@ pub data Person {
 export query list(staff: Staff) -> List<Person> {
   database.members().list().items.map(member => Person {
     id: member.id,
-    name: account.name_of(database.state(), member.id),
+    name: database.state().name_of(member.id),
     email: member.name,
     role: roles.with_rank(member.role),
     is_invited: member.invited,
@@ -62,14 +63,14 @@ Invitation is backend.Change {
   fn save(self, staff: Staff, edit db: State, edit tx: Tx) {
     member = password_reset.invite(edit tx, @email, members.as_staff(staff), database)
     members.set_role(edit tx, member.id, @role.rank(), members.as_staff(staff), database)
-    db.names.put(member.id, @name)
+    db.people.put(member.id, state.Person { name: @name })
   }
 }
 
 // Removes someone who hasn't accepted, which ends their link and frees their address.
 export mutation withdraw(staff: Staff, edit db: State, edit tx: Tx, id: Text) {
   members.withdraw_invitation(edit tx, id, members.as_staff(staff), database)
-  db.names.remove(id)
+  db.people.remove(id)
 }
 
 export mutation set_role(staff: Staff, edit _db: State, edit tx: Tx, id: Text, role: Role) {

@@ -1,17 +1,31 @@
 // What the server saves, and the rules that it follows. Rows are held in memory, and each change is
 // synced to a log on disk before the reply is sent.
 import server/members
+import server/private_rows { Private }
 import server/saved_state
 import server/store
+import /share/policy { Authority, Rule }
+import ./planning/company { Absence, Appointment }
 import ./roles { Role }
 
 // A form shows the message that follows each `where`.
 pub type Name = Text
   where not it.is_blank() and it.char_count() <= 100, "Enter a name of up to 100 characters."
 
+pub type Note = Text where it.char_count() <= 200, "Keep the note to 200 characters."
+
+pub data Person { name: Name, has_left: Bool = false }
+
 pub type State {
-  pub names: store.Table<Text, Name> = store.Table(),  // by account id
+  pub people: store.Table<Text, Person> = store.Table(),          // by account id
+  pub authorities: store.Table<Text, Authority> = store.Table(),  // by their holder's id
   pub departments: store.Table<Text, Name> = store.Table(),
+  pub signing_rules: store.Table<Text, Rule> = store.Table(),
+  pub appointments: store.Table<Text, Appointment> = store.Table(),
+  pub absences: store.Table<Text, Absence> = store.Table(),
+
+  // By absence id. Everyone may know when a colleague is away, but the reason may be their health.
+  pub notes: store.Table<Text, Private<Note>> = store.Table(),
 }
 
 pub State is store.Tables
@@ -36,21 +50,62 @@ pub State is saved_state.Stored {
   // This runs after every change, whichever mutation made it. If a rule is broken, nothing is
   // saved.
   fn rules(before: State, after: State, edit tx: saved_state.Tx) {
-    State { names, departments } = after
+    State { people, authorities, departments, signing_rules, appointments, absences, notes } = after
     is_secretary = tx.role >= Role.secretary.rank()
 
     // A secretary who comes from the server's settings is named before they have a role.
     is_just_arriving =
-      names.all_changes(before.names, (id, was, _) => id == tx.user_id and was is none)
+      people.all_changes(before.people, (id, was, _) => id == tx.user_id and was is none)
     kept_people =
       tx.keeps_rule("only the secretary changes people", is_secretary or is_just_arriving)
     proved require kept_people
 
-    is_authority_unchanged = departments.all_changes(before.departments, (_, _, _) => false)
+    is_authority_unchanged = authorities.all_changes(before.authorities, (_, _, _) => false)
+      and departments.all_changes(before.departments, (_, _, _) => false)
+      and signing_rules.all_changes(before.signing_rules, (_, _, _) => false)
+      and appointments.all_changes(before.appointments, (_, _, _) => false)
     kept_authority = tx.keeps_rule(
       "only the secretary changes who has authority",
       is_secretary or is_authority_unchanged,
     )
     proved require kept_authority
+
+    only_own_absences = absences.all_old_rows(before.absences, it => it.person_id == tx.user_id)
+      and absences.all_new_values(before.absences, it => it.person_id, id => id == tx.user_id)
+    kept_absences = tx.keeps_rule("people change only their own absences", only_own_absences)
+    proved require kept_absences
+
+    only_own_notes = notes.all_old_rows(before.notes, note => note.owner == tx.user_id)
+      and notes.all_new_values(before.notes, note => note.owner, id => id == tx.user_id)
+    tx.guard_rule("people change only their own notes", only_own_notes)
   }
+
+  // These tables are small, so all of their rows are tested after each change.
+  fn invariants(_before: State, after: State, edit checks: saved_state.Checks) {
+    State { authorities, departments, appointments, .. } = after
+    appointed = appointments.all().values()
+
+    signer_ids = authorities.all().keys() + appointed.map(it => it.stand_in_id)
+    checks.guard_rule("nobody who has left can sign", signer_ids.all(id => after.works_here(id)))
+    checks.guard_rule(
+      "a stand-in's colleague has authority",
+      appointed.all(it => authorities.has(it.holder_id)),
+    )
+    checks.guard_rule(
+      "a department that's in use exists",
+      after.departments_in_use().all(id => departments.has(id)),
+    )
+  }
+}
+
+pub fn State.works_here(self, person_id: Str) -> Bool { @people.get(person_id)?.has_left == false }
+
+pub fn State.name_of(self, person_id: Str) -> Text {
+  @people.get(person_id)?.name else "Someone who has left"
+}
+
+pub fn State.departments_in_use(self) -> List<Text> {
+  places = @signing_rules.all().values().flat_map(rule => rule.places)
+  @authorities.all().values().map(it => it.department_id)
+    + places.filter_map(it => it.department_id)
 }

@@ -1,13 +1,33 @@
 // These tests break each rule in `State.rules` on purpose. The mutations never do, so nothing else
 // would notice if a rule were weakened or removed.
+import /share/days { in_march, march }
+import /share/money { band }
+import /share/policy { Place }
 
 const secretary = "selam"
 
+// Hana manages Export, and Dawit, who is about to be away, is her stand-in.
 fn sample_state() -> State {
   var sample = State {}
-  for id in ["selam", "hana", "dawit"] { sample.names.insert(id, "Someone") }
+  for id in ["selam", "hana", "dawit"] { sample.people.insert(id, Person { name: "Someone" }) }
   sample.departments.insert("export", "Export")
+  sample.authorities.insert("hana", Authority { office: :manager, department_id: "export" })
+  sample.appointments.insert("1", Appointment {
+    holder_id: "hana",
+    stand_in_id: "dawit",
+    first: march(1),
+    last: none,
+  })
+
+  sample.absences.insert("1", absence_of("dawit"))
+  sample.notes.insert("1", Private("dawit", "Dentist"))
   sample
+}
+
+fn absence_of(person_id: Str) -> Absence { Absence { person_id, period: in_march(3, 4) } }
+
+fn rule_for(department_id: Text) -> Rule {
+  Rule { band: band("1"), places: [Place { office: none, department_id }] }
 }
 
 // Returns the name of the rule that refuses this edit, or none if they all allow it.
@@ -27,10 +47,45 @@ fn is_only_for_secretary(make_edit: fn(edit State)) -> Bool {
 }
 
 test "only the secretary changes people" {
-  expect is_only_for_secretary(db => db.names.put("hana", "The director"))
-  expect is_only_for_secretary(db => db.names.put("new", "A friend"))
+  expect is_only_for_secretary(db => db.people.put("hana", Person { name: "The director" }))
+  expect is_only_for_secretary(db => db.people.put("new", Person { name: "A friend" }))
 }
 
 test "only the secretary changes who has authority" {
+  promoted = Authority { office: :director, department_id: "export" }
+  expect is_only_for_secretary(db => db.authorities.put("hana", promoted))
   expect is_only_for_secretary(db => db.departments.put("export", "Sales"))
+  expect is_only_for_secretary(db => db.signing_rules.put("1", rule_for("export")))
+  expect is_only_for_secretary(db => db.appointments.remove("1"))
+}
+
+test "people change only their own absences, even if they're the secretary" {
+  (other, rule) = (each("hana", secretary), "people change only their own absences")
+  expect refusal(other, db => db.absences.put("2", absence_of(other))) is none
+  expect refusal(other, db => db.absences.put("2", absence_of("dawit"))) == rule
+  expect refusal(other, db => db.absences.put("1", absence_of(other))) == rule
+  expect refusal(other, db => db.absences.remove("1")) == rule
+}
+
+test "people change only their own notes" {
+  rule = "people change only their own notes"
+  expect refusal("dawit", db => db.notes.remove("1")) is none
+  expect refusal(secretary, db => db.notes.remove("1")) == rule
+  expect refusal("hana", db => db.notes.put("2", Private("dawit", "Fishing"))) == rule
+}
+
+test "nobody who has left can sign, as themselves or as a stand-in" {
+  (id, gone) = (each("hana", "dawit"), Person { name: "Someone", has_left: true })
+  expect refusal(secretary, db => db.people.put(id, gone)) == "nobody who has left can sign"
+}
+
+test "a stand-in's colleague has authority" {
+  expect refusal(secretary, db => db.authorities.remove("hana"))
+    == "a stand-in's colleague has authority"
+}
+
+test "a department that's in use exists" {
+  rule = "a department that's in use exists"
+  expect refusal(secretary, db => db.departments.remove("export")) == rule
+  expect refusal(secretary, db => db.signing_rules.put("1", rule_for("nowhere"))) == rule
 }
