@@ -3,6 +3,7 @@
 import calls
 import unicode
 import server/backend { Staff, Tx, User }
+import ./history
 import ./state { State }
 
 pub type Name = state.Name
@@ -17,6 +18,7 @@ export mutation add(_: Staff, edit db: State, edit tx: Tx, name: Name) -> Text {
   id = tx.new_id()
   check_name_is_free(db, id, name)
   db.departments.insert(id, name)
+  history.record(edit db, edit tx, "Added the department {name}")
   id
 }
 

@@ -16,12 +16,15 @@ pub type Note = Text where it.char_count() <= 200, "Keep the note to 200 charact
 
 pub data Person { name: Name, has_left: Bool = false }
 
+pub data Entry { at: Moment, author_id: Text, text: Text }
+
 pub type State {
   pub people: store.Table<Text, Person> = store.Table(),          // by account id
   pub authorities: store.Table<Text, Authority> = store.Table(),  // by their holder's id
   pub departments: store.Table<Text, Name> = store.Table(),
   pub signing_rules: store.Table<Text, Rule> = store.Table(),
   pub appointments: store.Table<Text, Appointment> = store.Table(),
+  pub history: store.Table<Text, Entry> = store.Table(),
   pub absences: store.Table<Text, Absence> = store.Table(),
 
   // By absence id. Everyone may know when a colleague is away, but the reason may be their health.
@@ -50,7 +53,17 @@ pub State is saved_state.Stored {
   // This runs after every change, whichever mutation made it. If a rule is broken, nothing is
   // saved.
   fn rules(before: State, after: State, edit tx: saved_state.Tx) {
-    State { people, authorities, departments, signing_rules, appointments, absences, notes } = after
+    State {
+      people,
+      authorities,
+      departments,
+      signing_rules,
+      appointments,
+      history,
+      absences,
+      notes,
+    } = after
+
     is_secretary = tx.role >= Role.secretary.rank()
 
     // A secretary who comes from the server's settings is named before they have a role.
@@ -69,6 +82,14 @@ pub State is saved_state.Stored {
       is_secretary or is_authority_unchanged,
     )
     proved require kept_authority
+
+    is_recorded = is_authority_unchanged or history.size() > before.history.size()
+    kept_record = tx.keeps_rule("every change of authority goes in the history", is_recorded)
+    proved require kept_record
+
+    kept_history =
+      tx.keeps_rule("nobody edits the history", history.all_old_rows(before.history, _ => false))
+    proved require kept_history
 
     only_own_absences = absences.all_old_rows(before.absences, it => it.person_id == tx.user_id)
       and absences.all_new_values(before.absences, it => it.person_id, id => id == tx.user_id)

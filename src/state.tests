@@ -21,9 +21,11 @@ fn sample_state() -> State {
 
   sample.absences.insert("1", absence_of("dawit"))
   sample.notes.insert("1", Private("dawit", "Dentist"))
+  sample.history.insert("old", entry("Set things up"))
   sample
 }
 
+fn entry(text: Str) -> Entry { Entry { at: Moment.epoch(), author_id: secretary, text } }
 fn absence_of(person_id: Str) -> Absence { Absence { person_id, period: in_march(3, 4) } }
 
 fn rule_for(department_id: Text) -> Rule {
@@ -35,6 +37,7 @@ fn refusal(user_id: Str, make_edit: fn(edit State)) -> Text? {
   before = sample_state()
   role: Role = if user_id == secretary { :secretary } else { :member }
   var after = copy before, tx = saved_state.fake_tx(user_id, Moment.epoch(), role.rank())
+  after.history.insert("new", entry("Changed something"))
   make_edit(edit after)
   saved_state.run_rules(before, after, edit tx)
   tx.broken_rule.map(broken => "{broken.text()}")
@@ -88,4 +91,15 @@ test "a department that's in use exists" {
   rule = "a department that's in use exists"
   expect refusal(secretary, db => db.departments.remove("export")) == rule
   expect refusal(secretary, db => db.signing_rules.put("1", rule_for("nowhere"))) == rule
+}
+
+test "every change of authority goes in the history, which nobody edits" {
+  unrecorded = refusal(secretary, db => {
+    db.appointments.remove("1")
+    db.history.remove("new")
+  })
+
+  expect unrecorded == "every change of authority goes in the history"
+  expect refusal(secretary, db => db.history.put("old", entry("Did nothing")))
+    == "nobody edits the history"
 }

@@ -40,6 +40,9 @@ pub view Shell(children: view()) in Layout {
       <nav>
         <a href="/" aria-current={current("")}><Icon name={icons.users}/>"Departments"</a>
         <a href="/people" aria-current={current("people")}><Icon name={icons.users}/>"People"</a>
+        <a href="/history" aria-current={current("history")}>
+          <Icon name={icons.scroll_text}/>"History"
+        </a>
       </nav>
       <div class="row account">
         <a href="/account" class="row" aria-label="Your account">
@@ -69,6 +72,15 @@ fn current(section: Str) -> Literal? {
 
 view Brand() {
   <a class="brand" href="/"><Icon name={icons.bean}/>"Who Can Sign"</a>
+}
+
+// The top of a screen. Its children are the screen's buttons.
+pub view Heading(title: Str, summary: Str, children: view()) {
+  <title>{title}</title>
+  <header>
+    <hgroup><h1>{title}</h1><p>{summary}</p></hgroup>
+    children()
+  </header>
 }
 
 // An input and its label. If what's typed is refused, Stet puts the reason after the label, inside
