@@ -1,4 +1,5 @@
 // The signing rules, and the authority that they call for.
+import json { Json }
 import ./money { Band }
 
 pub table Office | label: Str {
@@ -8,6 +9,8 @@ pub table Office | label: Str {
 
 // What the secretary has given someone the right to sign as.
 pub data Authority { office: Office, department_id: Text }
+
+pub Authority is Json
 
 // One of the signatures that a rule calls for. None means that any office, or any department, will
 // do.

@@ -19,3 +19,12 @@
 .sign-in-again[open] { display: grid; gap: 1rem }
 .sign-in-again > .row { order: -1 }
 .sign-in-again::backdrop { background: var(--background) }
+
+/* Shared parts */
+.nameplate { display: flex; align-items: center; gap: .65rem; min-width: 0 }
+.nameplate > div { display: grid; min-width: 0; line-height: 1.3; overflow-wrap: anywhere }
+.nameplate .name { font-weight: 550 }
+.nameplate small { color: var(--muted-foreground); font-weight: 400 }
+.actions { display: flex; gap: .15rem }
+.form-dialog { width: 34rem; text-align: start; white-space: normal; font-weight: 400 }
+.form-dialog h2 { margin-bottom: 1rem }

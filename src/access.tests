@@ -9,7 +9,10 @@ import ./people { invited }
 // what's only for the secretary.
 test "each route keeps users apart" with scenarios {
   set_time_limit(5m)
-  access_test.run(play, set_up_users, [:shared("/_calls/reset/*")])
+  access_test.run(play, set_up_users, [
+    :shared("/_calls/reset/*"), :shared("/_calls/departments/list"),
+    :shared("/_calls/directory/list"), :shared("/_calls/history/list"),
+  ])
 }
 
 // The test above lets a `:shared` route send anything. This one plays a scene twice, changing only
@@ -21,22 +24,28 @@ test "only the secretary can tell what a member's email address is" with scenari
     _ = worlds.secretly_either(
       owner: secretary,
       outsiders: [bo, anonymous()],
-      () => secretary.post_call(Server.people.invite("Ann", "ann@example.com", :member)),
-      () => secretary.post_call(Server.people.invite("Ann", "amy@example.com", :member)),
+      () => secretary.post_call(Server.people.invite("Ann", "ann@example.com")),
+      () => secretary.post_call(Server.people.invite("Ann", "amy@example.com")),
     )
   })
 }
+
+const needs_an_account = "/_calls/* except /_calls/account/sign_in /_calls/reset/* /_calls/sign_out"
 
 // This is called for each of two users, on one server.
 fn set_up_users(name: Str) -> Customer {
   (user, signed_out, secretary) = (invited(name).0, invited("old-{name}").0, as_secretary())
   expect signed_out.post("/_calls/sign_out", "").status() == 204
   (leaver, leaver_id) = invited("left-{name}", :secretary)
+  secretary.send(Server.people.set_disabled(leaver_id, true))
   Customer {
     people: [user],
     staff: [copy secretary],
-    staff_only: ["/_calls/people/*", "/_calls/departments/* except /_calls/departments/list"],
-    refused: [(signed_out, "/_calls/account/me")],
-    leavers: [(leaver, secretary.new_call(Server.people.set_disabled(leaver_id, true)))],
+    staff_only: [
+      "/_calls/people/*",
+      "/_calls/directory/update",
+      "/_calls/departments/* except /_calls/departments/list",
+    ],
+    refused: [(signed_out, needs_an_account), (leaver, needs_an_account)],
   }
 }

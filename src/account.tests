@@ -5,9 +5,11 @@ import server/scenarios {
 import ./main { play }
 import ./people { invited }
 
+pub fn email_of(name: Str) -> Text { "{name.cut(' ').0.lower_ascii()}@example.com" }
+
 // Returns the code in the newest mail to them, which starts with a link that ends in it.
 pub fn mailed_code(name: Str, since: Checkpoint) -> Text {
-  to_them: Text = "MAIL {name.lower_ascii()}@example.com"
+  to_them: Text = "MAIL {email_of(name)}"
   expect becomes_true(20s, () => not since.outgoing_calls(to_them).is_empty())
   line = copy last_as_reply(since.outgoing_calls(to_them)).body.lines()[0]
   Text(line.cut('#').1 else line)
@@ -17,19 +19,19 @@ pub fn mailed_code(name: Str, since: Checkpoint) -> Text {
 pub fn as_secretary() -> TestClient { signed_in("secretary") }
 
 pub fn signed_in(name: Str) -> TestClient {
-  signing_in = Server.account.sign_in("{name}@example.com", "a-password")
+  signing_in = Server.account.sign_in(email_of(name), "a-password")
   as_user(name).with_login(anonymous().post_call(signing_in))
 }
 
 pub fn sign_in_by_form(tab: BrowserTab, name: Str, password: Str) {
-  tab.type("Email", "{name}@example.com")
+  tab.type("Email", email_of(name))
   tab.type("Password", password)
   tab.click("Sign in")
 }
 
 test "signing in takes the right password, which its owner can change" with scenarios, test_tabs {
   play(() => {
-    (_, tab) = (invited("ann"), open_tab("/"))
+    (_, tab) = (invited("ann"), open_tab("/people"))
     sign_in_by_form(tab, "ann", "a-wrong-one")
     expect tab.is_visible("Those details don't match an account.")
     sign_in_by_form(tab, "ann", "a-password")

@@ -29,3 +29,11 @@ fn check_name_is_free(db: State, id: Str, name: Str) {
     }
   }
 }
+
+pub fn name_of(db: State, id: Str) -> Text {
+  db.departments.get(id) else panic("a department that's in use exists")
+}
+
+pub fn check_exists(db: State, id: Str) {
+  if not db.departments.has(id) { fail calls.invalid("That department has been removed.") }
+}

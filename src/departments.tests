@@ -8,7 +8,7 @@ with scenarios
 
 test "the secretary adds departments, but not the same one twice" with test_tabs {
   play(() => {
-    tab = as_secretary().open_tab("/")
+    tab = as_secretary().open_tab("/people")
     for name in ["Finance", "Export", " finance "] {
       tab.type("New department", name)
       tab.click("Add department")
@@ -22,7 +22,7 @@ test "the secretary adds departments, but not the same one twice" with test_tabs
 test "a member can't add a department" with test_tabs {
   play(() => {
     (hana, _) = invited("hana")
-    expect not hana.open_tab("/").is_visible("Add department")
+    expect not hana.open_tab("/people").is_visible("Add department")
     expect hana.send(Server.departments.add("Export")) fails e and e.kind is :forbidden
   })
 }

@@ -1,6 +1,6 @@
 import test_tabs { open_tab }
 import server/scenarios { TestClient, anonymous, checkpoint }
-import ./account { as_secretary, mailed_code, signed_in }
+import ./account { as_secretary, email_of, mailed_code, signed_in }
 import ./main { play }
 import ./people
 import ./reset
@@ -9,31 +9,35 @@ import ./roles { Role }
 // Returns someone whom the secretary has invited, and their account's id.
 pub fn invited(name: Str, role: Role = :member) -> (TestClient, Text) {
   (secretary, since) = (as_secretary(), checkpoint())
-  secretary.send(Server.people.invite(name, "{name}@example.com", role))
+  secretary.send(Server.people.invite(name, email_of(name)))
   anonymous().send(Server.reset.set_password(mailed_code(name, since), "a-password"))
-  (signed_in(name), id_of(secretary, name))
+  id = id_of(secretary, name)
+  if role is :secretary { secretary.send(Server.people.set_role(id, role)) }
+  (signed_in(name), id)
 }
 
 fn id_of(secretary: TestClient, name: Str) -> Text {
   everyone = secretary.send(Server.people.list())
-  copy (everyone.first_where(it => it.email == "{name}@example.com") else panic("not listed")).id
+  copy (everyone.first_where(it => it.email == email_of(name)) else panic("not listed")).id
 }
 
 test "a secretary invites another, demotes them, and disables them" with scenarios, test_tabs {
   play(() => {
     (office, since) = (as_secretary().open_tab("/account"), checkpoint())
     office.click("People")
+    office.click("Invite someone")
     office.type("Their name", "ann")
     office.type("Their email", "ann@example.com")
-    office.type("Their role", "secretary")
     office.click("Invite")
     anonymous().send(Server.reset.set_password(mailed_code("ann", since), "a-password"))
 
     ann = signed_in("ann")
+    office.reload()
+    for step in ["ann's account", "Make a secretary", "Make them one"] { office.click(step) }
     expect ann.send(Server.people.list()).size == 2
-    office.click("Make ann@example.com member")
+    for step in ["ann's account", "Remove as secretary"] { office.click(step) }
     expect ann.send(Server.people.list()) fails e and e.kind is :forbidden
-    office.click("Disable ann@example.com")
+    for step in ["ann's account", "Mark as having left", "They've left"] { office.click(step) }
     expect ann.send(Server.people.list()) fails e and e.kind is :signed_out
   })
 }

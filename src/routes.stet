@@ -4,6 +4,7 @@ import server/http
 import ./account
 import ./account_mail
 import ./departments
+import ./directory
 import ./history
 import ./people
 import ./reset
@@ -19,6 +20,7 @@ pub fn config() -> http.Config {
 pub fn add(edit router: backend.Router) {
   account.add_routes(edit router)
   departments.add_routes(edit router)
+  directory.add_routes(edit router)
   history.add_routes(edit router)
   people.add_routes(edit router)
   reset.add_routes(edit router)

@@ -3,7 +3,6 @@ import calls { CallError }
 import site
 import ./layout { Lobby }
 import ./account_screen
-import ./departments_section
 import ./history_screen
 import ./people_screen
 import ./reset_screens

@@ -1,18 +1,13 @@
 // The list of departments, which the secretary keeps.
-import ../../src/account
-import ../../src/departments
-import ./layout { Shell }
+import ../../src/departments { Department }
 
-view DepartmentsSection() at "/" in Shell {
-  live me = await Server.account.me()
-  live all = await Server.departments.list()
-
+pub view DepartmentsSection(all: [Department], may_change: Bool) {
   <section class="departments">
     <h2>"Departments"</h2>
     <ul class="list">
-      for department in @all { <li><p>{department.name}</p></li> }
+      for department in all { <li><p>{department.name}</p></li> }
     </ul>
-    if @me.is_secretary { <NewDepartmentForm/> }
+    if may_change { <NewDepartmentForm/> }
   </section>
 }
 

@@ -38,7 +38,6 @@ pub view Shell(children: view()) in Layout {
     <header>
       <Brand/>
       <nav>
-        <a href="/" aria-current={current("")}><Icon name={icons.users}/>"Departments"</a>
         <a href="/people" aria-current={current("people")}><Icon name={icons.users}/>"People"</a>
         <a href="/history" aria-current={current("history")}>
           <Icon name={icons.scroll_text}/>"History"

@@ -1,0 +1,33 @@
+// Small views that several screens use.
+import avatar { Avatar }
+import icons { Icon }
+import widgets/dialog
+
+// Its children are the small print under the name.
+pub view Nameplate(name: Str, children: view()) {
+  <div class="nameplate">
+    <Avatar name={name}/>
+    <div><span class="name">{name}</span><small>children()</small></div>
+  </div>
+}
+
+// A click outside doesn't close it, since that would lose what has been typed.
+pub view FormDialog(title: Str, on.close, children: view()) {
+  <dialog.AlertDialog class="form-dialog" aria-label={title} on.close={on.close()}>
+    <h2>{title}</h2>
+    children()
+  </dialog.AlertDialog>
+}
+
+pub view FormButtons(accept: Str = "Save", on.cancel) {
+  <footer>
+    <button class="primary">{accept}</button>
+    <button type="button" on.click={on.cancel()}>"Cancel"</button>
+  </footer>
+}
+
+pub view EditButton(subject: Str, ...button) {
+  <button class="ghost icon" aria-label="Edit {subject}" data-tip="Edit" ...>
+    <Icon name={icons.pencil}/>
+  </button>
+}

@@ -1,0 +1,79 @@
+import test_tabs { BrowserTab, css }
+import server/scenarios { TestClient }
+import /share/policy { Office }
+import ./account { as_secretary }
+import ./history { latest_change }
+import ./main { play }
+import ./people { invited }
+
+with scenarios
+
+pub data Employee { client: TestClient, id: Text }
+
+// Invites someone and gives them authority, adding their department if it's new.
+pub fn hire(name: Str, office: Office, department: Str) -> Employee {
+  (secretary, (client, id)) = (as_secretary(), invited(name))
+  known = secretary.send(Server.departments.list()).filter(it => it.name == department)
+  department_id = known.first()?.id else secretary.send(Server.departments.add(department))
+  set_authority(secretary, id, Authority { office, department_id })
+  Employee { client, id }
+}
+
+pub fn details_of(client: TestClient, id: Str) -> Details {
+  copy client.send(Server.directory.list()).filter(it => it.id == id)[0].details
+}
+
+pub fn set_authority(client: TestClient, id: Str, authority: Authority?) {
+  saved = details_of(client, id)
+  _ = client.send(Server.directory.update(id, Edit.of(saved, Details { ..saved, authority })))
+}
+
+// The texts in one of a table's columns, counting from 1.
+pub fn column_texts(tab: BrowserTab, number: Int) -> List<Text> {
+  tab.texts(css("tbody td:nth-child({number})"))
+}
+
+test "the secretary gives someone authority, and takes it away" with test_tabs {
+  play(() => {
+    (dawit, _) = (hire("Dawit", :director, "Finance"), invited("Hana"))
+    tab = as_secretary().open_tab("/people")
+    tab.click("Edit Hana")
+    tab.click("Has authority to sign")
+    tab.type("Signs as", "Manager")
+    tab.type("In the department", "Finance")
+    tab.click("Save")
+    expect latest_change(dawit.client) == "Gave Hana authority as Manager, Finance"
+    expect tab.texts(css("tbody .name")) == ["Company secretary", "Dawit", "Hana"]
+    expect column_texts(tab, 2) == ["No authority", "Director", "Manager"]
+    expect column_texts(tab, 3) == ["", "Finance", "Finance"]
+
+    tab.click("Edit Hana")
+    tab.click("Has authority to sign")
+    tab.click("Save")
+    expect column_texts(tab, 2) == ["No authority", "Director", "No authority"]
+  })
+}
+
+test "a manager can't promote themselves" with test_tabs {
+  play(() => {
+    hana = hire("Hana", :manager, "Export")
+    tab = hana.client.open_tab("/people")
+    expect tab.is_visible("Manager") and not tab.is_visible("Edit Hana")
+    promoted =
+      details_of(hana.client, hana.id).authority.map(it => Authority { ..it, office: :director })
+    expect set_authority(hana.client, hana.id, promoted) fails e and e.kind is :forbidden
+  })
+}
+
+test "someone who leaves loses their authority, and doesn't get it back by returning" {
+  play(() => {
+    (secretary, hana) = (as_secretary(), hire("Hana", :manager, "Export"))
+    authority = details_of(secretary, hana.id).authority
+    secretary.send(Server.people.set_disabled(hana.id, true))
+    expect set_authority(secretary, hana.id, authority) fails e
+      and e.message == "That person no longer works here."
+    secretary.send(Server.people.set_disabled(hana.id, false))
+    expect details_of(secretary, hana.id).authority is none
+    set_authority(secretary, hana.id, authority)
+  })
+}
