@@ -1,6 +1,7 @@
 import test_tabs { css }
 import server/scenarios
 import ./account { as_secretary }
+import ./directory { column_texts, hire }
 import ./main { play }
 import ./people { invited }
 
@@ -24,5 +25,23 @@ test "a member can't add a department" with test_tabs {
     (hana, _) = invited("hana")
     expect not hana.open_tab("/people").is_visible("Add department")
     expect hana.send(Server.departments.add("Export")) fails e and e.kind is :forbidden
+  })
+}
+
+test "a department can be renamed, and removed only if it isn't in use" with test_tabs {
+  play(() => {
+    _ = (hire("Hana", :manager, "Export"), as_secretary().send(Server.departments.add("Finance")))
+    tab = as_secretary().open_tab("/people")
+    tab.click("Edit Export")
+    tab.type("New name", "FINANCE")
+    tab.click("Save")
+    expect tab.has_text(css("dialog"), "There's already a department with that name.")
+    tab.type("New name", "Sales")
+    tab.click("Save")
+    expect column_texts(tab, 3) == ["", "Sales"]
+
+    for step in ["Remove Finance", "Remove", "Remove Sales", "Remove"] { tab.click(step) }
+    expect tab.screen().contains("Sales can't be removed while someone signs for it")
+    expect tab.texts(css(".departments li p")) == ["Sales"]
   })
 }

@@ -31,3 +31,13 @@ pub view EditButton(subject: Str, ...button) {
     <Icon name={icons.pencil}/>
   </button>
 }
+
+pub view RemoveButton(subject: Str, ...button) {
+  <button class="ghost icon" aria-label="Remove {subject}" data-tip="Remove" ...>
+    <Icon name={icons.trash_2}/>
+  </button>
+}
+
+pub fn confirm_removal(question: Str, detail: Str = "") -> Bool {
+  await dialog.confirm(question, detail, accept: "Remove", is_destructive: true)
+}
