@@ -1,5 +1,6 @@
 // Amounts in US dollars, and bands of them. Everything is counted in whole cents, so nothing is
 // ever rounded.
+import json { Json }
 
 // This is just under a trillion dollars. A band with no upper end goes up to it.
 pub const max_cents = 99_999_999_999_999
@@ -49,6 +50,8 @@ pub fn Amount.label(self) -> Text { "${self}" }
 // A band includes both of its ends. With no `to`, it has every amount from `from` up.
 pub data Band { from: Amount, to: Amount? }
   where from.cents <= (to?.cents else max_cents), "The highest amount can't be below the lowest."
+
+pub Band is Json
 
 pub fn Band.new(low: Cents, high: Cents) -> Band {
   require low <= high

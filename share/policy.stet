@@ -23,6 +23,9 @@ pub type Places = List<Place>
 
 pub data Rule { band: Band, places: Places, different_departments: Bool = false }
 
+pub Place is Json
+pub Rule is Json
+
 pub fn Place.accepts(self, authority: Authority) -> Bool {
   claim result
     == not ((@office is some(office) and office != authority.office)
@@ -30,4 +33,43 @@ pub fn Place.accepts(self, authority: Authority) -> Bool {
 
   (@office is none or @office == authority.office)
     and (@department_id is none or @department_id == authority.department_id)
+}
+
+// Such as "One director and two managers from Finance".
+pub fn Rule.signers_label(self, department_name: fn(Str) -> Text) -> Text {
+  var parts = List<Text>()
+  for place in Set.of(@places) {
+    count = @places.count(other => other == place)
+    origin = place.department_id.map(id => " from {department_name(id)}") else ""
+    parts.push("{number_word(count)} {office_noun(place.office, is_plural: count > 1)}{origin}")
+  }
+
+  last = parts.pop() else panic("a rule has a place")
+  var label = if parts.is_empty() { last } else { "{parts.join(", ")} and {last}" }
+  if @different_departments and @places.size > 1 {
+    label.add(
+      if parts.is_empty() {
+        " from different departments"
+      } else {
+        ", each from a different department"
+      }
+    )
+  }
+
+  "{label[..1].upper_ascii()}{label[1..]}"
+}
+
+table number_word(count: Int) -> Str {
+  1    => "one"
+  2    => "two"
+  else => "three"
+}
+
+table office_noun(office: Office?, is_plural: Bool) -> Str {
+  some(:director) | false => "director"
+  some(:director) | true  => "directors"
+  some(:manager)  | false => "manager"
+  some(:manager)  | true  => "managers"
+  none            | false => "director or manager"
+  none            | true  => "directors or managers"
 }

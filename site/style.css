@@ -28,3 +28,5 @@
 .actions { display: flex; gap: .15rem }
 .form-dialog { width: 34rem; text-align: start; white-space: normal; font-weight: 400 }
 .form-dialog h2 { margin-bottom: 1rem }
+.pair { display: grid; grid-template-columns: repeat(2, minmax(0, 1fr)); gap: .75rem; align-items: start }
+.standing-gaps strong { display: block }

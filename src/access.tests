@@ -12,6 +12,7 @@ test "each route keeps users apart" with scenarios {
   access_test.run(play, set_up_users, [
     :shared("/_calls/reset/*"), :shared("/_calls/departments/list"),
     :shared("/_calls/directory/list"), :shared("/_calls/history/list"),
+    :shared("/_calls/signing_rules/list"),
   ])
 }
 
@@ -38,12 +39,14 @@ fn set_up_users(name: Str) -> Customer {
   expect signed_out.post("/_calls/sign_out", "").status() == 204
   (leaver, leaver_id) = invited("left-{name}", :secretary)
   secretary.send(Server.people.set_disabled(leaver_id, true))
+  secretary.send(Server.people.invite("new-{name}", "new-{name}@example.com"))
   Customer {
     people: [user],
     staff: [copy secretary],
     staff_only: [
       "/_calls/people/*",
       "/_calls/directory/update",
+      "/_calls/signing_rules/* except /_calls/signing_rules/list",
       "/_calls/departments/* except /_calls/departments/list",
     ],
     refused: [(signed_out, needs_an_account), (leaver, needs_an_account)],

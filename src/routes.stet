@@ -8,6 +8,7 @@ import ./directory
 import ./history
 import ./people
 import ./reset
+import ./signing_rules
 import ./state { database }
 
 pub fn config() -> http.Config {
@@ -24,6 +25,7 @@ pub fn add(edit router: backend.Router) {
   history.add_routes(edit router)
   people.add_routes(edit router)
   reset.add_routes(edit router)
+  signing_rules.add_routes(edit router)
   backend.add_sign_out(edit router, database)
   router.background(() => account_mail.send_links(database))
 }

@@ -5,7 +5,7 @@ import server/private_rows { Private }
 import server/saved_state
 import server/store
 import /share/policy { Authority, Rule }
-import ./planning/company { Absence, Appointment }
+import ./planning/company { Absence, Appointment, Company, Holder }
 import ./roles { Role }
 
 // A form shows the message that follows each `where`.
@@ -129,4 +129,15 @@ pub fn State.departments_in_use(self) -> List<Text> {
   places = @signing_rules.all().values().flat_map(rule => rule.places)
   @authorities.all().values().map(it => it.department_id)
     + places.filter_map(it => it.department_id)
+}
+
+// What the planner works from. The holders are in the order of their names, and so its groups are.
+pub fn State.company(self) -> Company {
+  holders = @authorities.all().map(row => Holder { id: row.key(), authority: row.value() })
+  Company {
+    rules: @signing_rules.all().values(),
+    holders: holders.sorted_by(holder => @name_of(holder.id)),
+    absences: @absences.all().values(),
+    appointments: @appointments.all().values(),
+  }
 }

@@ -38,6 +38,7 @@ pub view Shell(children: view()) in Layout {
     <header>
       <Brand/>
       <nav>
+        <a href="/rules" aria-current={current("rules")}><Icon name={icons.scale}/>"Rules"</a>
         <a href="/people" aria-current={current("people")}><Icon name={icons.users}/>"People"</a>
         <a href="/history" aria-current={current("history")}>
           <Icon name={icons.scroll_text}/>"History"

@@ -2,6 +2,7 @@
 import avatar { Avatar }
 import icons { Icon }
 import widgets/dialog
+import ../../share/money { Band }
 
 // Its children are the small print under the name.
 pub view Nameplate(name: Str, children: view()) {
@@ -40,4 +41,16 @@ pub view RemoveButton(subject: Str, ...button) {
 
 pub fn confirm_removal(question: Str, detail: Str = "") -> Bool {
   await dialog.confirm(question, detail, accept: "Remove", is_destructive: true)
+}
+
+// Warns of the amounts that no absence is to blame for.
+pub view StandingGaps(gaps: [Band]) {
+  if gaps.is_empty() { return }
+  <div class="alert warning standing-gaps">
+    <Icon name={icons.triangle_alert}/>
+    <div>
+      <p>"Even with everyone in, nobody could sign for:"</p>
+      for gap in gaps key gap.low() { <strong>{gap.label()}</strong> }
+    </div>
+  </div>
 }

@@ -26,6 +26,8 @@ pub data Company {
   appointments: List<Appointment> = [],
 }
 
+pub fn Company.with_nobody_away(self) -> Company { Company { ..self, absences: [] } }
+
 // One capacity in which a person can sign. The holder is the person themselves, or else the
 // colleague whom they stand in for.
 pub data Signer { person_id: Text, holder: Holder }

@@ -4,7 +4,7 @@ import ./company { appoint, exporter, send_away }
 import ./groups { random_company, usual_rules }
 
 fn due_to_absence(company: Company, period: Period) -> List<Shortfall> {
-  shortfalls(Company { ..company, absences: [] }, company.absences, period)
+  shortfalls(company.with_nobody_away(), company.absences, period)
 }
 
 test "a stand-in closes a gap on just the days when they can sign" {
@@ -40,7 +40,7 @@ test "shortfalls, tiers and the next chance agree with the groups on each day" (
   company = random_company(seed)
   found = due_to_absence(company, in_march(2, 11))
   for cents in [1 + Int(seed % 12), max_cents] {
-    is_usual = not groups.smallest(Company { ..company, absences: [] }, cents, march(1)).is_empty()
+    is_usual = not groups.smallest(company.with_nobody_away(), cents, march(1)).is_empty()
     var next_signable: Date? = none
     for day in march(2).through(march(14)).reversed() {
       fewest = groups.smallest(company, cents, day).first().map(group => Int(group.signers.size))

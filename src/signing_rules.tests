@@ -1,0 +1,125 @@
+import test_tabs { css }
+import server/scenarios { TestClient }
+import /share/money { band }
+import /share/policy { Place }
+import ./account { as_secretary }
+import ./directory { column_texts, hire }
+import ./history { latest_change }
+import ./main { play }
+import ./planning/groups { director, usual_rules }
+
+with scenarios
+
+pub fn record_rules(rules: [Rule]) {
+  secretary = as_secretary()
+  for rule in rules { secretary.send(Server.signing_rules.add(rule)) }
+}
+
+fn first_rule(client: TestClient) -> SavedRule {
+  copy client.send(Server.signing_rules.list()).rules[0].saved
+}
+
+test "the secretary records a rule, and is told while too few people could meet it" with test_tabs {
+  play(() => {
+    _ = (hire("Hana", :manager, "Export"), hire("Yonas", :manager, "Export"))
+    tab = as_secretary().open_tab("/rules")
+    expect tab.is_visible("There are no rules yet, so nobody can sign anything.")
+    for step in ["Add a rule", "One more signer", "One more signer"] { tab.click(step) }
+    expect tab.is_disabled("One more signer")
+    tab.type("Lowest amount ($)", "0.01")
+    tab.type("Highest amount ($)", "50,000")
+    for step in ["One fewer", "Each from a different department", "Save"] { tab.click(step) }
+    expect column_texts(tab, 1) == ["Up to $50,000.00"]
+    expect tab.is_visible("Too few people have this authority")
+
+    _ = hire("Dawit", :manager, "Finance")
+    tab.reload()
+    expect column_texts(tab, 2) == ["Two managers from different departments"]
+    expect tab.texts(css(".standing-gaps strong")) == ["$50,000.01 and above"]
+  })
+}
+
+test "a change that leaves one cent uncovered is pointed out" with test_tabs {
+  play(() => {
+    _ = (hire("Almaz", :director, "Board"), hire("Dawit", :manager, "Finance"))
+    record_rules(usual_rules())
+    tab = as_secretary().open_tab("/rules")
+    expect tab.count(css(".standing-gaps")) == 0
+    tab.click("Edit $50,000.01 and above: One director and one manager")
+    tab.type("Lowest amount ($)", "50,000.02")
+    tab.type("Signer 2", "Director or manager")
+    tab.type("Signer 2's department", "Finance")
+    tab.click("Save")
+    expect tab.texts(css(".standing-gaps strong")) == ["Exactly $50,000.01"]
+
+    for step in ["Remove Up to $50,000.00: Two managers from different departments", "Remove"] {
+      tab.click(step)
+    }
+
+    expect column_texts(tab, 2)
+      == ["One director", "One director and one director or manager from Finance"]
+    expect latest_change(as_secretary())
+      == "Removed the rule “Up to $50,000.00: Two managers from different departments”"
+  })
+}
+
+test "a band that's upside down or finer than a cent is explained" with test_tabs {
+  play(() => {
+    tab = as_secretary().open_tab("/rules")
+    tab.click("Add a rule")
+    tab.type("Lowest amount ($)", "100.005")
+    tab.click("Save")
+    expect tab.has_text(css("dialog"), "dollars and cents, such as 25,000.00")
+    tab.type("Lowest amount ($)", "100")
+    tab.type("Highest amount ($)", "99.99")
+    tab.click("Save")
+    expect tab.has_text(css("dialog"), "The highest amount can't be below the lowest.")
+  })
+}
+
+test "a director can read the rules, but can't change them" with test_tabs {
+  play(() => {
+    almaz = hire("Almaz", :director, "Board").client
+    record_rules(usual_rules())
+    tab = almaz.open_tab("/rules")
+    expect column_texts(tab, 1).size == 3 and tab.count(css("main button")) == 0
+
+    (saved, hers) = (first_rule(almaz), Rule { band: band("0.01"), places: [director] })
+    expect almaz.send(Server.signing_rules.add(hers)) fails e and e.kind is :forbidden
+    expect almaz.send(Server.signing_rules.update(saved.id, Edit.of(saved.rule, hers))) fails e
+      and e.kind is :forbidden
+    expect almaz.send(Server.signing_rules.remove(Seen.of(saved))) fails e and e.kind is :forbidden
+  })
+}
+
+test "a screen that's out of date can't overwrite or remove a rule" {
+  play(() => {
+    record_rules(usual_rules())
+    secretary = as_secretary()
+    stale = first_rule(secretary)
+    (wider, narrower) =
+      (Rule { ..stale.rule, band: band("0.01") }, Rule { ..stale.rule, band: band("1", "2") })
+    _ = secretary.send(Server.signing_rules.update(stale.id, Edit.of(stale.rule, wider)))
+    expect secretary.send(
+      Server.signing_rules.update(stale.id, Edit.of(stale.rule, narrower))
+    ) fails e and e.code == "changed_elsewhere"
+    expect secretary.send(Server.signing_rules.remove(Seen.of(stale))) fails e
+      and e.code == "changed_elsewhere"
+
+    nowhere = Rule { band: band("1"), places: [Place { office: none, department_id: "gone" }] }
+    expect secretary.send(Server.signing_rules.add(nowhere)) fails e
+      and e.message == "That department has been removed."
+  })
+}
+
+test "the server only takes a rule for one to three people" {
+  play(() => {
+    statuses = [0, 1, 3, 4].map(count => {
+      places = List<Text>.filled(count, `{"office":"manager"}`).join(",")
+      body = `{"rule":{"band":{"from":"1.00"},"places":[` + places + "]}}"
+      Int(as_secretary().post("/_calls/signing_rules/add", body).status())
+    })
+
+    expect statuses == [400, 200, 200, 400]
+  })
+}
