@@ -12,7 +12,7 @@ test "each route keeps users apart" with scenarios {
   access_test.run(play, set_up_users, [
     :shared("/_calls/reset/*"), :shared("/_calls/departments/list"),
     :shared("/_calls/directory/list"), :shared("/_calls/history/list"),
-    :shared("/_calls/signing_rules/list"),
+    :shared("/_calls/stand_ins/list"), :shared("/_calls/signing_rules/list"),
   ])
 }
 
@@ -46,6 +46,7 @@ fn set_up_users(name: Str) -> Customer {
     staff_only: [
       "/_calls/people/*",
       "/_calls/directory/update",
+      "/_calls/stand_ins/* except /_calls/stand_ins/list",
       "/_calls/signing_rules/* except /_calls/signing_rules/list",
       "/_calls/departments/* except /_calls/departments/list",
     ],

@@ -1,12 +1,19 @@
 // Signing in, and a user's own account. Nobody joins by themselves: see people.stet.
-import server/backend { Password, Session, User }
+import time { Date }
+import server/backend { Now, Password, Session, User }
+import /share/days
 import ./access
 import ./state { database, State }
 
-pub data Me { name: Text, is_secretary: Bool }
+// `today` is the company's date, which a traveler's device may not agree with.
+pub data Me { name: Text, is_secretary: Bool, today: Date }
 
-export query me(user: User, db: State) -> Me {
-  Me { name: db.name_of(user.id), is_secretary: access.is_secretary(user) }
+export query me(user: User, db: State, now: Now) -> Me {
+  Me {
+    name: db.name_of(user.id),
+    is_secretary: access.is_secretary(user),
+    today: days.today_at(now),
+  }
 }
 
 export mutation sign_in(edit session: Session, email: Text, password: Password) by anyone {

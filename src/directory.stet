@@ -6,6 +6,7 @@ import server/backend { Staff, Tx, User }
 import /share/policy { Authority }
 import ./departments
 import ./history
+import ./stand_ins
 import ./state { Person, State }
 
 pub type Name = state.Name
@@ -76,8 +77,16 @@ fn give_authority(edit db: State, edit tx: Tx, id: Str, authority: Authority) {
   history.record(edit db, edit tx, "Gave {db.name_of(id)} authority as {title_of(db, id)}")
 }
 
-pub fn take_authority(edit db: State, edit tx: Tx, id: Str) {
+// Their stand-ins go too, or they'd come back unnoticed with any later authority.
+fn take_authority(edit db: State, edit tx: Tx, id: Str) {
   if not db.authorities.has(id) { return }
   history.record(edit db, edit tx, "Took away {db.name_of(id)}'s authority as {title_of(db, id)}")
   db.authorities.remove(id)
+  stand_ins.end_each(edit db, edit tx, appointment => appointment.holder_id == id)
+}
+
+// For someone who is leaving.
+pub fn stop_signing(edit db: State, edit tx: Tx, id: Str) {
+  take_authority(edit db, edit tx, id)
+  stand_ins.end_each(edit db, edit tx, appointment => appointment.stand_in_id == id)
 }

@@ -9,6 +9,7 @@ import ./history
 import ./people
 import ./reset
 import ./signing_rules
+import ./stand_ins
 import ./state { database }
 
 pub fn config() -> http.Config {
@@ -26,6 +27,7 @@ pub fn add(edit router: backend.Router) {
   people.add_routes(edit router)
   reset.add_routes(edit router)
   signing_rules.add_routes(edit router)
+  stand_ins.add_routes(edit router)
   backend.add_sign_out(edit router, database)
   router.background(() => account_mail.send_links(database))
 }

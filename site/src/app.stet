@@ -7,6 +7,7 @@ import ./history_screen
 import ./people_screen
 import ./reset_screens
 import ./rules_screen
+import ./stand_ins_screen
 import ./sign_in { SignInForm }
 
 // The page's settings, which an ordinary app leaves as they are.

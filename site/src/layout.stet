@@ -39,6 +39,9 @@ pub view Shell(children: view()) in Layout {
       <Brand/>
       <nav>
         <a href="/rules" aria-current={current("rules")}><Icon name={icons.scale}/>"Rules"</a>
+        <a href="/stand-ins" aria-current={current("stand-ins")}>
+          <Icon name={icons.arrow_left_right}/>"Stand-ins"
+        </a>
         <a href="/people" aria-current={current("people")}><Icon name={icons.users}/>"People"</a>
         <a href="/history" aria-current={current("history")}>
           <Icon name={icons.scroll_text}/>"History"

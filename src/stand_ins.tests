@@ -1,0 +1,90 @@
+import calls { ExportCall }
+import test_tabs
+import server/scenarios
+import /share/days { date, march }
+import ./account { as_secretary }
+import ./directory { Employee, column_texts, hire, set_authority }
+import ./history { latest_change }
+import ./main { play }
+import ./people
+
+with scenarios
+
+pub fn appointing(
+  stand_in: Employee,
+  holder: Employee,
+  first: Int = 1,
+  last: Int? = none,
+) -> ExportCall<()> {
+  Server.stand_ins.appoint(stand_in.id, holder.id, march(first), last.map(day => march(day)))
+}
+
+fn director_and_manager() -> (Employee, Employee) {
+  (hire("Almaz", :director, "Board"), hire("Hana", :manager, "Export"))
+}
+
+test "the secretary appoints a stand-in, and removes them" with test_tabs {
+  play(() => {
+    (almaz, _) = director_and_manager()
+    tab = as_secretary().open_tab("/stand-ins")
+    tab.click("Appoint a stand-in")
+    tab.type("While this colleague is away", "Almaz (Director, Board)")
+    tab.type("This person signs for them", "Almaz (Director, Board)")
+    tab.click("Appoint")
+    expect tab.is_visible("Nobody can stand in for themselves.")
+    tab.type("This person signs for them", "Hana (Manager, Export)")
+    tab.click("Appoint")
+    expect tab.texts(test_tabs.css("tbody .name")) == ["Hana", "Almaz"]
+    expect column_texts(tab, 3) == ["1 Mar 2027 onward"] and column_texts(tab, 4) == ["Not needed"]
+    expect latest_change(almaz.client) == "Appointed Hana as stand-in for Almaz, 1 Mar 2027 onward"
+
+    for step in ["Remove Hana as stand-in for Almaz", "Remove"] { tab.click(step) }
+    expect tab.is_visible("No stand-ins have been appointed.")
+  })
+}
+
+test "an appointment that's backward, over already or a repeat is explained" {
+  play(() => {
+    ((almaz, hana), secretary) = (director_and_manager(), as_secretary())
+    expect secretary.send(appointing(hana, almaz, 5, 4)) fails e
+      and e.message == "The last day can't be before the first."
+    too_late = Server.stand_ins.appoint(hana.id, almaz.id, date("2027-02-01"), date("2027-02-28"))
+    expect secretary.send(too_late) fails e and e.message == "That day has already passed."
+
+    secretary.send(appointing(hana, almaz, 5, 9))
+    for first in [1, 9] {
+      expect secretary.send(appointing(hana, almaz, first)) fails e
+        and e.message.contains("already stand in")
+    }
+
+    secretary.send(appointing(hana, almaz, 10))
+  })
+}
+
+test "a director can't appoint or remove their own stand-in" with test_tabs {
+  play(() => {
+    (almaz, hana) = director_and_manager()
+    expect almaz.client.send(appointing(hana, almaz)) fails e and e.kind is :forbidden
+    as_secretary().send(appointing(hana, almaz))
+    id = copy almaz.client.send(Server.stand_ins.list())[0].id
+    expect almaz.client.send(Server.stand_ins.remove(id)) fails e and e.kind is :forbidden
+    tab = almaz.client.open_tab("/stand-ins")
+    expect not tab.is_visible("Appoint a stand-in")
+      and not tab.is_visible("Remove Hana as stand-in for Almaz")
+  })
+}
+
+test "an appointment ends if either person leaves, or the colleague loses their authority" {
+  play(() => {
+    ((almaz, hana), secretary) = (director_and_manager(), as_secretary())
+    secretary.send(appointing(hana, almaz))
+    match each("Hana leaves", "Almaz leaves", "Almaz steps down") {
+      "Hana leaves" => secretary.send(Server.people.set_disabled(hana.id, true))
+      "Almaz leaves" => secretary.send(Server.people.set_disabled(almaz.id, true))
+      else => set_authority(secretary, almaz.id, none)
+    }
+
+    expect secretary.send(Server.stand_ins.list()).is_empty()
+    expect secretary.send(appointing(hana, almaz)) fails e and e.kind is :invalid
+  })
+}
