@@ -1,4 +1,5 @@
 // Dates and runs of days, as the company sees them.
+import json { Json }
 import time { Date }
 
 // Addis Ababa is three hours ahead of UTC all year.
@@ -7,6 +8,8 @@ pub fn today_at(now: Moment) -> Date { time.date(now + 3h) }
 // A period includes its first day and its last.
 pub data Period { first: Date, last: Date }
   where first <= last, "The last day can't be before the first."
+
+pub Period is Json
 
 pub fn Period.has(self, day: Date) -> Bool {
   claim result == not (day < @first or day > @last)

@@ -1,7 +1,9 @@
 import server/access_test { Customer }
 import server/scenarios { anonymous }
 import server/two_worlds
+import ./absences { going_away }
 import ./account { as_secretary }
+import ./directory { hire }
 import ./main { play }
 import ./people { invited }
 
@@ -31,6 +33,20 @@ test "only the secretary can tell what a member's email address is" with scenari
   })
 }
 
+test "a colleague can't tell what the note on an absence says" with scenarios {
+  set_time_limit(5m)
+  two_worlds.run(play, worlds => {
+    (hana, dawit) =
+      (hire("Hana", :manager, "Export").client, hire("Dawit", :director, "Board").client)
+    _ = worlds.secretly_either(
+      owner: hana,
+      outsiders: [dawit, anonymous()],
+      () => hana.post_call(going_away(1, 31, "In hospital")),
+      () => hana.post_call(going_away(1, 31, "")),
+    )
+  })
+}
+
 const needs_an_account = "/_calls/* except /_calls/account/sign_in /_calls/reset/* /_calls/sign_out"
 
 // This is called for each of two users, on one server.
@@ -40,6 +56,7 @@ fn set_up_users(name: Str) -> Customer {
   (leaver, leaver_id) = invited("left-{name}", :secretary)
   secretary.send(Server.people.set_disabled(leaver_id, true))
   secretary.send(Server.people.invite("new-{name}", "new-{name}@example.com"))
+  user.send(going_away(1, 3, "{name}'s dentist"))
   Customer {
     people: [user],
     staff: [copy secretary],

@@ -106,6 +106,8 @@ export mutation remove(_: Staff, edit db: State, edit tx: Tx, id: Text) {
 
 pub fn end_each(edit db: State, edit tx: Tx, is_ending: fn(Appointment) -> Bool) {
   for id in db.appointments.all().keys() {
+    invariant identical(db, old db) or db.history.size() > old db.history.size()
+
     if db.appointments.get(id) is some(appointment) and is_ending(appointment) {
       end(edit db, edit tx, id)
     }

@@ -1,7 +1,8 @@
 import calls { ExportCall }
-import test_tabs
-import server/scenarios
+import test_tabs { css }
+import server/scenarios { wait }
 import /share/days { date, march }
+import ./absences { going_away }
 import ./account { as_secretary }
 import ./directory { Employee, column_texts, hire, set_authority }
 import ./history { latest_change }
@@ -34,7 +35,7 @@ test "the secretary appoints a stand-in, and removes them" with test_tabs {
     expect tab.is_visible("Nobody can stand in for themselves.")
     tab.type("This person signs for them", "Hana (Manager, Export)")
     tab.click("Appoint")
-    expect tab.texts(test_tabs.css("tbody .name")) == ["Hana", "Almaz"]
+    expect tab.texts(css("tbody .name")) == ["Hana", "Almaz"]
     expect column_texts(tab, 3) == ["1 Mar 2027 onward"] and column_texts(tab, 4) == ["Not needed"]
     expect latest_change(almaz.client) == "Appointed Hana as stand-in for Almaz, 1 Mar 2027 onward"
 
@@ -86,5 +87,20 @@ test "an appointment ends if either person leaves, or the colleague loses their 
 
     expect secretary.send(Server.stand_ins.list()).is_empty()
     expect secretary.send(appointing(hana, almaz)) fails e and e.kind is :invalid
+  })
+}
+
+test "the list says what each appointment amounts to today" with test_tabs {
+  play(() => {
+    (almaz, hana) = director_and_manager()
+    as_secretary().send(appointing(hana, almaz, 2, 4))
+    almaz.client.send(going_away(3, 9))
+    hana.client.send(going_away(4, 4))
+    for status in ["Not started", "Not needed", "Standing in", "Both are away", "Ended"] {
+      tab = as_secretary().open_tab("/stand-ins")
+      expect column_texts(tab, 4) == [status]
+      tab.close()
+      wait(24h)
+    }
   })
 }

@@ -18,6 +18,12 @@ pub data Person { name: Name, has_left: Bool = false }
 
 pub data Entry { at: Moment, author_id: Text, text: Text }
 
+pub data AbsenceIndexes { person: store.Index<Text> }
+
+pub AbsenceIndexes is store.Indexes<Text, Absence> {
+  fn add_keys(edit self, _id: Text, absence: Absence) { @person.add(absence.person_id) }
+}
+
 pub type State {
   pub people: store.Table<Text, Person> = store.Table(),          // by account id
   pub authorities: store.Table<Text, Authority> = store.Table(),  // by their holder's id
@@ -25,7 +31,7 @@ pub type State {
   pub signing_rules: store.Table<Text, Rule> = store.Table(),
   pub appointments: store.Table<Text, Appointment> = store.Table(),
   pub history: store.Table<Text, Entry> = store.Table(),
-  pub absences: store.Table<Text, Absence> = store.Table(),
+  pub absences: store.Table<Text, Absence, store.InMemory, AbsenceIndexes> = store.Table(),
 
   // By absence id. Everyone may know when a colleague is away, but the reason may be their health.
   pub notes: store.Table<Text, Private<Note>> = store.Table(),

@@ -2,6 +2,7 @@
 import calls { CallError }
 import site
 import ./layout { Lobby }
+import ./absences_screen
 import ./account_screen
 import ./history_screen
 import ./people_screen

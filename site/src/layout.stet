@@ -38,6 +38,9 @@ pub view Shell(children: view()) in Layout {
     <header>
       <Brand/>
       <nav>
+        <a href="/absences" aria-current={current("absences")}>
+          <Icon name={icons.plane}/>"Absences"
+        </a>
         <a href="/rules" aria-current={current("rules")}><Icon name={icons.scale}/>"Rules"</a>
         <a href="/stand-ins" aria-current={current("stand-ins")}>
           <Icon name={icons.arrow_left_right}/>"Stand-ins"

@@ -16,7 +16,7 @@ view RulesScreen() at "/rules" in Shell {
     column("signers", "Signed by", sortable: false, cell_class: "wrap"),
     data_table.actions_column("Actions", width: 104),
   ].filter(it => @me.is_secretary or not it.is_actions)
-  live table = data_table.table(@book.rules, it => it.saved.id, @columns, is_paged: false)
+  live table = data_table.table(@book.rules, it => it.saved.id, @columns)
   var is_adding = false
 
   <Heading
@@ -48,6 +48,7 @@ view RulesScreen() at "/rules" in Shell {
       }
     }
   </data_table.Table>
+  if @table.page_count > 1 { <data_table.Footer table={@table}/> }
   if @is_adding { <NewRuleDialog on.close={@is_adding = false}/> }
 }
 

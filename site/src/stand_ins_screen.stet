@@ -73,6 +73,7 @@ view RemoveAppointment(row: StandInRow) {
 
 view AppointmentDialog(everyone: [Colleague], today: Date, on.close) {
   <FormDialog title="New stand-in" on.close={on.close()}>
+    // allow(unchecked-edit): It only suggests today's date.
     <form
       on.submit={
         await Server.stand_ins.appoint(form)

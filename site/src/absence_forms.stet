@@ -1,0 +1,53 @@
+// The forms that add an absence and change one.
+import editing { Draft }
+import ../../src/absences { Details, OwnAbsence }
+import ./layout { Field }
+import ./parts { FormButtons, FormDialog }
+
+pub view NewAbsenceDialog(on.close) {
+  var draft = Draft<Details>.blank()
+
+  <FormDialog title="New absence" on.close={on.close()}>
+    <form
+      edits={edit @draft}
+      key={1}
+      on.submit={
+        await Server.absences.add(form)
+        on.close()
+      }
+    >
+      <AbsenceFields absence={edit @draft}/>
+      <FormButtons on.cancel={on.close()}/>
+    </form>
+  </FormDialog>
+}
+
+pub view AbsenceEditor(absence: OwnAbsence, on.close) {
+  var draft = Draft.of(absence.details)
+
+  <FormDialog title="Change an absence" on.close={on.close()}>
+    <form
+      edits={edit @draft}
+      key={absence.id}
+      on.submit={
+        await Server.absences.update(absence.id, form)
+        on.close()
+      }
+    >
+      <AbsenceFields absence={edit @draft}/>
+      <FormButtons on.cancel={on.close()}/>
+    </form>
+  </FormDialog>
+}
+
+view AbsenceFields(edit absence: Draft<Details>) {
+  <div class="pair">
+    <Field label="First day away" type="date" value={edit @absence.period.first} required/>
+    <Field label="Last day away" type="date" value={edit @absence.period.last} required/>
+  </div>
+  <Field
+    label="Note (optional)"
+    value={edit @absence.note}
+    placeholder="Only you and the secretary can read this"
+  />
+}

@@ -1,0 +1,69 @@
+// A person's own absences.
+import calls { Edit, Seen }
+import server/backend { Tx, User }
+import server/private_rows { Private }
+import /share/days { Period }
+import ./access
+import ./planning/company { Absence }
+import ./state { State }
+
+pub type Note = state.Note
+pub data Details { period: Period, note: Note }
+pub data OwnAbsence { key id: Text, details: Details }
+
+// The earliest comes first.
+export query mine(user: User, db: State) -> List<OwnAbsence> {
+  own = access.own_absence_ids(db, user.id).map(id => shown(db, user, id))
+  own.sorted_by(absence => absence.details.period.first)
+}
+
+fn shown(db: State, user: User, id: Str) -> OwnAbsence {
+  period = access.own_absence(db, user.id, id).period
+  OwnAbsence { id, details: Details { period, note: access.note_on(db, user, id) } }
+}
+
+// allow(mass-assignment): A Period is just the two days that the person chooses.
+export mutation add(edit db: State, edit tx: Tx, details: Details) {
+  // This is most likely a slip in the month or the year, which would leave the real absence out.
+  if details.period.last < days.today_at(tx.now) {
+    fail calls.invalid("Those days have already passed.")
+  }
+
+  id = tx.new_id()
+  save(edit db, tx.user_id, id, details)
+}
+
+// allow(mass-assignment): A Period is just the two days that the person chooses.
+export mutation update(
+  user: User,
+  edit db: State,
+  edit tx: Tx,
+  id: Text,
+  change: Edit<Details>,
+) -> Details {
+  _ = access.own_absence(db, tx.user_id, id)
+  details = change.over(shown(db, user, id).details)
+  save(edit db, tx.user_id, id, details)
+  details
+}
+
+// allow(mass-assignment): What was seen is only compared.
+export mutation remove(user: User, edit db: State, edit tx: Tx, seen: Seen<OwnAbsence>) {
+  id = seen.value.id
+  _ = access.own_absence(db, tx.user_id, id)
+  seen.check_unchanged(shown(db, user, id))
+  db.absences.remove(id)
+  db.notes.remove(id)
+}
+
+fn save(edit db: State, person_id: Str, id: Str, details: Details) {
+  for other_id in access.own_absence_ids(db, person_id) {
+    other = access.own_absence(db, person_id, other_id).period
+    if other_id != id and other.overlaps(details.period) {
+      fail calls.invalid("You're already away {other.label()}. Change that absence instead.")
+    }
+  }
+
+  db.absences.put(id, Absence { person_id, period: details.period })
+  db.notes.put(id, Private(person_id, details.note))
+}

@@ -1,0 +1,91 @@
+import calls { ExportCall }
+import test_tabs { BrowserTab, css }
+import server/scenarios { TestClient, wait }
+import /share/days { in_march }
+import ./account { as_secretary, signed_in }
+import ./main { play }
+import ./people { invited }
+
+with scenarios
+
+pub fn going_away(first: Int, last: Int, note: Note = "") -> ExportCall<()> {
+  Server.absences.add(Details { period: in_march(first, last), note })
+}
+
+pub fn first_absence(client: TestClient) -> OwnAbsence {
+  copy client.send(Server.absences.mine())[0]
+}
+
+pub fn type_days(tab: BrowserTab, first: Str, last: Str) {
+  tab.type("First day away", first)
+  tab.type("Last day away", last)
+}
+
+test "a manager adds an absence, extends it and removes it" with test_tabs {
+  play(() => {
+    tab = invited("Hana").0.open_tab("/absences")
+    tab.click("Add an absence")
+    type_days(tab, "2027-03-10", "2027-03-10")
+    tab.type("Note (optional)", "Sidama")
+    tab.click("Save")
+    expect tab.is_visible("1 day · Sidama")
+
+    tab.click("Edit 10 Mar 2027")
+    tab.type("Last day away", "2027-04-02")
+    tab.click("Save")
+    expect tab.is_visible("24 days · Sidama")
+
+    for step in ["Remove 10 Mar – 2 Apr 2027", "Remove"] { tab.click(step) }
+    expect tab.is_visible("You have no absences coming up.")
+  })
+}
+
+test "days that are backward, past or already entered are explained" with test_tabs {
+  play(() => {
+    (hana, _) = invited("Hana")
+    hana.send(going_away(10, 12))
+    tab = hana.open_tab("/absences")
+    tab.click("Add an absence")
+    for (first, last, message) in [
+      ("2027-03-20", "2027-03-19", "The last day can't be before the first."),
+      ("2027-02-20", "2027-02-28", "Those days have already passed."),
+      ("2027-03-12", "2027-03-14", "You're already away 10–12 Mar 2027."),
+    ] {
+      type_days(tab, first, last)
+      tab.click("Save")
+      expect tab.has_text(css("dialog"), message)
+    }
+
+    expect hana.send(Server.absences.mine()).size == 1
+  })
+}
+
+test "an absence is past once its last day is over" with test_tabs {
+  play(() => {
+    (hana, _) = invited("Hana")
+    for day in [3, 1, 2] { hana.send(going_away(day, day)) }
+    wait(24h)
+    tab = signed_in("Hana").open_tab("/absences")
+    expect tab.texts(css(".ahead .period")) == ["2 Mar 2027", "3 Mar 2027"]
+    expect tab.texts(css(".past .period")) == ["1 Mar 2027"]
+    expect tab.texts(css(".ahead li:first-child .badge")) == ["Away now"]
+      and tab.count(css(".badge")) == 1
+  })
+}
+
+test "neither a colleague nor the secretary can change someone's absence" {
+  play(() => {
+    (hana, _) = invited("Hana")
+    hana.send(going_away(10, 12))
+    hers = first_absence(hana)
+    shorter = Edit.of(hers.details, Details { period: in_march(10, 10), note: "" })
+    for other in [invited("Dawit").0, as_secretary()] {
+      expect other.send(Server.absences.mine()).is_empty()
+      expect other.send(Server.absences.update(hers.id, shorter)) fails e and e.kind is :forbidden
+      expect other.send(Server.absences.remove(Seen.of(hers))) fails e
+        and e.message == "You can only change your own absences."
+    }
+
+    expect first_absence(hana) == hers
+  })
+}
