@@ -3,7 +3,10 @@
 /* The green of a coffee leaf, on warm paper. Red is kept for amounts that nobody could sign for. */
 @palette { color: #2f6b45; gray: warm }
 
-:root { --font-heading: "Iowan Old Style", Charter, Georgia, serif }
+:root {
+  --font-heading: "Iowan Old Style", Charter, Georgia, serif;
+  --gap-background: color-mix(in oklab, var(--destructive) 9%, var(--background));
+}
 
 /* The frame */
 .brand { font-family: var(--font-heading) }

@@ -8,6 +8,7 @@ import ./departments
 import ./directory
 import ./history
 import ./people
+import ./planner
 import ./reset
 import ./signing_rules
 import ./stand_ins
@@ -27,6 +28,7 @@ pub fn add(edit router: backend.Router) {
   directory.add_routes(edit router)
   history.add_routes(edit router)
   people.add_routes(edit router)
+  planner.add_routes(edit router)
   reset.add_routes(edit router)
   signing_rules.add_routes(edit router)
   stand_ins.add_routes(edit router)

@@ -6,6 +6,7 @@ import ./absences_screen
 import ./account_screen
 import ./history_screen
 import ./people_screen
+import ./planner_screen
 import ./reset_screens
 import ./rules_screen
 import ./stand_ins_screen

@@ -38,6 +38,7 @@ pub view Shell(children: view()) in Layout {
     <header>
       <Brand/>
       <nav>
+        <a href="/" aria-current={current("")}><Icon name={icons.signature}/>"Signers"</a>
         <a href="/absences" aria-current={current("absences")}>
           <Icon name={icons.plane}/>"Absences"
         </a>

@@ -1,0 +1,66 @@
+// The first screen: who can sign for an amount on a day. The question is kept in the address, so
+// that an answer can be sent to a colleague as a link.
+import time { Date }
+import ../../share/money { Amount }
+import ../../src/account
+import ../../src/planner
+import ./answer { AnswerSection }
+import ./day_overview { AwaySection, TiersSection }
+import ./layout { Heading, Shell }
+
+const groups_at_first = 12
+
+view PlannerScreen(
+  edit amount: Text = "",
+  edit day: Date? = none,
+  edit limit: Size = groups_at_first,
+) at "/" in Shell {
+  live me = await Server.account.me()
+  live plan = await Server.planner.plan(Amount.read(@amount), @day, @limit)
+  live is_unreadable = not @amount.is_blank() and Amount.read(@amount) is none
+
+  <Heading
+    title="Who can sign?"
+    summary="Enter a contract's amount and the day when it's to be signed."
+  />
+  <div class="card question">
+    <label>
+      "Amount in US dollars"
+      <input
+        value={edit @amount}
+        inputmode="decimal"
+        placeholder="0.00"
+        autocomplete="off"
+        aria-invalid={@is_unreadable}
+      />
+    </label>
+    <label>
+      "Signing date" <input type="date" value={@day else @me.today} on.change={@day = value}/>
+    </label>
+    if @is_unreadable {
+      <p class="danger" role="status">"Enter dollars and cents, such as 25,000.00."</p>
+    }
+  </div>
+  if @plan.day < @me.today {
+    <p class="alert warning">
+      "That day has passed. This goes by today's rules and people, so it isn't a record of who could sign then."
+    </p>
+  }
+  if @plan.answer is some(answer) {
+    <AnswerSection
+      answer={answer}
+      day={@plan.day}
+      on.move={@day = value}
+      on.more={@limit += 4 * groups_at_first}
+    />
+  }
+  <div class="columns">
+    <TiersSection
+      tiers={@plan.tiers}
+      day={@plan.day}
+      chosen={@plan.answer?.amount}
+      on.choose={@amount = "{value}"}
+    />
+    <AwaySection away={@plan.away} day={@plan.day}/>
+  </div>
+}
