@@ -5,6 +5,7 @@
 
 :root {
   --font-heading: "Iowan Old Style", Charter, Georgia, serif;
+  --gap-text: light-dark(#a3201a, #ff9d94);
   --gap-background: color-mix(in oklab, var(--destructive) 9%, var(--background));
 }
 
@@ -33,3 +34,7 @@
 .form-dialog h2 { margin-bottom: 1rem }
 .pair { display: grid; grid-template-columns: repeat(2, minmax(0, 1fr)); gap: .75rem; align-items: start }
 .standing-gaps strong { display: block }
+.shortfalls { display: grid; gap: .35rem; padding: 0; list-style: none }
+.shortfalls li { display: flex; flex-wrap: wrap; gap: .1rem 1rem; margin: 0; padding: .55rem .8rem; border-radius: var(--radius); background: var(--gap-background) }
+.shortfalls a { min-width: 8.5rem; color: inherit }
+.shortfalls strong { color: var(--gap-text) }

@@ -14,8 +14,8 @@ test "each route keeps users apart" with scenarios {
   access_test.run(play, set_up_users, [
     :shared("/_calls/reset/*"), :shared("/_calls/departments/list"),
     :shared("/_calls/directory/list"), :shared("/_calls/history/list"),
-    :shared("/_calls/planner/plan"), :shared("/_calls/stand_ins/list"),
-    :shared("/_calls/signing_rules/list"),
+    :shared("/_calls/calendar/month"), :shared("/_calls/planner/plan"),
+    :shared("/_calls/stand_ins/list"), :shared("/_calls/signing_rules/list"),
   ])
 }
 

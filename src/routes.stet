@@ -4,6 +4,7 @@ import server/http
 import ./absences
 import ./account
 import ./account_mail
+import ./calendar
 import ./departments
 import ./directory
 import ./history
@@ -24,6 +25,7 @@ pub fn config() -> http.Config {
 pub fn add(edit router: backend.Router) {
   absences.add_routes(edit router)
   account.add_routes(edit router)
+  calendar.add_routes(edit router)
   departments.add_routes(edit router)
   directory.add_routes(edit router)
   history.add_routes(edit router)

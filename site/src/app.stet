@@ -4,6 +4,7 @@ import site
 import ./layout { Lobby }
 import ./absences_screen
 import ./account_screen
+import ./calendar_screen
 import ./history_screen
 import ./people_screen
 import ./planner_screen

@@ -39,6 +39,9 @@ pub view Shell(children: view()) in Layout {
       <Brand/>
       <nav>
         <a href="/" aria-current={current("")}><Icon name={icons.signature}/>"Signers"</a>
+        <a href="/calendar" aria-current={current("calendar")}>
+          <Icon name={icons.calendar_days}/>"Calendar"
+        </a>
         <a href="/absences" aria-current={current("absences")}>
           <Icon name={icons.plane}/>"Absences"
         </a>

@@ -3,6 +3,7 @@ import avatar { Avatar }
 import icons { Icon }
 import widgets/dialog
 import ../../share/money { Band }
+import ../../src/planning/coverage { Shortfall }
 
 // Its children are the small print under the name.
 pub view Nameplate(name: Str, children: view()) {
@@ -53,4 +54,15 @@ pub view StandingGaps(gaps: [Band]) {
       for gap in gaps key gap.low() { <strong>{gap.label()}</strong> }
     </div>
   </div>
+}
+
+pub view ShortfallList(shortfalls: [Shortfall]) {
+  <ul class="shortfalls">
+    for i, shortfall in shortfalls key i {
+      <li>
+        <a href="/?day={shortfall.period.first}">{shortfall.period.label()}</a>
+        <strong>{shortfall.bands.map(band => band.label()).join("; ")}</strong>
+      </li>
+    }
+  </ul>
 }

@@ -1,0 +1,26 @@
+.month { display: grid; grid-template-columns: repeat(7, minmax(0, 1fr)); gap: .3rem; container-type: inline-size }
+.weekday { padding-inline: .5rem; font-size: .8rem; color: var(--muted-foreground) }
+
+.day { display: flex; flex-direction: column; gap: .25rem; min-height: 6.25rem; padding: .4rem .5rem; border: 1px solid var(--border); border-radius: var(--radius); color: inherit; text-decoration: none }
+.day:hover { border-color: var(--foreground) }
+.has-gap { background: var(--gap-background); border-color: color-mix(in oklab, var(--destructive) 45%, var(--border)) }
+
+.date { display: flex; justify-content: space-between; align-items: baseline; gap: .25rem }
+.date b { font-weight: 600 }
+[aria-current=date] b { padding-inline: .45rem; border-radius: 1rem; background: var(--primary); color: var(--primary-foreground) }
+
+.gap { font-size: .78rem; font-weight: 600; line-height: 1.2; color: var(--gap-text); overflow-wrap: anywhere }
+.gap + .gap { padding-top: .25rem; border-top: 1px dotted }
+.gap-mark { display: none; color: var(--gap-text) }
+.away { display: flex; flex-wrap: wrap; gap: 2px; margin-top: auto }
+.absentee { width: 1.45rem; height: 1.45rem; font-size: .6rem }
+
+/* A narrow day has no room for amounts, which are in the list under the calendar. */
+@container (max-width: 42rem) {
+  .weekday { padding: 0; text-align: center }
+  .day { align-items: center; min-height: 4.25rem; padding: .25rem .1rem }
+  .gap { display: none }
+  .gap-mark { display: block }
+  .away { justify-content: center }
+  .absentee { width: 1.1rem; height: 1.1rem; font-size: .48rem }
+}

@@ -1,0 +1,75 @@
+// The calendar of amounts that nobody could sign for.
+import avatar { Avatar }
+import icons { Icon }
+import time { Date, YearMonth }
+import ../../share/days
+import ../../src/account
+import ../../src/calendar { Day, Month }
+import ./layout { Heading, Shell }
+import ./parts { ShortfallList, StandingGaps }
+
+view CalendarScreen(month: YearMonth? = none) at "/calendar" in Shell {
+  live me = await Server.account.me()
+  live shown = await Server.calendar.month(month)
+
+  <Heading
+    title="{time.month_names[@shown.month.month - 1]} {@shown.month.year}"
+    summary="The amounts that nobody could sign for. Choose a day to see why."
+  >
+    <div class="row">
+      if @shown.month.plus_months(-1) is some(earlier) {
+        <a class="button icon" href="/calendar?month={earlier}" aria-label="Previous month">
+          <Icon name={icons.chevron_left}/>
+        </a>
+      }
+      <a class="button" href="/calendar">"This month"</a>
+      if @shown.month.plus_months(1) is some(later) {
+        <a class="button icon" href="/calendar?month={later}" aria-label="Next month">
+          <Icon name={icons.chevron_right}/>
+        </a>
+      }
+    </div>
+  </Heading>
+  <StandingGaps gaps={@shown.standing_gaps}/>
+  <MonthGrid month={@shown} today={@me.today}/>
+  <section>
+    <h2>"Gaps that absences leave"</h2>
+    if @shown.shortfalls.is_empty() { <p class="empty">"No absence leaves a gap this month."</p> }
+    <ShortfallList shortfalls={@shown.shortfalls}/>
+  </section>
+}
+
+view MonthGrid(month: Month, today: Date) {
+  <div class="month">
+    for name in ["Mon", "Tue", "Wed", "Thu", "Fri", "Sat", "Sun"] {
+      <span class="weekday" aria-hidden="true">{name}</span>
+    }
+    for day in month.days key day.date.day { <DayCell day={day} is_today={day.date == today}/> }
+  </div>
+}
+
+view DayCell(day: Day, is_today: Bool) {
+  <a
+    class="day"
+    class.has-gap={not day.gaps.is_empty()}
+    style.grid-column="{day.date.weekday()}"
+    href="/?day={day.date}"
+    aria-label={spoken(day)}
+    aria-current={if is_today { "date" }}
+  >
+    <span class="date"><b>"{day.date.day}"</b></span>
+    if not day.gaps.is_empty() { <Icon name={icons.ban} class="gap-mark"/> }
+    for gap in day.gaps key gap.low() { <span class="gap">{gap.label()}</span> }
+    <span class="away">
+      for i, name in day.away key i {
+        <Avatar name={name} class="absentee" data-tip="{name} is away"/>
+      }
+    </span>
+  </a>
+}
+
+fn spoken(day: Day) -> Text {
+  gaps = day.gaps.map(gap => ". Nobody can sign: {gap.label()}")
+  away = day.away.map(name => ". {name} is away")
+  "{days.label(day.date)}{gaps.join("")}{away.join("")}"
+}

@@ -1,0 +1,65 @@
+import test_tabs { css }
+import server/scenarios { becomes_true }
+import ./absences { going_away }
+import ./account { as_secretary }
+import ./directory { set_authority }
+import ./main { play }
+import ./planner { set_up_team }
+import ./stand_ins { appointing }
+
+with scenarios
+
+test "the calendar shows each day's gaps, and who is away" with test_tabs {
+  play(() => {
+    team = set_up_team()
+    team.almaz.client.send(going_away(10, 12))
+    team.dawit.client.send(going_away(12, 13))
+    tab = team.hana.client.open_tab("/calendar")
+    expect tab.texts(css(".has-gap b")) == ["10", "11", "12"]
+    expect tab.texts(css(".day .gap"))
+      == ["$50,000.01 and above", "$50,000.01 and above", "Any amount"]
+    expect tab.texts(css(".shortfalls a")) == ["10–11 Mar 2027", "12 Mar 2027"]
+    expect tab.texts(css(".shortfalls strong")) == ["$50,000.01 and above", "Any amount"]
+
+    twelfth = css(".day:nth-of-type(12)")
+    expect tab.attribute(twelfth, "aria-label")
+      == "12 Mar 2027. Nobody can sign: Any amount. Almaz is away. Dawit is away"
+    tab.click(twelfth)
+    expect tab.value("Signing date") == "2027-03-12"
+  })
+}
+
+test "an open calendar follows an absence, and then the stand-in who covers it" with test_tabs {
+  play(() => {
+    team = set_up_team()
+    tab = team.yonas.client.open_tab("/calendar")
+    team.almaz.client.send(going_away(1, 3))
+    expect becomes_true(15s, () => tab.texts(css(".has-gap b")) == ["1", "2", "3"])
+    expect tab.count(css(".standing-gaps")) == 0
+    as_secretary().send(appointing(team.hana, team.almaz, 2, 2))
+    expect becomes_true(15s, () => tab.texts(css(".has-gap b")) == ["1", "3"])
+  })
+}
+
+test "a gap that's there on every day is shown once, above the days" with test_tabs {
+  play(() => {
+    set_authority(as_secretary(), set_up_team().almaz.id, none)
+    tab = as_secretary().open_tab("/calendar")
+    expect tab.texts(css(".standing-gaps strong")) == ["$50,000.01 and above"]
+    expect tab.count(css(".has-gap")) == 0
+  })
+}
+
+test "each month has its own days, under their weekdays" with test_tabs {
+  play(() => {
+    tab = as_secretary().open_tab("/calendar")
+    expect tab.count(css(".day")) == 31 and tab.texts(css("[aria-current=date] b")) == ["1"]
+    tab.click("Next month")
+    expect tab.is_visible("April 2027") and tab.count(css(".day")) == 30
+    expect (tab.attribute(css(".day:first-of-type"), "style") else "").contains("grid-column: 4")
+    for step in ["This month", "Previous month"] { tab.click(step) }
+    expect tab.is_visible("February 2027") and tab.count(css(".day")) == 28
+    tab.visit("/calendar?month=9999-12")
+    expect tab.count(css(".day")) == 31 and not tab.is_visible("Next month")
+  })
+}
