@@ -38,3 +38,5 @@
 .shortfalls li { display: flex; flex-wrap: wrap; gap: .1rem 1rem; margin: 0; padding: .55rem .8rem; border-radius: var(--radius); background: var(--gap-background) }
 .shortfalls a { min-width: 8.5rem; color: inherit }
 .shortfalls strong { color: var(--gap-text) }
+.impact { display: grid; gap: .4rem; margin-top: .5rem; font-size: .9rem }
+.absences > li { align-items: start }

@@ -5,6 +5,7 @@ import server/private_rows { Private }
 import /share/days { Period }
 import ./access
 import ./planning/company { Absence }
+import ./planning/coverage { Shortfall }
 import ./state { State }
 
 pub type Note = state.Note
@@ -20,6 +21,19 @@ export query mine(user: User, db: State) -> List<OwnAbsence> {
 fn shown(db: State, user: User, id: Str) -> OwnAbsence {
   period = access.own_absence(db, user.id, id).period
   OwnAbsence { id, details: Details { period, note: access.note_on(db, user, id) } }
+}
+
+// The amounts that nobody could sign for just because the user is away. If `period` is in place of
+// one of their absences, `replacing` is that one's id.
+// allow(mass-assignment): Nothing is saved.
+export query impact(user: User, db: State, period: Period, replacing: Text?) -> List<Shortfall> {
+  var without = db.company()
+  if replacing is some(id) and db.absences.has(id) {
+    replaced = access.own_absence(db, user.id, id)
+    without.absences.retain(absence => absence != replaced)
+  }
+
+  coverage.shortfalls(without, [Absence { person_id: user.id, period }], period)
 }
 
 // allow(mass-assignment): A Period is just the two days that the person chooses.

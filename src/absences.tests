@@ -5,6 +5,7 @@ import /share/days { in_march }
 import ./account { as_secretary, signed_in }
 import ./main { play }
 import ./people { invited }
+import ./planner { set_up_team }
 
 with scenarios
 
@@ -87,5 +88,27 @@ test "neither a colleague nor the secretary can change someone's absence" {
     }
 
     expect first_absence(hana) == hers
+  })
+}
+
+test "before an absence is saved, it shows the gaps that it alone would leave" with test_tabs {
+  play(() => {
+    team = set_up_team()
+    team.almaz.client.send(going_away(10, 12))
+    tab = team.dawit.client.open_tab("/absences")
+    tab.click("Add an absence")
+    type_days(tab, "2027-03-11", "2027-03-15")
+
+    // The larger amounts were lost already, with Almaz.
+    lost: List<Text> = ["11–12 Mar 2027", "Up to $50,000.00"]
+    expect tab.texts(css("dialog .shortfalls li > *")) == lost
+    tab.click("Save")
+    expect tab.texts(css(".ahead .shortfalls li > *")) == lost
+
+    tab.click("Edit 11–15 Mar 2027")
+    tab.type("First day away", "2027-03-12")
+    expect tab.texts(css("dialog .shortfalls a")) == ["12 Mar 2027"]
+    tab.type("First day away", "2027-03-13")
+    expect tab.has_text(css("dialog"), "This leaves no new gaps.")
   })
 }

@@ -1,8 +1,9 @@
 // The forms that add an absence and change one.
 import editing { Draft }
+import ../../share/days { Period }
 import ../../src/absences { Details, OwnAbsence }
 import ./layout { Field }
-import ./parts { FormButtons, FormDialog }
+import ./parts { FormButtons, FormDialog, ShortfallList }
 
 pub view NewAbsenceDialog(on.close) {
   var draft = Draft<Details>.blank()
@@ -34,13 +35,13 @@ pub view AbsenceEditor(absence: OwnAbsence, on.close) {
         on.close()
       }
     >
-      <AbsenceFields absence={edit @draft}/>
+      <AbsenceFields absence={edit @draft} id={absence.id}/>
       <FormButtons on.cancel={on.close()}/>
     </form>
   </FormDialog>
 }
 
-view AbsenceFields(edit absence: Draft<Details>) {
+view AbsenceFields(edit absence: Draft<Details>, id: Text? = none) {
   <div class="pair">
     <Field label="First day away" type="date" value={edit @absence.period.first} required/>
     <Field label="Last day away" type="date" value={edit @absence.period.last} required/>
@@ -50,4 +51,21 @@ view AbsenceFields(edit absence: Draft<Details>) {
     value={edit @absence.note}
     placeholder="Only you and the secretary can read this"
   />
+  if @absence.period.value() is some(period) { <Impact period={period} replacing={id}/> }
+}
+
+// What being away would leave unsigned, so that it can be seen before the trip is booked.
+pub view Impact(period: Period, replacing: Text?) {
+  live impact = Server.absences.impact(period, replacing)
+
+  shortfalls = @impact else return
+
+  <div class="impact">
+    if shortfalls.is_empty() {
+      <p class="status success">"This leaves no new gaps."</p>
+    } else {
+      <p>"Without you, nobody could sign for these amounts. Ask the secretary about a stand-in."</p>
+      <ShortfallList shortfalls={shortfalls}/>
+    }
+  </div>
 }

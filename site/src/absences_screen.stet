@@ -4,7 +4,7 @@ import icons { Icon }
 import time { Date }
 import ../../src/absences { OwnAbsence }
 import ../../src/account
-import ./absence_forms { AbsenceEditor, NewAbsenceDialog }
+import ./absence_forms { AbsenceEditor, Impact, NewAbsenceDialog }
 import ./layout { Heading, Shell }
 import ./parts { EditButton, RemoveButton, confirm_removal }
 
@@ -53,6 +53,7 @@ view AbsenceRow(absence: OwnAbsence, today: Date) {
         {@period.day_count().with_noun("day", "days")}
         if not absence.details.note.is_blank() { " · {absence.details.note}" }
       </small>
+      if @period.last >= today { <Impact period={@period} replacing={absence.id}/> }
     </div>
     <div class="actions">
       <EditButton subject={@period.label()} on.click={@is_editing = true}/>
