@@ -54,6 +54,7 @@ test "each month has its own days, under their weekdays" with test_tabs {
   play(() => {
     tab = as_secretary().open_tab("/calendar")
     expect tab.count(css(".day")) == 31 and tab.texts(css("[aria-current=date] b")) == ["1"]
+    expect tab.texts(css("[aria-current=date] small")) == ["22 Yek"]
     tab.click("Next month")
     expect tab.is_visible("April 2027") and tab.count(css(".day")) == 30
     expect (tab.attribute(css(".day:first-of-type"), "style") else "").contains("grid-column: 4")

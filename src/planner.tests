@@ -53,6 +53,7 @@ test "a stand-in is named as one, and fills only one place" with test_tabs {
     for person in [team.almaz, team.yonas] { person.client.send(going_away(10, 12)) }
     tab = team.dawit.client.open_tab("/?amount=60000")
     tab.type("Signing date", "2027-03-12")
+    expect tab.is_visible("3 Megabit 2019 E.C.")
     expect names(tab) == "Hana Dawit"
     expect tab.texts(css(".groups small")) == ["For Almaz, as Director, Board", "Manager, Finance"]
     expect tab.texts(css(".away .name")) == ["Almaz", "Yonas"]

@@ -6,6 +6,7 @@
 .has-gap { background: var(--gap-background); border-color: color-mix(in oklab, var(--destructive) 45%, var(--border)) }
 
 .date { display: flex; justify-content: space-between; align-items: baseline; gap: .25rem }
+.date small { font-size: .7rem; color: var(--muted-foreground) }
 .date b { font-weight: 600 }
 [aria-current=date] b { padding-inline: .45rem; border-radius: 1rem; background: var(--primary); color: var(--primary-foreground) }
 
@@ -19,7 +20,7 @@
 @container (max-width: 42rem) {
   .weekday { padding: 0; text-align: center }
   .day { align-items: center; min-height: 4.25rem; padding: .25rem .1rem }
-  .gap { display: none }
+  .gap, .date small { display: none }
   .gap-mark { display: block }
   .away { justify-content: center }
   .absentee { width: 1.1rem; height: 1.1rem; font-size: .48rem }

@@ -3,6 +3,7 @@ import avatar { Avatar }
 import icons { Icon }
 import time { Date, YearMonth }
 import ../../share/days
+import ../../share/ethiopian
 import ../../src/account
 import ../../src/calendar { Day, Month }
 import ./layout { Heading, Shell }
@@ -57,7 +58,9 @@ view DayCell(day: Day, is_today: Bool) {
     aria-label={spoken(day)}
     aria-current={if is_today { "date" }}
   >
-    <span class="date"><b>"{day.date.day}"</b></span>
+    <span class="date">
+      <b>"{day.date.day}"</b><small>{ethiopian.from_gregorian(day.date).short_label()}</small>
+    </span>
     if not day.gaps.is_empty() { <Icon name={icons.ban} class="gap-mark"/> }
     for gap in day.gaps key gap.low() { <span class="gap">{gap.label()}</span> }
     <span class="away">

@@ -1,6 +1,7 @@
 // The first screen: who can sign for an amount on a day. The question is kept in the address, so
 // that an answer can be sent to a colleague as a link.
 import time { Date }
+import ../../share/ethiopian
 import ../../share/money { Amount }
 import ../../src/account
 import ../../src/planner
@@ -35,7 +36,14 @@ view PlannerScreen(
       />
     </label>
     <label>
-      "Signing date" <input type="date" value={@day else @me.today} on.change={@day = value}/>
+      "Signing date"
+      <input
+        type="date"
+        value={@day else @me.today}
+        on.change={@day = value}
+        aria-label="Signing date"
+      />
+      <small>{ethiopian.from_gregorian(@plan.day).label()}</small>
     </label>
     if @is_unreadable {
       <p class="danger" role="status">"Enter dollars and cents, such as 25,000.00."</p>
