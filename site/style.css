@@ -28,15 +28,23 @@
 .nameplate { display: flex; align-items: center; gap: .65rem; min-width: 0 }
 .nameplate > div { display: grid; min-width: 0; line-height: 1.3; overflow-wrap: anywhere }
 .nameplate .name { font-weight: 550 }
-.nameplate small { color: var(--muted-foreground); font-weight: 400 }
+.nameplate small { white-space: normal; color: var(--muted-foreground); font-weight: 400 }
 .actions { display: flex; gap: .15rem }
 .form-dialog { width: 34rem; text-align: start; white-space: normal; font-weight: 400 }
 .form-dialog h2 { margin-bottom: 1rem }
 .pair { display: grid; grid-template-columns: repeat(2, minmax(0, 1fr)); gap: .75rem; align-items: start }
-.standing-gaps strong { display: block }
+.standing-gaps p { margin: 0 }
+.standing-gaps strong { margin: 0; display: block }
 .shortfalls { display: grid; gap: .35rem; padding: 0; list-style: none }
 .shortfalls li { display: flex; flex-wrap: wrap; gap: .1rem 1rem; margin: 0; padding: .55rem .8rem; border-radius: var(--radius); background: var(--gap-background) }
 .shortfalls a { min-width: 8.5rem; color: inherit }
 .shortfalls strong { color: var(--gap-text) }
 .impact { display: grid; gap: .4rem; margin-top: .5rem; font-size: .9rem }
+
+/* Absences, departments and the account */
 .absences > li { align-items: start }
+.absences > li > :first-child { flex: 1; max-width: none }
+.absences small { white-space: normal }
+.departments :is(.list, form.row), .password-form { max-width: 30rem }
+.departments li { align-items: center; padding-block: .35rem }
+.departments .actions { margin-inline-start: auto }

@@ -57,7 +57,7 @@ test "each month has its own days, under their weekdays" with test_tabs {
     expect tab.texts(css("[aria-current=date] small")) == ["22 Yek"]
     tab.click("Next month")
     expect tab.is_visible("April 2027") and tab.count(css(".day")) == 30
-    expect (tab.attribute(css(".day:first-of-type"), "style") else "").contains("grid-column: 4")
+    expect tab.count(css(".month .blank")) == 3  // It begins on a Thursday.
     for step in ["This month", "Previous month"] { tab.click(step) }
     expect tab.is_visible("February 2027") and tab.count(css(".day")) == 28
     tab.visit("/calendar?month=9999-12")

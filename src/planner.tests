@@ -70,7 +70,7 @@ test "when nobody can sign, it says what's needed and offers the next day" with 
     expect tab.texts(css(".tiers .badge")) == ["2 signatures", "Nobody can sign"]
     tab.click(css(".tiers .gap"))
     expect verdict(tab) == "Nobody can sign for $50,000.01 on 10 Mar 2027"
-    expect tab.is_visible("It takes: One director and one manager.")
+    expect tab.is_visible("It takes one director and one manager.")
     tab.click("Next possible on 13 Mar 2027")
     expect verdict(tab) == "2 signatures will do for $50,000.01 on 13 Mar 2027"
     expect tab.value("Signing date") == "2027-03-13" and tab.is_visible("Everyone is in.")

@@ -1,14 +1,16 @@
 // A user's own account.
 import ../../src/account
-import ./layout { Field, Shell }
+import ./layout { Field, Heading, Shell }
 
 view AccountScreen() at "/account" in Shell {
   var is_changed = false
 
-  <title>"Your account"</title>
-  <h1>"Your account"</h1>
+  <Heading
+    title="Your account"
+    summary="To change your name or your authority, ask the secretary."
+  />
   <form
-    class="card"
+    class="card password-form"
     on.submit={
       @is_changed = false
       await Server.account.change_password(form)

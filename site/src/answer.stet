@@ -36,10 +36,12 @@ view Reason(answer: Answer, on.move: Date) {
     return
   }
 
-  <p>"It takes: {answer.rules.join(", or ")}."</p>
+  choices = answer.rules.map(rule => "{rule[..1].lower_ascii()}{rule[1..]}")
+
+  <p>"It takes {choices.join(", or else ")}."</p>
   if answer.next_chance is some(chance) {
     <div>
-      <button on.click={on.move(chance)}>
+      <button class="primary" on.click={on.move(chance)}>
         "Next possible on {days.label(chance)}"<Icon name={icons.arrow_right}/>
       </button>
     </div>

@@ -1,4 +1,5 @@
-.month { display: grid; grid-template-columns: repeat(7, minmax(0, 1fr)); gap: .3rem; container-type: inline-size }
+.month { display: grid; grid-template-columns: repeat(7, minmax(0, 1fr)); gap: .3rem }
+.legend { font-size: .85rem }
 .weekday { padding-inline: .5rem; font-size: .8rem; color: var(--muted-foreground) }
 
 .day { display: flex; flex-direction: column; gap: .25rem; min-height: 6.25rem; padding: .4rem .5rem; border: 1px solid var(--border); border-radius: var(--radius); color: inherit; text-decoration: none }
@@ -17,7 +18,7 @@
 .absentee { width: 1.45rem; height: 1.45rem; font-size: .6rem }
 
 /* A narrow day has no room for amounts, which are in the list under the calendar. */
-@container (max-width: 42rem) {
+@media (max-width: 66rem) {
   .weekday { padding: 0; text-align: center }
   .day { align-items: center; min-height: 4.25rem; padding: .25rem .1rem }
   .gap, .date small { display: none }

@@ -33,6 +33,7 @@ view CalendarScreen(month: YearMonth? = none) at "/calendar" in Shell {
   </Heading>
   <StandingGaps gaps={@shown.standing_gaps}/>
   <MonthGrid month={@shown} today={@me.today}/>
+  <p class="muted legend">"Red days have a gap. The initials are the people who are away."</p>
   <section>
     <h2>"Gaps that absences leave"</h2>
     if @shown.shortfalls.is_empty() { <p class="empty">"No absence leaves a gap this month."</p> }
@@ -45,6 +46,7 @@ view MonthGrid(month: Month, today: Date) {
     for name in ["Mon", "Tue", "Wed", "Thu", "Fri", "Sat", "Sun"] {
       <span class="weekday" aria-hidden="true">{name}</span>
     }
+    for _ in 1..month.month.first_day().weekday() { <span class="blank"></span> }
     for day in month.days key day.date.day { <DayCell day={day} is_today={day.date == today}/> }
   </div>
 }
@@ -53,7 +55,6 @@ view DayCell(day: Day, is_today: Bool) {
   <a
     class="day"
     class.has-gap={not day.gaps.is_empty()}
-    style.grid-column="{day.date.weekday()}"
     href="/?day={day.date}"
     aria-label={spoken(day)}
     aria-current={if is_today { "date" }}

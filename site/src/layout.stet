@@ -9,7 +9,7 @@ import ../../src/account
 import ./sign_in { SignInAgain }
 
 // Goes around every screen.
-view Layout(children: view()) {
+pub view Layout(children: view()) {
   <title>"Who Can Sign Together"</title>
   if Server.session_ended { <SignInAgain/> }
 
@@ -21,7 +21,9 @@ view Layout(children: view()) {
 }
 
 // Goes around the screens that a visitor can see.
-pub view Lobby(children: view()) in Layout {
+pub view Lobby(children: view()) in Layout { <LobbyFrame>children()</LobbyFrame> }
+
+pub view LobbyFrame(children: view()) {
   <main class="flow narrow lobby">
     <Brand/>
     children()
