@@ -32,3 +32,10 @@ export query month(_: User, db: State, now: Now, chosen: YearMonth?) -> Month {
   standing_gaps = coverage.gaps_on(company.with_nobody_away(), period.first)
   Month { month: shown, standing_gaps, shortfalls, days: each_day }
 }
+
+// The gaps that absences leave in the next three months.
+export query ahead(_: User, db: State, now: Now) -> List<Shortfall> {
+  (company, today) = (db.company(), days.today_at(now))
+  period = Period { first: today, last: today.plus_months(3) else today }
+  coverage.shortfalls(company.with_nobody_away(), company.absences, period)
+}

@@ -1,6 +1,7 @@
 import test_tabs { css }
 import server/scenarios { becomes_true }
-import ./absences { going_away }
+import /share/days { date }
+import ./absences { Details, going_away }
 import ./account { as_secretary }
 import ./directory { set_authority }
 import ./main { play }
@@ -62,5 +63,17 @@ test "each month has its own days, under their weekdays" with test_tabs {
     expect tab.is_visible("February 2027") and tab.count(css(".day")) == 28
     tab.visit("/calendar?month=9999-12")
     expect tab.count(css(".day")) == 31 and not tab.is_visible("Next month")
+  })
+}
+
+test "the first screen says how to begin, and later warns of the gaps ahead" with test_tabs {
+  play(() => {
+    tab = as_secretary().open_tab("/")
+    expect tab.is_visible("There are no signing rules yet")
+    period = Period { first: date("2027-02-20"), last: date("2027-07-01") }
+    set_up_team().almaz.client.send(Server.absences.add(Details { period, note: "" }))
+    tab.reload()
+    expect not tab.is_visible("There are no signing rules yet")
+    expect tab.texts(css(".shortfalls li > *")) == ["1 Mar – 1 Jun 2027", "$50,000.01 and above"]
   })
 }

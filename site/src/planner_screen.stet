@@ -4,10 +4,13 @@ import time { Date }
 import ../../share/ethiopian
 import ../../share/money { Amount }
 import ../../src/account
+import ../../src/calendar
 import ../../src/planner
 import ./answer { AnswerSection }
 import ./day_overview { AwaySection, TiersSection }
+import ./getting_started { GettingStarted }
 import ./layout { Heading, Shell }
+import ./parts { ShortfallList }
 
 const groups_at_first = 12
 
@@ -18,12 +21,16 @@ view PlannerScreen(
 ) at "/" in Shell {
   live me = await Server.account.me()
   live plan = await Server.planner.plan(Amount.read(@amount), @day, @limit)
+  live ahead = await Server.calendar.ahead()
   live is_unreadable = not @amount.is_blank() and Amount.read(@amount) is none
 
   <Heading
     title="Who can sign?"
     summary="Enter a contract's amount and the day when it's to be signed."
   />
+  if not @plan.tiers.any(tier => tier.has_rule) {
+    <GettingStarted is_secretary={@me.is_secretary}/>
+  }
   <div class="card question">
     <label>
       "Amount in US dollars"
@@ -71,4 +78,10 @@ view PlannerScreen(
     />
     <AwaySection away={@plan.away} day={@plan.day}/>
   </div>
+  if not @ahead.is_empty() {
+    <section>
+      <h2>"Gaps that absences leave in the next three months"</h2>
+      <ShortfallList shortfalls={@ahead}/>
+    </section>
+  }
 }
