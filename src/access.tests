@@ -1,11 +1,14 @@
+import calls { Seen }
 import server/access_test { Customer }
 import server/scenarios { anonymous }
 import server/two_worlds
-import ./absences { going_away }
+import /share/days { march }
+import ./absences { first_absence, going_away }
 import ./account { as_secretary }
 import ./directory { hire }
 import ./main { play }
 import ./people { invited }
+import ./calendar
 
 // This finds each export by itself, and fails if a user can see or change what's another's, or use
 // what's only for the secretary.
@@ -14,8 +17,9 @@ test "each route keeps users apart" with scenarios {
   access_test.run(play, set_up_users, [
     :shared("/_calls/reset/*"), :shared("/_calls/departments/list"),
     :shared("/_calls/directory/list"), :shared("/_calls/history/list"),
-    :shared("/_calls/calendar/month"), :shared("/_calls/planner/plan"),
-    :shared("/_calls/stand_ins/list"), :shared("/_calls/signing_rules/list"),
+    :shared("/_calls/calendar/ahead"), :shared("/_calls/calendar/month"),
+    :shared("/_calls/planner/plan"), :shared("/_calls/stand_ins/list"),
+    :shared("/_calls/signing_rules/list"),
   ])
 }
 
@@ -57,7 +61,12 @@ fn set_up_users(name: Str) -> Customer {
   (leaver, leaver_id) = invited("left-{name}", :secretary)
   secretary.send(Server.people.set_disabled(leaver_id, true))
   secretary.send(Server.people.invite("new-{name}", "new-{name}@example.com"))
+
+  // The test copies these requests. The first absence is removed so that its copy won't overlap it.
+  user.send(going_away(20, 21))
+  user.send(Server.absences.remove(Seen.of(first_absence(user))))
   user.send(going_away(1, 3, "{name}'s dentist"))
+  _ = user.send(Server.calendar.month(march(1).year_month()))
   Customer {
     people: [user],
     staff: [copy secretary],

@@ -77,3 +77,20 @@ test "someone who leaves loses their authority, and doesn't get it back by retur
     set_authority(secretary, hana.id, authority)
   })
 }
+
+test "withdrawing an invitation takes away the authority that went with it" with test_tabs {
+  play(() => {
+    (secretary, hana) = (as_secretary(), hire("Hana", :manager, "Export"))
+    secretary.send(Server.people.invite("Biruk", "biruk@example.com"))
+    biruk_id = copy secretary.send(Server.directory.list())[0].id
+    set_authority(secretary, biruk_id, details_of(secretary, hana.id).authority)
+
+    tab = secretary.open_tab("/people")
+    expect tab.is_visible("biruk@example.com · Invited")
+    for step in ["Biruk's account", "Send the invitation again"] { tab.click(step) }
+    expect tab.screen().contains("A new link is on its way.")
+    for step in ["Biruk's account", "Withdraw the invitation", "Withdraw"] { tab.click(step) }
+    expect tab.texts(css("tbody .name")) == ["Company secretary", "Hana"]
+    expect latest_change(secretary) == "Took away Biruk's authority as Manager, Export"
+  })
+}
