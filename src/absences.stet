@@ -44,7 +44,9 @@ export mutation add(edit db: State, edit tx: Tx, details: Details) {
   }
 
   id = tx.new_id()
-  save(edit db, tx.user_id, id, details)
+  check_no_overlap(db, tx.user_id, id, details.period)
+  db.absences.insert(id, Absence { person_id: tx.user_id, period: details.period })
+  db.notes.insert(id, Private(tx.user_id, details.note))
 }
 
 // allow(mass-assignment): A Period is just the two days that the person chooses.
@@ -55,9 +57,11 @@ export mutation update(
   id: Text,
   change: Edit<Details>,
 ) -> Details {
-  _ = access.own_absence(db, tx.user_id, id)
+  saved = access.own_absence(db, tx.user_id, id)
   details = change.over(shown(db, user, id).details)
-  save(edit db, tx.user_id, id, details)
+  check_no_overlap(db, tx.user_id, id, details.period)
+  db.absences.put(id, Absence { ..saved, period: details.period })
+  db.notes.put(id, Private(tx.user_id, details.note))
   details
 }
 
@@ -70,14 +74,11 @@ export mutation remove(user: User, edit db: State, edit tx: Tx, seen: Seen<OwnAb
   db.notes.remove(id)
 }
 
-fn save(edit db: State, person_id: Str, id: Str, details: Details) {
+fn check_no_overlap(db: State, person_id: Str, id: Str, period: Period) {
   for other_id in access.own_absence_ids(db, person_id) {
     other = access.own_absence(db, person_id, other_id).period
-    if other_id != id and other.overlaps(details.period) {
+    if other_id != id and other.overlaps(period) {
       fail calls.invalid("You're already away {other.label()}. Change that absence instead.")
     }
   }
-
-  db.absences.put(id, Absence { person_id, period: details.period })
-  db.notes.put(id, Private(person_id, details.note))
 }
