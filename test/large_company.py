@@ -1,0 +1,94 @@
+#!/usr/bin/env python3
+"""Asks the built server its heaviest questions, for a company far larger than the exporter."""
+import datetime
+import http.cookiejar
+import json
+import math
+import os
+import subprocess
+import time
+import urllib.error
+import urllib.request
+import uuid
+
+MANAGERS = 40
+ABSENCES = 1000
+URL = os.environ["URL"]
+browser = urllib.request.build_opener(urllib.request.HTTPCookieProcessor(http.cookiejar.CookieJar()))
+
+
+def call(export, **arguments):
+    headers = {"content-type": "application/json", "origin": URL, "idempotency-key": str(uuid.uuid4())}
+    request = urllib.request.Request(f"{URL}/_calls/{export}", json.dumps(arguments).encode(), headers)
+    try:
+        return json.loads(browser.open(request, timeout=30).read() or "null")
+    except urllib.error.HTTPError as refusal:
+        raise SystemExit(f"{export} was refused: {refusal.code} {refusal.read()}")
+
+
+def timed_call(export, **arguments):
+    start = time.monotonic()
+    result = call(export, **arguments)
+    print(f"{export} took {time.monotonic() - start:.3f} s")
+    return result
+
+
+def wait_for_server():
+    for _ in range(200):
+        try:
+            return browser.open(f"{URL}/healthz")
+        except OSError:
+            time.sleep(0.1)
+    raise SystemExit("the server didn't start")
+
+
+def set_up_company():
+    """The secretary is the only director, and is away on every other day from 2100 on."""
+    call("account/sign_in", email="secretary@example.com", password="a-long-password")
+    departments = [call("departments/add", name=name) for name in ["Export", "Finance"]]
+    for number in range(MANAGERS):
+        call("people/invite", name=f"Manager {number}", email=f"manager{number}@example.com")
+
+    for number, person in enumerate(call("directory/list")):
+        was = person["details"]
+        office = "manager" if was["name"].startswith("Manager") else "director"
+        authority = {"office": office, "department_id": departments[number % 2]}
+        call("directory/update", id=person["id"], change={"was": was, "now": {**was, "authority": authority}})
+
+    three_managers = [{"office": "manager"}] * 3
+    for rule in [
+        {"band": {"from": "0.01", "to": "100"}, "places": three_managers},
+        {"band": {"from": "100.01"}, "places": [{"office": "director"}]},
+        # With two departments this can't be met, which takes the longest to find out.
+        {"band": {"from": "100.01"}, "places": three_managers, "different_departments": True},
+    ]:
+        call("signing_rules/add", rule=rule)
+
+    for number in range(ABSENCES):
+        day = str(datetime.date(2100, 1, 1) + datetime.timedelta(days=2 * number))
+        call("absences/add", details={"period": {"first": day, "last": day}, "note": ""})
+
+
+def ask_questions():
+    plan = timed_call("planner/plan", amount="100", day="2100-01-01", limit=12)
+    assert plan["answer"]["by_size"][0]["count"] == math.comb(MANAGERS, 3)
+
+    plan = timed_call("planner/plan", amount="100.01", day="2100-01-01", limit=12)
+    assert plan["answer"]["next_chance"] == "2100-01-02"
+
+    assert len(timed_call("calendar/month", chosen="2100-01")["shortfalls"]) == 16
+
+    always = {"first": "0000-01-01", "last": "9999-12-31"}
+    assert len(timed_call("absences/impact", period=always)) == ABSENCES + 1
+
+
+settings = {"ADMIN_EMAIL": "secretary@example.com", "ADMIN_PASSWORD": "a-long-password", "SMTP": "log"}
+with open("server.log", "w") as log:
+    server = subprocess.Popen([os.environ["PROGRAM"]], env={**os.environ, **settings}, stdout=log, stderr=log)
+    try:
+        wait_for_server()
+        set_up_company()
+        ask_questions()
+    finally:
+        server.terminate()
+        server.wait()
