@@ -48,6 +48,11 @@ pub fn smallest(company: Company, cents: Cents, day: Date) -> List<Group> {
 
   claim result.is_empty() != can_sign(company, cents, day)
 
+  // `is_valid` shares its test of departments with the search, so this says it apart from that.
+  claim every group in result {
+    if group.rule.different_departments { has_no_department_twice(group.signers) }
+  }
+
   // Whatever the rules say, no person and no authority counts twice, and nobody signs while away.
   claim every group in result { has_nobody_twice(group.signers) }
   claim every group in result {
@@ -65,6 +70,14 @@ spec fn has_nobody_twice(signers: [Signer]) -> Bool {
   every i in 0..signers.size {
     every j in 0..i {
       signers[i].person_id != signers[j].person_id and signers[i].holder.id != signers[j].holder.id
+    }
+  }
+}
+
+spec fn has_no_department_twice(signers: [Signer]) -> Bool {
+  every i in 0..signers.size {
+    every j in 0..i {
+      signers[i].holder.authority.department_id != signers[j].holder.authority.department_id
     }
   }
 }
