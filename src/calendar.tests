@@ -7,6 +7,7 @@ import ./directory { set_authority }
 import ./main { play }
 import ./planner { set_up_team }
 import ./stand_ins { appointing }
+import ./people
 
 with scenarios
 
@@ -75,5 +76,19 @@ test "the first screen says how to begin, and later warns of the gaps ahead" wit
     tab.reload()
     expect not tab.is_visible("There are no signing rules yet")
     expect tab.texts(css(".shortfalls li > *")) == ["1 Mar – 1 Jun 2027", "$50,000.01 and above"]
+  })
+}
+
+test "someone who has left isn't shown as away, and someone with no authority needs no stand-in"
+    with test_tabs {
+  play(() => {
+    (hana, secretary) = (set_up_team().hana, as_secretary())
+    for client in [copy hana.client, copy secretary] { client.send(going_away(1, 1)) }
+    secretary.send(Server.people.set_disabled(hana.id, true))
+    tab = secretary.open_tab("/calendar")
+    expect tab.texts(css(".absentee")).size == 1
+    tab.click("1 Mar 2027. Company secretary is away")
+    expect tab.texts(css(".away .name")) == ["Company secretary"]
+      and tab.count(css(".away .badge")) == 0
   })
 }

@@ -94,3 +94,14 @@ test "withdrawing an invitation takes away the authority that went with it" with
     expect latest_change(secretary) == "Took away Biruk's authority as Manager, Export"
   })
 }
+
+test "the secretary corrects a name, which the history notes" with test_tabs {
+  play(() => {
+    tab = as_secretary().open_tab("/people")
+    tab.click("Edit Company secretary")
+    tab.type("Full name", "ሰላም ታደሰ")
+    tab.click("Save")
+    expect tab.texts(css("tbody .name")) == ["ሰላም ታደሰ"]
+    expect latest_change(as_secretary()) == "Renamed Company secretary to ሰላም ታደሰ"
+  })
+}

@@ -2,6 +2,7 @@ import test_tabs { css }
 import server/scenarios { TestClient }
 import /share/money { band }
 import /share/policy { Place }
+import ./absences { going_away }
 import ./account { as_secretary }
 import ./directory { column_texts, hire }
 import ./history { latest_change }
@@ -32,7 +33,8 @@ test "the secretary records a rule, and is told while too few people could meet 
     expect column_texts(tab, 1) == ["Up to $50,000.00"]
     expect tab.is_visible("Too few people have this authority")
 
-    _ = hire("Dawit", :manager, "Finance")
+    // The warnings are about a day with everyone in, so his absence makes no difference.
+    hire("Dawit", :manager, "Finance").client.send(going_away(1, 1))
     tab.reload()
     expect column_texts(tab, 2) == ["Two managers from different departments"]
     expect tab.texts(css(".standing-gaps strong")) == ["$50,000.01 and above"]

@@ -173,3 +173,10 @@ test "the groups are just the sets of people who can sign and can't spare anyone
     expect found.map(it => it.size) == expected.map(it => it.size).sorted()
   }
 }
+
+test "someone who could sign either way is listed as signing for themselves" {
+  var company = exporter(usual_rules())
+  appoint(edit company, "yonas", "hana")
+  send_away(edit company, "hana")
+  expect listed(company, "100") == ["almaz", "dawit + yonas"]
+}
