@@ -73,6 +73,7 @@ test "someone who leaves loses their authority, and doesn't get it back by retur
     expect set_authority(secretary, hana.id, authority) fails e
       and e.message == "That person no longer works here."
     secretary.send(Server.people.set_disabled(hana.id, false))
+    expect latest_change(secretary) == "Let Hana back in"
     expect details_of(secretary, hana.id).authority is none
     set_authority(secretary, hana.id, authority)
   })

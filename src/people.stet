@@ -103,4 +103,7 @@ export mutation set_disabled(
   }
 
   _ = db.people.update(id, person => { person.has_left = is_disabled })
+  name = db.name_of(id)
+  change = if is_disabled { "Marked {name} as having left" } else { "Let {name} back in" }
+  history.record(edit db, edit tx, change)
 }
