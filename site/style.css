@@ -29,7 +29,7 @@
 .nameplate > div { display: grid; min-width: 0; line-height: 1.3; overflow-wrap: anywhere }
 .nameplate .name { font-weight: 550 }
 .nameplate small { white-space: normal; color: var(--muted-foreground); font-weight: 400 }
-.actions { display: flex; gap: .15rem }
+.actions { flex: none; display: flex; gap: .15rem }
 .form-dialog { width: 34rem; text-align: start; white-space: normal; font-weight: 400 }
 .form-dialog h2 { margin-bottom: 1rem }
 .pair { display: grid; grid-template-columns: repeat(2, minmax(0, 1fr)); gap: .75rem; align-items: start }
@@ -42,9 +42,11 @@
 .impact { display: grid; gap: .4rem; margin-top: .5rem; font-size: .9rem }
 
 /* Absences, departments and the account */
-.absences > li { align-items: start }
-.absences > li > :first-child { flex: 1; max-width: none }
-.absences small { white-space: normal }
+.absences { display: grid; gap: .75rem; padding: 0; list-style: none }
+.absences > li { display: flex; align-items: start; gap: .5rem; margin: 0 }
+.absences .period { font-size: 1.1rem }
+.absences > li > :first-child { flex: 1; min-width: 0 }
+.absences .about { color: var(--muted-foreground); overflow-wrap: anywhere }
 .departments :is(.list, form.row), .password-form { max-width: 30rem }
 .departments li { align-items: center; padding-block: .35rem }
 .departments .actions { margin-inline-start: auto }

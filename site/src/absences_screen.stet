@@ -23,14 +23,14 @@ view AbsencesScreen() at "/absences" in Shell {
   if @ahead.is_empty() {
     <p class="empty">"You have no absences coming up."</p>
   } else {
-    <ul class="list absences ahead">
+    <ul class="absences ahead">
       for absence in @ahead { <AbsenceRow absence={absence} today={@me.today}/> }
     </ul>
   }
   if not @past.is_empty() {
     <section>
       <h2>"Past absences"</h2>
-      <ul class="list absences past">
+      <ul class="absences past">
         for absence in @past { <AbsenceRow absence={absence} today={@me.today}/> }
       </ul>
     </section>
@@ -43,7 +43,7 @@ view AbsenceRow(absence: OwnAbsence, today: Date) {
   live decision = calls.deciding_on(absence)
   var is_editing = false
 
-  <li>
+  <li class="card">
     <div>
       <div class="row">
         <strong class="period">{@period.label()}</strong>
