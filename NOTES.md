@@ -35,3 +35,15 @@ The brief leaves these open. Each says what the app does until the owner decides
 - Rules whose bands overlap are alternatives. A rule doesn't apply below its band, and nobody can sign for an amount that no rule covers.
 - An absence is whole days, and includes its first and last. Weekends and holidays are like any other day.
 - "Today" is the date in Addis Ababa.
+- An amount is from $0.01 to $999,999,999,999.99. One with a fraction of a cent, or a comma out of place, is refused and never rounded.
+- An answer for a past day goes by today's rules and people, and says so.
+- A set of people who could sign in several ways is listed once, in the way with the fewest stand-ins.
+- A gap that's there even with everyone in is shown once, above the calendar, and not on each day.
+- My absences can't overlap. A new one may have begun already, but can't be over. I can correct or remove a past one.
+- An absence that leaves a gap is allowed, with a warning.
+- Each signer has one office and one department. A department can't be removed while a signer or a rule has it.
+- Anyone with an account can be a stand-in, even with no authority of their own. They carry whatever authority their colleague has at the time.
+- An appointment isn't edited, but removed and made again. It's removed if either person leaves, or the colleague loses their authority.
+- Someone who has been invited counts as a signer as soon as they're given authority, even before they've chosen a password.
+- Someone who left and is let back in has no authority until it's given again.
+- The secretary can give themselves authority, which the history shows. Only the secretary changes names.
