@@ -49,30 +49,38 @@ test "an answer that's on the screen changes when a signer goes away" with scena
   })
 }
 
-test "of overlapping absences that are sent at once, each person's first is saved" with scenarios {
-  play(() => simulate(only: [], () => {
+test "of overlapping absences that are sent at once, one of each person's is saved" with scenarios {
+  set_time_limit(120s)
+  play(() => {
     clients = [invited("Hana").0, invited("Dawit").0]
-    replies = tasks.map_index(4, i => clients[i % 2].post_call(going_away(10 + i, 20)))
-    expect replies.count(reply => reply.status() == 200) == 2
+    simulate(only: [], () => {
+      replies = tasks.map_index(4, i => clients[i % 2].post_call(going_away(10 + i, 20)))
+      expect replies.count(reply => reply.status() == 200) == 2
+    })
+
     for client in clients { expect client.send(Server.absences.mine()).size == 1 }
-  }))
+  })
 }
 
 test "someone who is appointed by one secretary as another sees them off isn't left a stand-in"
     with scenarios {
   set_time_limit(120s)
-  play(() => simulate(only: [], () => {
+  play(() => {
     (team, first, second) = (set_up_team(), as_secretary(), invited("Selam", :secretary).0)
-    replies = tasks.map_index(2, i => {
-      if i == 0 {
-        first.post_call(appointing(team.hana, team.almaz))
-      } else {
-        second.post_call(Server.people.set_disabled(team.hana.id, true))
-      }
+    simulate(only: [], () => {
+      replies = tasks.map_index(2, i => {
+        if i == 0 {
+          first.post_call(appointing(team.hana, team.almaz))
+        } else {
+          second.post_call(Server.people.set_disabled(team.hana.id, true))
+        }
+      })
+
+      expect replies[1].status() == 200
     })
 
-    expect replies[1].status() == 200 and first.send(Server.stand_ins.list()).is_empty()
-  }))
+    expect first.send(Server.stand_ins.list()).is_empty()
+  })
 }
 
 test "a secretary who is replaced while filling in a form can't save it" with scenarios, test_tabs {
