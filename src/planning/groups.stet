@@ -1,4 +1,6 @@
 // The groups that can sign for an amount on a day.
+part proofs/groups
+
 import time { Date }
 import /share/money { Cents }
 import /share/policy { Rule }
@@ -48,6 +50,34 @@ pub fn smallest(company: Company, cents: Cents, day: Date) -> List<Group> {
 
   claim result.is_empty() != can_sign(company, cents, day)
 
+  // A valid group is only left out if some or all of its people are listed.
+  claim every valid: Group {
+    if is_valid(valid, company.rules, company.signers_on(day), cents) {
+      any group in result { is_among(group, valid) }
+    }
+  }
+
+  // A listed group can't spare anyone, and its people couldn't sign with fewer stand-ins.
+  claim every group in result {
+    every valid: Group {
+      if is_valid(valid, company.rules, company.signers_on(day), cents) { not beats(valid, group) }
+    }
+  }
+
+  // The fewest people come first, and no set of people comes twice.
+  claim every i in 0..result.size {
+    every j in 0..i {
+      result[j].signers.size <= result[i].signers.size and not is_among(result[j], result[i])
+    }
+  }
+
+  // The planner's headline is the first group's size, so no valid group may be smaller.
+  claim every valid: Group {
+    if is_valid(valid, company.rules, company.signers_on(day), cents) {
+      result.first() is some(first) and first.signers.size <= valid.signers.size
+    }
+  }
+
   // `is_valid` shares its test of departments with the search, so this says it apart from that.
   claim every group in result {
     if group.rule.different_departments { has_no_department_twice(group.signers) }
@@ -63,7 +93,32 @@ pub fn smallest(company: Company, cents: Cents, day: Date) -> List<Group> {
   groups.sort_by(
     group => (group.signers.size, group.signers.count(signer => signer.is_standing_in()))
   )
-  without_spare_people(groups)
+  kept = without_spare_people(groups)
+  prove every group in kept {
+    every valid in groups { not beats(valid, group) }
+  } by {
+    kept_group_is_unbeaten(kept, group, valid)
+  }
+
+  kept
+}
+
+// Whether everyone in `group` is also in `other`, whoever they sign for.
+spec fn is_among(group: Group, other: Group) -> Bool {
+  every signer in group.signers {
+    any same in other.signers { same.person_id == signer.person_id }
+  }
+}
+
+// Whether `rival` needs only people who are in `group`, and either fewer of them or fewer
+// stand-ins.
+spec fn beats(rival: Group, group: Group) -> Bool {
+  is_among(rival, group)
+    and (not is_among(group, rival) or stand_ins_in(rival) < stand_ins_in(group))
+}
+
+spec fn stand_ins_in(group: Group) -> Int {
+  group.signers.count(signer => signer.person_id != signer.holder.id)
 }
 
 spec fn has_nobody_twice(signers: [Signer]) -> Bool {
@@ -84,25 +139,74 @@ spec fn has_no_department_twice(signers: [Signer]) -> Bool {
 
 // Leaves out each group that has all the people of an earlier one.
 fn without_spare_people(groups: [Group]) -> List<Group> {
+  proved require is_best_first(groups) and every group in groups { has_nobody_twice(group.signers) }
   claim every group in result { groups.has(group) }
-  claim result.is_empty() == groups.is_empty()
+  claim is_best_first(result) and has_no_repeats(result)
+  claim every group in groups { is_matched(group, result) }
 
   var kept = List<Group>(), listed = Set<List<Text>>()
   for i, group in groups {
-    invariant every other in kept { groups.has(other) }
-    invariant if i == 0 { listed.size == 0 } else { not kept.is_empty() }
+    invariant every other in kept { groups[..i].has(other) }
+    invariant is_best_first(kept) and has_no_repeats(kept) and are_people_of(listed, kept)
+    invariant every done in groups[..i] { is_matched(done, kept) }
 
-    people = group.signers.map(signer => signer.person_id).sorted()
-    if subsets(people).any(subset => listed.has(subset)) { continue }
-    _ = listed.add(people)
+    prove every other in kept {
+      is_no_worse(other, group) and has_nobody_twice(other.signers)
+    }
+
+    if has_listed_people(group, listed, kept) { continue }
+    _ = listed.add(people_in(group))
     kept.push(group)
+    prove is_among(group, group)
   }
 
   kept
 }
 
+// Whether some or all of the group's people are listed. `listed` has the people of each of `kept`,
+// which can be thousands of groups.
+fn has_listed_people(group: Group, listed: Set<List<Text>>, kept: [Group]) -> Bool {
+  proved require are_people_of(listed, kept) and has_nobody_twice(group.signers)
+  proved require every other in kept { has_nobody_twice(other.signers) }
+  claim result == any other in kept { is_among(other, group) }
+
+  candidates = subsets(people_in(group))
+  prove every other in kept {
+    if is_among(other, group) {
+      listed.has(people_in(other)) and candidates.has(people_in(other))
+    }
+  } by {
+    prove is_ascending(people_in(other))
+  }
+
+  candidates.any(subset => listed.has(subset))
+}
+
+fn people_in(group: Group) -> List<Text> {
+  claim every id: Text {
+    result.has(id) == any signer in group.signers { signer.person_id == id }
+  }
+
+  claim if has_nobody_twice(group.signers) { is_ascending(result) }
+
+  group.signers.map(signer => signer.person_id).sorted()
+}
+
 fn subsets(people: [Text]) -> List<List<Text>> {
+  proved require is_ascending(people)
+  claim every subset in result { is_from(subset, people) }
+  claim has_every_subset(result, people)
+
   var all: List<List<Text>> = [[]]
-  for person in people { all += all.map(subset => subset + [person]) }
+  for i, person in people {
+    invariant every subset in all { is_from(subset, people[..i]) }
+    invariant has_every_subset(all, people[..i])
+
+    spec before = all
+    all += all.map(subset => subset + [person])
+    prove every subset in before { all.has(subset) and all.has(subset + [person]) }
+    proof subsets_grow(before, all, people, i)
+  }
+
   all
 }

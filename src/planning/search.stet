@@ -3,6 +3,13 @@ import /share/policy { Rule }
 import ./company { Signer }
 
 fn can_sign_together(rule: Rule, a: Signer, b: Signer) -> Bool {
+  // The claims that no group is missed call this too, so it mustn't turn away any other pair.
+  claim result
+    or a.person_id == b.person_id
+    or a.holder.id == b.holder.id
+    or (rule.different_departments
+      and a.holder.authority.department_id == b.holder.authority.department_id)
+
   a.person_id != b.person_id
     and a.holder.id != b.holder.id
     and not (rule.different_departments
