@@ -26,7 +26,24 @@ pub data Company {
   appointments: List<Appointment> = [],
 }
 
-pub fn Company.with_nobody_away(self) -> Company { Company { ..self, absences: [] } }
+pub fn Company.with_nobody_away(self) -> Company {
+  claim has_same_authority(result, self) and result.absences.is_empty()
+
+  Company { ..self, absences: [] }
+}
+
+pub fn Company.with_absences(self, more: List<Absence>) -> Company {
+  claim has_same_authority(result, self)
+  claim every absence: Absence {
+    result.absences.has(absence) == (@absences.has(absence) or more.has(absence))
+  }
+
+  Company { ..self, absences: @absences + more }
+}
+
+pub spec fn has_same_authority(a: Company, b: Company) -> Bool {
+  a.rules == b.rules and a.holders == b.holders and a.appointments == b.appointments
+}
 
 // One capacity in which a person can sign. The holder is the person themselves, or else the
 // colleague whom they stand in for.

@@ -1,17 +1,28 @@
 // Which amounts can be signed for, from one day to the next.
+part proofs/coverage
+
 import time { Date }
 import /share/days { Period }
 import /share/money { Band, Cents, covers, max_cents }
-import ./company { Absence, Company }
-import ./groups { can_sign }
+import /share/policy { Rule }
+import ./company { Absence, Company, Signer, is_available, is_away }
+import ./groups { can_meet, can_meet_with, can_sign }
 import ./search
 
-// The bands of the rules that the people who are there can meet.
+// The rules that the people who are there can meet.
+fn usable_on(company: Company, day: Date) -> List<Rule> {
+  claim every rule: Rule {
+    result.has(rule) == (company.rules.has(rule) and can_meet(company, rule, day))
+  }
+
+  signers = company.signers_on(day)
+  company.rules.filter(rule => search.can_be_met(rule, signers))
+}
+
 fn signable_on(company: Company, day: Date) -> List<Band> {
   claim every cents: Cents { covers(result, cents) == can_sign(company, cents, day) }
 
-  signers = company.signers_on(day)
-  company.rules.filter(rule => search.can_be_met(rule, signers)).map(rule => rule.band)
+  usable_on(company, day).map(rule => rule.band)
 }
 
 // The amounts that nobody could sign for, lowest first.
@@ -21,11 +32,13 @@ pub fn gaps_on(company: Company, day: Date) -> List<Band> {
   money.uncovered(signable_on(company, day))
 }
 
+pub spec fn is_lost(usual: Company, actual: Company, cents: Cents, day: Date) -> Bool {
+  can_sign(usual, cents, day) and not can_sign(actual, cents, day)
+}
+
 // The amounts that could be signed for in `usual`, but not in `actual`.
 fn lost_on(usual: Company, actual: Company, day: Date) -> List<Band> {
-  claim every cents: Cents {
-    covers(result, cents) == (can_sign(usual, cents, day) and not can_sign(actual, cents, day))
-  }
+  claim every cents: Cents { covers(result, cents) == is_lost(usual, actual, cents, day) }
 
   money.uncovered(gaps_on(usual, day) + signable_on(actual, day))
 }
@@ -33,48 +46,136 @@ fn lost_on(usual: Company, actual: Company, day: Date) -> List<Band> {
 // A run of days on which nobody could sign for the same amounts.
 pub data Shortfall { period: Period, bands: List<Band> }
 
+pub spec fn shows_gap(runs: [Shortfall], cents: Cents, day: Date) -> Bool {
+  any run in runs { run.period.has(day) and covers(run.bands, cents) }
+}
+
+// Whether each run has some amounts, and ends before the next begins.
+pub spec fn are_tidy(runs: [Shortfall]) -> Bool {
+  every run in runs { not run.bands.is_empty() } and every i in 0..runs.size {
+    every j in 0..i { runs[j].period.last < runs[i].period.first }
+  }
+}
+
 // The gaps that `absences` would add to those that the company has without them, in date order.
 pub fn shortfalls(usual: Company, absences: List<Absence>, period: Period) -> List<Shortfall> {
-  actual = Company { ..usual, absences: usual.absences + absences }
-  var found = List<Shortfall>()
-  for stretch in steady_stretches(actual, period) {
-    bands = lost_on(usual, actual, stretch.first)
-    if bands.is_empty() { continue }
-
-    if found.last() is some(previous)
-        and previous.bands == bands
-        and previous.period.last.plus_days(1) == stretch.first {
-      found[found.size - 1].period.last = stretch.last
-    } else {
-      found.push(Shortfall { period: stretch, bands })
+  claim every day: Date {
+    every cents: Cents {
+      shows_gap(result, cents, day)
+        == (period.has(day) and is_lost(usual, usual.with_absences(absences), cents, day))
     }
+  }
+
+  claim are_tidy(result)
+
+  actual = usual.with_absences(absences)
+  stretches = steady_stretches(actual, period)
+  var found = List<Shortfall>()
+  for i, stretch in stretches {
+    invariant are_tidy(found)
+    invariant every run in found { i > 0 and run.period.last <= stretches[i - 1].last }
+    invariant every day: Date {
+      every cents: Cents {
+        shows_gap(found, cents, day)
+          == (i > 0
+            and period.first <= day <= stretches[i - 1].last
+            and is_lost(usual, actual, cents, day))
+      }
+    }
+
+    proof steady_losses(usual, absences, stretch)
+    if i > 0 {
+      proof no_day_between(stretches[i - 1].last, stretch.first)
+    }
+
+    prove period.first <= stretch.first
+    add_run(edit found, Shortfall { period: stretch, bands: lost_on(usual, actual, stretch.first) })
   }
 
   found
 }
 
+// If `next` carries on from the last run, with the same amounts, the two are joined.
+fn add_run(edit runs: List<Shortfall>, next: Shortfall) {
+  proved require are_tidy(runs) and every run in runs { run.period.last < next.period.first }
+  claim are_tidy(runs) and every run in runs { run.period.last <= next.period.last }
+  claim every day: Date {
+    every cents: Cents {
+      shows_gap(runs, cents, day)
+        == (shows_gap(old runs, cents, day) or (next.period.has(day) and covers(next.bands, cents)))
+    }
+  }
+
+  if next.bands.is_empty() { return }
+
+  if runs.last() is some(previous)
+      and previous.bands == next.bands
+      and previous.period.last.plus_days(1) == next.period.first {
+    runs[runs.size - 1].period.last = next.period.last
+  } else {
+    runs.push(next)
+  }
+}
+
 // For an amount that can't be signed for on `day`, returns the next day when it can.
 pub fn next_chance(company: Company, cents: Cents, day: Date) -> Date? {
   claim if result is some(chance) { chance > day and can_sign(company, cents, chance) }
+  claim can_sign(company, cents, day) or every later: Date {
+    if later > day and can_sign(company, cents, later) {
+      result is some(chance) and chance <= later
+    }
+  }
 
-  days_of_change(company)
-    .first_where(later => later > day and signable_on(company, later).any(band => band.has(cents)))
+  changes = days_of_change(company)
+  proof chances_begin_at_changes(company, changes, cents, day)
+  changes.first_where(
+    later => later > day and signable_on(company, later).any(band => band.has(cents))
+  )
 }
 
 // Cuts a period wherever the signers may change, so that a long one costs no more than a short one.
 fn steady_stretches(company: Company, period: Period) -> List<Period> {
+  claim result.first()?.first == period.first and result.last()?.last == period.last
+  claim every i in 1..result.size { is_day_before(result[i - 1].last, result[i].first) }
+  claim every stretch in result {
+    period.first <= stretch.first and is_steady(company, stretch)
+  }
+
+  changes = days_of_change(company)
   var stretches = List<Period>(), first = period.first
-  for day in days_of_change(company) {
+  for i, day in changes {
+    invariant period.has(first) and every done in changes[..i] { not (first < done <= period.last) }
+    invariant if stretches.last() is some(previous) {
+      stretches[0].first == period.first and is_day_before(previous.last, first)
+    } else {
+      first == period.first
+    }
+
+    invariant every k in 1..stretches.size {
+      is_day_before(stretches[k - 1].last, stretches[k].first)
+    }
+
+    invariant every stretch in stretches {
+      period.first <= stretch.first and is_uncut(stretch, changes)
+    }
+
     if not (first < day <= period.last) { continue }
     stretches.push(Period { first, last: Date.from_day_number(day.day_number() - 1) })
     first = day
   }
 
-  stretches + [Period { first, last: period.last }]
+  stretches.push(Period { first, last: period.last })
+  prove every stretch in stretches { is_steady(company, stretch) } by {
+    uncut_is_steady(company, changes, stretch)
+  }
+
+  stretches
 }
 
 // The days that may have other signers than the day before, in order.
 fn days_of_change(company: Company) -> List<Date> {
+  claim is_ascending(result) and has_every_change(result, company)
+
   starts = company.absences.map(it => it.period.first) + company.appointments.map(it => it.first)
   ends = company.absences.map(it => it.period.last) + company.appointments.filter_map(it => it.last)
   distinct(starts + ends.filter_map(last => last.plus_days(1)))
@@ -84,24 +185,92 @@ fn days_of_change(company: Company) -> List<Date> {
 // is none if nobody can.
 pub data Tier { band: Band, has_rule: Bool, fewest: Int? }
 
+// Whether what the tier says is true of this amount.
+pub spec fn describes(tier: Tier, company: Company, cents: Cents, day: Date) -> Bool {
+  tier.has_rule == (any rule in company.rules { rule.band.has(cents) })
+    and every rule in company.rules {
+      if rule.band.has(cents) and can_meet(company, rule, day) {
+        tier.fewest is some(count) and count <= rule.places.size
+      }
+    }
+    and (tier.fewest is none or any rule in company.rules {
+      rule.band.has(cents) and can_meet(company, rule, day) and tier.fewest == Int(rule.places.size)
+    })
+}
+
 // Every amount is in one of these, and the lowest come first.
 pub fn tiers_on(company: Company, day: Date) -> List<Tier> {
-  signers = company.signers_on(day)
-  usable = company.rules.filter(rule => search.can_be_met(rule, signers))
+  claim result.first()?.band.low() == 1 and result.last()?.band.high() == max_cents
+  claim every i in 1..result.size { result[i - 1].band.high() + 1 == result[i].band.low() }
+  claim every tier in result {
+    every cents: Cents {
+      if tier.band.has(cents) { describes(tier, company, cents, day) }
+    }
+  }
+
+  usable = usable_on(company, day)
+  even_bands(company.rules).map(band => tier_of(band, company.rules, usable))
+}
+
+fn tier_of(band: Band, rules: [Rule], usable: [Rule]) -> Tier {
+  claim result.band == band and result.has_rule == any rule in rules { rule.band.has(band.low()) }
+  claim every rule in usable {
+    if rule.band.has(band.low()) { result.fewest is some(count) and count <= rule.places.size }
+  }
+
+  claim result.fewest is none or any rule in usable {
+    rule.band.has(band.low()) and result.fewest == Int(rule.places.size)
+  }
+
+  Tier {
+    band,
+    has_rule: rules.any(rule => rule.band.has(band.low())),
+    fewest: usable
+      .filter(rule => rule.band.has(band.low()))
+      .map(rule => Int(rule.places.size))
+      .min(),
+  }
+}
+
+// Cuts the amounts wherever a rule's band begins or ends.
+fn even_bands(rules: [Rule]) -> List<Band> {
+  claim result.first()?.low() == 1 and result.last()?.high() == max_cents
+  claim every i in 1..result.size { result[i - 1].high() + 1 == result[i].low() }
+  claim every band in result {
+    every rule in rules {
+      not (band.low() < rule.band.low() <= band.high())
+        and not (band.low() <= rule.band.high() < band.high())
+    }
+  }
+
   edges = distinct(
-    company.rules.flat_map(rule => [Int(rule.band.low()), rule.band.high() + 1])
+    rules.map(rule => Int(rule.band.low()))
+      + rules.map(rule => rule.band.high() + 1)
       + [1, max_cents + 1]
   )
-  List.filled_by(edges.size - 1, i => Tier {
-    band: Band(edges[i], edges[i + 1] - 1),
-    has_rule: company.rules.any(rule => rule.band.has(edges[i])),
-    fewest: usable.filter(rule => rule.band.has(edges[i])).map(rule => Int(rule.places.size)).min(),
-  })
+  prove edges.has(1)
+    and edges.has(max_cents + 1)
+    and every edge in edges { 1 <= edge <= max_cents + 1 }
+  prove every rule in rules {
+    edges.has(rule.band.low()) and edges.has(rule.band.high() + 1)
+  }
+
+  prove edges.size >= 2 and edges[0] == 1 and edges[edges.size - 1] == max_cents + 1
+  List.filled_by(edges.size - 1, i => Band(edges[i], edges[i + 1] - 1))
 }
 
 fn distinct<T: Ordered + Copy + Owned>(items: [T]) -> List<T> {
+  claim is_ascending(result)
+  claim every item in items { result.has(item) }
+  claim every item in result { items.has(item) }
+
+  in_order = items.sorted()
   var kept = List<T>()
-  for item in items.sorted() {
+  for i, item in in_order {
+    invariant is_ascending(kept)
+    invariant every done in in_order[..i] { kept.has(done) }
+    invariant every other in kept { in_order[..i].has(other) }
+
     if kept.last() != item { kept.push(item) }
   }
 

@@ -5,32 +5,38 @@ import time { Date }
 import /share/money { Cents }
 import /share/policy { Rule }
 import ./company { Company, Signer, is_available, is_away }
-import ./search { meets }
+import ./search { fills }
 
 // The signers are in the order of the rule's places.
 pub data Group { rule: Rule, signers: List<Signer> }
 
-spec fn is_valid(group: Group, rules: [Rule], signers: [Signer], cents: Cents) -> Bool {
-  rules.has(group.rule) and group.rule.band.has(cents) and meets(group.rule, signers, group.signers)
+pub spec fn can_meet_with(company: Company, rule: Rule, way: [Signer], day: Date) -> Bool {
+  fills(rule, way) and every signer in way { is_available(company, signer, day) }
+}
+
+pub spec fn can_meet(company: Company, rule: Rule, day: Date) -> Bool {
+  any way: List<Signer> { can_meet_with(company, rule, way, day) }
 }
 
 pub spec fn can_sign(company: Company, cents: Cents, day: Date) -> Bool {
-  any rule in company.rules {
-    rule.band.has(cents) and any way: List<Signer> { meets(rule, company.signers_on(day), way) }
-  }
+  any rule in company.rules { rule.band.has(cents) and can_meet(company, rule, day) }
 }
 
-fn all_valid(rules: [Rule], signers: [Signer], cents: Cents) -> List<Group> {
-  claim every group in result { is_valid(group, rules, signers, cents) }
-  claim every group: Group {
-    if is_valid(group, rules, signers, cents) { result.has(group) }
-  }
+spec fn is_valid(group: Group, company: Company, cents: Cents, day: Date) -> Bool {
+  company.rules.has(group.rule)
+    and group.rule.band.has(cents)
+    and can_meet_with(company, group.rule, group.signers, day)
+}
 
+fn all_valid(company: Company, cents: Cents, day: Date) -> List<Group> {
+  claim every group: Group { result.has(group) == is_valid(group, company, cents, day) }
+
+  signers = company.signers_on(day)
   var groups = List<Group>()
-  for i, rule in rules {
-    invariant every group in groups { is_valid(group, rules, signers, cents) }
+  for i, rule in company.rules {
     invariant every group: Group {
-      if is_valid(group, rules[..i], signers, cents) { groups.has(group) }
+      groups.has(group)
+        == (company.rules[..i].has(group.rule) and is_valid(group, company, cents, day))
     }
 
     if rule.band.has(cents) {
@@ -44,15 +50,13 @@ fn all_valid(rules: [Rule], signers: [Signer], cents: Cents) -> List<Group> {
 // Returns the valid groups that need all of their members, with the fewest people first. Each set
 // of people comes once, signing in the way that leans least on stand-ins.
 pub fn smallest(company: Company, cents: Cents, day: Date) -> List<Group> {
-  claim every group in result {
-    is_valid(group, company.rules, company.signers_on(day), cents)
-  }
+  claim every group in result { is_valid(group, company, cents, day) }
 
   claim result.is_empty() != can_sign(company, cents, day)
 
   // A valid group is only left out if some or all of its people are listed.
   claim every valid: Group {
-    if is_valid(valid, company.rules, company.signers_on(day), cents) {
+    if is_valid(valid, company, cents, day) {
       any group in result { is_among(group, valid) }
     }
   }
@@ -60,7 +64,7 @@ pub fn smallest(company: Company, cents: Cents, day: Date) -> List<Group> {
   // A listed group can't spare anyone, and its people couldn't sign with fewer stand-ins.
   claim every group in result {
     every valid: Group {
-      if is_valid(valid, company.rules, company.signers_on(day), cents) { not beats(valid, group) }
+      if is_valid(valid, company, cents, day) { not beats(valid, group) }
     }
   }
 
@@ -73,7 +77,7 @@ pub fn smallest(company: Company, cents: Cents, day: Date) -> List<Group> {
 
   // The planner's headline is the first group's size, so no valid group may be smaller.
   claim every valid: Group {
-    if is_valid(valid, company.rules, company.signers_on(day), cents) {
+    if is_valid(valid, company, cents, day) {
       result.first() is some(first) and first.signers.size <= valid.signers.size
     }
   }
@@ -89,7 +93,7 @@ pub fn smallest(company: Company, cents: Cents, day: Date) -> List<Group> {
     every signer in group.signers { not is_away(company, signer.person_id, day) }
   }
 
-  var groups = all_valid(company.rules, company.signers_on(day), cents)
+  var groups = all_valid(company, cents, day)
   groups.sort_by(
     group => (group.signers.size, group.signers.count(signer => signer.is_standing_in()))
   )

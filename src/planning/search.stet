@@ -17,18 +17,20 @@ fn can_sign_together(rule: Rule, a: Signer, b: Signer) -> Bool {
 }
 
 // Whether `way` fills as many of the rule's places as it has signers.
-pub spec fn begins_to_meet(rule: Rule, signers: [Signer], way: [Signer]) -> Bool {
+spec fn begins_to_fill(rule: Rule, way: [Signer]) -> Bool {
   way.size <= rule.places.size
-    and every i in 0..way.size {
-      signers.has(way[i]) and rule.places[i].accepts(way[i].holder.authority)
-    }
+    and every i in 0..way.size { rule.places[i].accepts(way[i].holder.authority) }
     and every i in 0..way.size {
       every j in 0..i { can_sign_together(rule, way[j], way[i]) }
     }
 }
 
+pub spec fn fills(rule: Rule, way: [Signer]) -> Bool {
+  way.size == rule.places.size and begins_to_fill(rule, way)
+}
+
 pub spec fn meets(rule: Rule, signers: [Signer], way: [Signer]) -> Bool {
-  way.size == rule.places.size and begins_to_meet(rule, signers, way)
+  fills(rule, way) and every signer in way { signers.has(signer) }
 }
 
 pub fn ways_to_meet(rule: Rule, signers: [Signer]) -> List<List<Signer>> {
@@ -54,7 +56,7 @@ fn complete(
   chosen: List<Signer>,
   is_one_enough: Bool,
 ) -> List<List<Signer>> {
-  proved require begins_to_meet(rule, signers, chosen)
+  proved require begins_to_fill(rule, chosen) and every signer in chosen { signers.has(signer) }
   decreases rule.places.size - chosen.size
   claim every way in result { meets(rule, signers, way) }
   claim (is_one_enough and not result.is_empty()) or every way: List<Signer> {
