@@ -1,11 +1,13 @@
 // A person's own absences.
 import calls { Edit, Seen }
+import time { Date }
 import server/backend { Tx, User }
 import server/private_rows { Private }
 import /share/days { Period }
+import /share/money { Cents }
 import ./access
-import ./planning/company { Absence }
-import ./planning/coverage { Shortfall }
+import ./planning/company { Absence, Company, has_same_authority }
+import ./planning/coverage { Shortfall, is_lost, shows_gap }
 import ./state { State }
 
 pub type Note = state.Note
@@ -27,13 +29,36 @@ fn shown(db: State, user: User, id: Str) -> OwnAbsence {
 // one of their absences, `replacing` is that one's id.
 // allow(mass-assignment): Nothing is saved.
 export query impact(user: User, db: State, period: Period, replacing: Text?) -> List<Shortfall> {
+  spec planned = Absence { person_id: user.id, period }
+  claim if company_without(db, user.id, replacing) returns others {
+    succeeds and every day: Date {
+      every cents: Cents {
+        shows_gap(result, cents, day)
+          == (period.has(day) and is_lost(others, others.with_absence(planned), cents, day))
+      }
+    }
+  }
+
+  without = company_without(db, user.id, replacing)
+  coverage.shortfalls(without, without.with_absence(Absence { person_id: user.id, period }), period)
+}
+
+fn company_without(db: State, user_id: Str, absence_id: Text?) -> Company {
+  spec left_out = absence_id.map(id => db.absences.row(id)) else none
+  claim fails == (left_out is some(absence) and absence.person_id != user_id)
+  claim if succeeds {
+    has_same_authority(result, db.company()) and every absence: Absence {
+      result.absences.has(absence) == (db.company().absences.has(absence) and absence != left_out)
+    }
+  }
+
   var without = db.company()
-  if replacing is some(id) and db.absences.has(id) {
-    replaced = access.own_absence(db, user.id, id)
+  if absence_id is some(id) and db.absences.has(id) {
+    replaced = access.own_absence(db, user_id, id)
     without.absences.retain(absence => absence != replaced)
   }
 
-  coverage.shortfalls(without, [Absence { person_id: user.id, period }], period)
+  without
 }
 
 // allow(mass-assignment): A Period is just the two days that the person chooses.

@@ -139,6 +139,13 @@ pub fn State.departments_in_use(self) -> List<Text> {
 
 // What the planner works from. The holders are in the order of their names, and so its groups are.
 pub fn State.company(self) -> Company {
+  claim result.rules == @signing_rules.entries().map(row => row.1)
+  claim result.absences == @absences.entries().map(row => row.1)
+  claim result.appointments == @appointments.entries().map(row => row.1)
+  claim every holder: Holder {
+    result.holders.has(holder) == (@authorities.row(holder.id) == holder.authority)
+  }
+
   holders = @authorities.all().map(row => Holder { id: row.key(), authority: row.value() })
   Company {
     rules: @signing_rules.all().values(),

@@ -32,13 +32,10 @@ pub fn Company.with_nobody_away(self) -> Company {
   Company { ..self, absences: [] }
 }
 
-pub fn Company.with_absences(self, more: List<Absence>) -> Company {
-  claim has_same_authority(result, self)
-  claim every absence: Absence {
-    result.absences.has(absence) == (@absences.has(absence) or more.has(absence))
-  }
+pub fn Company.with_absence(self, absence: Absence) -> Company {
+  claim has_same_authority(result, self) and result.absences == @absences + [absence]
 
-  Company { ..self, absences: @absences + more }
+  Company { ..self, absences: @absences + [absence] }
 }
 
 pub spec fn has_same_authority(a: Company, b: Company) -> Bool {

@@ -5,7 +5,7 @@ import time { Date }
 import /share/days { Period }
 import /share/money { Band, Cents, covers, max_cents }
 import /share/policy { Rule }
-import ./company { Absence, Company, Signer, is_available, is_away }
+import ./company { Company, Signer, has_same_authority, is_available, is_away }
 import ./groups { can_meet, can_meet_with, can_sign }
 import ./search
 
@@ -30,6 +30,32 @@ pub fn gaps_on(company: Company, day: Date) -> List<Band> {
   claim every cents: Cents { covers(result, cents) != can_sign(company, cents, day) }
 
   money.uncovered(signable_on(company, day))
+}
+
+// The amounts that nobody could sign for even with everyone in. Any day gives the same answer.
+pub fn standing_gaps(company: Company, day: Date) -> List<Band> {
+  claim every other_day: Date {
+    every cents: Cents {
+      covers(result, cents) != can_sign(company.with_nobody_away(), cents, other_day)
+        and not (covers(result, cents) and can_sign(company, cents, other_day))
+    }
+  } by {
+    groups.absences_never_help(company, company.with_nobody_away(), other_day, day)
+    groups.absences_never_help(
+      company.with_nobody_away(),
+      company.with_nobody_away(),
+      other_day,
+      day,
+    )
+    groups.absences_never_help(
+      company.with_nobody_away(),
+      company.with_nobody_away(),
+      day,
+      other_day,
+    )
+  }
+
+  gaps_on(company.with_nobody_away(), day)
 }
 
 pub spec fn is_lost(usual: Company, actual: Company, cents: Cents, day: Date) -> Bool {
@@ -57,18 +83,19 @@ pub spec fn are_tidy(runs: [Shortfall]) -> Bool {
   }
 }
 
-// The gaps that `absences` would add to those that the company has without them, in date order.
-pub fn shortfalls(usual: Company, absences: List<Absence>, period: Period) -> List<Shortfall> {
+// `actual` is the `usual` company with more absences. Returns the gaps that those add, in date
+// order.
+pub fn shortfalls(usual: Company, actual: Company, period: Period) -> List<Shortfall> {
+  proved require has_same_authority(usual, actual)
+  proved require every absence in usual.absences { actual.absences.has(absence) }
   claim every day: Date {
     every cents: Cents {
-      shows_gap(result, cents, day)
-        == (period.has(day) and is_lost(usual, usual.with_absences(absences), cents, day))
+      shows_gap(result, cents, day) == (period.has(day) and is_lost(usual, actual, cents, day))
     }
   }
 
   claim are_tidy(result)
 
-  actual = usual.with_absences(absences)
   stretches = steady_stretches(actual, period)
   var found = List<Shortfall>()
   for i, stretch in stretches {
@@ -83,7 +110,7 @@ pub fn shortfalls(usual: Company, absences: List<Absence>, period: Period) -> Li
       }
     }
 
-    proof steady_losses(usual, absences, stretch)
+    proof steady_losses(usual, actual, stretch)
     if i > 0 {
       proof no_day_between(stretches[i - 1].last, stretch.first)
     }

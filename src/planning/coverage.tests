@@ -1,10 +1,10 @@
 import /share/days { date, in_march, march }
 import /share/money { band, dollars }
-import ./company { appoint, exporter, send_away }
+import ./company { Absence, appoint, exporter, send_away }
 import ./groups { random_company, usual_rules }
 
 fn due_to_absence(company: Company, period: Period) -> List<Shortfall> {
-  shortfalls(company.with_nobody_away(), company.absences, period)
+  shortfalls(company.with_nobody_away(), company, period)
 }
 
 test "a stand-in closes a gap on just the days when they can sign" {

@@ -4,7 +4,7 @@ part proofs/groups
 import time { Date }
 import /share/money { Cents }
 import /share/policy { Rule }
-import ./company { Company, Signer, is_available, is_away }
+import ./company { Company, Signer, has_same_authority, is_available, is_away }
 import ./search { fills }
 
 // The signers are in the order of the rule's places.
@@ -20,6 +20,28 @@ pub spec fn can_meet(company: Company, rule: Rule, day: Date) -> Bool {
 
 pub spec fn can_sign(company: Company, cents: Cents, day: Date) -> Bool {
   any rule in company.rules { rule.band.has(cents) and can_meet(company, rule, day) }
+}
+
+// Whatever can be signed for on some day could be on any day with everyone in. So a gap that's
+// there with everyone in is there on every day, whoever stands in for whom.
+pub proof fn absences_never_help(company: Company, all_in: Company, day: Date, other_day: Date) {
+  require has_same_authority(company, all_in) and all_in.absences.is_empty()
+  claim every cents: Cents {
+    if can_sign(company, cents, day) { can_sign(all_in, cents, other_day) }
+  }
+
+  prove every rule in company.rules {
+    every way: List<Signer> {
+      if can_meet_with(company, rule, way, day) { can_meet(all_in, rule, other_day) }
+    }
+  } by {
+    prove can_meet_with(
+      all_in,
+      rule,
+      way.map(it => Signer { person_id: it.holder.id, holder: it.holder }),
+      other_day,
+    )
+  }
 }
 
 spec fn is_valid(group: Group, company: Company, cents: Cents, day: Date) -> Bool {

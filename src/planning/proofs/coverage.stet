@@ -64,11 +64,9 @@ proof fn alike_days_agree(company: Company, a: Date, b: Date) {
   prove every rule in company.rules { can_meet(company, rule, a) == can_meet(company, rule, b) }
 }
 
-proof fn steady_losses(usual: Company, absences: List<Absence>, stretch: Period) {
-  spec actual = usual.with_absences(absences)
-
-  require is_steady(actual, stretch)
-
+proof fn steady_losses(usual: Company, actual: Company, stretch: Period) {
+  require has_same_authority(usual, actual) and is_steady(actual, stretch)
+  require every absence in usual.absences { actual.absences.has(absence) }
   claim every day: Date {
     if stretch.has(day) {
       every cents: Cents {
