@@ -1,7 +1,7 @@
 import /share/days { date, in_march, march }
 import /share/money { band, dollars }
 import ./company { Absence, appoint, exporter, send_away }
-import ./groups { random_company, usual_rules }
+import ./groups { model_groups, random_company, usual_rules }
 
 fn due_to_absence(company: Company, period: Period) -> List<Shortfall> {
   shortfalls(company.with_nobody_away(), company, period)
@@ -55,4 +55,45 @@ test "shortfalls, tiers and the next chance agree with the groups on each day" (
       }
     }
   }
+}
+
+test "one more absence is blamed for just the gaps that the others don't leave already" (
+  seed: u64,
+) {
+  actual = random_company(seed)
+  for i, absence in actual.absences[..min(3, actual.absences.size)] {
+    var usual = copy actual
+    usual.absences.remove(i)
+    found = shortfalls(usual, usual.with_absence(absence), absence.period)
+    expect day_by_day(found) == model_losses(usual, actual, absence.period)
+    for k in 1..found.size {
+      (earlier, later) = (found[k - 1], found[k])
+      expect earlier.bands != later.bands or earlier.period.last.plus_days(1) != later.period.first
+    }
+  }
+}
+
+// A generated band ends by 11 cents or else has no end, so these stand for all amounts.
+pub const sample_amounts: List<Cents> = [1, 2, 3, 4, 5, 6, 7, 8, 9, 10, 11, 12, max_cents]
+
+pub fn amounts_in(bands: [Band]) -> List<Cents> {
+  bands.flat_map(band => sample_amounts.filter(cents => band.has(cents)))
+}
+
+pub fn day_by_day(runs: [Shortfall]) -> List<(Date, List<Cents>)> {
+  runs.flat_map(
+    run => run.period.first.through(run.period.last).map(day => (day, amounts_in(run.bands)))
+  )
+}
+
+pub fn model_gaps(company: Company, day: Date) -> List<Cents> {
+  sample_amounts.filter(cents => model_groups(company, cents, day).is_empty())
+}
+
+pub fn model_losses(usual: Company, actual: Company, period: Period) -> List<(Date, List<Cents>)> {
+  period.first.through(period.last).filter_map(day => {
+    usual_gaps = model_gaps(usual, day)
+    lost = model_gaps(actual, day).filter(cents => not usual_gaps.has(cents))
+    if lost.is_empty() { none } else { some((day, lost)) }
+  })
 }

@@ -114,25 +114,25 @@ fn random_rule(edit rng: random.Rng) -> Rule {
   Rule { band: Band(low, high), places, different_departments: rng.below(2) == 0 }
 }
 
-// Whether these people can fill the places that are left, each with an authority that isn't `used`.
-fn model_fills(
-  company: Company,
-  rule: Rule,
-  day: Date,
-  people: [Text],
-  used: List<Holder>,
-) -> Bool {
-  place = rule.places.get(used.size) else return true
+// Every way to fill the places that are left after `chosen`.
+fn model_ways(company: Company, rule: Rule, day: Date, chosen: List<Signer>) -> List<List<Signer>> {
+  place = rule.places.get(chosen.size) else return [chosen]
   away =
     company.absences.filter(it => it.period.first <= day <= it.period.last).map(it => it.person_id)
+  people = Set.of(company.holders.map(it => it.id) + company.appointments.map(it => it.stand_in_id))
+  var ways = List<List<Signer>>()
   for person in people {
+    if away.has(person) or chosen.any(it => it.person_id == person) { continue }
     for source in company.holders {
       stands_in = away.has(source.id) and company.appointments.any(it => {
         (it.stand_in_id, it.holder_id) == (person, source.id)
-          and it.first <= day <= (it.last else march(31))
+          and it.first <= day
+          and not (it.last is some(last) and last < day)
       })
 
-      if away.has(person) or used.has(source) or not (person == source.id or stands_in) { continue }
+      if chosen.any(it => it.holder == source) or not (person == source.id or stands_in) {
+        continue
+      }
 
       (office, department) = (source.authority.office, source.authority.department_id)
       if (place.office else office) != office
@@ -140,38 +140,69 @@ fn model_fills(
         continue
       }
 
-      if rule.different_departments and used.any(it => it.authority.department_id == department) {
+      if rule.different_departments
+          and chosen.any(it => it.holder.authority.department_id == department) {
         continue
       }
 
-      if model_fills(company, rule, day, people.filter(it => it != person), used + [source]) {
-        return true
-      }
+      ways += model_ways(
+        company,
+        rule,
+        day,
+        chosen + [Signer { person_id: person, holder: source }],
+      )
     }
   }
 
-  false
+  ways
 }
 
-test "the groups are just the sets of people who can sign and can't spare anyone" (seed: u64) {
+// Every group that could sign, including those with someone to spare.
+pub fn model_groups(company: Company, cents: Cents, day: Date) -> List<Group> {
+  company.rules
+    .filter(rule => rule.band.from.cents <= cents <= (rule.band.to?.cents else cents))
+    .flat_map(rule => model_ways(company, rule, day, []).map(signers => Group { rule, signers }))
+}
+
+// For each set of people who can sign and can't spare anyone, their ways with the fewest stand-ins.
+pub fn model_choices(company: Company, cents: Cents, day: Date) -> List<List<Group>> {
+  var by_people = Map<List<Text>, List<Group>>()
+  for group in model_groups(company, cents, day) {
+    by_people.get_or_insert(group.signers.map(it => it.person_id).sorted(), []).push(group)
+  }
+
+  var choices = List<List<Group>>()
+  for people, ways in by_people {
+    if by_people.any((fewer, _) => fewer != people and fewer.all(it => people.has(it))) { continue }
+    stand_ins = ways.map(way => way.signers.count(it => it.person_id != it.holder.id))
+    choices.push(
+      ways.filter(way => way.signers.count(it => it.person_id != it.holder.id) == stand_ins.min())
+    )
+  }
+
+  choices
+}
+
+test "each set of people who can't spare anyone is listed once, in a way with the fewest stand-ins" (
+  seed: u64,
+) {
   company = random_company(seed)
   for cents in [2, 5, 7] {
     day = march(cents + 1)
-    all_sets = List.filled_by(32, bits => everyone.filter(it => (bits >> (it[0] - 'a')) % 2 == 1))
-    able = all_sets.filter(
-      people => company.rules.any(
-        rule => rule.band.has(cents) and model_fills(company, rule, day, people, [])
-      )
-    )
-    expected = able.filter(
-      people => not able.any(fewer => fewer != people and fewer.all(it => people.has(it)))
-    )
-
-    found =
-      smallest(company, cents, day).map(group => group.signers.map(it => it.person_id).sorted())
-    expect found.sorted() == expected.sorted()
-    expect found.map(it => it.size) == expected.map(it => it.size).sorted()
+    (found, choices) = (smallest(company, cents, day), model_choices(company, cents, day))
+    for ways in choices { expect found.count(group => ways.has(group)) == 1 }
+    expect found.map(it => it.signers.size) == choices.map(ways => ways[0].signers.size).sorted()
   }
+}
+
+test "someone signs for themselves, though a colleague whom they stand in for comes first" {
+  var company = exporter([Rule { band: band("0.01"), places: [manager] }])
+  for person in ["dawit", "yonas"] {
+    appoint(edit company, "hana", person)
+    send_away(edit company, person)
+  }
+
+  expect listed(company, "100") == ["hana"]
 }
 
 test "someone who could sign either way is listed as signing for themselves" {
