@@ -18,6 +18,13 @@ pub fn Period.has(self, day: Date) -> Bool {
 }
 
 pub fn Period.overlaps(self, other: Period) -> Bool {
+  claim result == any day: Date { @has(day) and other.has(day) }
+
+  spec later_start = if @first < other.first { other.first } else { @first }
+  prove if @first <= other.last and other.first <= @last {
+    @has(later_start) and other.has(later_start)
+  }
+
   @first <= other.last and other.first <= @last
 }
 

@@ -100,10 +100,7 @@ export mutation remove(user: User, edit db: State, edit tx: Tx, seen: Seen<OwnAb
 }
 
 fn check_no_overlap(db: State, person_id: Str, id: Str, period: Period) {
-  for other_id in access.own_absence_ids(db, person_id) {
-    other = access.own_absence(db, person_id, other_id).period
-    if other_id != id and other.overlaps(period) {
-      fail calls.invalid("You're already away {other.label()}. Change that absence instead.")
-    }
+  if db.overlapping(id, Absence { person_id, period }) is some(other) {
+    fail calls.invalid("You're already away {other.period.label()}. Change that absence instead.")
   }
 }

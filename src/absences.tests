@@ -61,6 +61,21 @@ test "days that are backward, past or already entered are explained" with test_t
   })
 }
 
+test "an absence can't be stretched over another, but can be up to it" {
+  play(() => {
+    (hana, _) = invited("Hana")
+    for day in [10, 14] { hana.send(going_away(day, day + 1)) }
+    hers = first_absence(hana)
+    (over, up_to) = (
+      Details { period: in_march(10, 14), note: "" },
+      Details { period: in_march(10, 13), note: "" },
+    )
+    expect hana.send(Server.absences.update(hers.id, Edit.of(hers.details, over))) fails e
+      and e.message == "You're already away 14–15 Mar 2027. Change that absence instead."
+    expect hana.send(Server.absences.update(hers.id, Edit.of(hers.details, up_to))) == up_to
+  })
+}
+
 test "an absence is past once its last day is over" with test_tabs {
   play(() => {
     (hana, _) = invited("Hana")

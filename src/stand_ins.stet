@@ -104,9 +104,20 @@ export mutation remove(_: Staff, edit db: State, edit tx: Tx, id: Text) {
   end(edit db, edit tx, id)
 }
 
-pub fn end_each(edit db: State, edit tx: Tx, is_ending: fn(Appointment) -> Bool) {
-  for id in db.appointments.all().keys() {
+pub fn end_each(edit db: State, edit tx: Tx, is_ending: pure fn(Appointment) -> Bool) {
+  claim every id: Text { not (db.appointments.row(id) is some(it) and is_ending(it)) }
+
+  ids = db.appointments.all().keys()
+  for done, id in ids {
     invariant identical(db, old db) or db.history.size() > old db.history.size()
+    invariant every other: Text {
+      db.appointments.row(other) is none
+        or db.appointments.row(other) == (old db).appointments.row(other)
+    }
+
+    invariant every i in 0..done {
+      not (db.appointments.row(ids[i]) is some(it) and is_ending(it))
+    }
 
     if db.appointments.get(id) is some(appointment) and is_ending(appointment) {
       end(edit db, edit tx, id)

@@ -105,11 +105,32 @@ pub State is saved_state.Stored {
     only_own_notes = notes.all_old_rows(before.notes, note => note.owner == tx.user_id)
       and notes.all_new_values(before.notes, note => note.owner, id => id == tx.user_id)
     tx.guard_rule("people change only their own notes", only_own_notes)
+
+    // The invariants below hold at each start, and no change can then break them or the rule above.
+    if not tx.skips_proof {
+      proved require if before.is_valid() { after.is_valid() }
+      proved require if before.is_valid() { only_own_notes }
+    }
   }
 
-  // These tables are small, so all of their rows are tested after each change.
-  fn invariants(_before: State, after: State, edit checks: saved_state.Checks) {
-    State { authorities, departments, appointments, .. } = after
+  fn invariants(before: State, after: State, edit checks: saved_state.Checks) {
+    State { authorities, departments, appointments, absences, notes, .. } = after
+
+    are_apart = absences.all_changes(before.absences, (id, _, saved) => {
+      absence = saved else return true
+      after.overlapping(id, absence) is none
+    })
+
+    kept_apart = checks.keeps_rule("a person's absences never overlap", are_apart)
+    proved require kept_apart
+
+    checks.guard_rule(
+      "a note is on its writer's absence",
+      notes.all_changes(before.notes, (id, _, _) => after.is_note_in_place(id))
+        and absences.all_changes(before.absences, (id, _, _) => after.is_note_in_place(id)),
+    )
+
+    // These tables are small, so all of their rows are tested after each change.
     appointed = appointments.all().values()
 
     signer_ids = authorities.all().keys() + appointed.map(it => it.stand_in_id)
@@ -125,6 +146,84 @@ pub State is saved_state.Stored {
   }
 }
 
+// What the invariants test, said of all the rows.
+spec fn State.is_valid(self) -> Bool {
+  @has_no_overlap()
+    and @has_no_stray_note()
+    and @has_no_leaver_signing()
+    and @has_every_colleague()
+    and @has_every_department()
+}
+
+spec fn State.has_no_leaver_signing(self) -> Bool {
+  every id: Text {
+    (@authorities.row(id) is none or @people.row(id)?.has_left == false)
+      and if @appointments.row(id) is some(it) { @people.row(it.stand_in_id)?.has_left == false }
+  }
+}
+
+spec fn State.has_every_colleague(self) -> Bool {
+  every id: Text {
+    if @appointments.row(id) is some(it) { @authorities.row(it.holder_id) is not none }
+  }
+}
+
+spec fn State.has_every_department(self) -> Bool {
+  every id: Text {
+    if @uses_department(id) { @departments.row(id) is not none }
+  }
+}
+
+pub spec fn State.uses_department(self, department_id: Text) -> Bool {
+  any id: Text {
+    @authorities.row(id)?.department_id == department_id
+      or (@signing_rules.row(id) is some(rule)
+        and rule.places.any(it => it.department_id == department_id))
+  }
+}
+
+spec fn State.has_no_stray_note(self) -> Bool {
+  every id: Text {
+    if @notes.row(id) is some(note) { @absences.row(id)?.person_id == note.owner }
+  }
+}
+
+fn State.is_note_in_place(self, absence_id: Str) -> Bool {
+  note = @notes.get(absence_id) else return true
+  @absences.get(absence_id)?.person_id == note.owner
+}
+
+spec fn State.has_no_overlap(self) -> Bool {
+  every id: Text {
+    every other_id: Text {
+      if id != other_id
+          and @absences.row(id) is some(absence)
+          and @absences.row(other_id) is some(other) {
+        not clash(absence, other)
+      }
+    }
+  }
+}
+
+spec fn clash(a: Absence, b: Absence) -> Bool {
+  a.person_id == b.person_id and a.period.overlaps(b.period)
+}
+
+pub proof fn new_state_is_valid() { claim State {}.is_valid() }
+
+// Returns another of the same person's absences that shares a day with this one, whose id is `id`.
+pub fn State.overlapping(self, id: Str, absence: Absence) -> Absence? {
+  claim (result is none) == every other_id: Text {
+    other_id == id or not (@absences.row(other_id) is some(other) and clash(absence, other))
+  }
+
+  for row in @absences.all_with_key(it => it.person, absence.person_id) {
+    if row.key() != id and row.value().period.overlaps(absence.period) { return row.value() }
+  }
+
+  none
+}
+
 pub fn State.works_here(self, person_id: Str) -> Bool { @people.get(person_id)?.has_left == false }
 
 pub fn State.name_of(self, person_id: Str) -> Text {
@@ -132,6 +231,10 @@ pub fn State.name_of(self, person_id: Str) -> Text {
 }
 
 pub fn State.departments_in_use(self) -> List<Text> {
+  claim every id: Text {
+    if @uses_department(id) { result.has(id) }
+  }
+
   places = @signing_rules.all().values().flat_map(rule => rule.places)
   @authorities.all().values().map(it => it.department_id)
     + places.filter_map(it => it.department_id)

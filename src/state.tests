@@ -70,11 +70,34 @@ test "people change only their own absences, even if they're the secretary" {
   expect refusal(other, db => db.absences.remove("1")) == rule
 }
 
+test "a person's absences never overlap, though two people's may" {
+  rule = "a person's absences never overlap"
+  (clashing, apart) = (each(in_march(1, 3), in_march(4, 9), in_march(1, 9)), in_march(5, 9))
+  adding = Absence { person_id: "dawit", period: clashing }
+  expect refusal("dawit", db => db.absences.put("2", adding)) == rule
+  expect refusal("dawit", db => db.absences.put("1", adding)) is none
+  expect refusal("dawit", db => db.absences.put("2", Absence { ..adding, period: apart })) is none
+  expect refusal("hana", db => db.absences.put("2", Absence { ..adding, person_id: "hana" }))
+    is none
+}
+
 test "people change only their own notes" {
   rule = "people change only their own notes"
   expect refusal("dawit", db => db.notes.remove("1")) is none
   expect refusal(secretary, db => db.notes.remove("1")) == rule
   expect refusal("hana", db => db.notes.put("2", Private("dawit", "Fishing"))) == rule
+}
+
+test "a note is on its writer's absence, and doesn't outlast it" {
+  rule = "a note is on its writer's absence"
+  expect refusal("dawit", db => db.absences.remove("1")) == rule
+  expect refusal("hana", db => db.notes.put("2", Private("hana", "Fishing"))) == rule
+  removed = refusal("dawit", db => {
+    db.absences.remove("1")
+    db.notes.remove("1")
+  })
+
+  expect removed is none
 }
 
 test "nobody who has left can sign, as themselves or as a stand-in" {
