@@ -20,7 +20,7 @@ export mutation add(_: Staff, edit db: State, edit tx: Tx, name: Name) -> Text {
   id = tx.new_id()
   check_name_is_free(db, id, name)
   db.departments.insert(id, name)
-  history.record(edit db, edit tx, "Added the department {name}")
+  history.record(edit db, edit tx, :department, id, "Added the department {name}")
   id
 }
 
@@ -30,7 +30,7 @@ export mutation rename(_: Staff, edit db: State, edit tx: Tx, id: Text, name: Ed
   if new_name != saved {
     check_name_is_free(db, id, new_name)
     db.departments.put(id, new_name)
-    history.record(edit db, edit tx, "Renamed the department {saved} to {new_name}")
+    history.record(edit db, edit tx, :department, id, "Renamed the department {saved} to {new_name}")
   }
 
   new_name
@@ -45,7 +45,7 @@ export mutation remove(_: Staff, edit db: State, edit tx: Tx, seen: Seen<Departm
   }
 
   db.departments.remove(id)
-  history.record(edit db, edit tx, "Removed the department {name}")
+  history.record(edit db, edit tx, :department, id, "Removed the department {name}")
 }
 
 fn check_name_is_free(db: State, id: Str, name: Str) {

@@ -58,7 +58,7 @@ export mutation update(
   details = change.over(saved)
   if details.name != saved.name {
     db.people.put(id, Person { name: details.name })
-    history.record(edit db, edit tx, "Renamed {saved.name} to {details.name}")
+    history.record(edit db, edit tx, :person, id, "Renamed {saved.name} to {details.name}")
   }
 
   if details.authority != saved.authority {
@@ -74,13 +74,25 @@ export mutation update(
 fn give_authority(edit db: State, edit tx: Tx, id: Str, authority: Authority) {
   departments.check_exists(db, authority.department_id)
   db.authorities.put(id, authority)
-  history.record(edit db, edit tx, "Gave {db.name_of(id)} authority as {title_of(db, id)}")
+  history.record(
+    edit db,
+    edit tx,
+    :authority,
+    id,
+    "Gave {db.name_of(id)} authority as {title_of(db, id)}",
+  )
 }
 
 // Their stand-ins go too, or they'd come back unnoticed with any later authority.
 fn take_authority(edit db: State, edit tx: Tx, id: Str) {
   if not db.authorities.has(id) { return }
-  history.record(edit db, edit tx, "Took away {db.name_of(id)}'s authority as {title_of(db, id)}")
+  history.record(
+    edit db,
+    edit tx,
+    :authority,
+    id,
+    "Took away {db.name_of(id)}'s authority as {title_of(db, id)}",
+  )
   db.authorities.remove(id)
   stand_ins.end_each(edit db, edit tx, appointment => appointment.holder_id == id)
 }

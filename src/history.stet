@@ -3,11 +3,15 @@ import fields
 import time { Date }
 import server/backend { Tx, User }
 import /share/days
-import ./state { Entry, State }
+import ./state { Entry, State, Subject, Topic, is_extended, is_recorded }
 
 // The text has names as they are now, so that it stays true if they change.
-pub fn record(edit db: State, edit tx: Tx, text: Str) {
-  db.history.insert(tx.new_id(), Entry { at: tx.now, author_id: tx.user_id, text })
+pub fn record(edit db: State, edit tx: Tx, topic: Topic, id: Str, text: Str) {
+  claim is_recorded(old db.history, db.history, topic, id)
+  claim is_extended(old db.history, db.history)
+
+  subject = Subject { topic, id }
+  db.history.insert(tx.new_id(), Entry { at: tx.now, author_id: tx.user_id, text, subject })
 }
 
 pub data Change { key id: Text, day: Date, author: Text, text: Text }
@@ -16,7 +20,7 @@ pub Change is fields.Fields
 
 export query list(_: User, db: State) -> List<Change> {
   db.history.all().reversed().map(row => {
-    Entry { at, author_id, text } = row.value()
+    Entry { at, author_id, text, .. } = row.value()
     Change { id: row.key(), day: days.today_at(at), author: db.name_of(author_id), text }
   })
 }

@@ -84,7 +84,7 @@ export mutation set_role(staff: Staff, edit db: State, edit tx: Tx, id: Text, ro
     "Removed {name} as secretary"
   }
 
-  history.record(edit db, edit tx, change)
+  history.record(edit db, edit tx, :role, id, change)
 }
 
 // For someone who has left. They're signed out and can't sign in, and their name stays.
@@ -105,5 +105,5 @@ export mutation set_disabled(
   _ = db.people.update(id, person => { person.has_left = is_disabled })
   name = db.name_of(id)
   change = if is_disabled { "Marked {name} as having left" } else { "Let {name} back in" }
-  history.record(edit db, edit tx, change)
+  history.record(edit db, edit tx, :person, id, change)
 }

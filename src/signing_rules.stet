@@ -37,8 +37,9 @@ export query list(_: User, db: State, now: Now) -> RuleBook {
 // allow(mass-assignment): The secretary sets every part of a Rule.
 export mutation add(_: Staff, edit db: State, edit tx: Tx, rule: Rule) {
   check_departments(db, rule)
-  db.signing_rules.insert(tx.new_id(), rule)
-  history.record(edit db, edit tx, "Added the rule {quoted(db, rule)}")
+  id = tx.new_id()
+  db.signing_rules.insert(id, rule)
+  history.record(edit db, edit tx, :rule, id, "Added the rule {quoted(db, rule)}")
 }
 
 // allow(mass-assignment): The secretary sets every part of a Rule.
@@ -54,7 +55,7 @@ export mutation update(
   if rule != saved {
     check_departments(db, rule)
     db.signing_rules.put(id, rule)
-    history.record(edit db, edit tx, "Changed the rule {quoted(db, saved)} to {quoted(db, rule)}")
+    history.record(edit db, edit tx, :rule, id, "Changed the rule {quoted(db, saved)} to {quoted(db, rule)}")
   }
 
   rule
@@ -66,7 +67,7 @@ export mutation remove(_: Staff, edit db: State, edit tx: Tx, seen: Seen<SavedRu
   rule = db.signing_rules.get(id) else return
   seen.check_unchanged(SavedRule { id, rule })
   db.signing_rules.remove(id)
-  history.record(edit db, edit tx, "Removed the rule {quoted(db, rule)}")
+  history.record(edit db, edit tx, :rule, id, "Removed the rule {quoted(db, rule)}")
 }
 
 fn check_departments(db: State, rule: Rule) {

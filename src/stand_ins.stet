@@ -7,7 +7,7 @@ import /share/days { Period }
 import ./directory
 import ./history
 import ./planning/company { Appointment }
-import ./state { State }
+import ./state { State, is_extended, is_recorded }
 
 // A stand-in is `ready` while their colleague is in.
 pub type Status = signing | also_away | ready | upcoming | ended
@@ -75,8 +75,9 @@ export mutation appoint(
     fail calls.invalid("They already stand in for that colleague on some of those days.")
   }
 
-  db.appointments.insert(tx.new_id(), appointment)
-  history.record(edit db, edit tx, "Appointed {described(db, appointment)}")
+  id = tx.new_id()
+  db.appointments.insert(id, appointment)
+  history.record(edit db, edit tx, :appointment, id, "Appointed {described(db, appointment)}")
 }
 
 fn check_people(db: State, stand_in_id: Str, holder_id: Str) {
@@ -109,10 +110,11 @@ pub fn end_each(edit db: State, edit tx: Tx, is_ending: pure fn(Appointment) -> 
 
   ids = db.appointments.all().keys()
   for done, id in ids {
-    invariant identical(db, old db) or db.history.size() > old db.history.size()
+    invariant is_extended(old db.history, db.history)
     invariant every other: Text {
-      db.appointments.row(other) is none
-        or db.appointments.row(other) == (old db).appointments.row(other)
+      db.appointments.row(other) == (old db).appointments.row(other)
+        or (db.appointments.row(other) is none
+          and is_recorded(old db.history, db.history, :appointment, other))
     }
 
     invariant every i in 0..done {
@@ -128,7 +130,7 @@ pub fn end_each(edit db: State, edit tx: Tx, is_ending: pure fn(Appointment) -> 
 fn end(edit db: State, edit tx: Tx, id: Str) {
   appointment = db.appointments.get(id) else return
   db.appointments.remove(id)
-  history.record(edit db, edit tx, "Removed {described(db, appointment)}")
+  history.record(edit db, edit tx, :appointment, id, "Removed {described(db, appointment)}")
 }
 
 fn described(db: State, appointment: Appointment) -> Text {

@@ -1,5 +1,7 @@
 // What the server saves, and the rules that it follows. Rows are held in memory, and each change is
 // synced to a log on disk before the reply is sent.
+part proofs/state
+
 import server/members
 import server/private_rows { Private }
 import server/saved_state
@@ -16,7 +18,24 @@ pub type Note = Text where it.char_count() <= 200, "Keep the note to 200 charact
 
 pub data Person { name: Name, has_left: Bool = false }
 
-pub data Entry { at: Moment, author_id: Text, text: Text }
+// A `person` was renamed, left or came back.
+pub type Topic = person | role | authority | department | rule | appointment
+
+// What a change was made to.
+pub data Subject { topic: Topic, id: Text }
+
+// Only the entries from before subjects were saved have none.
+pub data Entry { at: Moment, author_id: Text, text: Text, subject: Subject? = none }
+
+pub data EntryIndexes { subject: store.Index<Text> }
+
+pub EntryIndexes is store.Indexes<Text, Entry> {
+  fn add_keys(edit self, _id: Text, entry: Entry) {
+    if entry.subject is some(subject) { @subject.add(subject.id) }
+  }
+}
+
+pub type History = store.Table<Text, Entry, store.InMemory, EntryIndexes>
 
 pub data AbsenceIndexes { person: store.Index<Text> }
 
@@ -30,7 +49,7 @@ pub type State {
   pub departments: store.Table<Text, Name> = store.Table(),
   pub signing_rules: store.Table<Text, Rule> = store.Table(),
   pub appointments: store.Table<Text, Appointment> = store.Table(),
-  pub history: store.Table<Text, Entry> = store.Table(),
+  pub history: History = store.Table(),
   pub absences: store.Table<Text, Absence, store.InMemory, AbsenceIndexes> = store.Table(),
 
   // By absence id. Everyone may know when a colleague is away, but the reason may be their health.
@@ -89,9 +108,17 @@ pub State is saved_state.Stored {
     )
     proved require kept_authority
 
-    is_recorded = is_authority_unchanged or history.size() > before.history.size()
-    kept_record = tx.keeps_rule("every change of authority goes in the history", is_recorded)
+    kept_record =
+      tx.keeps_rule("every change of authority goes in the history", is_all_recorded(before, after))
     proved require kept_record
+
+    is_signed = history.all_new_values(
+      before.history,
+      it => (it.author_id, it.at),
+      ((id, at)) => id == tx.user_id and at == tx.now,
+    )
+    kept_author = tx.keeps_rule("the history says who made each change, and when", is_signed)
+    proved require kept_author
 
     kept_history =
       tx.keeps_rule("nobody edits the history", history.all_old_rows(before.history, _ => false))
@@ -146,70 +173,45 @@ pub State is saved_state.Stored {
   }
 }
 
-// What the invariants test, said of all the rows.
-spec fn State.is_valid(self) -> Bool {
-  @has_no_overlap()
-    and @has_no_stray_note()
-    and @has_no_leaver_signing()
-    and @has_every_colleague()
-    and @has_every_department()
-}
-
-spec fn State.has_no_leaver_signing(self) -> Bool {
-  every id: Text {
-    (@authorities.row(id) is none or @people.row(id)?.has_left == false)
-      and if @appointments.row(id) is some(it) { @people.row(it.stand_in_id)?.has_left == false }
+pub spec fn is_recorded(before: History, after: History, topic: Topic, id: Text) -> Bool {
+  opaque
+  any key: Text {
+    before.row(key) is none and after.row(key)?.subject == Subject { topic, id }
   }
 }
 
-spec fn State.has_every_colleague(self) -> Bool {
-  every id: Text {
-    if @appointments.row(id) is some(it) { @authorities.row(it.holder_id) is not none }
-  }
+// Whether each row that changed has a new entry of its own. Being invited gives no authority, and
+// so needs none.
+inline fn is_all_recorded(before: State, after: State) -> Bool {
+  after.authorities.all_changes(before.authorities, (id, _, _) => {
+    has_new_entry(before, after, :authority, id)
+  })
+    and after.departments.all_changes(before.departments, (id, _, _) => {
+      has_new_entry(before, after, :department, id)
+    })
+    and after.signing_rules.all_changes(before.signing_rules, (id, _, _) => {
+      has_new_entry(before, after, :rule, id)
+    })
+    and after.appointments.all_changes(before.appointments, (id, _, _) => {
+      has_new_entry(before, after, :appointment, id)
+    })
+    and after.people.all_changes(before.people, (id, was, now) => {
+      was is none or now is none or has_new_entry(before, after, :person, id)
+    })
 }
 
-spec fn State.has_every_department(self) -> Bool {
-  every id: Text {
-    if @uses_department(id) { @departments.row(id) is not none }
-  }
-}
+fn has_new_entry(before: State, after: State, topic: Topic, id: Text) -> Bool {
+  claim result == is_recorded(before.history, after.history, topic, id)
 
-pub spec fn State.uses_department(self, department_id: Text) -> Bool {
-  any id: Text {
-    @authorities.row(id)?.department_id == department_id
-      or (@signing_rules.row(id) is some(rule)
-        and rule.places.any(it => it.department_id == department_id))
-  }
-}
-
-spec fn State.has_no_stray_note(self) -> Bool {
-  every id: Text {
-    if @notes.row(id) is some(note) { @absences.row(id)?.person_id == note.owner }
-  }
+  after.history.all_with_key(it => it.subject, id).keys().any(key => {
+    not before.history.has(key) and after.history.get(key)?.subject == Subject { topic, id }
+  })
 }
 
 fn State.is_note_in_place(self, absence_id: Str) -> Bool {
   note = @notes.get(absence_id) else return true
   @absences.get(absence_id)?.person_id == note.owner
 }
-
-spec fn State.has_no_overlap(self) -> Bool {
-  every id: Text {
-    every other_id: Text {
-      if id != other_id
-          and @absences.row(id) is some(absence)
-          and @absences.row(other_id) is some(other) {
-        not clash(absence, other)
-      }
-    }
-  }
-}
-
-spec fn clash(a: Absence, b: Absence) -> Bool {
-  a.person_id == b.person_id and a.period.overlaps(b.period)
-}
-
-pub proof fn new_state_is_valid() { claim State {}.is_valid() }
 
 // Returns another of the same person's absences that shares a day with this one, whose id is `id`.
 pub fn State.overlapping(self, id: Str, absence: Absence) -> Absence? {

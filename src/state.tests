@@ -21,23 +21,32 @@ fn sample_state() -> State {
 
   sample.absences.insert("1", absence_of("dawit"))
   sample.notes.insert("1", Private("dawit", "Dentist"))
-  sample.history.insert("old", entry("Set things up"))
+  sample.history.insert("old", entry(secretary, :appointment, "1"))
   sample
 }
 
-fn entry(text: Str) -> Entry { Entry { at: Moment.epoch(), author_id: secretary, text } }
+fn entry(author_id: Str, topic: Topic, id: Str) -> Entry {
+  Entry { at: Moment.epoch(), author_id, text: "Changed it", subject: Subject { topic, id } }
+}
+
 fn absence_of(person_id: Str) -> Absence { Absence { person_id, period: in_march(3, 4) } }
 
 fn rule_for(department_id: Text) -> Rule {
   Rule { band: band("1"), places: [Place { office: none, department_id }] }
 }
 
-// Returns the name of the rule that refuses this edit, or none if they all allow it.
+// Returns the name of the rule that refuses this edit, or none if they all allow it. The edit
+// finds an entry in the history already for each row that it might change.
 fn refusal(user_id: Str, make_edit: fn(edit State)) -> Text? {
   before = sample_state()
   role: Role = if user_id == secretary { :secretary } else { :member }
   var after = copy before, tx = saved_state.fake_tx(user_id, Moment.epoch(), role.rank())
-  after.history.insert("new", entry("Changed something"))
+  for topic in Topic.all {
+    for id in ["hana", "dawit", "export", "1"] {
+      after.history.insert("{topic.name} {id}", entry(user_id, topic, id))
+    }
+  }
+
   make_edit(edit after)
   saved_state.run_rules(before, after, edit tx)
   tx.broken_rule.map(broken => "{broken.text()}")
@@ -116,13 +125,35 @@ test "a department that's in use exists" {
   expect refusal(secretary, db => db.signing_rules.put("1", rule_for("nowhere"))) == rule
 }
 
-test "every change of authority goes in the history, which nobody edits" {
+// All the other entries stay, as does an old one about the same appointment.
+fn needs_entry(key: Str, make_edit: fn(edit State)) -> Bool {
   unrecorded = refusal(secretary, db => {
-    db.appointments.remove("1")
-    db.history.remove("new")
+    make_edit(edit db)
+    db.history.remove(key)
   })
 
-  expect unrecorded == "every change of authority goes in the history"
-  expect refusal(secretary, db => db.history.put("old", entry("Did nothing")))
+  refusal(secretary, make_edit) is none
+    and unrecorded == "every change of authority goes in the history"
+}
+
+test "each change of authority needs a new entry that's about it" {
+  promoted = Authority { office: :director, department_id: "export" }
+  expect needs_entry("authority hana", db => db.authorities.put("hana", promoted))
+  expect needs_entry("department export", db => db.departments.put("export", "Sales"))
+  expect needs_entry("rule 1", db => db.signing_rules.put("1", rule_for("export")))
+  expect needs_entry("appointment 1", db => db.appointments.remove("1"))
+  expect needs_entry("person hana", db => db.people.put("hana", Person { name: "Hana" }))
+}
+
+test "an entry can't be put down to someone else, or to another time" {
+  honest = entry(secretary, :rule, "1")
+  forged = each(Entry { ..honest, author_id: "hana" }, Entry { ..honest, at: honest.at + 1s })
+  expect refusal(secretary, db => db.history.put("new", forged))
+    == "the history says who made each change, and when"
+}
+
+test "nobody edits the history" {
+  expect refusal(secretary, db => db.history.put("old", entry(secretary, :rule, "1")))
     == "nobody edits the history"
+  expect refusal(secretary, db => db.history.remove("old")) == "nobody edits the history"
 }
