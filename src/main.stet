@@ -10,6 +10,7 @@ import server/compression
 import server/config
 import server/earlier_pages
 import server/http
+import server/members
 import server/private_rows
 import server/saved_state
 import ./access
@@ -19,6 +20,10 @@ import ./state { database }
 
 // Only access.note_on can look inside the note on an absence.
 claim never uses private_rows.read_as except [access.note_on]
+
+// Only these can make someone a secretary, and each says so in the history.
+claim never uses members.set_role except [people.set_role, people.add_first_secretary]
+claim never uses members.add_admin_from_env_with except [people.add_first_secretary]
 
 fn main() {
   system.private_file_modes()  // so that this machine's other users can't read what it saves

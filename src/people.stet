@@ -10,7 +10,7 @@ import ./account_mail
 import ./directory
 import ./history
 import ./roles { Role }
-import ./state { database, State }
+import ./state { database, State, is_recorded }
 
 pub type Name = state.Name
 
@@ -23,6 +23,11 @@ pub fn add_first_secretary() {
     database,
     Role.secretary.rank(),
     (draft, secretary) => {
+      if draft.state.people.size() > 0 {
+        text = "Added another secretary from the server's settings"
+        history.record(edit draft.state, edit draft.tx, :role, secretary.id, text)
+      }
+
       draft.state.people.insert(secretary.id, state.Person { name: "Company secretary" })
     },
   )
@@ -76,6 +81,12 @@ export mutation withdraw(staff: Staff, edit db: State, edit tx: Tx, id: Text) {
 }
 
 export mutation set_role(staff: Staff, edit db: State, edit tx: Tx, id: Text, role: Role) {
+  claim before members.set_role(_, member_id, rank, _, _) {
+    member_id == id and rank == role.rank()
+  }
+
+  claim if succeeds { is_recorded(old db.history, db.history, :role, id) }
+
   members.set_role(edit tx, id, role.rank(), members.as_staff(staff), database)
   name = db.name_of(id)
   change = if role is :secretary {

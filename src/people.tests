@@ -1,6 +1,7 @@
 import test_tabs { open_tab }
-import server/scenarios { TestClient, anonymous, checkpoint }
+import server/scenarios { TestClient, anonymous, checkpoint, start }
 import ./account { as_secretary, email_of, mailed_code, signed_in }
+import ./history { latest_change }
 import ./main { play }
 import ./people
 import ./reset
@@ -35,8 +36,10 @@ test "a secretary invites another, demotes them, and disables them" with scenari
     office.reload()
     for step in ["ann's account", "Make a secretary", "Make them one"] { office.click(step) }
     expect ann.send(Server.people.list()).size == 2
+    expect latest_change(ann) == "Made ann a secretary"
     for step in ["ann's account", "Remove as secretary"] { office.click(step) }
     expect ann.send(Server.people.list()) fails e and e.kind is :forbidden
+    expect latest_change(ann) == "Removed ann as secretary"
     for step in ["ann's account", "Mark as having left", "They've left"] { office.click(step) }
     expect ann.send(Server.people.list()) fails e and e.kind is :signed_out
   })
@@ -48,5 +51,14 @@ test "a secretary can disable another, even the first, but not themselves" with 
     ann.send(Server.people.set_disabled(id_of(ann, "secretary"), true))
     expect first.send(Server.people.list()) fails e and e.kind is :signed_out
     expect ann.send(Server.people.set_disabled(ann_id, true)) fails e and e.kind is :forbidden
+  })
+}
+
+test "a later secretary from the server's settings goes in the history, once" with scenarios {
+  play(() => {
+    expect as_secretary().send(Server.history.list()).is_empty()
+    for _ in 0..2 { start(["ADMIN_EMAIL=selam@example.com"]) }
+    expect signed_in("selam").send(Server.history.list()).map(it => it.text)
+      == ["Added another secretary from the server's settings"]
   })
 }

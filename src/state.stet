@@ -91,7 +91,8 @@ pub State is saved_state.Stored {
 
     is_secretary = tx.role >= Role.secretary.rank()
 
-    // A secretary who comes from the server's settings is named before they have a role.
+    // A secretary who comes from the server's settings names themselves, in a change whose role a
+    // proof doesn't know.
     is_just_arriving =
       people.all_changes(before.people, (id, was, _) => id == tx.user_id and was is none)
     kept_people =
@@ -111,6 +112,15 @@ pub State is saved_state.Stored {
     kept_record =
       tx.keeps_rule("every change of authority goes in the history", is_all_recorded(before, after))
     proved require kept_record
+
+    // These two are only guarded, since a proof can't tell that a change begins with no new roles.
+    // The first secretary is there before the history begins.
+    given_roles = tx.members.new_roles().map(it => it.id)
+    tx.guard_rule("only the secretary changes roles", is_secretary or given_roles.is_empty())
+    tx.guard_rule(
+      "every change of role goes in the history",
+      before.people.size() == 0 or given_roles.all(id => has_new_entry(before, after, :role, id)),
+    )
 
     is_signed = history.all_new_values(
       before.history,

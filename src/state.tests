@@ -145,6 +145,24 @@ test "each change of authority needs a new entry that's about it" {
   expect needs_entry("person hana", db => db.people.put("hana", Person { name: "Hana" }))
 }
 
+// Returns the name of the rule that refuses to make a new member a secretary.
+fn refusal_of_promotion(role: Role, topic: Topic) -> Text? {
+  before = sample_state()
+  var after = copy before, tx = saved_state.fake_tx("hana", Moment.epoch(), role.rank())
+  id = members.add_account(edit tx, "abebe@example.com", members.no_password(), database)
+    .to_member().id
+  members.set_role(edit tx, id, Role.secretary.rank(), members.allowed_by_app(), database)
+  after.history.insert("new", entry("hana", topic, id))
+  saved_state.run_rules(before, after, edit tx)
+  tx.broken_rule.map(broken => "{broken.text()}")
+}
+
+test "only a secretary makes another, and it goes in the history" {
+  expect refusal_of_promotion(:secretary, :role) is none
+  expect refusal_of_promotion(:member, :role) == "only the secretary changes roles"
+  expect refusal_of_promotion(:secretary, :person) == "every change of role goes in the history"
+}
+
 test "an entry can't be put down to someone else, or to another time" {
   honest = entry(secretary, :rule, "1")
   forged = each(Entry { ..honest, author_id: "hana" }, Entry { ..honest, at: honest.at + 1s })
