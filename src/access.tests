@@ -1,14 +1,17 @@
-import calls { Seen }
+import calls { Edit, Seen }
 import server/access_test { Customer }
 import server/scenarios { anonymous }
 import server/two_worlds
 import /share/days { march }
-import ./absences { first_absence, going_away }
+import ./absences { Details, OwnAbsence, first_absence, going_away }
 import ./account { as_secretary }
-import ./directory { hire }
+import ./directory { Employee, hire }
 import ./main { play }
 import ./people { invited }
+import ./planning/groups { usual_rules }
+import ./signing_rules { record_rules }
 import ./calendar
+import ./stand_ins
 
 // This finds each export by itself, and fails if a user can see or change what's another's, or use
 // what's only for the secretary.
@@ -28,13 +31,23 @@ test "each route keeps users apart" with scenarios {
 test "only the secretary can tell what a member's email address is" with scenarios {
   set_time_limit(5m)
   two_worlds.run(play, worlds => {
-    (secretary, (bo, _)) = (as_secretary(), invited("bo"))
+    (secretary, Employee { client: bo, id: bo_id }) =
+      (as_secretary(), hire("bo", :manager, "Export"))
+    record_rules(usual_rules())
     _ = worlds.secretly_either(
       owner: secretary,
       outsiders: [bo, anonymous()],
       () => secretary.post_call(Server.people.invite("Ann", "ann@example.com")),
       () => secretary.post_call(Server.people.invite("Ann", "amy@example.com")),
     )
+
+    // The test can't make up arguments for these two.
+    ann_id = copy bo.send(Server.directory.list())[0].id
+    saved = copy bo.send(Server.signing_rules.list()).rules[0].saved
+    for outsider in [bo, anonymous()] {
+      _ = outsider.post_call(Server.stand_ins.appoint(ann_id, bo_id, march(1), none))
+      _ = outsider.post_call(Server.signing_rules.update(saved.id, Edit.of(saved.rule, saved.rule)))
+    }
   })
 }
 
@@ -52,14 +65,35 @@ test "a colleague can't tell what the note on an absence says" with scenarios {
   })
 }
 
+test "a colleague can't tell what a note was changed to" with scenarios {
+  set_time_limit(5m)
+  two_worlds.run(play, worlds => {
+    (hana, dawit) =
+      (hire("Hana", :manager, "Export").client, hire("Dawit", :director, "Board").client)
+    hana.send(going_away(1, 31, "Sidama"))
+    OwnAbsence { id, details } = first_absence(hana)
+    (ill, blank) = (Details { ..details, note: "In hospital" }, Details { ..details, note: "" })
+    _ = worlds.secretly_either(
+      owner: hana,
+      outsiders: [dawit, anonymous()],
+      () => hana.post_call(Server.absences.update(id, Edit.of(details, ill))),
+      () => hana.post_call(Server.absences.update(id, Edit.of(details, blank))),
+    )
+  })
+}
+
 const needs_an_account = "/_calls/* except /_calls/account/sign_in /_calls/reset/* /_calls/sign_out"
 
 // This is called for each of two users, on one server.
 fn set_up_users(name: Str) -> Customer {
   (user, signed_out, secretary) = (invited(name).0, invited("old-{name}").0, as_secretary())
   expect signed_out.post("/_calls/sign_out", "").status() == 204
+
+  // The test tries each route by itself. With no set_disabled here to copy, it would make one up
+  // for the spare, who'd then be gone before `leavers` had seen what they could use.
   (leaver, leaver_id) = invited("left-{name}", :secretary)
   secretary.send(Server.people.set_disabled(leaver_id, true))
+  (spare, spare_id) = invited("spare-{name}", :secretary)
   secretary.send(Server.people.invite("new-{name}", "new-{name}@example.com"))
 
   // The test copies these requests. The first absence is removed so that its copy won't overlap it.
@@ -78,5 +112,6 @@ fn set_up_users(name: Str) -> Customer {
       "/_calls/departments/* except /_calls/departments/list",
     ],
     refused: [(signed_out, needs_an_account), (leaver, needs_an_account)],
+    leavers: [(spare, secretary.new_call(Server.people.set_disabled(spare_id, true)))],
   }
 }
