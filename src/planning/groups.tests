@@ -102,7 +102,7 @@ pub fn random_company(seed: u64) -> Company {
   company
 }
 
-fn random_rule(edit rng: random.Rng) -> Rule {
+pub fn random_rule(edit rng: random.Rng) -> Rule {
   low = 1 + rng.below(6)
   high = if rng.below(3) == 0 { money.max_cents } else { low + rng.below(6) }
   var places = List<Place>()
