@@ -22,8 +22,9 @@ pub fn own_absence(db: State, user_id: Str, id: Str) -> Absence {
   absence
 }
 
-// The note is blank for anyone but its writer and the secretary.
-pub fn note_on(db: State, user: User, absence_id: Str) -> Note {
+// The note is blank for anyone but its writer and the secretary. It never fails, since a refusal
+// could give the note away too.
+pub fn note_on(db: State, user: User, absence_id: Str) -> Note fails nothing {
   claim result.is_empty()
     or db.notes.get(absence_id)?.owner == user.id
     or user.role >= Role.secretary.rank()

@@ -2,11 +2,11 @@
 import time { Date }
 import server/backend { Now, User }
 import /share/days
-import /share/money { Amount }
+import /share/money { Amount, Cents }
 import ./away
 import ./planning/company { Company, Signer }
 import ./planning/coverage { Tier }
-import ./planning/groups { Group }
+import ./planning/groups { Group, can_sign }
 import ./directory
 import ./signing_rules
 import ./state { State }
@@ -37,6 +37,13 @@ export query plan(
   day: Date?,
   limit: Size,
 ) -> Plan {
+  claim succeeds and result.day == (day else days.today_at(now))
+  claim succeeds and result.tiers == coverage.tiers_on(db.company(), result.day)
+  claim succeeds and match (amount, result.answer) {
+    (some(asked), some(given)) => is_right_verdict(given, db.company(), asked.cents, result.day)
+    (asked, given) => asked is none and given is none
+  }
+
   (company, chosen) = (db.company(), day else days.today_at(now))
   Plan {
     day: chosen,
@@ -46,7 +53,21 @@ export query plan(
   }
 }
 
+// It says that nobody can sign just when that's so, and then gives the first day when someone can.
+spec fn is_right_verdict(given: Answer, company: Company, cents: Cents, day: Date) -> Bool {
+  given.amount.cents == cents
+    and given.by_size.is_empty() != can_sign(company, cents, day)
+    and if given.next_chance is some(chance) { chance > day and can_sign(company, cents, chance) }
+    and every later: Date {
+      if given.by_size.is_empty() and later > day and can_sign(company, cents, later) {
+        given.next_chance is some(chance) and chance <= later
+      }
+    }
+}
+
 fn answer(db: State, company: Company, amount: Amount, day: Date, limit: Size) -> Answer {
+  claim is_right_verdict(result, company, amount.cents, day)
+
   found = groups.smallest(company, amount.cents, day)
   applying = company.rules.filter(rule => rule.band.has(amount.cents))
   Answer {
@@ -62,8 +83,12 @@ fn answer(db: State, company: Company, amount: Amount, day: Date, limit: Size) -
 }
 
 fn by_size(db: State, found: [Group], limit: Size) -> List<GroupsOfSize> {
+  claim result.is_empty() == found.is_empty()
+
   var sizes = Map<Int, GroupsOfSize>()
-  for group in found {
+  for i, group in found {
+    invariant (sizes.size == 0) == (i == 0)
+
     size = group.signers.size
     edit same_size = sizes.get_or_insert(size, GroupsOfSize { size, count: 0, groups: [] })
     same_size.count += 1
