@@ -8,6 +8,7 @@ test "a rule is put in words" {
   (director, manager, either) =
     (Place { office: :director }, Place { office: :manager }, Place { office: none })
   expect label([director], different_departments: each(true, false)) == "One director"
+  expect label([director, director]) == "Two directors"
   expect label([either, either, either]) == "Three directors or managers"
   expect label([manager, director, manager], different_departments: true)
     == "Two managers and one director, each from a different department"

@@ -1,9 +1,16 @@
+import calls { Edit, Seen }
 import test_tabs { css }
 import server/scenarios { TestClient }
+import /share/money { band }
+import /share/policy { Rule }
 import ./account { as_secretary }
 import ./departments
+import ./directory { hire }
 import ./main { play }
 import ./people { invited }
+import ./planning/groups { director }
+import ./signing_rules
+import ./stand_ins { appointing }
 
 pub fn latest_change(client: TestClient) -> Text { copy client.send(Server.history.list())[0].text }
 
@@ -16,6 +23,45 @@ test "anyone can read who changed what, newest first" with scenarios, test_tabs 
     expect tab.texts(css("tbody td")) == [
       "Added the department Finance", "1 Mar 2027", "Company secretary",
       "Added the department Export", "1 Mar 2027", "Company secretary",
+    ]
+  })
+}
+
+test "each entry says what was changed, and so does each that it brings about" with scenarios {
+  play(() => {
+    (almaz, hana) = (hire("Almaz", :director, "Board"), hire("Hana", :manager, "Export"))
+    (selam, _) = invited("Selam", :secretary)
+    earlier = selam.send(Server.history.list()).size
+
+    id = selam.send(Server.departments.add("Sales"))
+    _ = selam.send(Server.departments.rename(id, Edit.of("Sales", "Trade")))
+    selam.send(Server.departments.remove(Seen.of(departments.Department { id, name: "Trade" })))
+    rule = Rule { band: band("1", "2"), places: [director] }
+    selam.send(Server.signing_rules.add(rule))
+    rule_id = copy selam.send(Server.signing_rules.list()).rules[0].saved.id
+    _ = selam.send(Server.signing_rules.update(rule_id, Edit.of(rule, Rule {
+      ..rule,
+      band: band("1"),
+    })))
+
+    selam.send(appointing(hana, almaz, 2, 4))
+    selam.send(appointing(almaz, hana))
+    selam.send(Server.people.set_disabled(hana.id, true))
+
+    changes = selam.send(Server.history.list()).reversed()
+    expect changes[earlier..].all(change => change.author == "Selam")
+    expect changes[earlier..].map(change => change.text) == [
+      "Added the department Sales",
+      "Renamed the department Sales to Trade",
+      "Removed the department Trade",
+      "Added the rule “$1.00 to $2.00: One director”",
+      "Changed the rule “$1.00 to $2.00: One director” to “$1.00 and above: One director”",
+      "Appointed Hana as stand-in for Almaz, 2–4 Mar 2027",
+      "Appointed Almaz as stand-in for Hana, 1 Mar 2027 onward",
+      "Took away Hana's authority as Manager, Export",
+      "Removed Almaz as stand-in for Hana, 1 Mar 2027 onward",
+      "Removed Hana as stand-in for Almaz, 2–4 Mar 2027",
+      "Marked Hana as having left",
     ]
   })
 }

@@ -77,6 +77,17 @@ test "when nobody can sign, it says what's needed and offers the next day" with 
   })
 }
 
+test "when nobody will be able to sign, it says so and offers no day" with test_tabs {
+  play(() => {
+    _ = hire("Hana", :manager, "Export")
+    record_rules(usual_rules())
+    tab = as_secretary().open_tab("/")
+    tab.click(css(".tiers .band", text: "Up to $50,000.00"))
+    expect verdict(tab) == "Nobody can sign for $50,000.00 on 1 Mar 2027"
+    expect tab.is_visible("No later day would work either, as things stand.")
+  })
+}
+
 test "an amount with no rule, and a day that has passed, are each explained" with test_tabs {
   play(() => {
     tab = as_secretary().open_tab("/?amount=5&day=2027-02-28")
