@@ -30,7 +30,13 @@ export mutation rename(_: Staff, edit db: State, edit tx: Tx, id: Text, name: Ed
   if new_name != saved {
     check_name_is_free(db, id, new_name)
     db.departments.put(id, new_name)
-    history.record(edit db, edit tx, :department, id, "Renamed the department {saved} to {new_name}")
+    history.record(
+      edit db,
+      edit tx,
+      :department,
+      id,
+      "Renamed the department {saved} to {new_name}",
+    )
   }
 
   new_name

@@ -22,7 +22,7 @@ import ./state { database }
 claim never uses private_rows.read_as except [access.note_on]
 
 // Only these can make someone a secretary, and each says so in the history.
-claim never uses members.set_role except [people.set_role, people.add_first_secretary]
+claim never uses members.set_role except [people.set_role]
 claim never uses members.add_admin_from_env_with except [people.add_first_secretary]
 
 fn main() {

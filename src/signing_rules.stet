@@ -55,7 +55,13 @@ export mutation update(
   if rule != saved {
     check_departments(db, rule)
     db.signing_rules.put(id, rule)
-    history.record(edit db, edit tx, :rule, id, "Changed the rule {quoted(db, saved)} to {quoted(db, rule)}")
+    history.record(
+      edit db,
+      edit tx,
+      :rule,
+      id,
+      "Changed the rule {quoted(db, saved)} to {quoted(db, rule)}",
+    )
   }
 
   rule

@@ -34,25 +34,16 @@ pub fn gaps_on(company: Company, day: Date) -> List<Band> {
 
 // The amounts that nobody could sign for even with everyone in. Any day gives the same answer.
 pub fn standing_gaps(company: Company, day: Date) -> List<Band> {
+  spec all_in = company.with_nobody_away()
   claim every other_day: Date {
     every cents: Cents {
-      covers(result, cents) != can_sign(company.with_nobody_away(), cents, other_day)
+      covers(result, cents) != can_sign(all_in, cents, other_day)
         and not (covers(result, cents) and can_sign(company, cents, other_day))
     }
   } by {
-    groups.absences_never_help(company, company.with_nobody_away(), other_day, day)
-    groups.absences_never_help(
-      company.with_nobody_away(),
-      company.with_nobody_away(),
-      other_day,
-      day,
-    )
-    groups.absences_never_help(
-      company.with_nobody_away(),
-      company.with_nobody_away(),
-      day,
-      other_day,
-    )
+    groups.absences_never_help(company, all_in, other_day, day)
+    groups.absences_never_help(all_in, all_in, other_day, day)
+    groups.absences_never_help(all_in, all_in, day, other_day)
   }
 
   gaps_on(company.with_nobody_away(), day)
