@@ -15,9 +15,10 @@ The brief leaves these open. Each says what the app does until the owner decides
 - A visitor sees only the sign-in form. Nobody gets an account unless the secretary invites them.
 - Everyone who is signed in sees the signing rules, who has authority, the stand-ins, who is away when, and the history.
 - I enter, change and remove my own absences, and nobody else can, not even the secretary.
-- Only the secretary and I can read the note on my absence. Only the secretary sees email addresses.
+- My absences never overlap.
+- Only the secretary and I can read the note on my absence, which is deleted with it. Only the secretary sees email addresses.
 - Only the secretary changes who has authority: the rules, people, their offices, departments and stand-ins.
-- Every change of authority goes in the history, which nobody can edit.
+- Every change of authority goes in the history, which nobody can edit. So does making or removing a secretary, even by ADMIN_EMAIL, apart from the first.
 
 ### Who can sign
 - A rule calls for one, two or three people.
@@ -39,11 +40,12 @@ The brief leaves these open. Each says what the app does until the owner decides
 - An answer for a past day goes by today's rules and people, and says so.
 - A set of people who could sign in several ways is listed once, in the way with the fewest stand-ins.
 - A gap that's there even with everyone in is shown once, above the calendar, and not on each day.
-- My absences can't overlap. A new one may have begun already, but can't be over. I can correct or remove a past one.
+- A new absence may have begun already, but can't be over. I can correct or remove a past one.
 - An absence that leaves a gap is allowed, with a warning.
 - Each signer has one office and one department. A department can't be removed while a signer or a rule has it.
 - Anyone with an account can be a stand-in, even with no authority of their own. They carry whatever authority their colleague has at the time.
 - An appointment isn't edited, but removed and made again. It's removed if either person leaves, or the colleague loses their authority.
 - Someone who has been invited counts as a signer as soon as they're given authority, even before they've chosen a password.
+- Sending or withdrawing an invitation isn't in the history, though any authority that's lost with it is.
 - Someone who left and is let back in has no authority until it's given again.
 - The secretary can give themselves authority, which the history shows. Only the secretary changes names.

@@ -14,33 +14,50 @@ Open http://127.0.0.1:8081 and sign in with those details, as the secretary. The
 To check a change, run `stet prove --thorough` and `stet test --thorough --scripts`.
 
 ## What's proved
-Of the planner, in src/planning/, for any rules, people, absences and stand-ins that it's given:
+The proofs take the word of Stet's libraries for storing rows and for who is calling, and say nothing of a call that panics or runs out of memory.
+
+**Of the search,** in src/planning/, for any rules, people, absences and stand-ins:
 - Each group that it lists meets a rule whose band has the amount, to the cent, with the offices and departments that the rule asks for.
 - No person fills two places in a group, even as a stand-in, and nor does one person's authority.
 - Nobody is listed while they're away. A stand-in is only listed during their appointment, while their colleague is away.
-- It lists some group whenever a valid one exists.
-- The gaps that it works out for a single day are exactly the amounts with no valid group.
+- It lists every set of people who can sign and can't spare anyone, and no other. Each comes once, in a way with the fewest stand-ins, and the fewest people come first.
 
-Of every mutation on the server:
+Putting names on those groups, counting them and cutting a long list short are only tested.
+
+**Of what the server works out from the saved rows,** up to the value that each query returns:
+- The calendar has every day of its month. It shows an amount as a gap, either on the day or above the days, exactly when no group could sign for it on that day. Its list of runs agrees with its days.
+- The gaps ahead are exactly the amounts and days, in the next three months, that could be signed for with everyone in but can't be as things stand.
+- The preview of an absence shows exactly the amounts and days that it would add to the gaps, given all the other absences but the one that it replaces.
+- The planner says that nobody can sign exactly when that's so, and then gives the earliest later day when someone can, if there is one. For each band of amounts, it gives the fewest signatures that would do.
+
+Which day is today, and that neighboring days with the same gaps make one run, are only tested.
+
+**Of every mutation,** including any that's added later:
 - People change only their own absences.
 - Only a secretary changes the rules, authority, departments or stand-ins.
-- Each of those changes adds to the history, and no entry is ever edited or removed.
+- Each rule, authority, department and appointment that changes gets a new entry in the history that's about it. So does each person who is renamed, leaves or comes back. An entry has the caller and the time of its change, and is never edited or removed. Its wording is only tested.
+- Only one mutation can change an account's role, and it adds an entry about that account.
 
-Only one function can read the note on an absence, and it gives that only to its writer or a secretary.
+**No mutation can break these,** if the rows met them before it. The server checks that they do when a build with new invariants first starts, and won't start otherwise.
+- A person's absences never overlap.
+- Nobody who has left has authority or is a stand-in, a stand-in's colleague has authority, and a department that's in use exists.
+- A note goes when its absence does, and only its writer changes it.
+
+Only one function can look inside a saved note. It never fails, and gives a blank to anyone but the writer or a secretary. That no reply depends on a note in some other way, as by a copy made while it's being saved, is only tested.
 
 ## What's checked on every change
-Nobody who has left has authority or is a stand-in, a stand-in's colleague has authority, a department that's in use exists, and people change only their own notes.
+Only a secretary gives or takes a role, and each change of role goes in the history, apart from the first secretary's. The rules above about mutations are also checked as each one runs.
 
 ## What's only tested
-- That the list has every group that needs all of its members and no other, with the smallest first. It's compared with a slow model on generated companies.
-- Joining days into the calendar's runs, the signatures shown for each band, and that the next possible day is the earliest. These are compared with each day's groups.
-- Passing the saved rows to the planner, putting names on its answers, reading typed amounts, the wording of the history, and Ethiopian dates.
-- Signing in, who may become a secretary, and that no reply gives away a note or an email address.
+- That a valid change is accepted, and saved as it was asked for. src/model.tests makes generated changes on the running server, with a restart, and compares the planner, the calendar, the gaps ahead and the preview with a slow model. That covers names, titles, whom each person signs for, counts, who is away, and the replies' trip as JSON.
+- Reading typed amounts, the wording of rules and of the history, and Ethiopian dates.
+- Signing in, adding a secretary by ADMIN_EMAIL, that someone who has left is kept out, and that no reply gives away an email address.
 - The whole page, and what happens with races, stale screens, lost replies and a restart.
 
 ## Finding your way
 - src/planning/ works out who can sign, from plain values. Read company, search, groups and coverage, in that order.
 - src/state.stet has the saved data and its rules, and src/access.stet says who may see what. The rest of src/ exports what the screens call.
+- src/proofs/ and src/planning/proofs/ have the lemmas, which never run.
 - share/ has the amounts, dates and signing rules that both sides use, and site/ is the page.
 
 The planner tries every combination of up to three signers, which suits tens of signers and not hundreds. test/large_company.py runs it with 40.
