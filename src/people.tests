@@ -1,6 +1,7 @@
 import test_tabs { open_tab }
 import server/scenarios { TestClient, anonymous, checkpoint, start }
 import ./account { as_secretary, email_of, mailed_code, signed_in }
+import ./departments
 import ./history { latest_change }
 import ./main { play }
 import ./people
@@ -60,5 +61,28 @@ test "a later secretary from the server's settings goes in the history, once" wi
     for _ in 0..2 { start(["ADMIN_EMAIL=selam@example.com"]) }
     expect signed_in("selam").send(Server.history.list()).map(it => it.text)
       == ["Added another secretary from the server's settings"]
+  })
+}
+
+test "a secretary who leaves and is let back in comes back as a member" with scenarios {
+  play(() => {
+    ((_, id), secretary) = (invited("ann", :secretary), as_secretary())
+    for is_disabled in [true, false] { secretary.send(Server.people.set_disabled(id, is_disabled)) }
+    expect signed_in("ann").send(Server.departments.add("Sales")) fails e and e.kind is :forbidden
+    expect secretary.send(Server.history.list()).reversed().map(it => it.text) == [
+      "Made ann a secretary",
+      "Removed ann as secretary",
+      "Marked ann as having left",
+      "Let ann back in",
+    ]
+  })
+}
+
+test "a screen that's out of date can't make a secretary of someone who has left" with scenarios {
+  play(() => {
+    ((_, id), secretary) = (invited("ann"), as_secretary())
+    secretary.send(Server.people.set_disabled(id, true))
+    expect secretary.send(Server.people.set_role(id, :secretary)) fails e
+      and e.message == "That person no longer works here."
   })
 }
