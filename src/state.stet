@@ -122,6 +122,19 @@ pub State is saved_state.Stored {
       before.people.size() == 0 or given_roles.all(id => has_new_entry(before, after, :role, id)),
     )
 
+    // This isn't an invariant, since data from an earlier release may have such a secretary.
+    move_as_members = people.all_changes(before.people, (id, was, now) => {
+      (was?.has_left != true and now?.has_left != true) or not holds_secretary_role(tx, id)
+    })
+
+    tx.guard_rule(
+      "nobody leaves or comes back as a secretary",
+      move_as_members
+        and given_roles.all(
+          id => people.get(id)?.has_left != true or not holds_secretary_role(tx, id)
+        ),
+    )
+
     is_signed = history.all_new_values(
       before.history,
       it => (it.author_id, it.at),
@@ -181,6 +194,10 @@ pub State is saved_state.Stored {
       after.departments_in_use().all(id => departments.has(id)),
     )
   }
+}
+
+pub fn holds_secretary_role(tx: saved_state.Tx, id: Str) -> Bool {
+  tx.members.get(id) is some(member) and member.role >= Role.secretary.rank()
 }
 
 pub spec fn is_recorded(before: History, after: History, topic: Topic, id: Text) -> Bool {

@@ -163,6 +163,32 @@ test "only a secretary makes another, and it goes in the history" {
   expect refusal_of_promotion(:secretary, :person) == "every change of role goes in the history"
 }
 
+// Returns the name of the rule that refuses a change which leaves someone with this role.
+fn refusal_of_move(role: Role, had_left: Bool, has_left: Bool) -> Text? {
+  var before = sample_state()
+  var tx = saved_state.fake_tx(secretary, Moment.epoch(), Role.secretary.rank())
+  id = members.add_account(edit tx, "abebe@example.com", members.no_password(), database)
+    .to_member().id
+  members.set_role(edit tx, id, role.rank(), members.allowed_by_app(), database)
+  before.people.insert(id, Person { name: "Abebe", has_left: had_left })
+  var after = copy before
+  if has_left != had_left { after.people.put(id, Person { name: "Abebe", has_left }) }
+  for topic in [Topic.role, Topic.person] {
+    after.history.insert(topic.name, entry(secretary, topic, id))
+  }
+
+  saved_state.run_rules(before, after, edit tx)
+  tx.broken_rule.map(broken => "{broken.text()}")
+}
+
+test "nobody leaves or comes back as a secretary, or is made one in between" {
+  (had_left, has_left) = each((false, true), (true, false), (true, true))
+  expect refusal_of_move(:member, had_left, has_left) is none
+  expect refusal_of_move(:secretary, had_left, has_left)
+    == "nobody leaves or comes back as a secretary"
+  expect refusal_of_move(:secretary, false, false) is none
+}
+
 test "an entry can't be put down to someone else, or to another time" {
   honest = entry(secretary, :rule, "1")
   forged = each(Entry { ..honest, author_id: "hana" }, Entry { ..honest, at: honest.at + 1s })
