@@ -19,6 +19,7 @@ The brief leaves these open. Each says what the app does until the owner decides
 - Only the secretary and I can read the note on my absence, which is deleted with it. Only the secretary sees email addresses.
 - Only the secretary changes who has authority: the rules, people, their offices, departments and stand-ins.
 - Every change of authority goes in the history, which nobody can edit. So does making or removing a secretary, even by ADMIN_EMAIL, apart from the first.
+- A secretary who leaves stops being one, and comes back as an ordinary member.
 
 ### Who can sign
 - A rule calls for one, two or three people.

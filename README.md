@@ -46,7 +46,7 @@ Which day is today, and that neighboring days with the same gaps make one run, a
 Only one function can look inside a saved note. It never fails, and gives a blank to anyone but the writer or a secretary. That no reply depends on a note in some other way, as by a copy made while it's being saved, is only tested.
 
 ## What's checked on every change
-Only a secretary gives or takes a role, and each change of role goes in the history, apart from the first secretary's. The rules above about mutations are also checked as each one runs.
+Only a secretary gives or takes a role, and each change of role goes in the history, apart from the first secretary's. Nobody leaves or comes back as a secretary. The rules above about mutations are also checked as each one runs.
 
 ## What's only tested
 - That a valid change is accepted, and saved as it was asked for. src/model.tests makes generated changes on the running server, with a restart, and compares the planner, the calendar, the gaps ahead and the preview with a slow model. That covers names, titles, whom each person signs for, counts, who is away, and the replies' trip as JSON.

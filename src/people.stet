@@ -3,6 +3,7 @@
 //
 // Nothing here sets a password or an address, since whoever can do that can sign in as anyone, and
 // read what's private to them. People choose their own passwords, by a link that's mailed to them.
+import calls
 import server/backend { After, Staff, Tx }
 import server/members
 import server/password_reset
@@ -10,7 +11,7 @@ import ./account_mail
 import ./directory
 import ./history
 import ./roles { Role }
-import ./state { database, State, is_recorded }
+import ./state { database, State, holds_secretary_role, is_recorded }
 
 pub type Name = state.Name
 
@@ -87,6 +88,10 @@ export mutation set_role(staff: Staff, edit db: State, edit tx: Tx, id: Text, ro
 
   claim if succeeds { is_recorded(old db.history, db.history, :role, id) }
 
+  if role is :secretary and not db.works_here(id) {
+    fail calls.invalid("That person no longer works here.")
+  }
+
   members.set_role(edit tx, id, role.rank(), members.as_staff(staff), database)
   name = db.name_of(id)
   change = if role is :secretary {
@@ -111,6 +116,11 @@ export mutation set_disabled(
     directory.stop_signing(edit db, edit tx, id)
   } else {
     members.enable(edit tx, id, members.as_staff(staff), database)
+  }
+
+  // Someone who left under an earlier release may still have the role when they come back.
+  if holds_secretary_role(tx, id) and (is_disabled or not db.works_here(id)) {
+    set_role(staff, edit db, edit tx, id, :member)
   }
 
   _ = db.people.update(id, person => { person.has_left = is_disabled })

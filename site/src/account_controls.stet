@@ -100,9 +100,10 @@ action make_secretary(account: Account) {
 action mark_as_left(account: Account) {
   skip if running
 
+  loses_role = if account.role is :secretary { ", and stop being a secretary" } else { "" }
   if await dialog.confirm(
     "Has {account.name} left?",
-    "{loses_authority} They can no longer sign in.",
+    "{loses_authority} They can no longer sign in{loses_role}.",
     accept: "They've left",
     is_destructive: true,
   ) {
