@@ -61,6 +61,32 @@ test "days that are backward, past or already entered are explained" with test_t
   })
 }
 
+test "a slip in the month doesn't move a coming absence into the past" with test_tabs {
+  play(() => {
+    (hana, _) = invited("Hana")
+    hana.send(going_away(10, 12))
+    tab = hana.open_tab("/absences")
+    tab.click("Edit 10–12 Mar 2027")
+    type_days(tab, "2027-02-11", "2027-02-13")
+    tab.click("Save")
+    expect first_absence(hana).details.period == in_march(10, 12)
+    expect tab.has_text(css("dialog"), "Those days have already passed.")
+  })
+}
+
+test "an absence can be cut short to end yesterday, and corrected once it's over" {
+  play(() => {
+    invited("Hana").0.send(going_away(4, 20))
+    wait(9 * 24h)
+    hana = signed_in("Hana")
+    for period in [in_march(4, 9), in_march(1, 2)] {
+      OwnAbsence { id, details } = first_absence(hana)
+      _ = hana.send(Server.absences.update(id, Edit.of(details, Details { period, note: "" })))
+      expect first_absence(hana).details.period == period
+    }
+  })
+}
+
 test "an absence can't be stretched over another, but can be up to it" {
   play(() => {
     (hana, _) = invited("Hana")
