@@ -6,6 +6,7 @@ import server/members
 import server/private_rows { Private }
 import server/saved_state
 import server/store
+import /share/days
 import /share/policy { Authority, Rule }
 import ./planning/company { Absence, Appointment, Company, Holder }
 import ./roles { Role }
@@ -151,6 +152,16 @@ pub State is saved_state.Stored {
       and absences.all_new_values(before.absences, it => it.person_id, id => id == tx.user_id)
     kept_absences = tx.keeps_rule("people change only their own absences", only_own_absences)
     proved require kept_absences
+
+    today = days.today_at(tx.now)
+    none_put_in_past = absences.all_changes(before.absences, (_, was, now) => {
+      period = now?.period else return true
+      period.last >= today
+        or (was is some(saved) and (saved.period.last < today or saved.period.has(period.last)))
+    })
+
+    kept_ahead = tx.keeps_rule("an absence only becomes past by being cut short", none_put_in_past)
+    proved require kept_ahead
 
     only_own_notes = notes.all_old_rows(before.notes, note => note.owner == tx.user_id)
       and notes.all_new_values(before.notes, note => note.owner, id => id == tx.user_id)

@@ -90,6 +90,24 @@ test "a person's absences never overlap, though two people's may" {
     is none
 }
 
+test "an absence only becomes past by being cut short" {
+  // Dawit's absence "1" is 3–4 March.
+  for (today, id, period, is_allowed) in [
+    (4, "2", in_march(1, 2), false),
+    (2, "2", in_march(1, 2), true),
+    (4, "1", in_march(1, 2), false),
+    (4, "1", in_march(3, 3), true),
+    (5, "1", in_march(1, 2), true),
+  ] {
+    before = sample_state()
+    var after = copy before, tx = saved_state.fake_tx("dawit", march(today).start_of_day(), 0)
+    after.absences.put(id, Absence { person_id: "dawit", period })
+    saved_state.run_rules(before, after, edit tx)
+    expect tx.broken_rule.map(broken => "{broken.text()}")
+      == if is_allowed { none } else { "an absence only becomes past by being cut short" }
+  }
+}
+
 test "people change only their own notes" {
   rule = "people change only their own notes"
   expect refusal("dawit", db => db.notes.remove("1")) is none
