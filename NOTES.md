@@ -41,7 +41,7 @@ The brief leaves these open. Each says what the app does until the owner decides
 - An answer for a past day goes by today's rules and people, and says so.
 - A set of people who could sign in several ways is listed once, in the way with the fewest stand-ins.
 - A gap that's there even with everyone in is shown once, above the calendar, and not on each day.
-- A new absence may have begun already, but can't be over. I can correct or remove a past one.
+- A new absence may have begun already, but can't be over. Nor can I move a current or coming one to days that have passed, though I can cut it short. I can correct or remove a past one.
 - An absence that leaves a gap is allowed, with a warning.
 - Each signer has one office and one department. A department can't be removed while a signer or a rule has it.
 - Anyone with an account can be a stand-in, even with no authority of their own. They carry whatever authority their colleague has at the time.

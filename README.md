@@ -34,6 +34,7 @@ Which day is today, and that neighboring days with the same gaps make one run, a
 
 **Of every mutation,** including any that's added later:
 - People change only their own absences.
+- No absence is added on days that are over, or moved there, unless it's being cut short or was over already.
 - Only a secretary changes the rules, authority, departments or stand-ins.
 - Each rule, authority, department and appointment that changes gets a new entry in the history that's about it. So does each person who is renamed, leaves or comes back. An entry has the caller and the time of its change, and is never edited or removed. Its wording is only tested.
 - Only one mutation can change an account's role, and it adds an entry about that account.

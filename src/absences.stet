@@ -63,11 +63,7 @@ fn company_without(db: State, user_id: Str, absence_id: Text?) -> Company {
 
 // allow(mass-assignment): A Period is just the two days that the person chooses.
 export mutation add(edit db: State, edit tx: Tx, details: Details) {
-  // This is most likely a slip in the month or the year, which would leave the real absence out.
-  if details.period.last < days.today_at(tx.now) {
-    fail calls.invalid("Those days have already passed.")
-  }
-
+  check_not_over(details.period, tx.now)
   id = tx.new_id()
   check_no_overlap(db, tx.user_id, id, details.period)
   db.absences.insert(id, Absence { person_id: tx.user_id, period: details.period })
@@ -84,6 +80,12 @@ export mutation update(
 ) -> Details {
   saved = access.own_absence(db, tx.user_id, id)
   details = change.over(shown(db, user, id).details)
+
+  // Someone who came back early can say so afterward, and a past absence can be corrected.
+  if not (saved.period.has(details.period.last) or saved.period.last < days.today_at(tx.now)) {
+    check_not_over(details.period, tx.now)
+  }
+
   check_no_overlap(db, tx.user_id, id, details.period)
   db.absences.put(id, Absence { ..saved, period: details.period })
   db.notes.put(id, Private(tx.user_id, details.note))
@@ -97,6 +99,12 @@ export mutation remove(user: User, edit db: State, edit tx: Tx, seen: Seen<OwnAb
   seen.check_unchanged(shown(db, user, id))
   db.absences.remove(id)
   db.notes.remove(id)
+}
+
+// Days that are over are most likely a slip in the month or the year, which would leave the real
+// absence out.
+fn check_not_over(period: Period, now: Moment) {
+  if period.last < days.today_at(now) { fail calls.invalid("Those days have already passed.") }
 }
 
 fn check_no_overlap(db: State, person_id: Str, id: Str, period: Period) {
