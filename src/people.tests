@@ -86,3 +86,17 @@ test "a screen that's out of date can't make a secretary of someone who has left
       and e.message == "That person no longer works here."
   })
 }
+
+test "an address that was invited as one person can't be invited as another" with scenarios {
+  play(() => {
+    secretary = as_secretary()
+    for _ in 0..2 {
+      secretary.send(Server.people.invite("Biruk", "yonas@example.com"))
+    }
+
+    address = each("yonas@example.com", "Yonas@Example.com")
+    expect secretary.send(Server.people.invite("Yonas", address)) fails e
+      and e.message.starts_with("That address has been invited as Biruk.")
+    expect secretary.send(Server.people.list()).map(it => it.name) == ["Company secretary", "Biruk"]
+  })
+}
