@@ -68,6 +68,11 @@ data Invitation { name: Name, email: Text }
 
 Invitation is backend.Change {
   fn save(self, staff: Staff, edit db: State, edit tx: Tx) {
+    // Whoever gets the link signs in as the person who was named.
+    claim if succeeds {
+      last password_reset.invite returned invitee and db.people.row(invitee.id)?.name == @name
+    }
+
     member = password_reset.invite(edit tx, @email, members.as_staff(staff), database)
     if db.people.has(member.id) { return }
     db.people.insert(member.id, state.Person { name: @name })
