@@ -47,6 +47,7 @@ The brief leaves these open. Each says what the app does until the owner decides
 - Anyone with an account can be a stand-in, even with no authority of their own. They carry whatever authority their colleague has at the time.
 - An appointment isn't edited, but removed and made again. It's removed if either person leaves, or the colleague loses their authority.
 - Someone who has been invited counts as a signer as soon as they're given authority, even before they've chosen a password.
+- An address with an open invitation can be invited again only under the same name.
 - Sending or withdrawing an invitation isn't in the history, though any authority that's lost with it is.
 - Someone who left and is let back in has no authority until it's given again.
 - The secretary can give themselves authority, which the history shows. Only the secretary changes names.

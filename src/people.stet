@@ -74,8 +74,16 @@ Invitation is backend.Change {
     }
 
     member = password_reset.invite(edit tx, @email, members.as_staff(staff), database)
-    if db.people.has(member.id) { return }
-    db.people.insert(member.id, state.Person { name: @name })
+    known = db.people.get(member.id) else {
+      db.people.insert(member.id, state.Person { name: @name })
+      return
+    }
+
+    if known.name != @name {
+      fail calls.invalid(
+        "That address has been invited as {known.name}. Correct that name, or withdraw that invitation."
+      )
+    }
   }
 }
 

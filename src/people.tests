@@ -1,5 +1,5 @@
 import test_tabs { open_tab }
-import server/scenarios { TestClient, anonymous, checkpoint, start }
+import server/scenarios { TestClient, anonymous, checkpoint, start, wait }
 import ./account { as_secretary, email_of, mailed_code, signed_in }
 import ./departments
 import ./history { latest_change }
@@ -84,6 +84,18 @@ test "a screen that's out of date can't make a secretary of someone who has left
     secretary.send(Server.people.set_disabled(id, true))
     expect secretary.send(Server.people.set_role(id, :secretary)) fails e
       and e.message == "That person no longer works here."
+  })
+}
+
+test "a refused invitation sends no mail, and leaves the first one's link working" with scenarios {
+  play(() => {
+    (secretary, since) = (as_secretary(), checkpoint())
+    secretary.send(Server.people.invite("Biruk", email_of("Biruk")))
+    code = mailed_code("Biruk", since)
+    expect secretary.send(Server.people.invite("Yonas", email_of("Biruk"))) fails _
+    wait(1m)
+    expect mailed_code("Biruk", since) == code
+    anonymous().send(Server.reset.set_password(code, "a-password"))
   })
 }
 
