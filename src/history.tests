@@ -65,3 +65,18 @@ test "each entry says what was changed, and so does each that it brings about" w
     ]
   })
 }
+
+test "a secretary whose screen is out of date isn't recorded as seeing someone off again"
+    with scenarios {
+  play(() => {
+    ((_, id), (selam, _)) = (invited("Hana"), invited("Selam", :secretary))
+    for secretary in [as_secretary(), copy selam] {
+      secretary.send(Server.people.set_disabled(id, true))
+    }
+
+    expect selam.send(Server.history.list())
+        .filter(it => it.text.contains("Hana"))
+        .map(it => it.author)
+      == ["Company secretary"]
+  })
+}
