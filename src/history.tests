@@ -1,15 +1,15 @@
-import calls { Edit, Seen }
+import calls { Edit, ExportCall, Seen }
 import test_tabs { css }
 import server/scenarios { TestClient }
 import /share/money { band }
 import /share/policy { Rule }
 import ./account { as_secretary }
 import ./departments
-import ./directory { hire }
+import ./directory { details_of, hire }
 import ./main { play }
 import ./people { invited }
 import ./planning/groups { director }
-import ./signing_rules
+import ./signing_rules { SavedRule }
 import ./stand_ins { appointing }
 
 pub fn latest_change(client: TestClient) -> Text { copy client.send(Server.history.list())[0].text }
@@ -78,5 +78,53 @@ test "a secretary whose screen is out of date isn't recorded as seeing someone o
         .filter(it => it.text.contains("Hana"))
         .map(it => it.author)
       == ["Company secretary"]
+  })
+}
+
+// The repeat may be refused or accepted, but the history mustn't grow.
+fn is_recorded_once<T: Owned>(client: TestClient, change: ExportCall<T>) -> Bool {
+  before = client.send(Server.history.list())
+  _ = client.send(change)
+  after = client.send(Server.history.list())
+  client.post_call(change).status() < 500
+    and after.size > before.size
+    and client.send(Server.history.list()) == after
+}
+
+test "no change or removal is recorded again when it's made again" with scenarios {
+  play(() => {
+    (almaz, hana) = (hire("Almaz", :director, "Board"), hire("Hana", :manager, "Export"))
+    secretary = as_secretary()
+
+    id = secretary.send(Server.departments.add("Sales"))
+    trade = departments.Department { id, name: "Trade" }
+    expect is_recorded_once(secretary, Server.departments.rename(id, Edit.of("Sales", "Trade")))
+    expect is_recorded_once(secretary, Server.departments.remove(Seen.of(trade)))
+
+    secretary.send(Server.signing_rules.add(Rule { band: band("1"), places: [director] }))
+    saved = copy secretary.send(Server.signing_rules.list()).rules[0].saved
+    wider = SavedRule { ..saved, rule: Rule { ..saved.rule, band: band("0.01") } }
+    expect is_recorded_once(
+      secretary,
+      Server.signing_rules.update(saved.id, Edit.of(saved.rule, wider.rule)),
+    )
+    expect is_recorded_once(secretary, Server.signing_rules.remove(Seen.of(wider)))
+
+    expect is_recorded_once(secretary, appointing(hana, almaz))
+    appointment_id = copy secretary.send(Server.stand_ins.list())[0].id
+    expect is_recorded_once(secretary, Server.stand_ins.remove(appointment_id))
+
+    details = details_of(secretary, almaz.id)
+    retired = Edit.of(details, directory.Details { name: "Almaz Bekele", authority: none })
+    expect is_recorded_once(secretary, Server.directory.update(almaz.id, retired))
+
+    for change in [
+      Server.people.set_role(hana.id, :secretary),
+      Server.people.set_role(hana.id, :member),
+      Server.people.set_disabled(hana.id, true),
+      Server.people.set_disabled(hana.id, false),
+    ] {
+      expect is_recorded_once(secretary, change)
+    }
   })
 }
