@@ -11,7 +11,7 @@ import ./account_mail
 import ./directory
 import ./history
 import ./roles { Role }
-import ./state { database, State, holds_secretary_role, is_recorded }
+import ./state { database, State, is_recorded }
 
 pub type Name = state.Name
 
@@ -99,8 +99,12 @@ export mutation set_role(staff: Staff, edit db: State, edit tx: Tx, id: Text, ro
     member_id == id and rank == role.rank()
   }
 
-  claim if succeeds { is_recorded(old db.history, db.history, :role, id) }
+  claim if succeeds and members.set_role called {
+    is_recorded(old db.history, db.history, :role, id)
+  }
 
+  // Another secretary may have got there first.
+  if tx.members.get(id)?.role == role.rank() { return }
   if role is :secretary and not db.works_here(id) {
     fail calls.invalid("That person no longer works here.")
   }
@@ -124,6 +128,7 @@ export mutation set_disabled(
   id: Text,
   is_disabled: Bool,
 ) {
+  if db.people.get(id)?.has_left == is_disabled { return }
   if is_disabled {
     members.disable(edit tx, id, members.as_staff(staff), database)
     directory.stop_signing(edit db, edit tx, id)
@@ -131,10 +136,9 @@ export mutation set_disabled(
     members.enable(edit tx, id, members.as_staff(staff), database)
   }
 
-  // Someone who left under an earlier release may still have the role when they come back.
-  if holds_secretary_role(tx, id) and (is_disabled or not db.works_here(id)) {
-    set_role(staff, edit db, edit tx, id, :member)
-  }
+  // This is for both ways, since someone who left under an earlier release may still be a
+  // secretary.
+  set_role(staff, edit db, edit tx, id, :member)
 
   _ = db.people.update(id, person => { person.has_left = is_disabled })
   name = db.name_of(id)

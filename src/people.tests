@@ -78,6 +78,14 @@ test "a secretary who leaves and is let back in comes back as a member" with sce
   })
 }
 
+test "letting back in someone who is back already doesn't take their role" with scenarios {
+  play(() => {
+    (ann, id) = invited("ann", :secretary)
+    as_secretary().send(Server.people.set_disabled(id, false))
+    expect ann.send(Server.account.me()).is_secretary
+  })
+}
+
 test "a screen that's out of date can't make a secretary of someone who has left" with scenarios {
   play(() => {
     ((_, id), secretary) = (invited("ann"), as_secretary())

@@ -207,7 +207,7 @@ pub State is saved_state.Stored {
   }
 }
 
-pub fn holds_secretary_role(tx: saved_state.Tx, id: Str) -> Bool {
+fn holds_secretary_role(tx: saved_state.Tx, id: Str) -> Bool {
   tx.members.get(id) is some(member) and member.role >= Role.secretary.rank()
 }
 
