@@ -20,6 +20,14 @@ test "the secretary adds departments, but not the same one twice" with test_tabs
   })
 }
 
+test "a second space doesn't make a second department" {
+  play(() => {
+    _ = as_secretary().send(Server.departments.add("Quality Control"))
+    expect as_secretary().send(Server.departments.add("Quality  Control")) fails e
+      and e.message == "There's already a department with that name."
+  })
+}
+
 test "a member can't add a department" with test_tabs {
   play(() => {
     (hana, _) = invited("hana")
