@@ -28,6 +28,24 @@ test "a second space doesn't make a second department" {
   })
 }
 
+fn is_taken(saved: Name, typed: Name) -> Bool {
+  var db = State {}
+  db.departments.insert("saved", saved)
+  check_name_is_free(db, "new", typed) catch _ { return true }
+  false
+}
+
+test "names that look alike on the page are one department, and others aren't" {
+  space = each(" ", "  ", "\t", "\n", "\u{a0}", " \u{200b} ")
+  unseen = each("", "\u{200b}", "\u{ad}", "\u{feff}")
+  for (first, second) in [("Quality", "Control"), ("ጥራት", "ቁጥጥር")] {
+    plain: Name = "{first} {second}"
+    odd: Name = "{unseen}{first}{space}{second}{unseen}{space}"
+    expect is_taken(plain, odd) and is_taken(odd, plain)
+    expect not is_taken(odd, "{second} {first}") and not is_taken(odd, "{first}{second}")
+  }
+}
+
 test "a member can't add a department" with test_tabs {
   play(() => {
     (hana, _) = invited("hana")
