@@ -44,6 +44,7 @@ The brief leaves these open. Each says what the app does until the owner decides
 - A new absence may have begun already, but can't be over. Nor can I move a current or coming one to days that have passed, though I can cut it short. I can correct or remove a past one.
 - An absence that leaves a gap is allowed, with a warning.
 - Each signer has one office and one department. A department can't be removed while a signer or a rule has it.
+- A department can't take another's name, even with other capitals, extra spaces or invisible characters.
 - Anyone with an account can be a stand-in, even with no authority of their own. They carry whatever authority their colleague has at the time.
 - An appointment isn't edited, but removed and made again. It's removed if either person leaves, or the colleague loses their authority.
 - Someone who has been invited counts as a signer as soon as they're given authority, even before they've chosen a password.

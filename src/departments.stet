@@ -56,10 +56,16 @@ export mutation remove(_: Staff, edit db: State, edit tx: Tx, seen: Seen<Departm
 
 fn check_name_is_free(db: State, id: Str, name: Str) {
   for row in db.departments.all() {
-    if row.key() != id and unicode.name_key(row.value()) == unicode.name_key(name) {
+    if row.key() != id and words_of(row.value()) == words_of(name) {
       fail calls.invalid("There's already a department with that name.", field: "name")
     }
   }
+}
+
+// What a reader would tell two names apart by, which isn't case, spacing or what's invisible.
+fn words_of(name: Str) -> List<Text> {
+  visible = unicode.split_where(name, unicode.is_default_ignorable).join("")
+  unicode.words(visible).map(word => unicode.name_key(word))
 }
 
 pub fn name_of(db: State, id: Str) -> Text {
