@@ -19,6 +19,10 @@ test "an amount that's unclear or out of range is refused, and never rounded" {
   expect Amount.read(each("0", "-5", "1.-5", "1000000000000", "99999999999999999999")) is none
 }
 
+test "a decimal comma after a zero isn't taken for thousands" {
+  expect Amount.read(each("0,500", "$0,010", "00,100.00")) is none
+}
+
 test "an amount reads back as it's printed" (amount: Amount) {
   expect Amount.read(amount.label()) == amount
 }
