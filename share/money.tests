@@ -23,6 +23,16 @@ test "a decimal comma after a zero isn't taken for thousands" {
   expect Amount.read(each("0,500", "$0,010", "00,100.00")) is none
 }
 
+test "commas are only accepted just where the amount would be printed with them" {
+  var texts: List<Text> = [""]
+  for _ in 0..9 {
+    texts = texts.flat_map(text => ["{text}0", "{text}5", "{text},"])
+    for text in texts {
+      if text.has(',') and Amount.read(text) is some(amount) { expect "{amount}" == "{text}.00" }
+    }
+  }
+}
+
 test "an amount reads back as it's printed" (amount: Amount) {
   expect Amount.read(amount.label()) == amount
 }
