@@ -27,14 +27,10 @@ pub Amount is FromText {
   }
 }
 
-// A comma has to come before three digits, since "1,50" may well mean a dollar and a half.
+// Commas have to mark off the thousands, since "1,50" or "0,500" may well have a decimal comma.
 fn read_dollars(text: Str) -> Int? {
-  parts = text.split(',').list()
-  if parts.size > 1 and not (1 <= parts[0].size <= 3 and parts[1..].all(part => part.size == 3)) {
-    return none
-  }
-
-  parts.join("").parse_digits(10)
+  dollars = try text.replace(",", "").parse_digits(10)
+  if text.has(',') and text != dollars.with_commas() { none } else { dollars }
 }
 
 fn read_cents(text: Str) -> Int? {
