@@ -12,6 +12,7 @@ import urllib.request
 import uuid
 
 MANAGERS = 40
+MOST_MANAGERS = 70
 ABSENCES = 1000
 URL = os.environ["URL"]
 browser = urllib.request.build_opener(urllib.request.HTTPCookieProcessor(http.cookiejar.CookieJar()))
@@ -42,18 +43,27 @@ def wait_for_server():
     raise SystemExit("the server didn't start")
 
 
-def set_up_company():
-    """The secretary is the only director, and is away on every other day from 2100 on."""
-    call("account/sign_in", email="secretary@example.com", password="a-long-password")
-    departments = [call("departments/add", name=name) for name in ["Export", "Finance"]]
-    for number in range(MANAGERS):
+def hire_managers(numbers):
+    """Everyone who has no authority yet is given some."""
+    departments = call("departments/list")
+    for number in numbers:
         call("people/invite", name=f"Manager {number}", email=f"manager{number}@example.com")
 
     for number, person in enumerate(call("directory/list")):
         was = person["details"]
+        if "authority" in was:
+            continue
         office = "manager" if was["name"].startswith("Manager") else "director"
-        authority = {"office": office, "department_id": departments[number % 2]}
+        authority = {"office": office, "department_id": departments[number % 2]["id"]}
         call("directory/update", id=person["id"], change={"was": was, "now": {**was, "authority": authority}})
+
+
+def set_up_company():
+    """The secretary is the only director, and is away on every other day from 2100 on."""
+    call("account/sign_in", email="secretary@example.com", password="a-long-password")
+    for name in ["Export", "Finance"]:
+        call("departments/add", name=name)
+    hire_managers(range(MANAGERS))
 
     three_managers = [{"office": "manager"}] * 3
     for rule in [
@@ -82,6 +92,12 @@ def ask_questions():
     assert len(timed_call("absences/impact", period=always)) == ABSENCES + 1
 
 
+def ask_of_more_managers():
+    hire_managers(range(MANAGERS, MOST_MANAGERS))
+    plan = timed_call("planner/plan", amount="100", day="2100-01-01", limit=12)
+    assert plan["answer"]["by_size"][0]["count"] == math.comb(MOST_MANAGERS, 3)
+
+
 settings = {"ADMIN_EMAIL": "secretary@example.com", "ADMIN_PASSWORD": "a-long-password", "SMTP": "log"}
 with open("server.log", "w") as log:
     server = subprocess.Popen([os.environ["PROGRAM"]], env={**os.environ, **settings}, stdout=log, stderr=log)
@@ -89,6 +105,7 @@ with open("server.log", "w") as log:
         wait_for_server()
         set_up_company()
         ask_questions()
+        ask_of_more_managers()
     finally:
         server.terminate()
         server.wait()
