@@ -12,7 +12,8 @@ import urllib.request
 import uuid
 
 MANAGERS = 40
-MOST_MANAGERS = 70
+MORE_MANAGERS = 70
+MOST_MANAGERS = 98  # With the director, that's as many as README.md allows for.
 ABSENCES = 1000
 URL = os.environ["URL"]
 browser = urllib.request.build_opener(urllib.request.HTTPCookieProcessor(http.cookiejar.CookieJar()))
@@ -80,8 +81,7 @@ def set_up_company():
 
 
 def ask_questions():
-    plan = timed_call("planner/plan", amount="100", day="2100-01-01", limit=12)
-    assert plan["answer"]["by_size"][0]["count"] == math.comb(MANAGERS, 3)
+    assert count_groups("100") == math.comb(MANAGERS, 3)
 
     plan = timed_call("planner/plan", amount="100.01", day="2100-01-01", limit=12)
     assert plan["answer"]["next_chance"] == "2100-01-02"
@@ -93,9 +93,19 @@ def ask_questions():
 
 
 def ask_of_more_managers():
-    hire_managers(range(MANAGERS, MOST_MANAGERS))
-    plan = timed_call("planner/plan", amount="100", day="2100-01-01", limit=12)
-    assert plan["answer"]["by_size"][0]["count"] == math.comb(MOST_MANAGERS, 3)
+    """Neither more people nor more rules for the same people may use up a request's memory."""
+    hire_managers(range(MANAGERS, MORE_MANAGERS))
+    for last_place in [{}, {"office": "manager"}]:
+        call("signing_rules/add", rule={"band": {"from": "1", "to": "1"}, "places": [{}, {}, last_place]})
+    assert count_groups("1") == math.comb(MORE_MANAGERS, 3)
+
+    hire_managers(range(MORE_MANAGERS, MOST_MANAGERS))
+    assert count_groups("100") == math.comb(MOST_MANAGERS, 3)
+
+
+def count_groups(amount):
+    plan = timed_call("planner/plan", amount=amount, day="2100-01-01", limit=12)
+    return plan["answer"]["by_size"][0]["count"]
 
 
 settings = {"ADMIN_EMAIL": "secretary@example.com", "ADMIN_PASSWORD": "a-long-password", "SMTP": "log"}
