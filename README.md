@@ -61,7 +61,7 @@ Only a secretary gives or takes a role, and each change of role goes in the hist
 - src/proofs/ and src/planning/proofs/ have the lemmas, which never run.
 - share/ has the amounts, dates and signing rules that both sides use, and site/ is the page.
 
-The planner tries every combination of up to three signers, which suits tens of signers and not hundreds. test/large_company.py runs it with 40.
+The planner tries every combination of up to three signers, which suits up to 99 signers. Where a rule takes any three of them, an answer takes about 0.1 s for 40 and 2.5 s for 99, and as long again for each such rule. From about 110, or past 10 s, it gives an error in place of an answer. test/large_company.py runs it with 99.
 
 The page uses Stet's look, data tables, dialogs, menus, toasts, tooltips, avatars and icons. It leaves the combobox, since its lists of people and departments are short enough for a plain select, and tabs, since each screen has an address. The month is a grid of links and not a data table, since it has no rows to sort or search.
 

@@ -5,7 +5,7 @@ import time { Date }
 import /share/money { Cents }
 import /share/policy { Rule }
 import ./company { Company, Signer, has_same_authority, is_available, is_away }
-import ./search { fills }
+import ./search { fills, meets }
 
 // The signers are in the order of the rule's places.
 pub data Group { rule: Rule, signers: List<Signer> }
@@ -50,23 +50,110 @@ spec fn is_valid(group: Group, company: Company, cents: Cents, day: Date) -> Boo
     and can_meet_with(company, group.rule, group.signers, day)
 }
 
-fn all_valid(company: Company, cents: Cents, day: Date) -> List<Group> {
-  claim every group: Group { result.has(group) == is_valid(group, company, cents, day) }
+// By the ids of their people, in order.
+type BestGroups = Map<List<Text>, Group>
+
+// One valid group for each set of people who can sign, with as few stand-ins as they can have. The
+// ways are sifted a few at a time, since every order of every three people wouldn't fit in memory.
+fn best_of_each_set(company: Company, cents: Cents, day: Date) -> List<Group> {
+  claim every group in result { is_valid(group, company, cents, day) }
+  claim every valid: Group {
+    if is_valid(valid, company, cents, day) { is_matched(valid, result) }
+  }
 
   signers = company.signers_on(day)
-  var groups = List<Group>()
+  var best = BestGroups()
   for i, rule in company.rules {
-    invariant every group: Group {
-      groups.has(group)
-        == (company.rules[..i].has(group.rule) and is_valid(group, company, cents, day))
+    invariant has_only_valid(best, company, cents, day)
+    invariant every valid: Group {
+      if is_valid(valid, company, cents, day) and company.rules[..i].has(valid.rule) {
+        has_as_good(best, valid)
+      }
     }
 
-    if rule.band.has(cents) {
-      groups += search.ways_to_meet(rule, signers).map(way => Group { rule, signers: way })
+    if rule.band.has(cents) { keep_best_ways(edit best, rule, signers) }
+  }
+
+  spec filed = best
+  groups = into_groups(best)
+  prove every valid: Group {
+    if is_valid(valid, company, cents, day) { is_matched(valid, groups) }
+  } by {
+    prove has_as_good(filed, valid)
+    if filed.get(people_in(valid)) is some(other) {
+      prove people_in(other) == people_in(valid) and groups.has(other)
+      same_people_are_among(other, valid)
     }
   }
 
   groups
+}
+
+// Unlike `values`, this doesn't copy them.
+fn into_groups(take best: BestGroups) -> List<Group> {
+  claim result == (old best).values()
+
+  entries = best.into_list()
+  spec all = entries
+  var groups = List<Group>()
+  for i, (_, group) in take entries {
+    invariant groups == all[..i].map(entry => entry.1)
+
+    groups.push(group)
+  }
+
+  groups
+}
+
+fn keep_best_ways(edit best: BestGroups, rule: Rule, signers: [Signer]) {
+  claim is_improved(old best, best, rule, signers)
+  claim every group: Group {
+    if group.rule == rule and meets(rule, signers, group.signers) { has_as_good(best, group) }
+  }
+
+  for i, first in signers {
+    invariant is_improved(old best, best, rule, signers)
+    invariant every group: Group {
+      if group.rule == rule
+          and meets(rule, signers, group.signers)
+          and signers[..i].has(group.signers[0]) {
+        has_as_good(best, group)
+      }
+    }
+
+    spec before = best
+    ways = search.ways_led_by(first, rule, signers)
+    for j, way in ways {
+      invariant is_improved(old best, best, rule, signers)
+      invariant every group: Group {
+        if has_as_good(before, group) or (group.rule == rule and ways[..j].has(group.signers)) {
+          has_as_good(best, group)
+        }
+      }
+
+      keep_if_best(edit best, Group { rule, signers: way })
+    }
+  }
+}
+
+fn keep_if_best(edit best: BestGroups, take group: Group) {
+  claim has_as_good(best, old group)
+  claim every other: Group {
+    if has_as_good(old best, other) { has_as_good(best, other) }
+  }
+
+  claim every people: List<Text> {
+    best.get(people) == (old best).get(people)
+      or (people == people_in(old group) and best.get(people) == old group)
+  }
+
+  people = people_in(group)
+  if best.get(people) is some(rival) and rank(rival) <= rank(group) { return }
+  best[people] = group
+}
+
+fn rank(group: Group) -> (Int, Int) {
+  (group.signers.size, group.signers.count(signer => signer.is_standing_in()))
 }
 
 // Returns the valid groups that need all of their members, with the fewest people first. Each set
@@ -115,15 +202,23 @@ pub fn smallest(company: Company, cents: Cents, day: Date) -> List<Group> {
     every signer in group.signers { not is_away(company, signer.person_id, day) }
   }
 
-  var groups = all_valid(company, cents, day)
-  groups.sort_by(
-    group => (group.signers.size, group.signers.count(signer => signer.is_standing_in()))
-  )
+  var groups = best_of_each_set(company, cents, day)
+  groups.sort_by(rank)
+  spec candidates = groups
   kept = without_spare_people(groups)
-  prove every group in kept {
-    every valid in groups { not beats(valid, group) }
+  prove every valid: Group {
+    if is_valid(valid, company, cents, day) { is_matched(valid, kept) }
   } by {
-    kept_group_is_unbeaten(kept, group, valid)
+    prove is_matched(valid, candidates)
+    matched_in_turn(valid, candidates, kept)
+  }
+
+  prove every group in kept { has_nobody_twice(group.signers) }
+  prove every valid: Group {
+    if is_valid(valid, company, cents, day) { beats_none(valid, kept) }
+  } by {
+    prove has_nobody_twice(valid.signers)
+    kept_groups_are_unbeaten(kept, valid)
   }
 
   kept
@@ -164,17 +259,18 @@ spec fn has_no_department_twice(signers: [Signer]) -> Bool {
 }
 
 // Leaves out each group that has all the people of an earlier one.
-fn without_spare_people(groups: [Group]) -> List<Group> {
+fn without_spare_people(take groups: List<Group>) -> List<Group> {
   proved require is_best_first(groups) and every group in groups { has_nobody_twice(group.signers) }
-  claim every group in result { groups.has(group) }
+  spec given = old groups
+  claim every group in result { given.has(group) }
   claim is_best_first(result) and has_no_repeats(result)
-  claim every group in groups { is_matched(group, result) }
+  claim every group in given { is_matched(group, result) }
 
   var kept = List<Group>(), listed = Set<List<Text>>()
-  for i, group in groups {
-    invariant every other in kept { groups[..i].has(other) }
+  for i, group in take groups {
+    invariant every other in kept { given[..i].has(other) }
     invariant is_best_first(kept) and has_no_repeats(kept) and are_people_of(listed, kept)
-    invariant every done in groups[..i] { is_matched(done, kept) }
+    invariant every done in given[..i] { is_matched(done, kept) }
 
     prove every other in kept {
       is_no_worse(other, group) and has_nobody_twice(other.signers)
@@ -182,8 +278,8 @@ fn without_spare_people(groups: [Group]) -> List<Group> {
 
     if has_listed_people(group, listed, kept) { continue }
     _ = listed.add(people_in(group))
-    kept.push(group)
     prove is_among(group, group)
+    kept.push(group)
   }
 
   kept

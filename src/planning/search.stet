@@ -33,13 +33,16 @@ pub spec fn meets(rule: Rule, signers: [Signer], way: [Signer]) -> Bool {
   fills(rule, way) and every signer in way { signers.has(signer) }
 }
 
-pub fn ways_to_meet(rule: Rule, signers: [Signer]) -> List<List<Signer>> {
+// The ways that have `first` in the first place.
+pub fn ways_led_by(first: Signer, rule: Rule, signers: [Signer]) -> List<List<Signer>> {
+  proved require signers.has(first)
   claim every way in result { meets(rule, signers, way) }
   claim every way: List<Signer> {
-    if meets(rule, signers, way) { result.has(way) }
+    if meets(rule, signers, way) and way[0] == first { result.has(way) }
   }
 
-  complete(rule, signers, [], is_one_enough: false)
+  if not rule.places[0].accepts(first.holder.authority) { return [] }
+  complete(rule, signers, [first], is_one_enough: false)
 }
 
 pub fn can_be_met(rule: Rule, signers: [Signer]) -> Bool {

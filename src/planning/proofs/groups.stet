@@ -1,6 +1,42 @@
 // Why keeping the first group of each set of people keeps just those that can't spare anyone.
 part of groups
 
+// ## The best group of each set of people
+
+spec fn has_as_good(best: BestGroups, group: Group) -> Bool {
+  best.get(people_in(group)) is some(other) and is_no_worse(other, group)
+}
+
+spec fn has_only_valid(best: BestGroups, company: Company, cents: Cents, day: Date) -> Bool {
+  every people: List<Text> {
+    if best.get(people) is some(group) {
+      people == people_in(group) and is_valid(group, company, cents, day)
+    }
+  }
+}
+
+// Whether `after` has lost nothing, and whatever is new in it is a way to meet this rule.
+spec fn is_improved(before: BestGroups, after: BestGroups, rule: Rule, signers: [Signer]) -> Bool {
+  every group: Group {
+    if has_as_good(before, group) { has_as_good(after, group) }
+  }
+    and every people: List<Text> {
+      if after.get(people) is some(group) {
+        before.get(people) == group
+          or (people == people_in(group)
+            and group.rule == rule
+            and meets(rule, signers, group.signers))
+      }
+    }
+}
+
+proof fn same_people_are_among(group: Group, other: Group) {
+  require people_in(group) == people_in(other)
+  claim is_among(group, other)
+
+  prove every signer in group.signers { people_in(group).has(signer.person_id) }
+}
+
 // ## The groups that are kept
 
 spec fn is_no_worse(a: Group, b: Group) -> Bool {
@@ -22,6 +58,26 @@ spec fn has_no_repeats(groups: [Group]) -> Bool {
 
 spec fn is_matched(group: Group, kept: [Group]) -> Bool {
   any other in kept { is_among(other, group) and is_no_worse(other, group) }
+}
+
+proof fn matched_in_turn(group: Group, candidates: [Group], kept: [Group]) {
+  require is_matched(group, candidates) and every other in candidates { is_matched(other, kept) }
+  claim is_matched(group, kept)
+}
+
+spec fn beats_none(rival: Group, kept: [Group]) -> Bool {
+  every group in kept { not beats(rival, group) }
+}
+
+proof fn kept_groups_are_unbeaten(kept: [Group], rival: Group) {
+  require is_best_first(kept) and has_no_repeats(kept)
+  require every other in kept { has_nobody_twice(other.signers) }
+  require has_nobody_twice(rival.signers) and is_matched(rival, kept)
+  claim beats_none(rival, kept)
+
+  prove every group in kept { not beats(rival, group) } by {
+    kept_group_is_unbeaten(kept, group, rival)
+  }
 }
 
 // The kept group that matches the rival is among `group`'s people, so it can only be `group`.
