@@ -79,11 +79,7 @@ fn best_of_each_set(company: Company, cents: Cents, day: Date) -> List<Group> {
   prove every valid: Group {
     if is_valid(valid, company, cents, day) { is_matched(valid, groups) }
   } by {
-    prove has_as_good(filed, valid)
-    if filed.get(people_in(valid)) is some(other) {
-      prove people_in(other) == people_in(valid) and groups.has(other)
-      same_people_are_among(other, valid)
-    }
+    if filed.get(people_in(valid)) is some(other) { same_people_are_among(other, valid) }
   }
 
   groups
@@ -93,15 +89,8 @@ fn best_of_each_set(company: Company, cents: Cents, day: Date) -> List<Group> {
 fn into_groups(take best: BestGroups) -> List<Group> {
   claim result == (old best).values()
 
-  entries = best.into_list()
-  spec all = entries
   var groups = List<Group>()
-  for i, (_, group) in take entries {
-    invariant groups == all[..i].map(entry => entry.1)
-
-    groups.push(group)
-  }
-
+  for (_, group) in take best.into_list() { groups.push(group) }
   groups
 }
 
@@ -209,7 +198,6 @@ pub fn smallest(company: Company, cents: Cents, day: Date) -> List<Group> {
   prove every valid: Group {
     if is_valid(valid, company, cents, day) { is_matched(valid, kept) }
   } by {
-    prove is_matched(valid, candidates)
     matched_in_turn(valid, candidates, kept)
   }
 

@@ -33,8 +33,6 @@ spec fn is_improved(before: BestGroups, after: BestGroups, rule: Rule, signers: 
 proof fn same_people_are_among(group: Group, other: Group) {
   require people_in(group) == people_in(other)
   claim is_among(group, other)
-
-  prove every signer in group.signers { people_in(group).has(signer.person_id) }
 }
 
 // ## The groups that are kept
