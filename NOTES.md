@@ -8,6 +8,10 @@ The brief leaves these open. Each says what the app does until the owner decides
 3. **Does "smallest" mean the fewest people, or that nobody could be left out?** The app shows both: first the groups with the fewest people, and under them any larger group that needs all of its members.
 4. **Does a director count as a manager?** No. A rule can ask for "a director or manager" where either will do.
 5. **Which currency?** US dollars, in which coffee is exported. Nothing is converted.
+6. **May two people have the same name?** Yes. But only the secretary's People screen tells them apart, and someone who is invited at two addresses and given authority twice is listed as "Almaz and Almaz". The other choice is to refuse a name that's in use.
+7. **Should the history keep the name that its author had at the time?** It shows their name today. So renaming a secretary, even to another's name, changes who their earlier entries seem to be by. The renaming has an entry of its own.
+8. **Should a second person approve when a secretary gives themselves authority?** No. One secretary can make themselves a director and add a rule that lets them sign for anything, which the history shows.
+9. **Should the notes of someone who has left be erased?** They're kept. No screen shows them, and nobody can remove them, unless that person is let back in.
 
 ## Rules that must always hold
 
@@ -51,4 +55,4 @@ The brief leaves these open. Each says what the app does until the owner decides
 - An address with an open invitation can be invited again only under the same name.
 - Sending or withdrawing an invitation isn't in the history, though any authority that's lost with it is.
 - Someone who left and is let back in has no authority until it's given again.
-- The secretary can give themselves authority, which the history shows. Only the secretary changes names.
+- Only the secretary changes names.

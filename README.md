@@ -22,7 +22,7 @@ The proofs take the word of Stet's libraries for storing rows and for who is cal
 - Nobody is listed while they're away. A stand-in is only listed during their appointment, while their colleague is away.
 - It lists every set of people who can sign and can't spare anyone, and no other. Each comes once, in a way with the fewest stand-ins, and the fewest people come first.
 
-Putting names on those groups, counting them and cutting a long list short are only tested.
+A person here is an account, so someone who is given two accounts counts as two people. Putting names on those groups, counting them and cutting a long list short are only tested.
 
 **Of what the server works out from the saved rows,** up to the value that each query returns:
 - The calendar has every day of its month. It shows an amount as a gap, either on the day or above the days, exactly when no group could sign for it on that day. Its list of runs agrees with its days.
@@ -37,20 +37,23 @@ Which day is today, and that neighboring days with the same gaps make one run, a
 - No absence is added on days that are over, or moved there, unless it's being cut short or was over already.
 - Only a secretary changes the rules, authority, departments or stand-ins.
 - Each rule, authority, department and appointment that changes gets a new entry in the history that's about it. So does each person who is renamed, leaves or comes back. An entry has the caller and the time of its change, and is never edited or removed. Its wording is only tested.
-- Only one mutation can change an account's role, and it adds an entry about that account.
+- Only one function can change an account's role, and it adds an entry about that account whenever it does. ADMIN_EMAIL can also add a new account as a secretary.
+
+An invitation only succeeds if the account at that address has the name that was typed.
 
 **No mutation can break these,** if the rows met them before it. The server checks that they do when a build with new invariants first starts, and won't start otherwise.
 - A person's absences never overlap.
 - Nobody who has left has authority or is a stand-in, a stand-in's colleague has authority, and a department that's in use exists.
 - A note goes when its absence does, and only its writer changes it.
 
-Only one function can look inside a saved note. It never fails, and gives a blank to anyone but the writer or a secretary. That no reply depends on a note in some other way, as by a copy made while it's being saved, is only tested.
+Only one function can look inside a saved note. It never fails, and gives a blank to anyone but the writer or a secretary. That no reply depends on a note in some other way, as by a copy made while it's being saved, is only tested. A note that's been removed can still be in the server's files and backups.
 
 ## What's checked on every change
 Only a secretary gives or takes a role, and each change of role goes in the history, apart from the first secretary's. Nobody leaves or comes back as a secretary. The rules above about mutations are also checked as each one runs.
 
 ## What's only tested
 - That a valid change is accepted, and saved as it was asked for. src/model.tests makes generated changes on the running server, with a restart, and compares the planner, the calendar, the gaps ahead and the preview with a slow model. That covers names, titles, whom each person signs for, counts, who is away, and the replies' trip as JSON.
+- That the history has no entry for a change that changed nothing, and that two departments can't have the same name.
 - Reading typed amounts, the wording of rules and of the history, and Ethiopian dates.
 - Signing in, adding a secretary by ADMIN_EMAIL, that someone who has left is kept out, and that no reply gives away an email address.
 - The whole page, and what happens with races, stale screens, lost replies and a restart.
