@@ -3,15 +3,8 @@
 ## Open questions
 The brief leaves these open. Each says what the app does until the owner decides otherwise.
 
-1. **Which department does a stand-in count for?** The absent colleague's. So a Finance manager who stands in for the Export manager can sign with another Finance manager as "two managers from different departments". If that's too loose, appoint stand-ins from the colleague's own department.
-2. **May the secretary enter an absence for someone who can't, as after an accident?** No. The secretary can take that person's authority away, and give authority to someone else.
-3. **Does "smallest" mean the fewest people, or that nobody could be left out?** The app shows both: first the groups with the fewest people, and under them any larger group that needs all of its members.
-4. **Does a director count as a manager?** No. A rule can ask for "a director or manager" where either will do.
-5. **Which currency?** US dollars, in which coffee is exported. Nothing is converted.
-6. **May two people have the same name?** Yes. But only the secretary's People screen tells them apart, and someone who is invited at two addresses and given authority twice is listed as "Almaz and Almaz". The other choice is to refuse a name that's in use.
-7. **Should the history keep the name that its author had at the time?** It shows their name today. So renaming a secretary, even to another's name, changes who their earlier entries seem to be by. The renaming has an entry of its own.
-8. **Should a second person approve when a secretary gives themselves authority?** No. One secretary can make themselves a director and add a rule that lets them sign for anything, which the history shows.
-9. **Should the notes of someone who has left be erased?** They're kept. No screen shows them, and nobody can remove them, unless that person is let back in.
+1. **May two people have the same name?** Yes. But only the secretary's People screen tells them apart, and someone who is invited at two addresses and given authority twice is listed as "Almaz and Almaz". The other choice is to refuse a name that's in use.
+2. **Should the history keep the name that its author had at the time?** It shows their name today. So renaming a secretary, even to another's name, changes who their earlier entries seem to be by. The renaming has an entry of its own.
 
 ## Rules that must always hold
 
@@ -33,16 +26,19 @@ The brief leaves these open. Each says what the app does until the owner decides
 - One person's authority never fills two places either, even if they have two stand-ins.
 - Nobody is listed for a day on which they're away.
 - A stand-in signs for a colleague only during their appointment, and only while that colleague is away. They can't pass that on to a stand-in of their own.
+- A stand-in counts for the absent colleague's department, since they sign in that colleague's name.
 - Every valid group that needs all of its members is listed, and no other.
 - The calendar shows an amount as unsignable exactly when no group could sign for it on that day.
 - Someone who has left has no authority, and stands in for nobody.
 
 ## Other rules that a user would notice
 - Rules whose bands overlap are alternatives. A rule doesn't apply below its band, and nobody can sign for an amount that no rule covers.
+- A director doesn't count as a manager. A rule can ask for "a director or manager" where either will do.
 - An absence is whole days, and includes its first and last. Weekends and holidays are like any other day.
 - "Today" is the date in Addis Ababa.
-- An amount is from $0.01 to $999,999,999,999.99. One with a fraction of a cent, or a comma out of place, is refused and never rounded.
+- Amounts are in US dollars, and run from $0.01 to $999,999,999,999.99. One with a fraction of a cent, or a comma out of place, is refused and never rounded.
 - An answer for a past day goes by today's rules and people, and says so.
+- The groups with the fewest people come first, and then the larger ones that need all of their members.
 - A set of people who could sign in several ways is listed once, in the way with the fewest stand-ins.
 - A gap that's there even with everyone in is shown once, above the calendar, and not on each day.
 - A new absence may have begun already, but can't be over. Nor can I move a current or coming one to days that have passed, though I can cut it short. I can correct or remove a past one.
@@ -55,4 +51,6 @@ The brief leaves these open. Each says what the app does until the owner decides
 - An address with an open invitation can be invited again only under the same name.
 - Sending or withdrawing an invitation isn't in the history, though any authority that's lost with it is.
 - Someone who left and is let back in has no authority until it's given again.
+- The notes of someone who has left are kept, and no screen shows them.
+- A secretary needs no second approval, even to give themselves authority.
 - Only the secretary changes names.

@@ -9,6 +9,7 @@ import ./main { play }
 import ./planning/groups { manager, usual_rules }
 import ./signing_rules { record_rules }
 import ./stand_ins { appointing }
+import ./people
 
 with scenarios
 
@@ -109,6 +110,17 @@ test "a note is shown to its writer and the secretary, and to nobody else" with 
 
     expect team.almaz.client.open_tab("/").texts(css(".away small"))
       == ["Manager, Export · 1–2 Mar 2027"]
+  })
+}
+
+test "the note of someone who has left is kept, and isn't shown even to the secretary" {
+  play(() => {
+    (secretary, hana) = (as_secretary(), hire("Hana", :manager, "Export"))
+    hana.client.send(going_away(1, 2, "Dentist"))
+    for has_left in [true, false] {
+      secretary.send(Server.people.set_disabled(hana.id, has_left))
+      expect secretary.post_call(Server.planner.plan(none, none, 1)).contains("Dentist") != has_left
+    }
   })
 }
 
