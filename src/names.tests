@@ -1,0 +1,103 @@
+// Scenes about telling people apart by their names.
+import calls { Edit }
+import test_tabs { css }
+import server/scenarios { TestClient, checkpoint, start, wait }
+import /share/policy { Authority }
+import ./account { as_secretary, mailed_code, signed_in }
+import ./directory { Details, details_of, hire }
+import ./history
+import ./main { play }
+import ./people { id_of, invited }
+
+with scenarios
+
+const taken = "That name is taken. Add the grandfather's name to tell them apart."
+
+pub fn rename(client: TestClient, id: Str, name: Str) {
+  saved = details_of(client, id)
+  _ = client.send(Server.directory.update(id, Edit.of(saved, Details { ..saved, name })))
+}
+
+fn everyone(client: TestClient) -> List<Text> {
+  client.send(Server.directory.list()).map(it => it.details.name)
+}
+
+test "someone who has an account can't be invited again at another address" with test_tabs {
+  play(() => {
+    _ = invited("Almaz Tesfaye")
+    (tab, since) = (as_secretary().open_tab("/people"), checkpoint())
+    tab.click("Invite someone")
+    for i, name in ["Almaz Tesfaye", "almaz  TESFAYE", "Almaz Tes\u{200b}faye"] {
+      tab.type("Their name", name)
+      tab.type("Their email", "home{i}@example.com")
+      tab.click("Invite")
+      expect tab.is_visible(taken) and tab.attribute("Their name", "aria-invalid") == "true"
+    }
+
+    wait(1m)
+    expect since.outgoing_calls("MAIL").is_empty()
+    expect as_secretary().send(Server.people.list()).size == 2
+    expect everyone(as_secretary()) == ["Almaz Tesfaye", "Company secretary"]
+
+    tab.type("Their name", "Almaz Tesfaye Bekele")
+    tab.click("Invite")
+    wait(1m)
+    expect since.outgoing_calls("MAIL").size == 1
+    expect tab.texts(css("tbody .name"))
+      == ["Almaz Tesfaye", "Almaz Tesfaye Bekele", "Company secretary"]
+  })
+}
+
+test "an invitation holds its name until it's withdrawn, and can be sent again" {
+  play(() => {
+    secretary = as_secretary()
+    codes = [1, 2].map(_ => {
+      since = checkpoint()
+      secretary.send(Server.people.invite("Biruk", "biruk@example.com"))
+      mailed_code("Biruk", since)
+    })
+
+    expect codes[0] != codes[1]
+    elsewhere = Server.people.invite("Biruk", "home@example.com")
+    expect secretary.send(elsewhere) fails e and e.message == taken
+    secretary.send(Server.people.withdraw(id_of(secretary, "Biruk")))
+    secretary.send(elsewhere)
+    expect everyone(secretary) == ["Biruk", "Company secretary"]
+  })
+}
+
+test "a save that would give someone a leaver's name changes nothing" with test_tabs {
+  play(() => {
+    (secretary, hana) = (as_secretary(), hire("Hana", :manager, "Export"))
+    secretary.send(Server.people.set_disabled(invited("Dawit").1, true))
+    (details, changes) = (details_of(secretary, hana.id), secretary.send(Server.history.list()))
+
+    tab = secretary.open_tab("/people")
+    tab.click("Edit Hana")
+    tab.type("Full name", "dawit")
+    tab.type("Signs as", "Director")
+    tab.click("Save")
+    expect tab.is_visible(taken) and tab.attribute("Full name", "aria-invalid") == "true"
+    expect details_of(secretary, hana.id) == details
+    expect secretary.send(Server.history.list()) == changes
+
+    tab.type("Full name", "HANA")
+    tab.click("Save")
+    expect tab.texts(css("tbody .name")) == ["Company secretary", "HANA", "Dawit"]
+  })
+}
+
+test "a secretary from the server's settings gets the first numbered name that's free" {
+  play(() => {
+    (_, id) = invited("company  SECRETARY 3")
+    for (address, name) in [("selam", "Company secretary 2"), ("meron", "Company secretary 4")] {
+      start(["ADMIN_EMAIL={address}@example.com"])
+      expect signed_in(address).send(Server.account.me()).name == name
+      expect signed_in(address).send(Server.history.list())[0].author == name
+    }
+
+    rename(as_secretary(), id, "Biruk")
+    start(["ADMIN_EMAIL=tigist@example.com"])
+    expect signed_in("tigist").send(Server.account.me()).name == "Company secretary 3"
+  })
+}
