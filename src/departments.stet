@@ -4,6 +4,7 @@ import calls { Edit, Seen }
 import unicode
 import server/backend { Staff, Tx, User }
 import ./history
+import ./names
 import ./state { State }
 
 pub type Name = state.Name
@@ -56,16 +57,10 @@ export mutation remove(_: Staff, edit db: State, edit tx: Tx, seen: Seen<Departm
 
 fn check_name_is_free(db: State, id: Str, name: Str) {
   for row in db.departments.all() {
-    if row.key() != id and words_of(row.value()) == words_of(name) {
+    if row.key() != id and names.are_same(row.value(), name) {
       fail calls.invalid("There's already a department with that name.", field: "name")
     }
   }
-}
-
-// What a reader would tell two names apart by, which isn't case, spacing or what's invisible.
-fn words_of(name: Str) -> List<Text> {
-  visible = unicode.split_where(name, unicode.is_default_ignorable).join("")
-  unicode.words(visible).map(word => unicode.name_key(word))
 }
 
 pub fn name_of(db: State, id: Str) -> Text {

@@ -8,6 +8,7 @@ import server/saved_state
 import server/store
 import /share/days
 import /share/policy { Authority, Rule }
+import ./names
 import ./planning/company { Absence, Appointment, Company, Holder }
 import ./roles { Role }
 
@@ -99,6 +100,16 @@ pub State is saved_state.Stored {
     kept_people =
       tx.keeps_rule("only the secretary changes people", is_secretary or is_just_arriving)
     proved require kept_people
+
+    // This isn't an invariant, since two people may share a name in data from an earlier release.
+    are_names_free = people.all_changes(before.people, (id, was, now) => {
+      person = now else return true
+      (was is some(saved) and names.are_same(saved.name, person.name))
+        or not after.is_name_taken(id, person.name)
+    })
+
+    kept_names = tx.keeps_rule("nobody is given a name that someone else has", are_names_free)
+    proved require kept_names
 
     is_authority_unchanged = authorities.all_changes(before.authorities, (_, _, _) => false)
       and departments.all_changes(before.departments, (_, _, _) => false)
@@ -265,6 +276,18 @@ pub fn State.overlapping(self, id: Str, absence: Absence) -> Absence? {
 }
 
 pub fn State.works_here(self, person_id: Str) -> Bool { @people.get(person_id)?.has_left == false }
+
+// Whether anyone but the person with this id has the name, even if they've left or are only
+// invited.
+pub fn State.is_name_taken(self, person_id: Str, name: Str) -> Bool {
+  claim result == any other_id: Text {
+    other_id != person_id
+      and @people.row(other_id) is some(other)
+      and names.are_same(other.name, name)
+  }
+
+  @people.all().any(row => row.key() != person_id and names.are_same(row.value().name, name))
+}
 
 pub fn State.name_of(self, person_id: Str) -> Text {
   @people.get(person_id)?.name else "Someone who has left"

@@ -63,6 +63,26 @@ test "only the secretary changes people" {
   expect is_only_for_secretary(db => db.people.put("new", Person { name: "A friend" }))
 }
 
+test "nobody is given a name that someone else has, though an old namesake keeps theirs" {
+  (id, rule) = (each("hana", "new"), "nobody is given a name that someone else has")
+  for (name, expected) in [
+    ("Meron Abebe", none),
+    ("Meron", some(rule)),
+    (" MERON\u{200b}", some(rule)),
+  ] {
+    refused = refusal(secretary, db => {
+      db.people.put("meron", Person { name: "Meron", has_left: each(false, true) })
+      db.people.put(id, Person { name })
+    })
+
+    expect refused == expected
+  }
+
+  // Everyone in the sample is called Someone.
+  expect refusal(secretary, db => db.people.put("hana", Person { name: "SOMEONE" })) is none
+  expect refusal(secretary, db => db.people.put("new", Person { name: "Someone" })) == rule
+}
+
 test "only the secretary changes who has authority" {
   promoted = Authority { office: :director, department_id: "export" }
   expect is_only_for_secretary(db => db.authorities.put("hana", promoted))
