@@ -3,8 +3,7 @@
 ## Open questions
 The brief leaves these open. Each says what the app does until the owner decides otherwise.
 
-1. **May two people have the same name?** Yes. But only the secretary's People screen tells them apart, and someone who is invited at two addresses and given authority twice is listed as "Almaz and Almaz". The other choice is to refuse a name that's in use.
-2. **Should the history keep the name that its author had at the time?** It shows their name today. So renaming a secretary, even to another's name, changes who their earlier entries seem to be by. The renaming has an entry of its own.
+1. **Should the history keep the name that its author had at the time?** It shows their name today. So renaming a secretary, even to another's name, changes who their earlier entries seem to be by. The renaming has an entry of its own.
 
 ## Rules that must always hold
 
@@ -17,6 +16,9 @@ The brief leaves these open. Each says what the app does until the owner decides
 - Only the secretary changes who has authority: the rules, people, their offices, departments and stand-ins.
 - Every change of authority goes in the history, which nobody can edit. So does making or removing a secretary, even by ADMIN_EMAIL, apart from the first.
 - A secretary who leaves stops being one, and comes back as an ordinary member.
+
+### Telling people apart
+- No change gives a person a name that someone else has, even someone who has left or is only invited. Capitals, spacing and invisible characters don't make a name different.
 
 ### Who can sign
 - A rule calls for one, two or three people.
@@ -48,9 +50,14 @@ The brief leaves these open. Each says what the app does until the owner decides
 - Anyone with an account can be a stand-in, even with no authority of their own. They carry whatever authority their colleague has at the time.
 - An appointment isn't edited, but removed and made again. It's removed if either person leaves, or the colleague loses their authority.
 - Someone who has been invited counts as a signer as soon as they're given authority, even before they've chosen a password.
-- An address with an open invitation can be invited again only under the same name.
+- An address with an open invitation can be invited again only under the same name, typed just as it's saved.
 - Sending or withdrawing an invitation isn't in the history, though any authority that's lost with it is.
 - Someone who left and is let back in has no authority until it's given again.
 - The notes of someone who has left are kept, and no screen shows them.
 - A secretary needs no second approval, even to give themselves authority.
-- Only the secretary changes names.
+- Only the secretary changes names. Someone who has left has to be let back in to be renamed.
+- A name that's taken is refused in the form, which suggests adding the grandfather's name. Nothing is saved, and no mail is sent.
+- A name is free again once its invitation is withdrawn, or its holder is renamed.
+- Two people who share a name in older data keep it until either is renamed, and all else about them can be changed as usual.
+- Anyone's name can be changed in its capitals or spacing alone, even if they share it in that way.
+- A secretary from ADMIN_EMAIL gets the first name that's free of "Company secretary", "Company secretary 2", "Company secretary 3" and so on.

@@ -22,7 +22,7 @@ The proofs take the word of Stet's libraries for storing rows and for who is cal
 - Nobody is listed while they're away. A stand-in is only listed during their appointment, while their colleague is away.
 - It lists every set of people who can sign and can't spare anyone, and no other. Each comes once, in a way with the fewest stand-ins, and the fewest people come first.
 
-A person here is an account, so someone who is given two accounts counts as two people. Putting names on those groups, counting them and cutting a long list short are only tested.
+A person here is an account, so someone who is given two accounts, under different names or in older data, counts as two people. Putting names on those groups, counting them and cutting a long list short are only tested.
 
 **Of what the server works out from the saved rows,** up to the value that each query returns:
 - The calendar has every day of its month. It shows an amount as a gap, either on the day or above the days, exactly when no group could sign for it on that day. Its list of runs agrees with its days.
@@ -36,6 +36,7 @@ Which day is today, and that neighboring days with the same gaps make one run, a
 - People change only their own absences.
 - No absence is added on days that are over, or moved there, unless it's being cut short or was over already.
 - Only a secretary changes the rules, authority, departments or stand-ins.
+- Nobody is given a name that someone else has, whether by an invitation, a renaming or ADMIN_EMAIL. Two people who shared one in older data may keep it. Which spellings count as the same name is only tested.
 - Each rule, authority, department and appointment that changes gets a new entry in the history that's about it. So does each person who is renamed, leaves or comes back. An entry has the caller and the time of its change, and is never edited or removed. Its wording is only tested.
 - Only one function can change an account's role, and it adds an entry about that account whenever it does. ADMIN_EMAIL can also add a new account as a secretary.
 
@@ -54,6 +55,7 @@ Only a secretary gives or takes a role, and each change of role goes in the hist
 ## What's only tested
 - That a valid change is accepted, and saved as it was asked for. src/model.tests makes generated changes on the running server, with a restart, and compares the planner, the calendar, the gaps ahead and the preview with a slow model. That covers names, titles, whom each person signs for, counts, who is away, and the replies' trip as JSON.
 - That the history has no entry for a change that changed nothing, and that two departments can't have the same name.
+- That a name that's free is accepted, which name ADMIN_EMAIL gives, and that data with two people of one name still opens. test/earlier_data.py starts the built server on such data.
 - Reading typed amounts, the wording of rules and of the history, and Ethiopian dates.
 - Signing in, adding a secretary by ADMIN_EMAIL, that someone who has left is kept out, and that no reply gives away an email address.
 - The whole page, and what happens with races, stale screens, lost replies and a restart.

@@ -6,6 +6,7 @@ import server/backend { Staff, Tx, User }
 import /share/policy { Authority }
 import ./departments
 import ./history
+import ./names
 import ./stand_ins
 import ./state { Person, State }
 
@@ -57,6 +58,7 @@ export mutation update(
   saved = colleague(db, id).details
   details = change.over(saved)
   if details.name != saved.name {
+    if not names.are_same(saved.name, details.name) { check_name_is_free(db, id, details.name) }
     db.people.put(id, Person { name: details.name })
     history.record(edit db, edit tx, :person, id, "Renamed {saved.name} to {details.name}")
   }
@@ -69,6 +71,15 @@ export mutation update(
   }
 
   details
+}
+
+pub fn check_name_is_free(db: State, id: Str, name: Str) {
+  if db.is_name_taken(id, name) {
+    fail calls.invalid(
+      "That name is taken. Add the grandfather's name to tell them apart.",
+      field: "name",
+    )
+  }
 }
 
 fn give_authority(edit db: State, edit tx: Tx, id: Str, authority: Authority) {

@@ -1,8 +1,8 @@
 // Scenes about telling people apart by their names.
 import calls { Edit }
+import tasks
 import test_tabs { css }
 import server/scenarios { TestClient, checkpoint, start, wait }
-import /share/policy { Authority }
 import ./account { as_secretary, mailed_code, signed_in }
 import ./directory { Details, details_of, hire }
 import ./history
@@ -99,5 +99,38 @@ test "a secretary from the server's settings gets the first numbered name that's
     rename(as_secretary(), id, "Biruk")
     start(["ADMIN_EMAIL=tigist@example.com"])
     expect signed_in("tigist").send(Server.account.me()).name == "Company secretary 3"
+  })
+}
+
+test "a name is free once its holder is renamed" {
+  play(() => {
+    (secretary, (_, hana_id), (_, dawit_id)) = (as_secretary(), invited("Hana"), invited("Dawit"))
+    rename(secretary, hana_id, "Hana Girma")
+    rename(secretary, hana_id, "Hana  Girma")
+    rename(secretary, dawit_id, "Hana")
+    secretary.send(Server.people.invite("Dawit", "home@example.com"))
+    expect everyone(secretary) == ["Company secretary", "Dawit", "Hana", "Hana  Girma"]
+  })
+}
+
+test "of two secretaries who give out one name at once, just one succeeds" {
+  set_time_limit(120s)
+  play(() => {
+    (first, (second, id)) = (as_secretary(), invited("Selam", :secretary))
+    saved = details_of(second, id)
+    renaming = Server.directory.update(id, Edit.of(saved, Details { ..saved, name: "Meron" }))
+    simulate(only: [], () => {
+      replies = tasks.map_index(2, i => {
+        if i == 0 {
+          first.post_call(Server.people.invite("Meron", "meron@example.com"))
+        } else {
+          second.post_call(renaming)
+        }
+      })
+
+      expect replies.map(reply => reply.status()).sorted() == [200, 400]
+    })
+
+    expect everyone(first).count(name => name == "Meron") == 1
   })
 }

@@ -29,9 +29,22 @@ pub fn add_first_secretary() {
         history.record(edit draft.state, edit draft.tx, :role, secretary.id, text)
       }
 
-      draft.state.people.insert(secretary.id, state.Person { name: "Company secretary" })
+      name = name_for_secretary(draft.state, secretary.id)
+      draft.state.people.insert(secretary.id, state.Person { name })
     },
   )
+}
+
+fn name_for_secretary(db: State, id: Str) -> Name {
+  claim not db.is_name_taken(id, result)
+
+  var name: Name = "Company secretary", number = 1
+  while db.is_name_taken(id, name) {
+    number += 1
+    name = "Company secretary {number}"
+  }
+
+  name
 }
 
 pub data Account {
@@ -75,6 +88,7 @@ Invitation is backend.Change {
 
     member = password_reset.invite(edit tx, @email, members.as_staff(staff), database)
     known = db.people.get(member.id) else {
+      directory.check_name_is_free(db, member.id, @name)
       db.people.insert(member.id, state.Person { name: @name })
       return
     }

@@ -1,31 +1,15 @@
 #!/usr/bin/env python3
 """Asks the built server its heaviest questions, for a company far larger than the exporter."""
 import datetime
-import http.cookiejar
-import json
 import math
-import os
-import subprocess
 import time
-import urllib.error
-import urllib.request
-import uuid
+
+from server import call, running
 
 MANAGERS = 40
 MORE_MANAGERS = 70
 MOST_MANAGERS = 98  # With the director, that's as many as README.md allows for.
 ABSENCES = 1000
-URL = os.environ["URL"]
-browser = urllib.request.build_opener(urllib.request.HTTPCookieProcessor(http.cookiejar.CookieJar()))
-
-
-def call(export, **arguments):
-    headers = {"content-type": "application/json", "origin": URL, "idempotency-key": str(uuid.uuid4())}
-    request = urllib.request.Request(f"{URL}/_calls/{export}", json.dumps(arguments).encode(), headers)
-    try:
-        return json.loads(browser.open(request, timeout=30).read() or "null")
-    except urllib.error.HTTPError as refusal:
-        raise SystemExit(f"{export} was refused: {refusal.code} {refusal.read()}")
 
 
 def timed_call(export, **arguments):
@@ -33,15 +17,6 @@ def timed_call(export, **arguments):
     result = call(export, **arguments)
     print(f"{export} took {time.monotonic() - start:.3f} s")
     return result
-
-
-def wait_for_server():
-    for _ in range(200):
-        try:
-            return browser.open(f"{URL}/healthz")
-        except OSError:
-            time.sleep(0.1)
-    raise SystemExit("the server didn't start")
 
 
 def hire_managers(numbers):
@@ -61,7 +36,6 @@ def hire_managers(numbers):
 
 def set_up_company():
     """The secretary is the only director, and is away on every other day from 2100 on."""
-    call("account/sign_in", email="secretary@example.com", password="a-long-password")
     for name in ["Export", "Finance"]:
         call("departments/add", name=name)
     hire_managers(range(MANAGERS))
@@ -108,14 +82,7 @@ def count_groups(amount):
     return plan["answer"]["by_size"][0]["count"]
 
 
-settings = {"ADMIN_EMAIL": "secretary@example.com", "ADMIN_PASSWORD": "a-long-password", "SMTP": "log"}
-with open("server.log", "w") as log:
-    server = subprocess.Popen([os.environ["PROGRAM"]], env={**os.environ, **settings}, stdout=log, stderr=log)
-    try:
-        wait_for_server()
-        set_up_company()
-        ask_questions()
-        ask_of_more_managers()
-    finally:
-        server.terminate()
-        server.wait()
+with running():
+    set_up_company()
+    ask_questions()
+    ask_of_more_managers()

@@ -1,0 +1,52 @@
+#!/usr/bin/env python3
+"""Starts the built server on data that today's rules wouldn't let it write.
+
+data/two_hanas.zip was saved by commit 1429a1c. In it, the first secretary has added the department
+Export, and invited hana@example.com and girma@example.com, both as Hana.
+"""
+import pathlib
+import shutil
+import zipfile
+
+from server import Refused, call, running
+
+
+def restore():
+    shutil.rmtree("data", ignore_errors=True)
+    zipfile.ZipFile(pathlib.Path(__file__).parent / "data/two_hanas.zip").extractall("data")
+
+
+def change(email, **details):
+    [id] = [account["id"] for account in call("people/list") if account["email"] == email]
+    [was] = [person["details"] for person in call("directory/list") if person["id"] == id]
+    call("directory/update", id=id, change={"was": was, "now": {**was, **details}})
+
+
+def is_taken(attempt):
+    try:
+        attempt()
+    except Refused as refusal:
+        return "400" in str(refusal) and "That name is taken" in str(refusal)
+    return False
+
+
+def tell_hanas_apart(email):
+    [export] = call("departments/list")
+    change(email, authority={"office": "manager", "department_id": export["id"]})
+    call("people/invite", name="Hana", email=email)
+    change(email, name="HANA")
+    assert is_taken(lambda: call("people/invite", name="Hana", email="third@example.com"))
+
+    change(email, name="Hana Girma")
+    assert is_taken(lambda: change(email, name="Hana"))
+    assert [(it["details"]["name"], it["office"]) for it in call("directory/list")] == [
+        ("Company secretary", ""),
+        ("Hana", ""),
+        ("Hana Girma", "Manager"),
+    ]
+
+
+for either in ["hana@example.com", "girma@example.com"]:
+    restore()
+    with running():
+        tell_hanas_apart(either)
