@@ -1,14 +1,15 @@
 import calls { Edit, ExportCall, Seen }
 import test_tabs { css }
-import server/scenarios { TestClient }
+import server/scenarios { TestClient, kill, start }
 import /share/money { band }
 import /share/policy { Rule }
 import ./account { as_secretary }
 import ./departments
-import ./directory { details_of, hire }
+import ./directory { column_texts, details_of, hire }
 import ./main { play }
+import ./names { rename }
 import ./people { invited }
-import ./planning/groups { director }
+import ./planning/groups { director, manager }
 import ./signing_rules { SavedRule }
 import ./stand_ins { appointing }
 
@@ -78,6 +79,53 @@ test "a secretary whose screen is out of date isn't recorded as seeing someone o
         .filter(it => it.text.contains("Hana"))
         .map(it => it.author)
       == ["Company secretary"]
+  })
+}
+
+// The authors of the newest entries, oldest first.
+fn authors(client: TestClient, count: Int) -> List<Text> {
+  client.send(Server.history.list())[..count].reversed().map(it => it.author)
+}
+
+test "an entry keeps its author's name, beside today's if that's different"
+    with scenarios, test_tabs {
+  play(() => {
+    ((meron, id), (selam, _)) = (invited("Meron", :secretary), invited("Selam", :secretary))
+    meron.send(Server.signing_rules.add(Rule { band: band("0.01"), places: [manager] }))
+    expect rename(meron, id, "Selam") fails e and e.kind is :invalid
+    rename(meron, id, "Meron Abebe")
+    _ = meron.send(Server.departments.add("Export"))
+    expected: List<Text> = ["Meron (now Meron Abebe)", "Meron (now Meron Abebe)", "Meron Abebe"]
+    expect authors(selam, 3) == expected
+    kill()
+    start([])
+    expect authors(selam, 3) == expected
+
+    rename(meron, id, "Meron")
+    expect column_texts(selam.open_tab("/history"), 3)[..4]
+      == ["Meron Abebe (now Meron)", "Meron Abebe (now Meron)", "Meron", "Meron"]
+  })
+}
+
+test "each entry from a save in which a secretary renames herself has her earlier name"
+    with scenarios {
+  play(() => {
+    (meron, hana) = (hire("Meron", :director, "Board"), hire("Hana", :manager, "Export"))
+    as_secretary().send(Server.people.set_role(meron.id, :secretary))
+    as_secretary().send(appointing(hana, meron))
+    (authority, expected) = each(
+      (details_of(meron.client, hana.id).authority, "Gave Selam authority as Manager, Export"),
+      (none, "Removed Hana as stand-in for Selam, 1 Mar 2027 onward"),
+    )
+
+    (saved, earlier) =
+      (details_of(meron.client, meron.id), hana.client.send(Server.history.list()).size)
+    change = Edit.of(saved, directory.Details { name: "Selam", authority })
+    _ = meron.client.send(Server.directory.update(meron.id, change))
+    changes = hana.client.send(Server.history.list()).reversed()
+    expect changes[earlier].text == "Renamed Meron to Selam"
+      and latest_change(hana.client) == expected
+    expect changes[earlier..].all(it => it.author == "Meron (now Selam)")
   })
 }
 
