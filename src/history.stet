@@ -19,6 +19,15 @@ pub data Change { key id: Text, day: Date, author: Text, text: Text }
 pub Change is fields.Fields
 
 export query list(_: User, db: State) -> List<Change> {
+  // Whatever has become of the author since, each entry is shown under the name that it was made under.
+  claim succeeds and every change in result {
+    db.history.row(change.id) is some(entry)
+      and if entry.author_name is some(name) {
+        today = db.name_of(entry.author_id)
+        change.author == if name == today { name } else { "{name} (now {today})" }
+      }
+  }
+
   db.history.all().reversed().map(row => {
     Entry { at, author_id, text, .. } = row.value()
     Change { id: row.key(), day: days.today_at(at), author: db.name_of(author_id), text }

@@ -26,8 +26,14 @@ pub type Topic = person | role | authority | department | rule | appointment
 // What a change was made to.
 pub data Subject { topic: Topic, id: Text }
 
-// Only the entries from before subjects were saved have none.
-pub data Entry { at: Moment, author_id: Text, text: Text, subject: Subject? = none }
+// `subject` and `author_name` are none only in the entries from before each was saved.
+pub data Entry {
+  at: Moment,
+  author_id: Text,
+  text: Text,
+  subject: Subject? = none,
+  author_name: Text? = none,
+}
 
 pub data EntryIndexes { subject: store.Index<Text> }
 
@@ -154,6 +160,18 @@ pub State is saved_state.Stored {
     )
     kept_author = tx.keeps_rule("the history says who made each change, and when", is_signed)
     proved require kept_author
+
+    // A secretary who comes from the server's settings had no name before the change.
+    author_name = if before.people.has(tx.user_id) {
+      before.name_of(tx.user_id)
+    } else {
+      after.name_of(tx.user_id)
+    }
+
+    is_named =
+      history.all_new_values(before.history, it => it.author_name, name => name == author_name)
+    kept_name = tx.keeps_rule("an entry has the name that its author had just before", is_named)
+    proved require kept_name
 
     kept_history =
       tx.keeps_rule("nobody edits the history", history.all_old_rows(before.history, _ => false))

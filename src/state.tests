@@ -26,7 +26,13 @@ fn sample_state() -> State {
 }
 
 fn entry(author_id: Str, topic: Topic, id: Str) -> Entry {
-  Entry { at: Moment.epoch(), author_id, text: "Changed it", subject: Subject { topic, id } }
+  Entry {
+    at: Moment.epoch(),
+    author_id,
+    text: "Changed it",
+    subject: Subject { topic, id },
+    author_name: "Someone",
+  }
 }
 
 fn absence_of(person_id: Str) -> Absence { Absence { person_id, period: in_march(3, 4) } }
@@ -232,6 +238,21 @@ test "an entry can't be put down to someone else, or to another time" {
   forged = each(Entry { ..honest, author_id: "hana" }, Entry { ..honest, at: honest.at + 1s })
   expect refusal(secretary, db => db.history.put("new", forged))
     == "the history says who made each change, and when"
+}
+
+test "an entry has its author's name from before the change, even if that renames them" {
+  author_name: Text? = each("Someone", "Meron", none)
+  refused = refusal(secretary, db => {
+    db.people.put(secretary, Person { name: "Meron" })
+    db.history.put("new", Entry { ..entry(secretary, :person, secretary), author_name })
+  })
+
+  expect refused
+    == if author_name == "Someone" {
+      none
+    } else {
+      "an entry has the name that its author had just before"
+    }
 }
 
 test "nobody edits the history" {
