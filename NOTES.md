@@ -1,9 +1,7 @@
 # Notes
 
 ## Open questions
-The brief leaves these open. Each says what the app does until the owner decides otherwise.
-
-1. **Should the history keep the name that its author had at the time?** It shows their name today. So renaming a secretary, even to another's name, changes who their earlier entries seem to be by. The renaming has an entry of its own.
+There are none.
 
 ## Rules that must always hold
 
@@ -19,6 +17,7 @@ The brief leaves these open. Each says what the app does until the owner decides
 
 ### Telling people apart
 - No change gives a person a name that someone else has, even someone who has left or is only invited. Capitals, spacing and invisible characters don't make a name different.
+- No later change alters the name under which an entry in the history was made. That's the name that its author had just before the change, or the one that ADMIN_EMAIL gives a new secretary.
 
 ### Who can sign
 - A rule calls for one, two or three people.
@@ -61,3 +60,4 @@ The brief leaves these open. Each says what the app does until the owner decides
 - Two people who share a name in older data keep it until either is renamed, and all else about them can be changed as usual.
 - Anyone's name can be changed in its capitals or spacing alone, even if they share it in that way.
 - A secretary from ADMIN_EMAIL gets the first name that's free of "Company secretary", "Company secretary 2", "Company secretary 3" and so on.
+- If an author's name is different today, even just in its capitals, the history shows both, as "Meron (now Meron Abebe)".

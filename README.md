@@ -2,7 +2,9 @@
 
 A signing planner for a coffee exporter. Enter a contract's amount and a date, and it lists the smallest groups who can sign, or else the next day when someone can. A calendar shows the amounts that nobody could sign for. Managers enter their own absences, and see the gaps that each would leave before they save it. The company secretary keeps the rules, people's authority and the stand-ins, and each such change goes in a history.
 
-NOTES.md has the rules, and the questions that the brief left open.
+The history shows the name that each entry's author had at the time, and today's too if that's different. Entries that were saved before it kept those names show today's name alone, so renaming their author changes who they seem to be by.
+
+NOTES.md has the rules.
 
 ## Starting it
 This needs Node 22.15 or later.
@@ -29,15 +31,16 @@ A person here is an account, so someone who is given two accounts, under differe
 - The gaps ahead are exactly the amounts and days, in the next three months, that could be signed for with everyone in but can't be as things stand.
 - The preview of an absence shows exactly the amounts and days that it would add to the gaps, given all the other absences but the one that it replaces.
 - The planner says that nobody can sign exactly when that's so, and then gives the earliest later day when someone can, if there is one. For each band of amounts, it gives the fewest signatures that would do.
+- Each entry that the history lists is shown under the name that was saved with it, if it has one, and with today's name just when that's different.
 
-Which day is today, and that neighboring days with the same gaps make one run, are only tested.
+Which day is today, that the history lists every entry, and that neighboring days with the same gaps make one run, are only tested.
 
 **Of every mutation,** including any that's added later:
 - People change only their own absences.
 - No absence is added on days that are over, or moved there, unless it's being cut short or was over already.
 - Only a secretary changes the rules, authority, departments or stand-ins.
 - Nobody is given a name that someone else has, whether by an invitation, a renaming or ADMIN_EMAIL. Two people who shared one in older data may keep it. Which spellings count as the same name is only tested.
-- Each rule, authority, department and appointment that changes gets a new entry in the history that's about it. So does each person who is renamed, leaves or comes back. An entry has the caller and the time of its change, and is never edited or removed. Its wording is only tested.
+- Each rule, authority, department and appointment that changes gets a new entry in the history that's about it. So does each person who is renamed, leaves or comes back. An entry has the caller, the name that they had just before the change, and its time, and is never edited or removed. Its wording is only tested.
 - Only one function can change an account's role, and it adds an entry about that account whenever it does. ADMIN_EMAIL can also add a new account as a secretary.
 
 An invitation only succeeds if the account at that address has the name that was typed.

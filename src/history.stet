@@ -10,8 +10,17 @@ pub fn record(edit db: State, edit tx: Tx, topic: Topic, id: Str, text: Str) {
   claim is_recorded(old db.history, db.history, topic, id)
   claim is_extended(old db.history, db.history)
 
+  record_as(edit db, edit tx, db.name_of(tx.user_id), topic, id, text)
+}
+
+// For a change that may rename its own author, whose name from before it is `author_name`.
+pub fn record_as(edit db: State, edit tx: Tx, author_name: Text, topic: Topic, id: Str, text: Str) {
+  claim is_recorded(old db.history, db.history, topic, id)
+  claim is_extended(old db.history, db.history)
+
   subject = Subject { topic, id }
-  db.history.insert(tx.new_id(), Entry { at: tx.now, author_id: tx.user_id, text, subject })
+  entry = Entry { at: tx.now, author_id: tx.user_id, text, subject, author_name }
+  db.history.insert(tx.new_id(), entry)
 }
 
 pub data Change { key id: Text, day: Date, author: Text, text: Text }
@@ -19,7 +28,8 @@ pub data Change { key id: Text, day: Date, author: Text, text: Text }
 pub Change is fields.Fields
 
 export query list(_: User, db: State) -> List<Change> {
-  // Whatever has become of the author since, each entry is shown under the name that it was made under.
+  // Whatever has become of the author since, each entry is shown under the name that it was made
+  // under.
   claim succeeds and every change in result {
     db.history.row(change.id) is some(entry)
       and if entry.author_name is some(name) {
@@ -29,7 +39,20 @@ export query list(_: User, db: State) -> List<Change> {
   }
 
   db.history.all().reversed().map(row => {
-    Entry { at, author_id, text, .. } = row.value()
-    Change { id: row.key(), day: days.today_at(at), author: db.name_of(author_id), text }
+    entry = row.value()
+    Change {
+      id: row.key(),
+      day: days.today_at(entry.at),
+      author: author_of(db, entry),
+      text: entry.text,
+    }
   })
+}
+
+fn author_of(db: State, entry: Entry) -> Text {
+  today = db.name_of(entry.author_id)
+  match entry.author_name {
+    some(name) if name != today => "{name} (now {today})"
+    else => today
+  }
 }

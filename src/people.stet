@@ -24,13 +24,13 @@ pub fn add_first_secretary() {
     database,
     Role.secretary.rank(),
     (draft, secretary) => {
-      if draft.state.people.size() > 0 {
+      is_first = draft.state.people.size() == 0
+      name = name_for_secretary(draft.state, secretary.id)
+      draft.state.people.insert(secretary.id, state.Person { name })
+      if not is_first {
         text = "Added another secretary from the server's settings"
         history.record(edit draft.state, edit draft.tx, :role, secretary.id, text)
       }
-
-      name = name_for_secretary(draft.state, secretary.id)
-      draft.state.people.insert(secretary.id, state.Person { name })
     },
   )
 }

@@ -102,10 +102,15 @@ fn repeats(a: Appointment, b: Appointment) -> Bool {
 
 // An appointment is never edited, so its id is enough to say what the secretary saw.
 export mutation remove(_: Staff, edit db: State, edit tx: Tx, id: Text) {
-  end(edit db, edit tx, id)
+  end(edit db, edit tx, db.name_of(tx.user_id), id)
 }
 
-pub fn end_each(edit db: State, edit tx: Tx, is_ending: pure fn(Appointment) -> Bool) {
+pub fn end_each(
+  edit db: State,
+  edit tx: Tx,
+  author_name: Text,
+  is_ending: pure fn(Appointment) -> Bool,
+) {
   claim every id: Text { not (db.appointments.row(id) is some(it) and is_ending(it)) }
 
   ids = db.appointments.all().keys()
@@ -122,15 +127,16 @@ pub fn end_each(edit db: State, edit tx: Tx, is_ending: pure fn(Appointment) -> 
     }
 
     if db.appointments.get(id) is some(appointment) and is_ending(appointment) {
-      end(edit db, edit tx, id)
+      end(edit db, edit tx, author_name, id)
     }
   }
 }
 
-fn end(edit db: State, edit tx: Tx, id: Str) {
+fn end(edit db: State, edit tx: Tx, author_name: Text, id: Str) {
   appointment = db.appointments.get(id) else return
   db.appointments.remove(id)
-  history.record(edit db, edit tx, :appointment, id, "Removed {described(db, appointment)}")
+  text = "Removed {described(db, appointment)}"
+  history.record_as(edit db, edit tx, author_name, :appointment, id, text)
 }
 
 fn described(db: State, appointment: Appointment) -> Text {

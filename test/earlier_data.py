@@ -46,6 +46,19 @@ def tell_hanas_apart(email):
     ]
 
 
+def rename_the_author():
+    """The entry for Export was saved with no name, so it can only show today's."""
+    change("secretary@example.com", name="Meron")
+    assert [(it["text"], it["author"]) for it in call("history/list")] == [
+        ("Renamed Company secretary to Meron", "Company secretary (now Meron)"),
+        ("Added the department Export", "Meron"),
+    ]
+
+
+restore()
+with running():
+    rename_the_author()
+
 for either in ["hana@example.com", "girma@example.com"]:
     restore()
     with running():

@@ -9,7 +9,7 @@ view HistoryScreen() at "/history" in Shell {
   live columns = [
     column("text", "Change", sortable: false, cell_class: "wrap"),
     column("day", "Date"),
-    column("author", "By"),
+    column("author", "By", cell_class: "wrap"),
   ]
   live table = data_table.table(@changes, change => change.id, @columns)
 
