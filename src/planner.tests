@@ -47,6 +47,15 @@ test "the groups change at the cent where the bands meet" with test_tabs {
   })
 }
 
+test "zero and a trillion are each refused with the range of amounts" with test_tabs {
+  play(() => {
+    tab = as_secretary().open_tab("/")
+    tab.type("Amount in US dollars", each("0", "1,000,000,000,000"))
+    expect tab.has_text(css(".question"), "from $0.01 to $999,999,999,999.99")
+      and verdict(tab) == ""
+  })
+}
+
 test "a stand-in is named as one, and fills only one place" with test_tabs {
   play(() => {
     team = set_up_team()

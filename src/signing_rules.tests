@@ -79,6 +79,23 @@ test "a band that's upside down or finer than a cent is explained" with test_tab
   })
 }
 
+test "a band from zero is refused with the range of amounts, and one from a cent is saved"
+    with test_tabs {
+  play(() => {
+    tab = as_secretary().open_tab("/rules")
+    tab.click("Add a rule")
+    (lowest, highest) = each(("0", "10,000"), ("0.00", "10,000"), ("0.01", "0"))
+    tab.type("Lowest amount ($)", lowest)
+    tab.type("Highest amount ($)", highest)
+    tab.click("Save")
+    expect tab.has_text(css("dialog"), "from $0.01 to $999,999,999,999.99")
+    tab.type("Lowest amount ($)", "0.01")
+    tab.type("Highest amount ($)", "10,000")
+    tab.click("Save")
+    expect column_texts(tab, 1) == ["Up to $10,000.00"]
+  })
+}
+
 test "a director can read the rules, but can't change them" with test_tabs {
   play(() => {
     almaz = hire("Almaz", :director, "Board").client
