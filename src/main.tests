@@ -5,6 +5,7 @@ import tasks
 import test_tabs { css }
 import server/scenarios { anonymous, becomes_true, kill, start, wait }
 import /share/days { in_march }
+import /share/money { Amount, max_cents }
 import ./absences { Details, first_absence, going_away, type_days }
 import ./account { as_secretary }
 import ./calendar
@@ -46,6 +47,35 @@ test "an answer that's on the screen changes when a signer goes away" with scena
     tab = team.hana.client.open_tab("/?amount=60000")
     team.almaz.client.send(going_away(1, 1))
     expect becomes_true(15s, () => verdict(tab) == "Nobody can sign for $60,000.00 on 1 Mar 2027")
+  })
+}
+
+test "each field for an amount answers one that's out of range with the ends that it accepts"
+    with scenarios, test_tabs {
+  play(() => {
+    (address, field) = each(
+      ("/", "Amount in US dollars"),
+      ("/rules", "Lowest amount ($)"),
+      ("/rules", "Highest amount ($)"),
+    )
+
+    (lowest, highest) = (Amount { cents: 1 }.label(), Amount { cents: max_cents }.label())
+    zeros: List<Text> = ["0", "000", "0.0", " $0.00 "]
+    too_large =
+      [max_cents / 100 + 1, Int.max_value()].flat_map(n => ["{n}", "${n.with_commas()}.00", "{n}0"])
+    tab = as_secretary().open_tab(address)
+    for typed in zeros + too_large + [lowest, highest] {
+      if address == "/rules" {
+        tab.click("Add a rule")
+        tab.type("Lowest amount ($)", lowest)
+      }
+
+      tab.type(field, typed)
+      if address == "/rules" { tab.click("Save") }
+      is_explained = tab.screen().contains("from {lowest} to {highest}")
+      expect is_explained == (typed != lowest and typed != highest)
+      if tab.is_visible("Cancel") { tab.click("Cancel") }
+    }
   })
 }
 
