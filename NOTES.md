@@ -37,7 +37,7 @@ There are none.
 - A director doesn't count as a manager. A rule can ask for "a director or manager" where either will do.
 - An absence is whole days, and includes its first and last. Weekends and holidays are like any other day.
 - "Today" is the date in Addis Ababa.
-- Amounts are in US dollars, and run from $0.01 to $999,999,999,999.99. One with a fraction of a cent, or a comma out of place, is refused and never rounded.
+- Amounts are in US dollars, and run from $0.01 to $999,999,999,999.99. One with a fraction of a cent, or a comma out of place, is refused and never rounded. Wherever an amount is typed, the refusal gives that range.
 - An answer for a past day goes by today's rules and people, and says so.
 - The groups with the fewest people come first, and then the larger ones that need all of their members.
 - A set of people who could sign in several ways is listed once, in the way with the fewest stand-ins.

@@ -14,8 +14,12 @@ pub Amount is Shown {
   }
 }
 
+// This ends the message for any text that isn't an amount, which may just be out of range.
+pub const how_to_type =
+  "dollars and cents, such as 25,000.00. Amounts run from $0.01 to $999,999,999,999.99"
+
 pub Amount is FromText {
-  misfit = "must be dollars and cents, such as 25,000.00"
+  misfit = "must be {how_to_type}"
 
   // Reads an amount as it's written on a contract, such as "$25,000.50" or "25000".
   fn read(text: Str) -> Amount? {

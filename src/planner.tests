@@ -43,7 +43,10 @@ test "the groups change at the cent where the bands meet" with test_tabs {
     expect names(tab) == "Almaz Dawit Almaz Hana Almaz Yonas"
 
     tab.type("Amount in US dollars", "50000.001")
-    expect tab.is_visible("Enter dollars and cents, such as 25,000.00.") and names(tab) == ""
+    expect names(tab) == ""
+      and tab.is_visible(
+        "Enter dollars and cents, such as 25,000.00. Amounts run from $0.01 to $999,999,999,999.99."
+      )
   })
 }
 

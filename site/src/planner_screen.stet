@@ -2,7 +2,7 @@
 // that an answer can be sent to a colleague as a link.
 import time { Date }
 import ../../share/ethiopian
-import ../../share/money { Amount }
+import ../../share/money { Amount, how_to_type }
 import ../../src/account
 import ../../src/calendar
 import ../../src/planner
@@ -53,7 +53,7 @@ view PlannerScreen(
       <small>{ethiopian.from_gregorian(@plan.day).label()}</small>
     </label>
     if @is_unreadable {
-      <p class="danger" role="status">"Enter dollars and cents, such as 25,000.00."</p>
+      <p class="danger" role="status">"Enter {how_to_type}."</p>
     }
   </div>
   if @plan.day < @me.today {
