@@ -13,6 +13,7 @@
 .brand { font-family: var(--font-heading) }
 .account { flex-wrap: nowrap }
 .account a { flex-wrap: nowrap; min-width: 0; color: inherit; text-decoration: none }
+.account .wide-only { overflow: hidden; text-overflow: ellipsis; white-space: nowrap }
 
 /* Signing in */
 .lobby { max-width: 28rem; padding-top: 12vh }
