@@ -1,7 +1,7 @@
 # Notes
 
 ## Open questions
-There are none.
+1. **May someone who has left be renamed, to free their name?** Not while they're gone, since nothing about a leaver can be edited. The secretary has to let them back in, rename them and mark them as having left again, and they could sign in meanwhile. That's also so for a leaver who shares a name in older data.
 
 ## Rules that must always hold
 
@@ -54,7 +54,7 @@ There are none.
 - Someone who left and is let back in has no authority until it's given again.
 - The notes of someone who has left are kept, and no screen shows them.
 - A secretary needs no second approval, even to give themselves authority.
-- Only the secretary changes names. Someone who has left has to be let back in to be renamed.
+- Only the secretary changes names.
 - A name that's taken is refused in the form, which suggests adding the grandfather's name. Nothing is saved, and no mail is sent.
 - A name is free again once its invitation is withdrawn, or its holder is renamed.
 - Two people who share a name in older data keep it until either is renamed, and all else about them can be changed as usual.

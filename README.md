@@ -4,7 +4,7 @@ A signing planner for a coffee exporter. Enter a contract's amount and a date, a
 
 The history shows the name that each entry's author had at the time, and today's too if that's different. Entries that were saved before it kept those names show today's name alone, so renaming their author changes who they seem to be by.
 
-NOTES.md has the rules.
+NOTES.md has the rules, and the question that is still open.
 
 ## Starting it
 This needs Node 22.15 or later.
@@ -58,7 +58,7 @@ Only a secretary gives or takes a role, and each change of role goes in the hist
 ## What's only tested
 - That a valid change is accepted, and saved as it was asked for. src/model.tests makes generated changes on the running server, with a restart, and compares the planner, the calendar, the gaps ahead and the preview with a slow model. That covers names, titles, whom each person signs for, counts, who is away, and the replies' trip as JSON.
 - That the history has no entry for a change that changed nothing, and that two departments can't have the same name.
-- That a name that's free is accepted, which name ADMIN_EMAIL gives, and that data with two people of one name still opens. test/earlier_data.py starts the built server on such data.
+- That a name that's free is accepted, which name ADMIN_EMAIL gives, that data with two people of one name still opens, and that an entry with no saved name shows today's. test/earlier_data.py starts the built server on such data.
 - Reading typed amounts, the wording of rules and of the history, and Ethiopian dates.
 - Signing in, adding a secretary by ADMIN_EMAIL, that someone who has left is kept out, and that no reply gives away an email address.
 - The whole page, and what happens with races, stale screens, lost replies and a restart.
