@@ -1,13 +1,13 @@
 # Notes
 
 ## Open questions
-1. **May someone who has left be renamed, to free their name?** Not while they're gone, since nothing about a leaver can be edited. The secretary has to let them back in, rename them and mark them as having left again, and they could sign in meanwhile. That's also so for a leaver who shares a name in older data.
+None.
 
 ## Rules that must always hold
 
 ### Who may see and do what
 - A visitor sees only the sign-in form. Nobody gets an account unless the secretary invites them.
-- Everyone who is signed in sees the signing rules, who has authority, the stand-ins, who is away when, and the history.
+- Everyone who is signed in sees the signing rules, who has authority, the stand-ins, who is away when, the contracts, and the history.
 - I enter, change and remove my own absences, and nobody else can, not even the secretary.
 - My absences never overlap.
 - Only the secretary and I can read the note on my absence, which is deleted with it. Only the secretary sees email addresses.
@@ -31,6 +31,15 @@
 - Every valid group that needs all of its members is listed, and no other.
 - The calendar shows an amount as unsignable exactly when no group could sign for it on that day.
 - Someone who has left has no authority, and stands in for nobody.
+
+### Contracts
+- Only its owner or a secretary changes or removes a contract.
+- A contract's owner is whoever added it, and never changes, even if they leave.
+- A contract has 1 to 31 days, and its last is never set to a day that has passed.
+- A contract is shown as stranded exactly when it has days left, which are those from today on, and no group could sign it on any of them.
+- The preview of an absence names exactly the contracts that could be signed given all the other absences, and couldn't with this one too.
+- Every offer of a stand-in would let its contract be signed, and none for that day is left out. That day is the earliest day left that has any.
+- Only a secretary sees offers or chooses one. A choice appoints nobody unless the contract is still stranded, and the offer would still save it.
 
 ## Other rules that a user would notice
 - Rules whose bands overlap are alternatives. A rule doesn't apply below its band, and nobody can sign for an amount that no rule covers.
@@ -56,8 +65,19 @@
 - A secretary needs no second approval, even to give themselves authority.
 - Only the secretary changes names.
 - A name that's taken is refused in the form, which suggests adding the grandfather's name. Nothing is saved, and no mail is sent.
+- Someone who has left can't be renamed, so a newcomer with their name adds the grandfather's name.
 - A name is free again once its invitation is withdrawn, or its holder is renamed.
 - Two people who share a name in older data keep it until either is renamed, and all else about them can be changed as usual.
 - Anyone's name can be changed in its capitals or spacing alone, even if they share it in that way.
 - A secretary from ADMIN_EMAIL gets the first name that's free of "Company secretary", "Company secretary 2", "Company secretary 3" and so on.
 - If an author's name is different today, even just in its capitals, the history shows both, as "Meron (now Meron Abebe)".
+- A contract's title has up to 100 characters, and isn't blank. Titles may repeat.
+- An overdue contract, which has no days left, can be edited so long as its last day stays or moves to today or later.
+- Contracts stay until they're removed. They don't go in the history, and no mail is sent about them.
+- Contracts are listed as stranded, overdue and then those that can be signed, and within each by last day and title, whatever its capitals.
+- A stranded contract gives the first day after its last when it could be signed, or says that no rule covers its amount. One that can be signed links to the planner's answer for its earliest day left.
+- The first screen lists the stranded contracts, and the calendar shows each contract on its last day.
+- Any answer in the planner for today or later can be kept as a contract, even one that nobody can sign.
+- An absence that strands a contract is allowed. The warning is in its form, and not on the list of saved absences.
+- An offer's stand-in is anyone who could be appointed by hand, even if they're only invited. Those with authority of their own come first, and then it goes by their name and the colleague's.
+- Choosing an offer makes an ordinary appointment for that day alone, which stays if the contract is changed or removed. An offer that still saves the contract can be chosen even if an earlier day has since got one.

@@ -4,7 +4,7 @@ A signing planner for a coffee exporter. Enter a contract's amount and a date, a
 
 The history shows the name that each entry's author had at the time, and today's too if that's different. Entries that were saved before it kept those names show today's name alone, so renaming their author changes who they seem to be by.
 
-NOTES.md has the rules, and the question that is still open.
+NOTES.md has the rules.
 
 ## Starting it
 This needs Node 22.15 or later.
