@@ -30,6 +30,9 @@ pub fn Period.overlaps(self, other: Period) -> Bool {
 
 pub fn Period.day_count(self) -> Int { time.days_between(@first, @last) + 1 }
 
+// The days on which a contract may be signed.
+pub type SigningDays = Period where it.day_count() <= 31, "A contract can have 31 days at most."
+
 pub fn Period.label(self) -> Text {
   if @first == @last { return label(@last) }
   if @first.year != @last.year { return "{label(@first)} – {label(@last)}" }

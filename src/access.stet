@@ -5,7 +5,7 @@ import server/backend { User }
 import server/private_rows
 import ./planning/company { Absence }
 import ./roles { Role }
-import ./state { Note, State }
+import ./state { Contract, Note, State }
 
 pub fn is_secretary(user: User) -> Bool { roles.with_rank(user.role) is :secretary }
 
@@ -20,6 +20,19 @@ pub fn own_absence(db: State, user_id: Str, id: Str) -> Absence {
   }
 
   absence
+}
+
+pub fn may_change(user: User, contract: Contract) -> Bool {
+  contract.owner_id == user.id or is_secretary(user)
+}
+
+pub fn contract_to_change(db: State, user: User, id: Str) -> Contract {
+  contract = db.contracts.get(id) else fail calls.not_found("That contract has been removed.")
+  if not may_change(user, contract) {
+    fail calls.forbidden("Only its owner or a secretary can change a contract.")
+  }
+
+  contract
 }
 
 // The note is blank for anyone but its writer and the secretary. It never fails, since a refusal

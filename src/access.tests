@@ -5,6 +5,7 @@ import server/two_worlds
 import /share/days { march }
 import ./absences { Details, OwnAbsence, first_absence, going_away }
 import ./account { as_secretary }
+import ./contracts { keeping, retitling, titled }
 import ./directory { Employee, hire }
 import ./main { play }
 import ./people { invited }
@@ -22,7 +23,7 @@ test "each route keeps users apart" with scenarios {
     :shared("/_calls/directory/list"), :shared("/_calls/history/list"),
     :shared("/_calls/calendar/ahead"), :shared("/_calls/calendar/month"),
     :shared("/_calls/planner/plan"), :shared("/_calls/stand_ins/list"),
-    :shared("/_calls/signing_rules/list"),
+    :shared("/_calls/signing_rules/list"), :shared("/_calls/contracts/list"),
   ])
 }
 
@@ -100,6 +101,9 @@ fn set_up_users(name: Str) -> Customer {
   user.send(going_away(20, 21))
   user.send(Server.absences.remove(Seen.of(first_absence(user))))
   user.send(going_away(1, 3, "{name}'s dentist"))
+  for title in ["{name}'s lot", "{name}'s sample"] { user.send(keeping(title, "100", 1, 3)) }
+  _ = user.send(retitling(titled(user, "{name}'s lot").saved, "{name}'s first lot"))
+  user.send(Server.contracts.remove(Seen.of(titled(user, "{name}'s sample").saved)))
   _ = user.send(Server.calendar.month(march(1).year_month()))
   Customer {
     people: [user],

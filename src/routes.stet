@@ -5,6 +5,7 @@ import ./absences
 import ./account
 import ./account_mail
 import ./calendar
+import ./contracts
 import ./departments
 import ./directory
 import ./history
@@ -26,6 +27,7 @@ pub fn add(edit router: backend.Router) {
   absences.add_routes(edit router)
   account.add_routes(edit router)
   calendar.add_routes(edit router)
+  contracts.add_routes(edit router)
   departments.add_routes(edit router)
   directory.add_routes(edit router)
   history.add_routes(edit router)

@@ -6,7 +6,8 @@ import server/members
 import server/private_rows { Private }
 import server/saved_state
 import server/store
-import /share/days
+import /share/days { SigningDays }
+import /share/money { Amount }
 import /share/policy { Authority, Rule }
 import ./names
 import ./planning/company { Absence, Appointment, Company, Holder }
@@ -17,6 +18,11 @@ pub type Name = Text
   where not it.is_blank() and it.char_count() <= 100, "Enter a name of up to 100 characters."
 
 pub type Note = Text where it.char_count() <= 200, "Keep the note to 200 characters."
+
+pub type Title = Text
+  where not it.is_blank() and it.char_count() <= 100, "Enter a title of up to 100 characters."
+
+pub data Contract { owner_id: Text, title: Title, amount: Amount, period: SigningDays }
 
 pub data Person { name: Name, has_left: Bool = false }
 
@@ -58,6 +64,7 @@ pub type State {
   pub signing_rules: store.Table<Text, Rule> = store.Table(),
   pub appointments: store.Table<Text, Appointment> = store.Table(),
   pub history: History = store.Table(),
+  pub contracts: store.Table<Text, Contract> = store.Table(),
   pub absences: store.Table<Text, Absence, store.InMemory, AbsenceIndexes> = store.Table(),
 
   // By absence id. Everyone may know when a colleague is away, but the reason may be their health.
@@ -93,6 +100,7 @@ pub State is saved_state.Stored {
       signing_rules,
       appointments,
       history,
+      contracts,
       absences,
       notes,
     } = after
@@ -191,6 +199,27 @@ pub State is saved_state.Stored {
 
     kept_ahead = tx.keeps_rule("an absence only becomes past by being cut short", none_put_in_past)
     proved require kept_ahead
+
+    only_own_contracts = contracts.all_old_rows(before.contracts, it => it.owner_id == tx.user_id)
+    kept_contracts = tx.keeps_rule(
+      "only its owner or a secretary changes a contract",
+      is_secretary or only_own_contracts,
+    )
+    proved require kept_contracts
+
+    have_same_owners = contracts.all_changes(before.contracts, (_, was, now) => {
+      contract = now else return true
+      contract.owner_id == (was?.owner_id else tx.user_id)
+    })
+
+    kept_owners = tx.keeps_rule("a contract's owner is whoever added it", have_same_owners)
+    proved require kept_owners
+
+    none_set_to_past =
+      contracts.all_new_values(before.contracts, it => it.period.last, last => last >= today)
+    kept_last_days =
+      tx.keeps_rule("a contract's last day isn't set to one that has passed", none_set_to_past)
+    proved require kept_last_days
 
     only_own_notes = notes.all_old_rows(before.notes, note => note.owner == tx.user_id)
       and notes.all_new_values(before.notes, note => note.owner, id => id == tx.user_id)

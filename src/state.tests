@@ -1,7 +1,7 @@
 // These tests break each rule in `State.rules` on purpose. The mutations never do, so nothing else
 // would notice if a rule were weakened or removed.
 import /share/days { in_march, march }
-import /share/money { band }
+import /share/money { band, dollars }
 import /share/policy { Place }
 
 const secretary = "selam"
@@ -21,6 +21,7 @@ fn sample_state() -> State {
 
   sample.absences.insert("1", absence_of("dawit"))
   sample.notes.insert("1", Private("dawit", "Dentist"))
+  sample.contracts.insert("1", contract_of("hana"))
   sample.history.insert("old", entry(secretary, :appointment, "1"))
   sample
 }
@@ -36,6 +37,10 @@ fn entry(author_id: Str, topic: Topic, id: Str) -> Entry {
 }
 
 fn absence_of(person_id: Str) -> Absence { Absence { person_id, period: in_march(3, 4) } }
+
+fn contract_of(owner_id: Str) -> Contract {
+  Contract { owner_id, title: "Hamburg", amount: dollars("100"), period: in_march(3, 4) }
+}
 
 fn rule_for(department_id: Text) -> Rule {
   Rule { band: band("1"), places: [Place { office: none, department_id }] }
@@ -131,6 +136,39 @@ test "an absence only becomes past by being cut short" {
     saved_state.run_rules(before, after, edit tx)
     expect tx.broken_rule.map(broken => "{broken.text()}")
       == if is_allowed { none } else { "an absence only becomes past by being cut short" }
+  }
+}
+
+test "only its owner or a secretary changes or removes a contract" {
+  renamed = Contract { ..contract_of("hana"), title: "Bremen" }
+  (user_id, rule) =
+    (each("hana", secretary, "dawit"), "only its owner or a secretary changes a contract")
+  expected: Text? = if user_id == "dawit" { rule } else { none }
+  expect refusal(user_id, db => db.contracts.put("1", renamed)) == expected
+  expect refusal(user_id, db => db.contracts.remove("1")) == expected
+}
+
+test "a contract's owner is whoever added it, and not even a secretary changes that" {
+  (user_id, rule) = (each("hana", secretary), "a contract's owner is whoever added it")
+  expect refusal(user_id, db => db.contracts.put("2", contract_of(user_id))) is none
+  expect refusal(user_id, db => db.contracts.put("2", contract_of("dawit"))) == rule
+  expect refusal(user_id, db => db.contracts.put("1", contract_of(secretary))) == rule
+}
+
+test "a contract's last day isn't set to one that has passed, though it may stay one" {
+  // It's 6 March, and Hana's contract "1" is for 3–4 March.
+  for (id, period, is_allowed) in [
+    ("2", in_march(1, 6), true),
+    ("2", in_march(3, 4), false),
+    ("1", in_march(1, 4), true),
+    ("1", in_march(3, 5), false),
+  ] {
+    before = sample_state()
+    var after = copy before, tx = saved_state.fake_tx("hana", march(6).start_of_day(), 0)
+    after.contracts.put(id, Contract { ..contract_of("hana"), period })
+    saved_state.run_rules(before, after, edit tx)
+    expect tx.broken_rule.map(broken => "{broken.text()}")
+      == if is_allowed { none } else { "a contract's last day isn't set to one that has passed" }
   }
 }
 

@@ -5,6 +5,7 @@ import ./layout { Layout, LobbyFrame }
 import ./absences_screen
 import ./account_screen
 import ./calendar_screen
+import ./contracts_screen
 import ./history_screen
 import ./people_screen
 import ./planner_screen

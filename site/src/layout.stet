@@ -41,6 +41,9 @@ pub view Shell(children: view()) in Layout {
       <Brand/>
       <nav>
         <a href="/" aria-current={current("")}><Icon name={icons.signature}/>"Signers"</a>
+        <a href="/contracts" aria-current={current("contracts")}>
+          <Icon name={icons.file_text}/>"Contracts"
+        </a>
         <a href="/calendar" aria-current={current("calendar")}>
           <Icon name={icons.calendar_days}/>"Calendar"
         </a>

@@ -1,0 +1,68 @@
+// The contracts that are still to be signed.
+import calls
+import icons { Icon }
+import extra/data_table { DataTable, column }
+import ../../src/contracts { ListedContract, SavedContract }
+import ./contract_forms { ContractEditor, NewContractDialog }
+import ./layout { Heading, Shell }
+import ./parts { EditButton, RemoveButton, confirm_removal }
+
+view ContractsScreen() at "/contracts" in Shell {
+  live all = await Server.contracts.list()
+  live columns = [
+    column("saved.details.title", "Contract", cell_class: "wrap"),
+    column("amount", "Amount", numeric: true, has_data: false),
+    column("days", "Days to sign", has_data: false),
+    column("owner", "Owner", cell_class: "wrap"),
+    data_table.actions_column("Actions", width: 104),
+  ]
+  live table = data_table.table(@all, it => it.saved.id, @columns)
+  var is_adding = false
+
+  // A row's dialog is drawn here, since someone else's change can move the row to another page.
+  var editing_id: Text? = none
+
+  <Heading
+    title="Contracts"
+    summary="What's still to be signed. Remove each once it's signed or dropped."
+  >
+    <button class="primary" on.click={@is_adding = true}>
+      <Icon name={icons.plus}/>"Add a contract"
+    </button>
+  </Heading>
+  <DataTable table={@table} label="Contracts" empty="No contracts are waiting to be signed.">
+    view cell(contract, field) {
+      match field {
+        "saved.details.title" => <strong>{contract.saved.details.title}</strong>
+        "amount" => "{contract.saved.details.amount.label()}"
+        "days" => "{contract.saved.details.period.label()}"
+        "owner" => "{contract.owner}"
+        else => if contract.may_change {
+          <ContractActions saved={contract.saved} on.edit={@editing_id = contract.saved.id}/>
+        }
+      }
+    }
+  </DataTable>
+  if @is_adding { <NewContractDialog on.close={@is_adding = false}/> }
+  if @all.first_where(it => it.saved.id == @editing_id) is some(contract) {
+    <ContractEditor saved={contract.saved} on.close={@editing_id = none}/>
+  }
+}
+
+view ContractActions(saved: SavedContract, on.edit) {
+  live decision = calls.deciding_on(saved)
+  live details = saved.details
+
+  <div class="actions">
+    <EditButton subject={@details.title} on.click={on.edit()}/>
+    <RemoveButton
+      subject={@details.title}
+      on.click={
+        about = "{@details.amount.label()}, {@details.period.label()}"
+        if await confirm_removal("Remove {@details.title}?", about) {
+          await Server.contracts.remove(@decision.seen)
+        }
+      }
+    />
+  </div>
+}

@@ -1,0 +1,182 @@
+import calls { ExportCall }
+import tasks
+import test_tabs { BrowserTab, css }
+import server/scenarios { TestClient, anonymous, checkpoint, kill, start, wait }
+import /share/days { in_march }
+import /share/money { dollars }
+import ./account { as_secretary, signed_in }
+import ./directory { Employee, column_texts, hire }
+import ./history
+import ./main { play }
+import ./names { rename }
+import ./people { id_of }
+import ./planning/groups { usual_rules }
+import ./signing_rules { record_rules }
+
+with scenarios
+
+pub data Office { almaz: Employee, dawit: Employee, hana: Employee, selam: Employee }
+
+// Hamburg takes Almaz and a manager. Trieste takes Almaz, or Dawit with Hana. Selam is the
+// secretary, and has no authority.
+pub fn set_up_contracts() -> Office {
+  selam = Employee { client: as_secretary(), id: id_of(as_secretary(), "secretary") }
+  rename(selam.client, selam.id, "Selam")
+  record_rules(usual_rules())
+  hana = hire("Hana", :manager, "Export")
+  hana.client.send(keeping("Hamburg", "50,000.01", 10, 12))
+  hana.client.send(keeping("Trieste", "50,000.00", 10, 10))
+  Office {
+    dawit: hire("Dawit", :manager, "Finance"),
+    almaz: hire("Almaz", :director, "Board"),
+    hana,
+    selam,
+  }
+}
+
+pub fn keeping(title: Title, amount: Str, first: Int, last: Int) -> ExportCall<()> {
+  Server.contracts.add(Details { title, amount: dollars(amount), period: in_march(first, last) })
+}
+
+pub fn titled(client: TestClient, title: Str) -> ListedContract {
+  all = client.send(Server.contracts.list())
+  copy (all.first_where(it => it.saved.details.title == title) else panic("not listed"))
+}
+
+pub fn retitling(saved: SavedContract, title: Title) -> ExportCall<Details> {
+  Server.contracts.update(saved.id, Edit.of(saved.details, Details { ..saved.details, title }))
+}
+
+fn save_form(tab: BrowserTab, title: Str, amount: Str, first: Str, last: Str) {
+  tab.type("Title", title)
+  tab.type("Amount ($)", amount)
+  tab.type("First day to sign", first)
+  tab.type("Last day to sign", last)
+  tab.click("Save")
+}
+
+test "someone adds a contract, changes it and removes it, with no history and no mail"
+    with test_tabs {
+  play(() => {
+    hana = hire("Hana", :manager, "Export").client
+    (changes, since) = (hana.send(Server.history.list()), checkpoint())
+    tab = hana.open_tab("/")
+    for step in ["Contracts", "Add a contract"] { tab.click(step) }
+    save_form(tab, "Hamburg", "$50,000.01", "2027-03-10", "2027-03-12")
+    expect tab.texts(css("tbody td"))[..4] == ["Hamburg", "$50,000.01", "10–12 Mar 2027", "Hana"]
+
+    tab.click("Edit Hamburg")
+    expect tab.value("Amount ($)") == "50,000.01"
+    save_form(tab, "Bremen", "7.5", "2027-03-01", "2027-03-01")
+    expect tab.texts(css("tbody td"))[..4] == ["Bremen", "$7.50", "1 Mar 2027", "Hana"]
+
+    for step in ["Remove Bremen", "Remove"] { tab.click(step) }
+    expect tab.is_visible("No contracts are waiting to be signed.")
+    wait(1m)
+    expect hana.send(Server.history.list()) == changes and since.outgoing_calls("MAIL").is_empty()
+  })
+}
+
+test "a bad title, amount or run of days is refused in the form, and saves nothing" with test_tabs {
+  play(() => {
+    tab = as_secretary().open_tab("/contracts")
+    (tenth, too_long) = ("2027-03-10", "ቡ".repeat(101))
+    for (title, amount, first, last, message) in [
+      ("   ", "100", tenth, tenth, "Enter a title of up to 100 characters."),
+      (too_long[..], "100", tenth, tenth, "Enter a title of up to 100 characters."),
+      ("Oslo", "0", tenth, tenth, "from $0.01 to $999,999,999,999.99"),
+      ("Oslo", "10.001", tenth, tenth, "from $0.01 to $999,999,999,999.99"),
+      ("Oslo", "100", tenth, "2027-03-09", "The last day can't be before the first."),
+      ("Oslo", "100", "2027-02-27", "2027-02-28", "The last day has already passed."),
+      ("Oslo", "100", "2027-03-01", "2027-04-01", "A contract can have 31 days at most."),
+    ] {
+      tab.click("Add a contract")
+      save_form(tab, title, amount, first, last)
+      expect tab.has_text(css("dialog"), message)
+      tab.click("Cancel")
+    }
+
+    expect as_secretary().send(Server.contracts.list()).is_empty()
+    for (first, last) in [("2027-03-01", "2027-03-31"), ("2027-02-27", "2027-03-01")] {
+      tab.click("Add a contract")
+      save_form(tab, "ቡ".repeat(100), "100", first, last)
+    }
+
+    expect column_texts(tab, 3) == ["27 Feb – 1 Mar 2027", "1–31 Mar 2027"]
+  })
+}
+
+test "the server itself takes 31 days at most" {
+  play(() => {
+    statuses = ["2027-03-31", "2027-04-01"].map(last => {
+      period = `{"first":"2027-03-01","last":"` + last + `"}`
+      body = `{"details":{"title":"Oslo","amount":"1.00","period":` + period + "}}"
+      Int(as_secretary().post("/_calls/contracts/add", body).status())
+    })
+
+    expect statuses == [200, 400]
+  })
+}
+
+test "a visitor sees no contract, and a colleague sees them all but can't change one"
+    with test_tabs {
+  play(() => {
+    dawit = set_up_contracts().dawit.client
+    expect anonymous().send(Server.contracts.list()) fails e and e.kind is :signed_out
+    expect not anonymous().open_tab("/contracts").screen().contains("Hamburg")
+
+    tab = dawit.open_tab("/contracts")
+    expect column_texts(tab, 1) == ["Trieste", "Hamburg"] and tab.count(css("tbody button")) == 0
+    saved = titled(dawit, "Hamburg").saved
+    expect dawit.send(retitling(saved, "Mine")) fails e and e.kind is :forbidden
+    expect dawit.send(Server.contracts.remove(Seen.of(saved))) fails e and e.kind is :forbidden
+    expect titled(dawit, "Hamburg").saved == saved
+  })
+}
+
+test "a contract stays its owner's when a secretary edits it, and after the owner leaves"
+    with test_tabs {
+  play(() => {
+    Office { hana, selam, .. } = set_up_contracts()
+    _ = selam.client.send(retitling(titled(selam.client, "Hamburg").saved, "Bremen"))
+    expect titled(hana.client, "Bremen").may_change
+    selam.client.send(Server.people.set_disabled(hana.id, true))
+    kill()
+    start([])
+    (tab, changes) = (selam.client.open_tab("/contracts"), selam.client.send(Server.history.list()))
+    expect column_texts(tab, 1) == ["Trieste", "Bremen"]
+      and column_texts(tab, 4) == ["Hana", "Hana"]
+
+    for step in ["Remove Trieste", "Remove"] { tab.click(step) }
+    expect column_texts(tab, 1) == ["Bremen"]
+    expect selam.client.send(Server.history.list()) == changes
+  })
+}
+
+test "a contract whose days have passed can be corrected, but not moved to another such day" {
+  play(() => {
+    _ = set_up_contracts()
+    wait(12 * 24h)
+    hana = signed_in("Hana")
+    _ = hana.send(retitling(titled(hana, "Trieste").saved, "Genoa"))
+    SavedContract { id, details } = titled(hana, "Genoa").saved
+    moved = Details { ..details, period: in_march(10, 12) }
+    expect hana.send(Server.contracts.update(id, Edit.of(details, moved))) fails e
+      and e.message == "The last day has already passed."
+  })
+}
+
+test "of an owner's and a secretary's edits at once, one is saved, and a stale removal is refused" {
+  set_time_limit(120s)
+  play(() => {
+    Office { hana, selam, .. } = set_up_contracts()
+    (clients, stale) = ([hana.client, selam.client], titled(hana.client, "Hamburg").saved)
+    simulate(only: [], () => {
+      replies = tasks.map_index(2, i => clients[i].post_call(retitling(stale, "Bremen {i}")))
+      expect replies.count(reply => reply.status() == 200) == 1
+    })
+
+    expect clients[0].send(Server.contracts.remove(Seen.of(stale))) fails e
+      and e.code == "changed_elsewhere"
+  })
+}
