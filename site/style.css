@@ -51,3 +51,6 @@
 .departments :is(.list, form.row), .password-form { max-width: 30rem }
 .departments li { align-items: center; padding-block: .35rem }
 .departments .actions { margin-inline-start: auto }
+
+/* Contracts */
+.standing { display: grid; justify-items: start; gap: .2rem; font-size: .85rem }

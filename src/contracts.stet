@@ -3,27 +3,57 @@ import calls { Edit, Seen }
 import fields
 import time { Date }
 import unicode
-import server/backend { Tx, User }
+import server/backend { Now, Tx, User }
 import /share/days { SigningDays }
 import /share/money { Amount }
 import ./access
+import ./planning/deadlines { Standing, is_right }
 import ./state { Contract, State }
 
 pub type Title = state.Title
 pub data Details { title: Title, amount: Amount, period: SigningDays }
 pub data SavedContract { key id: Text, details: Details }
-pub data ListedContract { saved: SavedContract, owner: Text, may_change: Bool }
+pub data ListedContract { saved: SavedContract, owner: Text, standing: Standing, may_change: Bool }
 
 pub ListedContract is fields.Fields
 
-export query list(user: User, db: State) -> List<ListedContract> {
-  listed = db.contracts.all().map(row => ListedContract {
-    saved: SavedContract { id: row.key(), details: details_of(row.value()) },
-    owner: db.name_of(row.value().owner_id),
-    may_change: access.may_change(user, row.value()),
-  })
+export query list(user: User, db: State, now: Now) -> List<ListedContract> {
+  claim succeeds and every id: Text {
+    db.contracts.has(id) == any it in result { it.saved.id == id }
+  }
 
-  listed.sorted_by(it => (it.saved.details.period.last, unicode.lower(it.saved.details.title)))
+  claim succeeds and every listed in result {
+    db.contracts.row(listed.saved.id) is some(contract)
+      and is_shown_as(listed, contract)
+      and is_right(listed.standing, db.company(), contract.terms(), days.today_at(now))
+  }
+
+  rows = db.contracts.all().map(row => (Text(row.key()), row.value()))
+  standings = deadlines.standings(db.company(), rows.map(row => row.1.terms()), days.today_at(now))
+  all = List.filled_by(rows.size, i => shown(db, user, rows[i].0, rows[i].1, standings[i]))
+  all.sorted_by(it => {
+    (rank(it.standing), it.saved.details.period.last, unicode.lower(it.saved.details.title))
+  })
+}
+
+spec fn is_shown_as(listed: ListedContract, contract: Contract) -> Bool {
+  Details { title, amount, period } = listed.saved.details
+  title == contract.title and amount == contract.amount and period == contract.period
+}
+
+fn shown(db: State, user: User, id: Str, contract: Contract, standing: Standing) -> ListedContract {
+  ListedContract {
+    saved: SavedContract { id, details: details_of(contract) },
+    owner: db.name_of(contract.owner_id),
+    standing,
+    may_change: access.may_change(user, contract),
+  }
+}
+
+table rank(standing: Standing) -> Int {
+  :stranded(_, _)   => 0
+  :overdue          => 1
+  :can_be_signed(_) => 2
 }
 
 fn details_of(contract: Contract) -> Details {

@@ -2,14 +2,16 @@ import calls { ExportCall }
 import tasks
 import test_tabs { BrowserTab, css }
 import server/scenarios { TestClient, anonymous, checkpoint, kill, start, wait }
-import /share/days { in_march }
+import /share/days { in_march, march }
 import /share/money { dollars }
+import ./absences { going_away }
 import ./account { as_secretary, signed_in }
-import ./directory { Employee, column_texts, hire }
+import ./directory { Employee, column_texts, hire, set_authority }
 import ./history
 import ./main { play }
 import ./names { rename }
 import ./people { id_of }
+import ./planner { verdict }
 import ./planning/groups { usual_rules }
 import ./signing_rules { record_rules }
 
@@ -45,6 +47,14 @@ pub fn titled(client: TestClient, title: Str) -> ListedContract {
 
 pub fn retitling(saved: SavedContract, title: Title) -> ExportCall<Details> {
   Server.contracts.update(saved.id, Edit.of(saved.details, Details { ..saved.details, title }))
+}
+
+// Each row's title, and where it stands.
+pub fn standings(client: TestClient) -> List<Text> {
+  tab = client.open_tab("/contracts")
+  (titles, parts) = (column_texts(tab, 1), tab.texts(css(".standing > :is(.badge, .detail)")))
+  tab.close()
+  List.filled_by(titles.size, i => "{titles[i]}: {parts[2 * i]}. {parts[2 * i + 1]}")
 }
 
 fn save_form(tab: BrowserTab, title: Str, amount: Str, first: Str, last: Str) {
@@ -147,6 +157,11 @@ test "a contract stays its owner's when a secretary edits it, and after the owne
     expect column_texts(tab, 1) == ["Trieste", "Bremen"]
       and column_texts(tab, 4) == ["Hana", "Hana"]
 
+    expect standings(selam.client) == [
+      "Trieste: Can be signed. Earliest on 10 Mar 2027",
+      "Bremen: Can be signed. Earliest on 10 Mar 2027",
+    ]
+
     for step in ["Remove Trieste", "Remove"] { tab.click(step) }
     expect column_texts(tab, 1) == ["Bremen"]
     expect selam.client.send(Server.history.list()) == changes
@@ -178,5 +193,86 @@ test "of an owner's and a secretary's edits at once, one is saved, and a stale r
 
     expect clients[0].send(Server.contracts.remove(Seen.of(stale))) fails e
       and e.code == "changed_elsewhere"
+  })
+}
+
+// ## Where each stands
+
+test "a contract that can be signed links to the answer for its earliest day left" with test_tabs {
+  play(() => {
+    Office { almaz, hana, .. } = set_up_contracts()
+    almaz.client.send(going_away(10, 11))
+    tab = hana.client.open_tab("/contracts")
+    tab.click("Add a contract")
+    save_form(tab, "Oslo", "100", "2027-02-27", "2027-03-01")
+    expect standings(hana.client) == [
+      "Oslo: Can be signed. Earliest on 1 Mar 2027",
+      "Trieste: Can be signed. Earliest on 10 Mar 2027",
+      "Hamburg: Can be signed. Earliest on 12 Mar 2027",
+    ]
+
+    tab.click("Earliest on 12 Mar 2027")
+    expect verdict(tab) == "2 signatures will do for $50,000.01 on 12 Mar 2027"
+  })
+}
+
+test "at midnight in Addis Ababa a day is no longer left, and an overdue contract can be moved"
+    with test_tabs {
+  play(() => {
+    set_up_contracts().almaz.client.send(going_away(11, 12))
+    wait(march(10).start_of_day() + 21h - 1m - Clock.now())
+    expect standings(signed_in("Hana")) == [
+      "Trieste: Can be signed. Earliest on 10 Mar 2027",
+      "Hamburg: Can be signed. Earliest on 10 Mar 2027",
+    ]
+
+    wait(1m)
+    expect standings(signed_in("Hana"))
+      == ["Hamburg: Stranded. Next possible on 13 Mar 2027", "Trieste: Overdue. No days left"]
+    wait(48h)
+    hana = signed_in("Hana")
+    expect standings(hana) == ["Trieste: Overdue. No days left", "Hamburg: Overdue. No days left"]
+
+    tab = hana.open_tab("/contracts")
+    tab.click("Edit Trieste")
+    tab.type("Title", "Genoa")
+    for step in ["Save", "Edit Genoa"] { tab.click(step) }
+    save_form(tab, "Genoa", "50,000", "2027-03-15", "2027-03-15")
+    expect standings(hana)
+      == ["Hamburg: Overdue. No days left", "Genoa: Can be signed. Earliest on 15 Mar 2027"]
+  })
+}
+
+test "a contract that no rule covers is stranded, until its amount is changed" with test_tabs {
+  play(() => {
+    Office { hana, selam, .. } = set_up_contracts()
+    remove_rule_for_large_amounts(selam.client)
+    expect standings(hana.client)[0] == "Hamburg: Stranded. No rule covers its amount"
+    expect titled(hana.client, "Hamburg").standing == :stranded(false, none)
+
+    tab = hana.client.open_tab("/contracts")
+    tab.click("Edit Hamburg")
+    tab.type("Amount ($)", "50,000")
+    tab.click("Save")
+    expect standings(hana.client)[1] == "Hamburg: Can be signed. Earliest on 10 Mar 2027"
+  })
+}
+
+pub fn remove_rule_for_large_amounts(secretary: TestClient) {
+  saved = copy secretary.send(Server.signing_rules.list()).rules[2].saved
+  secretary.send(Server.signing_rules.remove(Seen.of(saved)))
+}
+
+test "contracts that stand alike go by last day, and then by title in any capitals" with test_tabs {
+  play(() => {
+    Office { almaz, hana, selam, .. } = set_up_contracts()
+    set_authority(selam.client, almaz.id, none)
+    for (title, last) in [("bremen", 12), ("Oslo", 11), ("Hamburg", 12), ("Antwerp", 13)] {
+      hana.client.send(keeping(title, "60,000", 9, last))
+    }
+
+    titles: List<Text> = ["Oslo", "bremen", "Hamburg", "Hamburg", "Antwerp"]
+    expect standings(hana.client)[..5]
+      == titles.map(title => "{title}: Stranded. No later day would work either")
   })
 }

@@ -11,6 +11,7 @@ import /share/money { Amount }
 import /share/policy { Authority, Rule }
 import ./names
 import ./planning/company { Absence, Appointment, Company, Holder }
+import ./planning/deadlines { Terms }
 import ./roles { Role }
 
 // A form shows the message that follows each `where`.
@@ -23,6 +24,12 @@ pub type Title = Text
   where not it.is_blank() and it.char_count() <= 100, "Enter a title of up to 100 characters."
 
 pub data Contract { owner_id: Text, title: Title, amount: Amount, period: SigningDays }
+
+pub fn Contract.terms(self) -> Terms {
+  claim result.cents == @amount.cents and result.period == @period
+
+  Terms { cents: @amount.cents, period: @period }
+}
 
 pub data Person { name: Name, has_left: Bool = false }
 

@@ -4,6 +4,7 @@ import icons { Icon }
 import extra/data_table { DataTable, column }
 import ../../src/contracts { ListedContract, SavedContract }
 import ./contract_forms { ContractEditor, NewContractDialog }
+import ./contract_parts { StandingNote }
 import ./layout { Heading, Shell }
 import ./parts { EditButton, RemoveButton, confirm_removal }
 
@@ -14,6 +15,7 @@ view ContractsScreen() at "/contracts" in Shell {
     column("amount", "Amount", numeric: true, has_data: false),
     column("days", "Days to sign", has_data: false),
     column("owner", "Owner", cell_class: "wrap"),
+    column("standing", "Where it stands", cell_class: "wrap", has_data: false),
     data_table.actions_column("Actions", width: 104),
   ]
   live table = data_table.table(@all, it => it.saved.id, @columns)
@@ -37,6 +39,7 @@ view ContractsScreen() at "/contracts" in Shell {
         "amount" => "{contract.saved.details.amount.label()}"
         "days" => "{contract.saved.details.period.label()}"
         "owner" => "{contract.owner}"
+        "standing" => <StandingNote contract={contract}/>
         else => if contract.may_change {
           <ContractActions saved={contract.saved} on.edit={@editing_id = contract.saved.id}/>
         }

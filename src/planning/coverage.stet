@@ -151,6 +151,32 @@ pub fn next_chance(company: Company, cents: Cents, day: Date) -> Date? {
   )
 }
 
+// Whether `chance` is the first day, from `start` on, when the amount could be signed for.
+pub spec fn is_first_chance(chance: Date?, company: Company, cents: Cents, start: Date) -> Bool {
+  (if chance is some(day) { day >= start and can_sign(company, cents, day) })
+    and every day: Date {
+      if day >= start and can_sign(company, cents, day) { chance is some(first) and first <= day }
+    }
+}
+
+// The first chance for each amount, from the day that's beside it. Each day is worked out once for
+// all of them, since hundreds may have to wait through the same absences.
+pub fn first_chances(company: Company, questions: [(Cents, Date)]) -> List<Date?> {
+  claim result.size == questions.size
+  claim every i in 0..questions.size {
+    is_first_chance(result[i], company, questions[i].0, questions[i].1)
+  }
+
+  starts = questions.map(((_, start)) => start)
+  earliest = starts.min() else return []
+  changes = distinct(days_of_change(company) + starts)
+  outlook = changes.filter(day => day >= earliest).map(day => (day, signable_on(company, day)))
+  questions.map(((cents, start)) => {
+    proof chances_begin_at_changes(company, changes, cents, start)
+    outlook.first_where(((day, bands)) => day >= start and bands.any(band => band.has(cents)))?.0
+  })
+}
+
 // Cuts a period wherever the signers may change, so that a long one costs no more than a short one.
 fn steady_stretches(company: Company, period: Period) -> List<Period> {
   claim result.first()?.first == period.first and result.last()?.last == period.last
