@@ -54,3 +54,8 @@
 
 /* Contracts */
 .standing { display: grid; justify-items: start; gap: .2rem; font-size: .85rem }
+.contracts > li { flex-wrap: wrap; align-items: center }
+.contracts > li > :first-child { flex: 1 1 14rem; min-width: 0; overflow-wrap: anywhere }
+.contracts .standing { flex: 0 0 12.5rem }
+.stranded h2 a { color: var(--gap-text) }
+.stranded .contracts { max-height: 21rem; overflow-y: auto }

@@ -1,7 +1,7 @@
 import calls { ExportCall }
 import tasks
 import test_tabs { BrowserTab, css }
-import server/scenarios { TestClient, anonymous, checkpoint, kill, start, wait }
+import server/scenarios { TestClient, anonymous, becomes_true, checkpoint, kill, start, wait }
 import /share/days { in_march, march }
 import /share/money { dollars }
 import ./absences { going_away }
@@ -274,5 +274,34 @@ test "contracts that stand alike go by last day, and then by title in any capita
     titles: List<Text> = ["Oslo", "bremen", "Hamburg", "Hamburg", "Antwerp"]
     expect standings(hana.client)[..5]
       == titles.map(title => "{title}: Stranded. No later day would work either")
+  })
+}
+
+// ## On the other screens
+
+test "the first screen lists just the stranded contracts, as soon as they are" with test_tabs {
+  play(() => {
+    Office { almaz, dawit, .. } = set_up_contracts()
+    tab = dawit.client.open_tab("/")
+    expect tab.count(css(".stranded")) == 0
+    almaz.client.send(going_away(10, 12))
+    expect becomes_true(15s, () => tab.is_visible("1 stranded contract"))
+    expect tab.texts(css(".stranded :is(strong, small, .detail)"))
+      == ["Hamburg", "$50,000.01 · 10–12 Mar 2027 · Hana", "Next possible on 13 Mar 2027"]
+  })
+}
+
+test "the calendar has each contract on its last day, and says which are stranded" with test_tabs {
+  play(() => {
+    Office { almaz, dawit, .. } = set_up_contracts()
+    almaz.client.send(going_away(10, 12))
+    tab = dawit.client.open_tab("/calendar")
+    expect [10, 11, 12].map(day => tab.texts(css(".day:nth-of-type({day}) .due")).join(""))
+      == ["Trieste", "", "Stranded: Hamburg"]
+    expect tab.attribute(css(".day:nth-of-type(12)"), "aria-label")
+      == "12 Mar 2027. Nobody can sign: $50,000.01 and above. Stranded: Hamburg, last day to sign. Almaz is away"
+    expect tab.texts(css(".contracts strong")) == ["Hamburg", "Trieste"]
+    tab.click("Next month")
+    expect tab.count(css(".due, .contracts")) == 0
   })
 }

@@ -14,14 +14,18 @@
 .gap { font-size: .78rem; font-weight: 600; line-height: 1.2; color: var(--gap-text); overflow-wrap: anywhere }
 .gap + .gap { padding-top: .25rem; border-top: 1px dotted }
 .gap-mark { display: none; color: var(--gap-text) }
+.due { display: flex; gap: .2rem; font-size: .75rem; line-height: 1.2 }
+.due :global(svg) { flex: none; width: .9rem; height: .9rem }
+.caption { display: -webkit-box; -webkit-box-orient: vertical; -webkit-line-clamp: 2; overflow: hidden; overflow-wrap: anywhere }
+.is-stranded { font-weight: 600; color: var(--gap-text) }
 .away { display: flex; flex-wrap: wrap; gap: 2px; margin-top: auto }
 .absentee { width: 1.45rem; height: 1.45rem; font-size: .6rem }
 
-/* A narrow day has no room for amounts, which are in the list under the calendar. */
+/* A narrow day has no room for amounts or titles, which are in the lists under the calendar. */
 @media (max-width: 66rem) {
   .weekday { padding: 0; text-align: center }
   .day { align-items: center; min-height: 4.25rem; padding: .25rem .1rem }
-  .gap, .date small { display: none }
+  .gap, .caption, .date small { display: none }
   .gap-mark { display: block }
   .away { justify-content: center }
   .absentee { width: 1.1rem; height: 1.1rem; font-size: .48rem }

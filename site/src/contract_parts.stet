@@ -29,3 +29,21 @@ pub view StandingNote(contract: ListedContract) {
     }
   </div>
 }
+
+pub fn is_stranded(contract: ListedContract) -> Bool { contract.standing is :stranded(_, _) }
+
+pub view ContractList(contracts: [ListedContract]) {
+  <ul class="list contracts">
+    for contract in contracts key contract.saved.id {
+      details = contract.saved.details
+
+      <li>
+        <div>
+          <strong>{details.title}</strong>
+          <small>"{details.amount.label()} · {details.period.label()} · {contract.owner}"</small>
+        </div>
+        <StandingNote contract={contract}/>
+      </li>
+    }
+  </ul>
+}

@@ -5,8 +5,10 @@ import ../../share/ethiopian
 import ../../share/money { Amount, how_to_type }
 import ../../src/account
 import ../../src/calendar
+import ../../src/contracts
 import ../../src/planner
 import ./answer { AnswerSection }
+import ./contract_parts { ContractList, is_stranded }
 import ./day_overview { AwaySection, TiersSection }
 import ./getting_started { GettingStarted }
 import ./layout { Heading, Shell }
@@ -22,6 +24,8 @@ view PlannerScreen(
   live me = await Server.account.me()
   live plan = await Server.planner.plan(Amount.read(@amount), @day, @limit)
   live ahead = await Server.calendar.ahead()
+  live all_contracts = await Server.contracts.list()
+  live stranded = @all_contracts.filter(it => is_stranded(it))
   live is_unreadable = not @amount.is_blank() and Amount.read(@amount) is none
 
   <Heading
@@ -68,6 +72,14 @@ view PlannerScreen(
       on.move={@day = value}
       on.more={@limit += 4 * groups_at_first}
     />
+  }
+  if not @stranded.is_empty() {
+    <section class="stranded">
+      <h2>
+        <a href="/contracts">{@stranded.size.with_noun("stranded contract", "stranded contracts")}</a>
+      </h2>
+      <ContractList contracts={@stranded}/>
+    </section>
   }
   <div class="columns">
     <TiersSection
