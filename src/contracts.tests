@@ -305,3 +305,30 @@ test "the calendar has each contract on its last day, and says which are strande
     expect tab.count(css(".due, .contracts")) == 0
   })
 }
+
+test "an answer for today or later can be kept, with its amount and day filled in" with test_tabs {
+  play(() => {
+    dawit = set_up_contracts().dawit.client
+    tab = dawit.open_tab("/?day=2027-03-20")
+    expect not tab.is_visible("Keep as a contract")
+    tab.type("Amount in US dollars", "70")
+    tab.click("Keep as a contract")
+    tab.type("Last day to sign", "2027-03-25")
+    tab.click("Cancel")
+    tab.type("Signing date", "2027-02-28")
+    expect not tab.is_visible("Keep as a contract")
+
+    tab.type("Amount in US dollars", "1234.5")
+    tab.type("Signing date", "2027-03-01")
+    tab.click("Keep as a contract")
+    expect ["Amount ($)", "First day to sign", "Last day to sign"].map(label => tab.value(label))
+      == ["1,234.50", "2027-03-01", "2027-03-01"]
+    tab.type("Title", "Oslo")
+    tab.click("Save")
+    expect tab.is_visible("It's been added to the contracts.")
+    kept = titled(dawit, "Oslo")
+    expect kept.owner == "Dawit"
+      and kept.saved.details
+        == Details { title: "Oslo", amount: dollars("1234.50"), period: in_march(1, 1) }
+  })
+}

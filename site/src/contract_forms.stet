@@ -1,11 +1,20 @@
 // The forms that add a contract and change one.
 import editing { Draft }
+import time { Date }
+import widgets/toasts
+import ../../share/days { Period }
+import ../../share/money { Amount }
 import ../../src/contracts { Details, SavedContract }
 import ./layout { Field }
 import ./parts { FormButtons, FormDialog }
 
-pub view NewContractDialog(on.close) {
-  var draft = Draft<Details>.blank()
+// `asked` is the amount and the day of the planner's answer that it's to start from.
+pub view NewContractDialog(asked: (Amount, Date)? = none, on.close) {
+  var draft = Draft<Details>.blank().preset((edit new) => {
+    (amount, day) = asked else return
+    new.amount.set(amount)
+    new.period.set(Period { first: day, last: day })
+  })
 
   <FormDialog title="New contract" on.close={on.close()}>
     <form
@@ -13,6 +22,7 @@ pub view NewContractDialog(on.close) {
       key={1}
       on.submit={
         await Server.contracts.add(form)
+        toasts.show("It's been added to the contracts.", kind: :success)
         on.close()
       }
     >

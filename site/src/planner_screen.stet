@@ -1,5 +1,6 @@
 // The first screen: who can sign for an amount on a day. The question is kept in the address, so
 // that an answer can be sent to a colleague as a link.
+import icons { Icon }
 import time { Date }
 import ../../share/ethiopian
 import ../../share/money { Amount, how_to_type }
@@ -8,6 +9,7 @@ import ../../src/calendar
 import ../../src/contracts
 import ../../src/planner
 import ./answer { AnswerSection }
+import ./contract_forms { NewContractDialog }
 import ./contract_parts { ContractList, is_stranded }
 import ./day_overview { AwaySection, TiersSection }
 import ./getting_started { GettingStarted }
@@ -27,6 +29,7 @@ view PlannerScreen(
   live all_contracts = await Server.contracts.list()
   live stranded = @all_contracts.filter(it => is_stranded(it))
   live is_unreadable = not @amount.is_blank() and Amount.read(@amount) is none
+  var is_keeping = false
 
   <Heading
     title="Who can sign?"
@@ -72,6 +75,14 @@ view PlannerScreen(
       on.move={@day = value}
       on.more={@limit += 4 * groups_at_first}
     />
+    if @plan.day >= @me.today {
+      <div>
+        <button on.click={@is_keeping = true}><Icon name={icons.file_text}/>"Keep as a contract"</button>
+      </div>
+    }
+    if @is_keeping {
+      <NewContractDialog asked={(answer.amount, @plan.day)} on.close={@is_keeping = false}/>
+    }
   }
   if not @stranded.is_empty() {
     <section class="stranded">
