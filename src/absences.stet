@@ -1,13 +1,15 @@
 // A person's own absences.
 import calls { Edit, Seen }
 import time { Date }
-import server/backend { Tx, User }
+import server/backend { Now, Tx, User }
 import server/private_rows { Private }
 import /share/days { Period }
 import /share/money { Cents }
 import ./access
+import ./contracts { ListedContract }
 import ./planning/company { Absence, Company, has_same_authority }
 import ./planning/coverage { Shortfall, is_lost, shows_gap }
+import ./planning/deadlines { can_be_signed }
 import ./state { State }
 
 pub type Note = state.Note
@@ -41,6 +43,33 @@ export query impact(user: User, db: State, period: Period, replacing: Text?) -> 
 
   without = company_without(db, user.id, replacing)
   coverage.shortfalls(without, without.with_absence(Absence { person_id: user.id, period }), period)
+}
+
+// The contracts that couldn't be signed just because the user is away, as they would then stand.
+// allow(mass-assignment): Nothing is saved.
+export query stranding(
+  user: User,
+  db: State,
+  now: Now,
+  period: Period,
+  replacing: Text?,
+) -> List<ListedContract> {
+  spec planned = Absence { person_id: user.id, period }
+  claim if company_without(db, user.id, replacing) returns others {
+    succeeds and every id: Text {
+      (any it in result { it.saved.id == id })
+        == (db.contracts.row(id) is some(contract)
+          and can_be_signed(others, contract.terms(), days.today_at(now))
+          and not can_be_signed(others.with_absence(planned), contract.terms(), days.today_at(now)))
+    }
+  }
+
+  (without, today) = (company_without(db, user.id, replacing), days.today_at(now))
+  signable_ids = contracts.listed(db, user, without, today)
+    .filter(it => it.standing is :can_be_signed(_))
+    .map(it => it.saved.id)
+  contracts.listed(db, user, without.with_absence(Absence { person_id: user.id, period }), today)
+    .filter(it => it.standing is :stranded(_, _) and signable_ids.has(it.saved.id))
 }
 
 fn company_without(db: State, user_id: Str, absence_id: Text?) -> Company {

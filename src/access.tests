@@ -1,8 +1,10 @@
 import calls { Edit, Seen }
 import server/access_test { Customer }
-import server/scenarios { anonymous }
+import server/scenarios { TestClient, anonymous }
 import server/two_worlds
-import /share/days { march }
+import /share/days { in_march, march }
+import /share/money { band }
+import /share/policy { Place, Rule }
 import ./absences { Details, OwnAbsence, first_absence, going_away }
 import ./account { as_secretary }
 import ./contracts { keeping, retitling, titled }
@@ -19,11 +21,17 @@ import ./stand_ins
 test "each route keeps users apart" with scenarios {
   set_time_limit(5m)
   access_test.run(play, set_up_users, [
-    :shared("/_calls/reset/*"), :shared("/_calls/departments/list"),
-    :shared("/_calls/directory/list"), :shared("/_calls/history/list"),
-    :shared("/_calls/calendar/ahead"), :shared("/_calls/calendar/month"),
-    :shared("/_calls/planner/plan"), :shared("/_calls/stand_ins/list"),
-    :shared("/_calls/signing_rules/list"), :shared("/_calls/contracts/list"),
+    :shared("/_calls/reset/*"),
+    :shared("/_calls/departments/list"),
+    :shared("/_calls/directory/list"),
+    :shared("/_calls/history/list"),
+    :shared("/_calls/calendar/ahead"),
+    :shared("/_calls/calendar/month"),
+    :shared("/_calls/planner/plan"),
+    :shared("/_calls/stand_ins/list"),
+    :shared("/_calls/signing_rules/list"),
+    :shared("/_calls/contracts/list"),
+    :shared_reply("/_calls/absences/stranding"),
   ])
 }
 
@@ -41,6 +49,8 @@ test "only the secretary can tell what a member's email address is" with scenari
       () => secretary.post_call(Server.people.invite("Ann", "ann@example.com")),
       () => secretary.post_call(Server.people.invite("Ann", "amy@example.com")),
     )
+
+    preview_absences(bo)
 
     // The test can't make up arguments for these two.
     ann_id = copy bo.send(Server.directory.list())[0].id
@@ -63,6 +73,8 @@ test "a colleague can't tell what the note on an absence says" with scenarios {
       () => hana.post_call(going_away(1, 31, "In hospital")),
       () => hana.post_call(going_away(1, 31, "")),
     )
+
+    preview_absences(dawit)
   })
 }
 
@@ -80,7 +92,18 @@ test "a colleague can't tell what a note was changed to" with scenarios {
       () => hana.post_call(Server.absences.update(id, Edit.of(details, ill))),
       () => hana.post_call(Server.absences.update(id, Edit.of(details, blank))),
     )
+
+    preview_absences(dawit)
   })
+}
+
+// These two have too many inputs for the tests above to try in every combination.
+fn preview_absences(outsider: TestClient) {
+  as_secretary()
+    .send(Server.signing_rules.add(Rule { band: band("0.01"), places: [Place { office: none }] }))
+  outsider.send(keeping("Hamburg", "100", 10, 12))
+  expect not outsider.send(Server.absences.impact(in_march(1, 31), none)).is_empty()
+  expect outsider.send(Server.absences.stranding(in_march(1, 31), none)).size == 1
 }
 
 const needs_an_account = "/_calls/* except /_calls/account/sign_in /_calls/reset/* /_calls/sign_out"

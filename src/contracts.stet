@@ -7,6 +7,7 @@ import server/backend { Now, Tx, User }
 import /share/days { SigningDays }
 import /share/money { Amount }
 import ./access
+import ./planning/company { Company }
 import ./planning/deadlines { Standing, is_right }
 import ./state { Contract, State }
 
@@ -18,26 +19,37 @@ pub data ListedContract { saved: SavedContract, owner: Text, standing: Standing,
 pub ListedContract is fields.Fields
 
 export query list(user: User, db: State, now: Now) -> List<ListedContract> {
-  claim succeeds and every id: Text {
-    db.contracts.has(id) == any it in result { it.saved.id == id }
-  }
+  claim succeeds and lists_rightly(result, db, db.company(), days.today_at(now))
 
-  claim succeeds and every listed in result {
-    db.contracts.row(listed.saved.id) is some(contract)
-      and is_shown_as(listed, contract)
-      and is_right(listed.standing, db.company(), contract.terms(), days.today_at(now))
+  listed(db, user, db.company(), days.today_at(now))
+}
+
+// Whether it has every contract and no other, each as it's saved and where it really stands.
+spec fn lists_rightly(all: [ListedContract], db: State, company: Company, today: Date) -> Bool {
+  every id: Text {
+    db.contracts.has(id) == any it in all { it.saved.id == id }
   }
+    and every it in all {
+      db.contracts.row(it.saved.id) is some(contract)
+        and is_shown_as(it, contract)
+        and is_right(it.standing, company, contract.terms(), today)
+    }
+}
+
+// `company` may have an absence that isn't saved yet.
+pub fn listed(db: State, user: User, company: Company, today: Date) -> List<ListedContract> {
+  claim lists_rightly(result, db, company, today)
 
   rows = db.contracts.all().map(row => (Text(row.key()), row.value()))
-  standings = deadlines.standings(db.company(), rows.map(row => row.1.terms()), days.today_at(now))
+  standings = deadlines.standings(company, rows.map(row => row.1.terms()), today)
   all = List.filled_by(rows.size, i => shown(db, user, rows[i].0, rows[i].1, standings[i]))
   all.sorted_by(it => {
     (rank(it.standing), it.saved.details.period.last, unicode.lower(it.saved.details.title))
   })
 }
 
-spec fn is_shown_as(listed: ListedContract, contract: Contract) -> Bool {
-  Details { title, amount, period } = listed.saved.details
+spec fn is_shown_as(it: ListedContract, contract: Contract) -> Bool {
+  Details { title, amount, period } = it.saved.details
   title == contract.title and amount == contract.amount and period == contract.period
 }
 

@@ -4,7 +4,7 @@ import test_tabs { BrowserTab, css }
 import server/scenarios { TestClient, anonymous, becomes_true, checkpoint, kill, start, wait }
 import /share/days { in_march, march }
 import /share/money { dollars }
-import ./absences { going_away }
+import ./absences { first_absence, going_away, type_days }
 import ./account { as_secretary, signed_in }
 import ./directory { Employee, column_texts, hire, set_authority }
 import ./history
@@ -330,5 +330,56 @@ test "an answer for today or later can be kept, with its amount and day filled i
     expect kept.owner == "Dawit"
       and kept.saved.details
         == Details { title: "Oslo", amount: dollars("1234.50"), period: in_march(1, 1) }
+  })
+}
+
+// ## Before an absence is saved
+
+fn previewed(tab: BrowserTab, first: Int, last: Int) -> List<Text> {
+  type_days(tab, "{march(first)}", "{march(last)}")
+  tab.texts(css("dialog .contracts :is(strong, small)"))
+}
+
+test "the preview names a contract whose last chance it takes, and its old days don't count"
+    with test_tabs {
+  play(() => {
+    almaz = set_up_contracts().almaz.client
+    trieste: Text = "Trieste: Can be signed. Earliest on 10 Mar 2027"
+    expect standings(almaz) == [trieste, "Hamburg: Can be signed. Earliest on 10 Mar 2027"]
+
+    tab = almaz.open_tab("/absences")
+    tab.click("Add an absence")
+    expect previewed(tab, 10, 11).is_empty()
+    expect previewed(tab, 10, 12) == ["Hamburg", "$50,000.01 · 10–12 Mar 2027 · Hana"]
+    tab.click("Save")
+    expect standings(almaz) == ["Hamburg: Stranded. Next possible on 13 Mar 2027", trieste]
+
+    tab.click("Edit 10–12 Mar 2027")
+    expect previewed(tab, 10, 13) == ["Hamburg", "$50,000.01 · 10–12 Mar 2027 · Hana"]
+    expect previewed(tab, 10, 11).is_empty()
+    tab.click("Save")
+    expect standings(almaz) == [trieste, "Hamburg: Can be signed. Earliest on 12 Mar 2027"]
+  })
+}
+
+test "the preview leaves out a contract that's stranded already" with test_tabs {
+  play(() => {
+    Office { almaz, dawit, .. } = set_up_contracts()
+    almaz.client.send(going_away(10, 12))
+    tab = dawit.client.open_tab("/absences")
+    tab.click("Add an absence")
+    expect previewed(tab, 10, 12) == ["Trieste", "$50,000.00 · 10 Mar 2027 · Hana"]
+
+    in_place_of_hers = Server.absences.stranding(in_march(1, 1), first_absence(almaz.client).id)
+    expect dawit.client.send(in_place_of_hers) fails e and e.kind is :forbidden
+  })
+}
+
+test "the preview goes by the days that are left" {
+  play(() => {
+    _ = set_up_contracts()
+    wait(11 * 24h)
+    named = signed_in("Almaz").send(Server.absences.stranding(in_march(12, 12), none))
+    expect named.map(it => it.saved.details.title) == ["Hamburg"]
   })
 }

@@ -2,6 +2,7 @@
 import editing { Draft }
 import ../../share/days { Period }
 import ../../src/absences { Details, OwnAbsence }
+import ./contract_parts { ContractList }
 import ./layout { Field }
 import ./parts { FormButtons, FormDialog, ShortfallList }
 
@@ -51,7 +52,22 @@ view AbsenceFields(edit absence: Draft<Details>, id: Text? = none) {
     value={edit @absence.note}
     placeholder="Only you and the secretary can read this"
   />
-  if @absence.period.value() is some(period) { <Impact period={period} replacing={id}/> }
+  if @absence.period.value() is some(period) {
+    <Impact period={period} replacing={id}/>
+    <Stranding period={period} replacing={id}/>
+  }
+}
+
+view Stranding(period: Period, replacing: Text?) {
+  live stranding = Server.absences.stranding(period, replacing)
+
+  contracts = @stranding else return
+  if contracts.is_empty() { return }
+
+  <div class="impact stranded">
+    <p>"It would strand {contracts.size.with_noun("contract", "contracts")}. You can still save it."</p>
+    <ContractList contracts={contracts}/>
+  </div>
 }
 
 // What being away would leave unsigned, so that it can be seen before the trip is booked.
