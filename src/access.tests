@@ -14,6 +14,7 @@ import ./people { invited }
 import ./planning/groups { usual_rules }
 import ./signing_rules { record_rules }
 import ./calendar
+import ./offers
 import ./stand_ins
 
 // This finds each export by itself, and fails if a user can see or change what's another's, or use
@@ -52,11 +53,13 @@ test "only the secretary can tell what a member's email address is" with scenari
 
     preview_absences(bo)
 
-    // The test can't make up arguments for these two.
+    // The test can't make up arguments for these three.
     ann_id = copy bo.send(Server.directory.list())[0].id
     saved = copy bo.send(Server.signing_rules.list()).rules[0].saved
+    contract_id = titled(bo, "Hamburg").saved.id
     for outsider in [bo, anonymous()] {
       _ = outsider.post_call(Server.stand_ins.appoint(ann_id, bo_id, march(1), none))
+      _ = outsider.post_call(Server.offers.choose(contract_id, ann_id, bo_id, march(10)))
       _ = outsider.post_call(Server.signing_rules.update(saved.id, Edit.of(saved.rule, saved.rule)))
     }
   })
@@ -133,6 +136,7 @@ fn set_up_users(name: Str) -> Customer {
     staff: [copy secretary],
     staff_only: [
       "/_calls/people/*",
+      "/_calls/offers/*",
       "/_calls/directory/update",
       "/_calls/stand_ins/* except /_calls/stand_ins/list",
       "/_calls/signing_rules/* except /_calls/signing_rules/list",

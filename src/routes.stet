@@ -9,6 +9,7 @@ import ./contracts
 import ./departments
 import ./directory
 import ./history
+import ./offers
 import ./people
 import ./planner
 import ./reset
@@ -31,6 +32,7 @@ pub fn add(edit router: backend.Router) {
   departments.add_routes(edit router)
   directory.add_routes(edit router)
   history.add_routes(edit router)
+  offers.add_routes(edit router)
   people.add_routes(edit router)
   planner.add_routes(edit router)
   reset.add_routes(edit router)

@@ -2,13 +2,16 @@
 import calls
 import icons { Icon }
 import extra/data_table { DataTable, column }
+import ../../src/account
 import ../../src/contracts { ListedContract, SavedContract }
 import ./contract_forms { ContractEditor, NewContractDialog }
-import ./contract_parts { StandingNote }
+import ./contract_parts { StandingNote, is_stranded }
 import ./layout { Heading, Shell }
+import ./offers_dialog { OffersDialog }
 import ./parts { EditButton, RemoveButton, confirm_removal }
 
 view ContractsScreen() at "/contracts" in Shell {
+  live me = await Server.account.me()
   live all = await Server.contracts.list()
   live columns = [
     column("saved.details.title", "Contract", cell_class: "wrap"),
@@ -21,8 +24,9 @@ view ContractsScreen() at "/contracts" in Shell {
   live table = data_table.table(@all, it => it.saved.id, @columns)
   var is_adding = false
 
-  // A row's dialog is drawn here, since someone else's change can move the row to another page.
+  // A row's dialogs are drawn here, since someone else's change can move the row to another page.
   var editing_id: Text? = none
+  var asking_id: Text? = none
 
   <Heading
     title="Contracts"
@@ -39,7 +43,18 @@ view ContractsScreen() at "/contracts" in Shell {
         "amount" => "{contract.saved.details.amount.label()}"
         "days" => "{contract.saved.details.period.label()}"
         "owner" => "{contract.owner}"
-        "standing" => <StandingNote contract={contract}/>
+        "standing" => <div>
+          <StandingNote contract={contract}/>
+          if @me.is_secretary and is_stranded(contract) {
+            <button
+              class="small find-stand-in"
+              aria-label="Find a stand-in for {contract.saved.details.title}"
+              on.click={@asking_id = contract.saved.id}
+            >
+              "Find a stand-in"
+            </button>
+          }
+        </div>
         else => if contract.may_change {
           <ContractActions saved={contract.saved} on.edit={@editing_id = contract.saved.id}/>
         }
@@ -49,6 +64,9 @@ view ContractsScreen() at "/contracts" in Shell {
   if @is_adding { <NewContractDialog on.close={@is_adding = false}/> }
   if @all.first_where(it => it.saved.id == @editing_id) is some(contract) {
     <ContractEditor saved={contract.saved} on.close={@editing_id = none}/>
+  }
+  if @all.first_where(it => it.saved.id == @asking_id) is some(contract) {
+    <OffersDialog contract={contract.saved} on.close={@asking_id = none}/>
   }
 }
 
