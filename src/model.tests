@@ -1,5 +1,6 @@
 // Makes generated changes on the real server and in a plain model of the company, and compares what
-// the planner, the calendar and the preview reply with what the slow model of groups.tests says.
+// the planner, the calendar, the contracts and the previews reply with what the slow models in
+// planning/ say.
 import calls { Edit, ExportCall, Seen }
 import random { Rng }
 import time { Date }
@@ -10,13 +11,17 @@ import /share/policy { Authority, Office, Place, Rule }
 import ./absences { Details }
 import ./account { as_secretary, signed_in }
 import ./calendar
+import ./contracts { SavedContract }
 import ./departments
 import ./directory { set_authority }
 import ./main { play }
-import ./people { invited }
+import ./offers
+import ./people { id_of, invited }
 import ./planner { ShownGroup, Signature }
 import ./planning/company { Absence, Appointment, Company, Holder }
+import ./planning/cover { model_offers }
 import ./planning/coverage { amounts_in, day_by_day, model_gaps, model_losses, sample_amounts }
+import ./planning/deadlines { Terms, model_standing, random_terms }
 import ./planning/groups { Group, model_choices, model_groups, random_rule }
 import ./signing_rules { SavedRule }
 import ./stand_ins
@@ -36,6 +41,7 @@ data Model {
   rules: Map<Text, Rule> = Map(),
   appointments: Map<Text, Appointment> = Map(),
   absences: Map<Text, Absence> = Map(),
+  contracts: Map<Text, Terms> = Map(),
 }
 
 test "the planner, the calendar and the preview agree with a plain model" (seed: u64)
@@ -55,6 +61,7 @@ test "the planner, the calendar and the preview agree with a plain model" (seed:
 
     for round in 0..3 {
       for _ in 0..15 { model.change_something(edit rng) }
+      for _ in 0..5 { model.change_contract(edit rng) }
       if round == 2 {
         kill()
         start([])
@@ -62,9 +69,12 @@ test "the planner, the calendar and the preview agree with a plain model" (seed:
 
       model.compare_calendar()
       model.compare_preview(edit rng)
+      model.compare_contracts()
       for _ in 0..4 {
         model.compare_plan(one_of(edit rng, sample_amounts), march(1 + rng.below(12)), rng.below(6))
       }
+
+      for id in model.contracts.keys() { model.try_offers(edit rng, id) }
     }
   })
 }
@@ -203,6 +213,64 @@ fn Model.change_absence(edit self, edit rng: Rng) {
   }
 }
 
+fn Model.change_contract(edit self, edit rng: Rng) {
+  terms = random_terms(edit rng)
+  if @contracts.size == 0 or rng.below(3) > 0 {
+    @secretary.send(Server.contracts.add(details_with(terms)))
+    ids = @secretary.send(Server.contracts.list()).map(it => it.saved.id)
+    @contracts[new_id(ids, @contracts.keys())] = terms
+    return
+  }
+
+  id = one_of(edit rng, @contracts.keys())
+  details = details_with(@contracts[id])
+  if rng.below(3) == 0 {
+    @secretary.send(Server.contracts.remove(Seen.of(SavedContract { id, details })))
+    _ = @contracts.swap_remove(id)
+  } else {
+    _ = @secretary.send(Server.contracts.update(id, Edit.of(details, details_with(terms))))
+    @contracts[id] = terms
+  }
+}
+
+fn details_with(terms: Terms) -> contracts.Details {
+  contracts.Details { title: "Lot", amount: Amount { cents: terms.cents }, period: terms.period }
+}
+
+// Compares a contract's offers, and then chooses one of them, or else any two people on any day.
+fn Model.try_offers(edit self, edit rng: Rng, id: Text) {
+  (company, terms) = (@company(), copy @contracts[id])
+  here = @people.keys().filter(it => not @people[it].has_left) + [id_of(@secretary, "secretary")]
+  is_stranded = model_standing(company, terms, march(1)) is :stranded(_, _)
+  expected = if is_stranded { model_offers(company, here, terms, march(1)) } else { [] }
+  advice = @secretary.send(Server.offers.list(id))
+  expect advice.is_stranded == is_stranded
+  expect advice.offers.map(it => (it.stand_in.id, it.holder.id, it.day)).sorted()
+    == expected.map(it => (it.stand_in_id, it.holder_id, it.first)).sorted()
+
+  var (stand_in_id, holder_id) = (one_of(edit rng, @people.keys()), one_of(edit rng, here))
+  if expected.get(rng.below(4)) is some(offer) and @people.has(offer.stand_in_id) {
+    (stand_in_id, holder_id) = (offer.stand_in_id, offer.holder_id)
+  }
+
+  day = march(terms.period.first.day + rng.below(3))
+  that_day = Terms { ..terms, period: Period { first: day, last: day } }
+  is_allowed = is_stranded
+    and day <= terms.period.last
+    and model_offers(company, here, that_day, march(1))
+      .any(it => (it.stand_in_id, it.holder_id) == (stand_in_id, holder_id))
+  expect_answer(@secretary, Server.offers.choose(id, stand_in_id, holder_id, day), is_allowed)
+  if is_allowed {
+    ids = @secretary.send(Server.stand_ins.list()).map(it => it.id)
+    @appointments[new_id(ids, @appointments.keys())] = Appointment {
+      holder_id,
+      stand_in_id,
+      first: day,
+      last: day,
+    }
+  }
+}
+
 fn Model.is_free(self, id: Str, absence: Absence) -> Bool {
   not @absences.any((other_id, other) => {
     other_id != id
@@ -296,6 +364,24 @@ fn Model.compare_preview(self, edit rng: Rng) {
   actual = Company { ..usual, absences: others + [Absence { person_id, period }] }
   expect day_by_day(@people[person_id].client.send(Server.absences.impact(period, replacing)))
     == model_losses(usual, actual, period)
+
+  stranded = @contracts.keys().filter(id => {
+    model_standing(usual, @contracts[id], march(1)) is :can_be_signed(_)
+      and model_standing(actual, @contracts[id], march(1)) is not :can_be_signed(_)
+  })
+
+  named = @people[person_id].client.send(Server.absences.stranding(period, replacing))
+  expect named.map(it => it.saved.id).sorted() == stranded.sorted()
+}
+
+fn Model.compare_contracts(self) {
+  listed = @secretary.send(Server.contracts.list())
+  expect listed.map(it => it.saved.id).sorted() == @contracts.keys().sorted()
+  for contract in listed {
+    terms = @contracts[contract.saved.id]
+    expect contract.saved.details == details_with(terms)
+    expect contract.standing == model_standing(@company(), terms, march(1))
+  }
 }
 
 fn Model.compare_plan(self, cents: Cents, day: Date, limit: Size) {
