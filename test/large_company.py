@@ -44,7 +44,7 @@ def set_up_company():
     for rule in [
         {"band": {"from": "0.01", "to": "100"}, "places": three_managers},
         {"band": {"from": "100.01"}, "places": [{"office": "director"}]},
-        # With two departments this can't be met, which takes the longest to find out.
+        # With two departments this can't be met, which takes a search the longest to find out.
         {"band": {"from": "100.01"}, "places": three_managers, "different_departments": True},
     ]:
         call("signing_rules/add", rule=rule)

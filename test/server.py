@@ -11,18 +11,24 @@ import uuid
 
 URL = os.environ["URL"]
 EMAIL, PASSWORD = "secretary@example.com", "a-long-password"
-browser = urllib.request.build_opener(urllib.request.HTTPCookieProcessor(http.cookiejar.CookieJar()))
+
+
+def new_browser():
+    return urllib.request.build_opener(urllib.request.HTTPCookieProcessor(http.cookiejar.CookieJar()))
+
+
+browser = new_browser()
 
 
 class Refused(Exception):
     pass
 
 
-def call(export, **arguments):
+def call(export, by=browser, **arguments):
     headers = {"content-type": "application/json", "origin": URL, "idempotency-key": str(uuid.uuid4())}
     request = urllib.request.Request(f"{URL}/_calls/{export}", json.dumps(arguments).encode(), headers)
     try:
-        return json.loads(browser.open(request, timeout=30).read() or "null")
+        return json.loads(by.open(request, timeout=30).read() or "null")
     except urllib.error.HTTPError as refusal:
         raise Refused(f"{export} was refused: {refusal.code} {refusal.read().decode()}") from None
 

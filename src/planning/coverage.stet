@@ -159,10 +159,9 @@ pub fn next_chance(company: Company, cents: Cents, day: Date) -> Date? {
 
 // Whether `chance` is the first day, from `start` on, when the amount could be signed for.
 pub spec fn is_first_chance(chance: Date?, company: Company, cents: Cents, start: Date) -> Bool {
-  (if chance is some(day) { day >= start and can_sign(company, cents, day) })
-    and every day: Date {
-      if day >= start and can_sign(company, cents, day) { chance is some(first) and first <= day }
-    }
+  (if chance is some(day) { day >= start and can_sign(company, cents, day) }) and every day: Date {
+    if day >= start and can_sign(company, cents, day) { chance is some(first) and first <= day }
+  }
 }
 
 // The first chance for each amount, from the day that's beside it. Each day is worked out once for

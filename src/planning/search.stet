@@ -48,7 +48,34 @@ pub fn ways_led_by(first: Signer, rule: Rule, signers: [Signer]) -> List<List<Si
 pub fn can_be_met(rule: Rule, signers: [Signer]) -> Bool {
   claim result == any way: List<Signer> { meets(rule, signers, way) }
 
-  not complete(rule, signers, [], is_one_enough: true).is_empty()
+  might_be_met(rule, signers) and not complete(rule, signers, [], is_one_enough: true).is_empty()
+}
+
+// When the last place can't be filled, the search tries every pair for the first two before it
+// gives up. This spots the usual causes at once: nobody fits a place, or too few departments are in.
+fn might_be_met(rule: Rule, signers: [Signer]) -> Bool {
+  claim every way: List<Signer> {
+    if meets(rule, signers, way) { result }
+  }
+
+  rule.places.all(place => signers.any(signer => place.accepts(signer.holder.authority)))
+    and (not rule.different_departments or has_enough_departments(rule, signers))
+}
+
+fn has_enough_departments(rule: Rule, signers: [Signer]) -> Bool {
+  claim every way: List<Signer> {
+    if rule.different_departments and meets(rule, signers, way) { result }
+  }
+
+  var departments = List<Text>()
+  for signer in signers {
+    authority = signer.holder.authority
+    if departments.has(authority.department_id) { continue }
+    if rule.places.any(place => place.accepts(authority)) { departments.push(authority.department_id) }
+    if departments.size >= rule.places.size { return true }
+  }
+
+  false
 }
 
 // Returns the ways that begin with `chosen`. It tries each signer in the next place, since the

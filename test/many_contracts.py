@@ -1,0 +1,107 @@
+#!/usr/bin/env python3
+"""Times the screens that show contracts, with 30 people, 200 stranded contracts and years of absences."""
+import datetime
+import pathlib
+import random
+import re
+import time
+
+from server import PASSWORD, call, new_browser, running
+
+PEOPLE = 30
+CONTRACTS = 200
+ABSENCES_EACH = 50
+DAYS = 1500
+rng = random.Random(1)
+
+
+def day(number):
+    return str(datetime.date(2100, 1, 1) + datetime.timedelta(days=number))
+
+
+def period(first, last):
+    return {"first": day(first), "last": day(last)}
+
+
+def mailed_codes():
+    return re.findall(r"/reset#(\w+)", pathlib.Path("server.log").read_text())
+
+
+def invited(name):
+    """Returns their browser, once they've signed in."""
+    theirs, email, known = new_browser(), f"{name.replace(' ', '')}@example.com", len(mailed_codes())
+    call("people/invite", name=name, email=email)
+    for _ in range(1000):
+        if len(mailed_codes()) > known:
+            break
+        time.sleep(0.01)
+    call("reset/set_password", by=theirs, code=mailed_codes()[known], password=PASSWORD)
+    call("account/sign_in", by=theirs, email=email, password=PASSWORD)
+    return theirs
+
+
+def set_up_company():
+    """The secretary is the only director, and is away throughout. The managers come and go."""
+    departments = [call("departments/add", name=name) for name in ["Export", "Finance"]]
+    managers = [invited(f"Manager {number}") for number in range(PEOPLE - 1)]
+    for number, person in enumerate(call("directory/list")):
+        was = person["details"]
+        office = "manager" if was["name"].startswith("Manager") else "director"
+        authority = {"office": office, "department_id": departments[number % 2]}
+        call("directory/update", id=person["id"], change={"was": was, "now": {**was, "authority": authority}})
+
+    # Each of these only fails at its last place, which takes a search the longest to find out.
+    manager, director = {"office": "manager"}, {"office": "director"}
+    for rule in [
+        {"band": {"from": "0.01", "to": "100"}, "places": [manager, manager, director]},
+        {"band": {"from": "0.01"}, "places": [manager] * 3, "different_departments": True},
+        {"band": {"from": "0.01"}, "places": [{}] * 3, "different_departments": True},
+    ]:
+        call("signing_rules/add", rule=rule)
+
+    call("absences/add", details={"period": period(0, DAYS), "note": ""})
+    gap = DAYS // ABSENCES_EACH
+    for theirs in managers:
+        for start in range(0, DAYS, gap):
+            first = start + rng.randrange(gap - 10)
+            details = {"period": period(first, first + rng.randrange(10)), "note": ""}
+            call("absences/add", by=theirs, details=details)
+
+    for number in range(CONTRACTS):
+        days = period(7 * number, 7 * number + 30)
+        call("contracts/add", details={"title": f"{number:x>100}", "amount": str(number + 1), "period": days})
+
+
+def timed_screen(name, *calls):
+    """Returns the last call's result."""
+    start = time.monotonic()
+    results = [call(export, **arguments) for export, arguments in calls]
+    seconds = time.monotonic() - start
+    print(f"{name} took {seconds:.3f} s")
+    assert seconds < 1
+    return results[-1]
+
+
+def look_at_screens():
+    contracts = ("contracts/list", {})
+    listed = timed_screen("the contracts", contracts)
+    waiting, hopeless = {"stranded": [True, day(DAYS + 1)]}, {"stranded": [True, None]}
+    assert [it["standing"] for it in listed] == [waiting] * 100 + [hopeless] * 100
+    plan = ("planner/plan", {"amount": "1", "day": day(9), "limit": 12})
+    timed_screen("the first screen", plan, ("calendar/ahead", {}), contracts)
+    timed_screen("the calendar", ("calendar/month", {"chosen": "2100-02"}), contracts)
+
+    [own] = call("absences/mine")
+    planned = {"period": period(0, DAYS), "replacing": own["id"]}
+    assert len(timed_screen("the preview", ("absences/impact", planned), ("absences/stranding", planned))) == 100
+
+    beyond_help, lowest = listed[-1]["saved"]["id"], listed[0]["saved"]["id"]
+    assert timed_screen("no offers", ("offers/list", {"contract_id": beyond_help}))["offers"] == []
+    offer = timed_screen("the offers", ("offers/list", {"contract_id": lowest}))["offers"][0]
+    choice = {"stand_in_id": offer["stand_in"]["id"], "holder_id": offer["holder"]["id"], "day": offer["day"]}
+    timed_screen("a choice", ("offers/choose", {"contract_id": lowest, **choice}), contracts)
+
+
+with running():
+    set_up_company()
+    look_at_screens()
