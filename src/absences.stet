@@ -6,10 +6,9 @@ import server/private_rows { Private }
 import /share/days { Period }
 import /share/money { Cents }
 import ./access
-import ./contracts { ListedContract }
+import ./contracts { ListedContract, are_lost }
 import ./planning/company { Absence, Company, has_same_authority }
 import ./planning/coverage { Shortfall, is_lost, shows_gap }
-import ./planning/deadlines { can_be_signed }
 import ./state { State }
 
 pub type Note = state.Note
@@ -56,20 +55,12 @@ export query stranding(
 ) -> List<ListedContract> {
   spec planned = Absence { person_id: user.id, period }
   claim if company_without(db, user.id, replacing) returns others {
-    succeeds and every id: Text {
-      (any it in result { it.saved.id == id })
-        == (db.contracts.row(id) is some(contract)
-          and can_be_signed(others, contract.terms(), days.today_at(now))
-          and not can_be_signed(others.with_absence(planned), contract.terms(), days.today_at(now)))
-    }
+    succeeds and are_lost(result, db, others, others.with_absence(planned), days.today_at(now))
   }
 
-  (without, today) = (company_without(db, user.id, replacing), days.today_at(now))
-  signable_ids = contracts.listed(db, user, without, today)
-    .filter(it => it.standing is :can_be_signed(_))
-    .map(it => it.saved.id)
-  contracts.listed(db, user, without.with_absence(Absence { person_id: user.id, period }), today)
-    .filter(it => it.standing is :stranded(_, _) and signable_ids.has(it.saved.id))
+  without = company_without(db, user.id, replacing)
+  away = without.with_absence(Absence { person_id: user.id, period })
+  contracts.lost(db, user, without, away, days.today_at(now))
 }
 
 fn company_without(db: State, user_id: Str, absence_id: Text?) -> Company {

@@ -8,7 +8,7 @@ import /share/days { SigningDays }
 import /share/money { Amount }
 import ./access
 import ./planning/company { Company }
-import ./planning/deadlines { Standing, is_right }
+import ./planning/deadlines { Standing, can_be_signed, is_right, is_stranded }
 import ./state { Contract, State }
 
 pub type Title = state.Title
@@ -36,13 +36,64 @@ spec fn lists_rightly(all: [ListedContract], db: State, company: Company, today:
     }
 }
 
-// `company` may have an absence that isn't saved yet.
-pub fn listed(db: State, user: User, company: Company, today: Date) -> List<ListedContract> {
+// Whether it has just the contracts that could be signed in `usual`, but not in `actual`.
+pub spec fn are_lost(
+  named: [ListedContract],
+  db: State,
+  usual: Company,
+  actual: Company,
+  today: Date,
+) -> Bool {
+  every id: Text {
+    (any it in named { it.saved.id == id })
+      == (db.contracts.row(id) is some(contract)
+        and can_be_signed(usual, contract.terms(), today)
+        and not can_be_signed(actual, contract.terms(), today))
+  }
+}
+
+// `actual` is the `usual` company with another absence. Returns the contracts that it strands.
+pub fn lost(
+  db: State,
+  user: User,
+  usual: Company,
+  actual: Company,
+  today: Date,
+) -> List<ListedContract> {
+  claim are_lost(result, db, usual, actual, today)
+
+  (before, after) = (listed(db, user, usual, today), listed(db, user, actual, today))
+  signable_ids = before.filter(it => it.standing is :can_be_signed(_)).map(it => it.saved.id)
+  prove every id: Text {
+    signable_ids.has(id)
+      == (db.contracts.row(id) is some(contract) and can_be_signed(usual, contract.terms(), today))
+  }
+
+  prove every it in after {
+    db.contracts.row(it.saved.id) is some(contract)
+      and (it.standing is :stranded(_, _)) == is_stranded(actual, contract.terms(), today)
+  }
+
+  after.filter(it => it.standing is :stranded(_, _) and signable_ids.has(it.saved.id))
+}
+
+fn listed(db: State, user: User, company: Company, today: Date) -> List<ListedContract> {
   claim lists_rightly(result, db, company, today)
 
-  rows = db.contracts.all().map(row => (Text(row.key()), row.value()))
+  rows = db.contracts.all().to_list()
   standings = deadlines.standings(company, rows.map(row => row.1.terms()), today)
   all = List.filled_by(rows.size, i => shown(db, user, rows[i].0, rows[i].1, standings[i]))
+  prove every i in 0..rows.size {
+    all[i].saved.id == rows[i].0 and db.contracts.row(rows[i].0) == rows[i].1
+  }
+
+  prove every id: Text {
+    if db.contracts.has(id) {
+      any i in 0..rows.size { rows[i].0 == id }
+    }
+  }
+
+  prove lists_rightly(all, db, company, today)
   all.sorted_by(it => {
     (rank(it.standing), it.saved.details.period.last, unicode.lower(it.saved.details.title))
   })
@@ -54,6 +105,8 @@ spec fn is_shown_as(it: ListedContract, contract: Contract) -> Bool {
 }
 
 fn shown(db: State, user: User, id: Str, contract: Contract, standing: Standing) -> ListedContract {
+  claim result.saved.id == id and result.standing == standing and is_shown_as(result, contract)
+
   ListedContract {
     saved: SavedContract { id, details: details_of(contract) },
     owner: db.name_of(contract.owner_id),

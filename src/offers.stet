@@ -7,7 +7,8 @@ import /share/days
 import ./directory
 import ./planning/company { Appointment }
 import ./planning/cover { saves }
-import ./planning/deadlines { Terms, is_stranded }
+import ./planning/deadlines { Terms, is_day_left, is_stranded }
+import ./planning/groups { can_sign }
 import ./stand_ins
 import ./state { State }
 
@@ -16,6 +17,8 @@ pub data Offer { stand_in: Party, holder: Party, day: Date }
 
 // Only a stranded contract has offers.
 pub data Advice { is_stranded: Bool, offers: List<Offer> }
+
+const would_not_save = "That would no longer save the contract, so nobody was appointed."
 
 export query list(_: Staff, db: State, now: Now, contract_id: Text) -> Advice {
   spec today = days.today_at(now)
@@ -79,29 +82,52 @@ export mutation choose(
   holder_id: Text,
   day: Date,
 ) {
-  // Whatever it appoints is the offer that was chosen, and saves a contract that was stranded.
+  // It only appoints the offer that was chosen, for a contract that was stranded and now isn't.
   spec before = old db
-  claim every id: Text {
-    if db.appointments.row(id) is some(it) and before.appointments.row(id) != it {
-      (it.stand_in_id, it.holder_id, it.first) == (stand_in_id, holder_id, day)
-        and before.contracts.row(contract_id) is some(contract)
-        and is_stranded(before.company(), contract.terms(), days.today_at((old tx).now))
-        and saves(it, before.company(), contract.terms(), days.today_at((old tx).now))
+  claim if succeeds {
+    every id: Text {
+      db.appointments.row(id) == before.appointments.row(id)
+        or (db.appointments.row(id) is some(it)
+          and (it.stand_in_id, it.holder_id, it.first) == (stand_in_id, holder_id, day)
+          and it.last == day)
     }
   }
 
-  today = days.today_at(tx.now)
-  terms = stranded_terms(db, contract_id, today)
-    else fail calls.invalid("That contract is no longer stranded, so nobody was appointed.")
-  would_save = day >= today
-    and terms.period.has(day)
-    and cover.offers_on(db.company(), everyone_here(db), terms.cents, day)
-      .any(it => it.stand_in_id == stand_in_id and it.holder_id == holder_id)
-  if not would_save {
-    fail calls.invalid("That would no longer save the contract, so nobody was appointed.")
+  claim if succeeds and db.company() returns helped {
+    before.contracts.row(contract_id) is some(contract)
+      and is_stranded(before.company(), contract.terms(), days.today_at((old tx).now))
+      and is_day_left(contract.terms(), days.today_at((old tx).now), day)
+      and can_sign(helped, contract.amount.cents, day)
   }
 
-  stand_ins.appoint(staff, edit db, edit tx, stand_in_id, holder_id, day, day)
+  (company, today) = (db.company(), days.today_at(tx.now))
+  terms = stranded_terms(db, contract_id, today)
+    else fail calls.invalid("That contract is no longer stranded, so nobody was appointed.")
+  if day < today or not terms.period.has(day) { fail calls.invalid(would_not_save) }
+  offer = cover.offers_on(company, everyone_here(db), terms.cents, day)
+      .first_where(it => it.stand_in_id == stand_in_id and it.holder_id == holder_id)
+    else fail calls.invalid(would_not_save)
+
+  stand_ins.appoint(
+    staff,
+    edit db,
+    edit tx,
+    offer.stand_in_id,
+    offer.holder_id,
+    offer.first,
+    offer.last,
+  )
+  prove any key: Text {
+    before.appointments.row(key) is none and db.appointments.row(key) == offer and every id: Text {
+      id == key or db.appointments.row(id) == before.appointments.row(id)
+    }
+  }
+
+  prove if db.company() returns helped { can_sign(helped, terms.cents, day) } by {
+    if db.company() returns helped {
+      cover.appointing_does_as_foreseen(company, helped, offer, terms.cents, day)
+    }
+  }
 }
 
 // Returns none if the contract isn't stranded, or has been removed.

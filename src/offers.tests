@@ -16,8 +16,8 @@ import ./people { invited }
 
 with scenarios
 
-const would_not_save = "That would no longer save the contract, so nobody was appointed."
 const not_stranded = "That contract is no longer stranded, so nobody was appointed."
+const no_help = "That would no longer save the contract, so nobody was appointed."
 
 fn offered(title: Str) -> List<Text> {
   secretary = as_secretary()
@@ -91,7 +91,7 @@ test "an offer that an absence overtakes is refused, and the next day's takes it
     tab.set_network(:late_request(5s))
     tab.click("Appoint Selam for Almaz on 10 Mar 2027")
     hana.client.send(going_away(10, 10))
-    expect becomes_true(15s, () => tab.screen().contains(would_not_save))
+    expect becomes_true(15s, () => tab.screen().contains(no_help))
     expect counts(selam.client) == before and offered("Hamburg") == ["Selam for Almaz on 11"]
     expect becomes_true(15s, () => tab.is_visible("Appoint Selam for Almaz on 11 Mar 2027"))
 
@@ -115,9 +115,9 @@ test "a choice is refused once the contract, the stand-in or the date has moved 
       ("smaller", not_stranded),
       ("removed", not_stranded),
       ("covered", not_stranded),
-      ("moved", would_not_save),
-      ("left", would_not_save),
-      ("too late", would_not_save),
+      ("moved", no_help),
+      ("left", no_help),
+      ("too late", no_help),
     )
     smaller = Details { ..saved.details, amount: dollars("100") }
     moved = Details { ..saved.details, period: in_march(11, 14) }

@@ -362,6 +362,10 @@ pub fn State.company(self) -> Company {
   claim result.rules == @signing_rules.entries().map(row => row.1)
   claim result.absences == @absences.entries().map(row => row.1)
   claim result.appointments == @appointments.entries().map(row => row.1)
+  claim every it: Appointment {
+    result.appointments.has(it) == any id: Text { @appointments.row(id) == it }
+  }
+
   claim every holder: Holder {
     result.holders.has(holder) == (@authorities.row(holder.id) == holder.authority)
   }

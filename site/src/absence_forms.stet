@@ -62,10 +62,13 @@ view Stranding(period: Period, replacing: Text?) {
   live stranding = Server.absences.stranding(period, replacing)
 
   contracts = @stranding else return
+
   if contracts.is_empty() { return }
 
   <div class="impact stranded">
-    <p>"It would strand {contracts.size.with_noun("contract", "contracts")}. You can still save it."</p>
+    <p>
+      "It would strand {contracts.size.with_noun("contract", "contracts")}. You can still save it."
+    </p>
     <ContractList contracts={contracts}/>
   </div>
 }

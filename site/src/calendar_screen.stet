@@ -37,7 +37,9 @@ view CalendarScreen(month: YearMonth? = none) at "/calendar" in Shell {
   </Heading>
   <StandingGaps gaps={@shown.standing_gaps}/>
   <MonthGrid month={@shown} due={@due} today={@me.today}/>
-  <p class="muted legend">"Red days have a gap. The initials are the people who are away. Each contract is on its last day, with a warning sign if it's stranded."</p>
+  <p class="muted legend">
+    "Red days have a gap. The initials are the people who are away. Each contract is on its last day, with a warning sign if it's stranded."
+  </p>
   <section>
     <h2>"Gaps that absences leave"</h2>
     if @shown.shortfalls.is_empty() { <p class="empty">"No absence leaves a gap this month."</p> }
@@ -57,7 +59,13 @@ view MonthGrid(month: Month, due: [ListedContract], today: Date) {
       <span class="weekday" aria-hidden="true">{name}</span>
     }
     for _ in 1..month.month.first_day().weekday() { <span class="blank"></span> }
-    for day in month.days key day.date.day { <DayCell day={day} due={due.filter(it => it.saved.details.period.last == day.date)} is_today={day.date == today}/> }
+    for day in month.days key day.date.day {
+      <DayCell
+        day={day}
+        due={due.filter(it => it.saved.details.period.last == day.date)}
+        is_today={day.date == today}
+      />
+    }
   </div>
 }
 

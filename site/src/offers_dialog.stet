@@ -20,7 +20,10 @@ pub view OffersDialog(contract: SavedContract, on.close) {
     <div class="stack">
       if @advice is some(given) {
         if given.offers.first() is some(first) {
-          <p>"Any one of these would let it be signed on " <strong>{days.label(first.day)}</strong> "."</p>
+          <p>
+            "Any one of these would let it be signed on "
+            <strong>{days.label(first.day)}</strong> "."
+          </p>
           <p class="alert warning">
             "The stand-in gets all of the colleague's authority for that day, and not just for this contract."
           </p>
@@ -42,8 +45,12 @@ pub view OffersDialog(contract: SavedContract, on.close) {
 
 view OfferRow(offer: Offer, on.choose) {
   <li>
-    <Nameplate name={offer.stand_in.name}>"For {offer.holder.name}, as {offer.holder.title}"</Nameplate>
-    <button class="small" aria-label="Appoint {described(offer)}" on.click={on.choose()}>"Appoint"</button>
+    <Nameplate name={offer.stand_in.name}>
+      "For {offer.holder.name}, as {offer.holder.title}"
+    </Nameplate>
+    <button class="small" aria-label="Appoint {described(offer)}" on.click={on.choose()}>
+      "Appoint"
+    </button>
   </li>
 }
 

@@ -77,7 +77,9 @@ view PlannerScreen(
     />
     if @plan.day >= @me.today {
       <div>
-        <button on.click={@is_keeping = true}><Icon name={icons.file_text}/>"Keep as a contract"</button>
+        <button on.click={@is_keeping = true}>
+          <Icon name={icons.file_text}/>"Keep as a contract"
+        </button>
       </div>
     }
     if @is_keeping {
@@ -87,7 +89,9 @@ view PlannerScreen(
   if not @stranded.is_empty() {
     <section class="stranded">
       <h2>
-        <a href="/contracts">{@stranded.size.with_noun("stranded contract", "stranded contracts")}</a>
+        <a href="/contracts">
+          {@stranded.size.with_noun("stranded contract", "stranded contracts")}
+        </a>
       </h2>
       <ContractList contracts={@stranded}/>
     </section>

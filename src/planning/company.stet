@@ -1,7 +1,6 @@
 // All that decides who can sign, as plain values, and who is there to sign on a given day.
 import time { Date }
 import /share/days { Period }
-import /share/money { Cents }
 import /share/policy { Authority, Rule }
 
 // Someone who has authority of their own.
@@ -37,23 +36,6 @@ pub fn Company.with_absence(self, absence: Absence) -> Company {
   claim has_same_authority(result, self) and result.absences == @absences + [absence]
 
   Company { ..self, absences: @absences + [absence] }
-}
-
-pub fn Company.with_appointment(self, appointment: Appointment) -> Company {
-  claim result.rules == @rules and result.holders == @holders and result.absences == @absences
-  claim result.appointments == @appointments + [appointment]
-
-  Company { ..self, appointments: @appointments + [appointment] }
-}
-
-// Leaves out all that has no bearing on who can sign for this amount on this day.
-pub fn Company.narrowed_to(self, cents: Cents, day: Date) -> Company {
-  Company {
-    rules: @rules.filter(rule => rule.band.has(cents)),
-    holders: @holders,
-    absences: @absences.filter(absence => absence.period.has(day)),
-    appointments: @appointments.filter(appointment => appointment.has(day)),
-  }
 }
 
 pub spec fn has_same_authority(a: Company, b: Company) -> Bool {

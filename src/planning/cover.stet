@@ -1,17 +1,29 @@
 // The single appointments that would save a stranded contract.
+part proofs/cover
+
 import time { Date }
 import /share/money { Cents }
-import ./company { Appointment, Company, Signer, is_available }
-import ./coverage
+import ./company { Appointment, Company, Holder, Signer, is_available, is_away }
 import ./deadlines { Terms, is_day_left, is_stranded }
-import ./groups { can_meet, can_sign }
+import ./groups { can_meet, can_meet_with, can_sign }
+import ./search { fills, meets }
+
+// Whether a group could sign if the appointment were made too. `appointing_does_as_foreseen` proves
+// that this is what `can_sign` would then say.
+pub spec fn can_sign_with(company: Company, offer: Appointment, cents: Cents, day: Date) -> Bool {
+  any rule in company.rules {
+    rule.band.has(cents) and any way: List<Signer> {
+      fills(rule, way) and every signer in way { is_available_with(company, offer, signer, day) }
+    }
+  }
+}
 
 // Whether the appointment is for just one of the contract's days left, and a group could then sign
 // it on that day.
 pub spec fn saves(offer: Appointment, company: Company, terms: Terms, today: Date) -> Bool {
   offer.last == offer.first
     and is_day_left(terms, today, offer.first)
-    and can_sign(company.with_appointment(offer), terms.cents, offer.first)
+    and can_sign_with(company, offer, terms.cents, offer.first)
 }
 
 // All of the earliest day's. `people` are the ids of those who could be appointed.
@@ -48,22 +60,69 @@ pub fn offers_on(company: Company, people: [Text], cents: Cents, day: Date) -> L
   claim every offer: Appointment {
     result.has(offer)
       == (people.has(offer.stand_in_id)
-        and offer.first == day
-        and offer.last == day
-        and can_sign(company.with_appointment(offer), cents, day))
+        and is_just_for(offer, day)
+        and can_sign_with(company, offer, cents, day))
   }
 
-  // Hundreds of pairs may be tried, so what has no bearing on them is left out first.
-  relevant = company.narrowed_to(cents, day)
+  prove every offer: Appointment {
+    if can_sign_with(company, offer, cents, day) { takes_effect(offer, company, day) }
+  } by {
+    only_cover_helps(company, offer, cents, day)
+  }
+
+  signers = company.signers_on(day)
+  candidates(company, people, day).filter(offer => would_help(company, signers, offer, cents, day))
+}
+
+// Each person who is in, for each signer who is away.
+fn candidates(company: Company, people: [Text], day: Date) -> List<Appointment> {
+  claim every offer: Appointment {
+    result.has(offer)
+      == (people.has(offer.stand_in_id)
+        and is_just_for(offer, day)
+        and takes_effect(offer, company, day))
+  }
+
   away = company.away_on(day)
+  absent = company.holders.map(holder => holder.id).filter(id => away.has(id))
   present = people.filter(id => not away.has(id))
-  company.holders
-    .filter(holder => away.has(holder.id))
-    .flat_map(holder => present.map(stand_in_id => Appointment {
-      holder_id: holder.id,
+  var pairs = List<Appointment>()
+  for i, holder_id in absent {
+    invariant every offer: Appointment {
+      pairs.has(offer)
+        == (absent[..i].has(offer.holder_id)
+          and present.has(offer.stand_in_id)
+          and is_just_for(offer, day))
+    }
+
+    pairs += present.map(stand_in_id => Appointment {
+      holder_id,
       stand_in_id,
       first: day,
       last: day,
-    }))
-    .filter(offer => coverage.is_signable(relevant.with_appointment(offer), cents, day))
+    })
+  }
+
+  pairs
+}
+
+// `signers` are those who are there without the offer.
+fn would_help(
+  company: Company,
+  signers: [Signer],
+  offer: Appointment,
+  cents: Cents,
+  day: Date,
+) -> Bool {
+  proved require offer.has(day) and takes_effect(offer, company, day)
+  proved require every signer: Signer { signers.has(signer) == is_available(company, signer, day) }
+  claim result == can_sign_with(company, offer, cents, day)
+
+  covered = company.holders.filter(holder => holder.id == offer.holder_id)
+  everyone = signers + covered.map(holder => Signer { person_id: offer.stand_in_id, holder })
+  prove every signer: Signer {
+    everyone.has(signer) == is_available_with(company, offer, signer, day)
+  }
+
+  company.rules.any(rule => rule.band.has(cents) and search.can_be_met(rule, everyone))
 }

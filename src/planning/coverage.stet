@@ -25,12 +25,6 @@ fn signable_on(company: Company, day: Date) -> List<Band> {
   usable_on(company, day).map(rule => rule.band)
 }
 
-pub fn is_signable(company: Company, cents: Cents, day: Date) -> Bool {
-  claim result == can_sign(company, cents, day)
-
-  signable_on(company, day).any(band => band.has(cents))
-}
-
 // The amounts that nobody could sign for, lowest first.
 pub fn gaps_on(company: Company, day: Date) -> List<Band> {
   claim every cents: Cents { covers(result, cents) != can_sign(company, cents, day) }
@@ -176,10 +170,19 @@ pub fn first_chances(company: Company, questions: [(Cents, Date)]) -> List<Date?
   earliest = starts.min() else return []
   changes = distinct(days_of_change(company) + starts)
   outlook = changes.filter(day => day >= earliest).map(day => (day, signable_on(company, day)))
-  questions.map(((cents, start)) => {
-    proof chances_begin_at_changes(company, changes, cents, start)
-    outlook.first_where(((day, bands)) => day >= start and bands.any(band => band.has(cents)))?.0
-  })
+  prove every question in questions { is_outlook(outlook, company, question.1) } by {
+    outlook_of_changes(outlook, company, changes, question.1)
+  }
+
+  questions.map(((cents, start)) => first_in(outlook, cents, start))
+}
+
+fn first_in(outlook: [(Date, List<Band>)], cents: Cents, start: Date) -> Date? {
+  claim every company: Company {
+    if is_outlook(outlook, company, start) { is_first_chance(result, company, cents, start) }
+  }
+
+  outlook.first_where(((day, bands)) => day >= start and bands.any(band => band.has(cents)))?.0
 }
 
 // Cuts a period wherever the signers may change, so that a long one costs no more than a short one.

@@ -52,7 +52,8 @@ pub fn can_be_met(rule: Rule, signers: [Signer]) -> Bool {
 }
 
 // When the last place can't be filled, the search tries every pair for the first two before it
-// gives up. This spots the usual causes at once: nobody fits a place, or too few departments are in.
+// gives up. This spots the usual causes at once: nobody fits a place, or too few departments are
+// in.
 fn might_be_met(rule: Rule, signers: [Signer]) -> Bool {
   claim every way: List<Signer> {
     if meets(rule, signers, way) { result }
@@ -68,11 +69,29 @@ fn has_enough_departments(rule: Rule, signers: [Signer]) -> Bool {
   }
 
   var departments = List<Text>()
-  for signer in signers {
+  for i, signer in signers {
+    invariant departments.size < rule.places.size
+    invariant every done in signers[..i] {
+      if rule.places.any(place => place.accepts(done.holder.authority)) {
+        departments.has(done.holder.authority.department_id)
+      }
+    }
+
     authority = signer.holder.authority
     if departments.has(authority.department_id) { continue }
-    if rule.places.any(place => place.accepts(authority)) { departments.push(authority.department_id) }
+    if rule.places.any(place => place.accepts(authority)) {
+      departments.push(authority.department_id)
+    }
+
     if departments.size >= rule.places.size { return true }
+  }
+
+  prove every way: List<Signer> {
+    not (rule.different_departments and meets(rule, signers, way))
+  } by {
+    if rule.different_departments and meets(rule, signers, way) {
+      pigeonhole(way, it => it.holder.authority.department_id, departments)
+    }
   }
 
   false

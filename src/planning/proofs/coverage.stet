@@ -91,3 +91,49 @@ proof fn chances_begin_at_changes(company: Company, changes: [Date], cents: Cent
     alike_days_agree(company, first, later)
   }
 }
+
+// Whether it has the amounts that can be signed for on each of its days, which are in order.
+spec fn is_true_to(outlook: [(Date, List<Band>)], company: Company) -> Bool {
+  every i in 0..outlook.size {
+    every j in 0..i { outlook[j].0 < outlook[i].0 }
+  }
+    and every entry in outlook {
+      every cents: Cents { covers(entry.1, cents) == can_sign(company, cents, entry.0) }
+    }
+}
+
+// Whether it also has the first day, from `start` on, when each amount can be signed for.
+spec fn is_outlook(outlook: [(Date, List<Band>)], company: Company, start: Date) -> Bool {
+  is_true_to(outlook, company) and every cents: Cents {
+    every day: Date {
+      if day >= start and can_sign(company, cents, day) {
+        any entry in outlook { start <= entry.0 <= day and covers(entry.1, cents) }
+      }
+    }
+  }
+}
+
+proof fn outlook_of_changes(
+  outlook: [(Date, List<Band>)],
+  company: Company,
+  changes: [Date],
+  start: Date,
+) {
+  require is_true_to(outlook, company)
+  require is_ascending(changes) and has_every_change(changes, company) and changes.has(start)
+  require every day in changes {
+    day < start or any entry in outlook { entry.0 == day }
+  }
+
+  claim is_outlook(outlook, company, start)
+
+  prove every cents: Cents {
+    every day: Date {
+      if day >= start and can_sign(company, cents, day) {
+        any change in changes { start <= change <= day and can_sign(company, cents, change) }
+      }
+    }
+  } by {
+    chances_begin_at_changes(company, changes, cents, start)
+  }
+}
