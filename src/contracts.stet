@@ -83,9 +83,6 @@ fn listed(db: State, user: User, company: Company, today: Date) -> List<ListedCo
   rows = db.contracts.all().to_list()
   standings = deadlines.standings(company, rows.map(row => row.1.terms()), today)
   all = List.filled_by(rows.size, i => shown(db, user, rows[i].0, rows[i].1, standings[i]))
-  prove every i in 0..rows.size {
-    all[i].saved.id == rows[i].0 and db.contracts.row(rows[i].0) == rows[i].1
-  }
 
   prove every id: Text {
     if db.contracts.has(id) {

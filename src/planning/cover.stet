@@ -64,6 +64,7 @@ pub fn offers_on(company: Company, people: [Text], cents: Cents, day: Date) -> L
         and can_sign_with(company, offer, cents, day))
   }
 
+  // This is why only the candidates have to be tried.
   prove every offer: Appointment {
     if can_sign_with(company, offer, cents, day) { takes_effect(offer, company, day) }
   } by {

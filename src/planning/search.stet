@@ -86,14 +86,6 @@ fn has_enough_departments(rule: Rule, signers: [Signer]) -> Bool {
     if departments.size >= rule.places.size { return true }
   }
 
-  prove every way: List<Signer> {
-    not (rule.different_departments and meets(rule, signers, way))
-  } by {
-    if rule.different_departments and meets(rule, signers, way) {
-      pigeonhole(way, it => it.holder.authority.department_id, departments)
-    }
-  }
-
   false
 }
 

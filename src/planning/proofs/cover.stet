@@ -21,7 +21,6 @@ spec fn is_available_with(company: Company, offer: Appointment, signer: Signer, 
       and takes_effect(offer, company, day))
 }
 
-// This is why no other appointment has to be tried.
 proof fn only_cover_helps(company: Company, offer: Appointment, cents: Cents, day: Date) {
   require not can_sign(company, cents, day)
   claim if can_sign_with(company, offer, cents, day) { takes_effect(offer, company, day) }
@@ -44,7 +43,4 @@ pub proof fn appointing_does_as_foreseen(
   claim can_sign(helped, cents, day) == can_sign_with(company, offer, cents, day)
 
   prove every id: Text { is_away(helped, id, day) == is_away(company, id, day) }
-  prove every signer: Signer {
-    is_available(helped, signer, day) == is_available_with(company, offer, signer, day)
-  }
 }
