@@ -59,5 +59,6 @@
 .contracts .standing { flex: 0 0 12.5rem }
 .stranded h2 a { color: var(--gap-text) }
 .stranded .contracts { max-height: 21rem; overflow-y: auto }
-.find-stand-in { margin-top: .4rem }
+td .standing { margin-block: .35rem }
+.find-stand-in { margin-bottom: .35rem }
 .offers > li { align-items: center }

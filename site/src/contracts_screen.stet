@@ -18,7 +18,7 @@ view ContractsScreen() at "/contracts" in Shell {
     column("amount", "Amount", numeric: true, has_data: false),
     column("days", "Days to sign", has_data: false),
     column("owner", "Owner", cell_class: "wrap"),
-    column("standing", "Where it stands", cell_class: "wrap", has_data: false),
+    column("standing", "Where it stands", width: 216, cell_class: "wrap", has_data: false),
     data_table.actions_column("Actions", width: 104),
   ]
   live table = data_table.table(@all, it => it.saved.id, @columns)
