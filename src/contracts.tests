@@ -383,3 +383,15 @@ test "the preview goes by the days that are left" {
     expect named.map(it => it.saved.details.title) == ["Hamburg"]
   })
 }
+
+test "a screen that's left open moves on at midnight, though nobody saves anything" with test_tabs {
+  play(() => {
+    set_up_contracts().almaz.client.send(going_away(11, 12))
+    wait(march(10).start_of_day() + 21h - 10m - Clock.now())
+    tab = signed_in("Hana").open_tab("/")
+    wait(9m)
+    expect tab.count(css(".stranded")) == 0
+    wait(3m)
+    expect tab.texts(css(".stranded strong")) == ["Hamburg"]
+  })
+}

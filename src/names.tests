@@ -134,3 +134,15 @@ test "of two secretaries who give out one name at once, just one succeeds" {
     expect everyone(first).count(name => name == "Meron") == 1
   })
 }
+
+test "a leaver can't be renamed, so a newcomer with their name adds the grandfather's" {
+  play(() => {
+    (secretary, (_, id)) = (as_secretary(), invited("Dawit Bekele"))
+    secretary.send(Server.people.set_disabled(id, true))
+    expect rename(secretary, id, "Dawit") fails e
+      and e.message == "That person no longer works here."
+    expect secretary.send(Server.people.invite("Dawit Bekele", "new@example.com")) fails e
+      and e.message == taken
+    secretary.send(Server.people.invite("Dawit Bekele Alemu", "new@example.com"))
+  })
+}

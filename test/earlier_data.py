@@ -58,6 +58,7 @@ def rename_the_author():
 restore()
 with running():
     rename_the_author()
+    assert call("contracts/list") == []
 
 for either in ["hana@example.com", "girma@example.com"]:
     restore()
