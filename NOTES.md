@@ -1,7 +1,7 @@
 # Notes
 
 ## Open questions
-None.
+- **Should an owner who isn't a secretary end a contract's stand-ins by removing it?** The ticket removes the appointments whenever a contract is removed, but only the secretary changes who has authority. That rule is kept. So the contract goes, its appointments stay, for no contract, and the owner is told to ask a secretary to remove them. Until one does, the stand-in keeps the authority for that day.
 
 ## Rules that must always hold
 
@@ -40,6 +40,8 @@ None.
 - The preview of an absence names exactly the contracts that could be signed given all the other absences, and couldn't with this one too.
 - Every offer of a stand-in would let its contract be signed, and none for that day is left out. That day is the earliest day left that has any.
 - Only a secretary sees offers or chooses one. A choice appoints nobody unless the contract is still stranded, and the offer would still save it.
+- Removing a contract never strands another.
+- Removing a contract never removes an appointment that wasn't for it.
 
 ## Other rules that a user would notice
 - Rules whose bands overlap are alternatives. A rule doesn't apply below its band, and nobody can sign for an amount that no rule covers.
@@ -80,4 +82,9 @@ None.
 - Any answer in the planner for today or later can be kept as a contract, even one that nobody can sign.
 - An absence that strands a contract is allowed. The warning is in its form, and not on the list of saved absences.
 - An offer's stand-in is anyone who could be appointed by hand, even if they're only invited. Those with authority of their own come first, and then it goes by their name and the colleague's.
-- Choosing an offer makes an ordinary appointment for that day alone, which stays if the contract is changed or removed. An offer that still saves the contract can be chosen even if an earlier day has since got one.
+- Choosing an offer makes an appointment for that day alone. An offer that still saves the contract can be chosen even if an earlier day has since got one.
+- That appointment is for the contract, however the contract is edited, and the Stand-ins screen gives its current title. One that's made by hand, or was saved before appointments had contracts, is for none.
+- When a secretary removes a contract, its appointments for today or later go too, each with an entry in the history. If that would strand another contract that isn't stranded now, they all stay.
+- When an owner who isn't a secretary removes a contract, its appointments all stay.
+- An appointment that outlasts its contract is for no contract, and that makes no entry in the history.
+- After a contract is removed, a message says whose appointments were removed, which contracts still need them, or else that they stay until a secretary removes them. There's none if it had no appointment for today or later.
