@@ -74,7 +74,7 @@ fn party(db: State, id: Str) -> Party {
 
 // The screen may be out of date, so the offer is worked out again.
 export mutation choose(
-  staff: Staff,
+  _: Staff,
   edit db: State,
   edit tx: Tx,
   contract_id: Text,
@@ -89,7 +89,8 @@ export mutation choose(
       db.appointments.row(id) == before.appointments.row(id)
         or (db.appointments.row(id) is some(it)
           and (it.stand_in_id, it.holder_id, it.first) == (stand_in_id, holder_id, day)
-          and it.last == day)
+          and it.last == day
+          and it.contract_id == contract_id)
     }
   }
 
@@ -108,24 +109,19 @@ export mutation choose(
       .first_where(it => it.stand_in_id == stand_in_id and it.holder_id == holder_id)
     else fail calls.invalid(would_not_save)
 
-  stand_ins.appoint(
-    staff,
-    edit db,
-    edit tx,
-    offer.stand_in_id,
-    offer.holder_id,
-    offer.first,
-    offer.last,
-  )
+  appointment = Appointment { ..offer, contract_id }
+  stand_ins.add(edit db, edit tx, appointment)
   prove any key: Text {
-    before.appointments.row(key) is none and db.appointments.row(key) == offer and every id: Text {
-      id == key or db.appointments.row(id) == before.appointments.row(id)
-    }
+    before.appointments.row(key) is none
+      and db.appointments.row(key) == appointment
+      and every id: Text {
+        id == key or db.appointments.row(id) == before.appointments.row(id)
+      }
   }
 
   prove if db.company() returns helped { can_sign(helped, terms.cents, day) } by {
     if db.company() returns helped {
-      cover.appointing_does_as_foreseen(company, helped, offer, terms.cents, day)
+      cover.appointing_does_as_foreseen(company, helped, appointment, terms.cents, day)
     }
   }
 }

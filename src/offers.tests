@@ -25,7 +25,7 @@ fn offered(title: Str) -> List<Text> {
   advice.offers.map(it => "{it.stand_in.name} for {it.holder.name} on {it.day.day}")
 }
 
-fn saving_hamburg(stand_in: Employee, holder: Employee, day: Int) -> ExportCall<()> {
+pub fn saving_hamburg(stand_in: Employee, holder: Employee, day: Int) -> ExportCall<()> {
   id = titled(as_secretary(), "Hamburg").saved.id
   Server.offers.choose(id, stand_in.id, holder.id, march(day))
 }

@@ -20,6 +20,7 @@ pub data StandInRow {
   holder_title: Text,
   term: Text,
   status: Status,
+  contract_title: Text?,
 }
 
 pub StandInRow is fields.Fields
@@ -37,10 +38,15 @@ export query list(_: User, db: State, now: Now) -> List<StandInRow> {
       holder_title: directory.title_of(db, appointment.holder_id),
       term: term_of(appointment),
       status: status_of(appointment, today, away),
+      contract_title: contract_title_of(db, appointment),
     }
   })
 
   rows.sorted_by(row => Int(row.status))
+}
+
+fn contract_title_of(db: State, appointment: Appointment) -> Text? {
+  db.contracts.get(try appointment.contract_id)?.title
 }
 
 fn status_of(appointment: Appointment, today: Date, away: [Text]) -> Status {
@@ -70,7 +76,10 @@ export mutation appoint(
     }
   }
 
-  appointment = Appointment { holder_id, stand_in_id, first, last }
+  add(edit db, edit tx, Appointment { holder_id, stand_in_id, first, last })
+}
+
+pub fn add(edit db: State, edit tx: Tx, appointment: Appointment) {
   if db.appointments.all().values().any(other => repeats(appointment, other)) {
     fail calls.invalid("They already stand in for that colleague on some of those days.")
   }

@@ -1,12 +1,14 @@
-import calls { ExportCall }
+import calls { Edit, ExportCall }
 import test_tabs { css }
-import server/scenarios { wait }
-import /share/days { date, march }
+import server/scenarios { TestClient, kill, start, wait }
+import /share/days { date, in_march, march }
 import ./absences { going_away }
 import ./account { as_secretary }
+import ./contracts { Details, Office, SavedContract, set_up_contracts, titled }
 import ./directory { Employee, column_texts, hire, set_authority }
 import ./history { latest_change }
 import ./main { play }
+import ./offers { saving_hamburg }
 import ./people
 
 with scenarios
@@ -102,5 +104,44 @@ test "the list says what each appointment amounts to today" with test_tabs {
       tab.close()
       wait(24h)
     }
+  })
+}
+
+// ## Appointments that are for a contract
+
+// Almaz is away on all of Hamburg's days, and Selam has chosen Dawit to save it on 10 March.
+fn set_up_stand_in() -> Office {
+  office = set_up_contracts()
+  office.almaz.client.send(going_away(10, 12))
+  office.selam.client.send(saving_hamburg(office.dawit, office.almaz, 10))
+  office
+}
+
+// Each row of the Stand-ins screen.
+fn appointed(client: TestClient) -> List<Text> {
+  tab = client.open_tab("/stand-ins")
+  names = tab.texts(css("tbody .name"))
+  (terms, titles) = (column_texts(tab, 3), column_texts(tab, 5))
+  tab.close()
+  List.filled_by(names.size / 2, i => {
+    "{names[2 * i]} for {names[2 * i + 1]}, {terms[i]}: {titles[i]}"
+  })
+}
+
+test "everyone sees which contract an appointment is for, however that's edited" with test_tabs {
+  play(() => {
+    Office { almaz, dawit, hana, selam } = set_up_stand_in()
+    for person in [almaz, dawit, hana, selam] {
+      expect appointed(person.client) == ["Dawit for Almaz, 10 Mar 2027: Hamburg"]
+    }
+
+    SavedContract { id, details } = titled(hana.client, "Hamburg").saved
+    bremen = Details { ..details, title: "Bremen", period: in_march(13, 14) }
+    _ = hana.client.send(Server.contracts.update(id, Edit.of(details, bremen)))
+    selam.client.send(appointing(selam, almaz, 10, 10))
+    kill()
+    start([])
+    expect appointed(hana.client)
+      == ["Dawit for Almaz, 10 Mar 2027: Bremen", "Selam for Almaz, 10 Mar 2027: None"]
   })
 }

@@ -17,6 +17,7 @@ view StandInsScreen() at "/stand-ins" in Shell {
     column("holder", "Signs for"),
     column("term", "Appointed for", sortable: false),
     column("status", "Today"),
+    column("contract_title", "For contract", cell_class: "wrap"),
     data_table.actions_column("Actions"),
   ].filter(it => @me.is_secretary or not it.is_actions)
   live table = data_table.table(@rows, row => row.id, @columns)
@@ -39,6 +40,10 @@ view StandInsScreen() at "/stand-ins" in Shell {
         "holder" => <Nameplate name={row.holder}>{row.holder_title}</Nameplate>
         "term" => "{row.term}"
         "status" => <StatusBadge status={row.status}/>
+        "contract_title" => match row.contract_title {
+          some(title) => "{title}"
+          none => <span class="muted">"None"</span>
+        }
         else => <RemoveAppointment row={row}/>
       }
     }

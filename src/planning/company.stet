@@ -9,7 +9,16 @@ pub data Holder { id: Text, authority: Authority }
 pub data Absence { person_id: Text, period: Period }
 
 // With no `last` day, an appointment goes on until the secretary removes it.
-pub data Appointment { holder_id: Text, stand_in_id: Text, first: Date, last: Date? }
+pub data Appointment {
+  holder_id: Text,
+  stand_in_id: Text,
+  first: Date,
+  last: Date?,
+
+  // The contract that it was chosen to save, which has no bearing on who can sign. An appointment
+  // is never edited and an id is never reused, so once that contract is gone, it's for none.
+  contract_id: Text? = none,
+}
   where holder_id != stand_in_id, "Nobody can stand in for themselves.",
     first <= (last else first), "The last day can't be before the first."
 
