@@ -1,7 +1,7 @@
 // Who may see and do what. An export that takes `Staff` is only for the secretary, and every other
 // test of who the user is belongs here.
 import calls
-import server/backend { User }
+import server/backend { Tx, User }
 import server/private_rows
 import ./planning/company { Absence }
 import ./roles { Role }
@@ -34,6 +34,10 @@ pub fn contract_to_change(db: State, user: User, id: Str) -> Contract {
 
   contract
 }
+
+// Only a secretary changes who has authority, even by removing a contract. This goes by the
+// change's own role, as `State.rules` does.
+pub fn may_end_appointments(tx: Tx) -> Bool { roles.with_rank(tx.role) is :secretary }
 
 // The note is blank for anyone but its writer and the secretary. It never fails, since a refusal
 // could give the note away too.

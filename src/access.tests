@@ -129,7 +129,7 @@ fn set_up_users(name: Str) -> Customer {
   user.send(going_away(1, 3, "{name}'s dentist"))
   for title in ["{name}'s lot", "{name}'s sample"] { user.send(keeping(title, "100", 1, 3)) }
   _ = user.send(retitling(titled(user, "{name}'s lot").saved, "{name}'s first lot"))
-  user.send(Server.contracts.remove(Seen.of(titled(user, "{name}'s sample").saved)))
+  _ = user.send(Server.contracts.remove(Seen.of(titled(user, "{name}'s sample").saved)))
   _ = user.send(Server.calendar.month(march(1).year_month()))
   Customer {
     people: [user],

@@ -7,8 +7,9 @@ import server/backend { Now, Tx, User }
 import /share/days { SigningDays }
 import /share/money { Amount }
 import ./access
-import ./planning/company { Company }
+import ./planning/company { Appointment, Company }
 import ./planning/deadlines { Standing, can_be_signed, is_right, is_stranded }
+import ./stand_ins
 import ./state { Contract, State }
 
 pub type Title = state.Title
@@ -52,7 +53,8 @@ pub spec fn are_lost(
   }
 }
 
-// `actual` is the `usual` company with another absence. Returns the contracts that it strands.
+// `actual` is the `usual` company after a change, such as another absence. Returns the contracts
+// that the change strands.
 pub fn lost(
   db: State,
   user: User,
@@ -147,12 +149,55 @@ export mutation update(
   details
 }
 
+pub type Fate = removed | needed_by(titles: List<Text>) | left_for_secretary
+
+// A removed contract's appointments for today or later, in words, and what became of them.
+pub data Aftermath { appointments: List<Text>, fate: Fate }
+
+// Returns none if it had no appointment for today or later.
 // allow(mass-assignment): What was seen is only compared.
-export mutation remove(user: User, edit db: State, seen: Seen<SavedContract>) {
+export mutation remove(
+  user: User,
+  edit db: State,
+  edit tx: Tx,
+  seen: Seen<SavedContract>,
+) -> Aftermath? {
   id = seen.value.id
   saved = access.contract_to_change(db, user, id)
   seen.check_unchanged(SavedContract { id, details: details_of(saved) })
   db.contracts.remove(id)
+  end_appointments(user, edit db, edit tx, id)
+}
+
+// The contract has just been removed, so it isn't among those that might need them.
+fn end_appointments(user: User, edit db: State, edit tx: Tx, contract_id: Str) -> Aftermath? {
+  today = days.today_at(tx.now)
+  ending = db.appointments.all().values().filter(it => goes_with(it, contract_id, today))
+  if ending.is_empty() { return none }
+  appointments = ending.map(it => stand_ins.described(db, it))
+
+  usual = db.company()
+  staying = usual.appointments.filter(it => not goes_with(it, contract_id, today))
+  needing = lost(db, user, usual, Company { ..usual, appointments: staying }, today)
+  if not needing.is_empty() {
+    return Aftermath { appointments, fate: :needed_by(needing.map(it => it.saved.details.title)) }
+  }
+
+  if not access.may_end_appointments(tx) {
+    return Aftermath { appointments, fate: :left_for_secretary }
+  }
+
+  stand_ins.end_each(
+    edit db,
+    edit tx,
+    db.name_of(tx.user_id),
+    it => goes_with(it, contract_id, today),
+  )
+  Aftermath { appointments, fate: :removed }
+}
+
+fn goes_with(appointment: Appointment, contract_id: Str, today: Date) -> Bool {
+  appointment.contract_id == contract_id and (appointment.last else today) >= today
 }
 
 fn check_not_passed(last: Date, now: Moment) {

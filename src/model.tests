@@ -225,7 +225,7 @@ fn Model.change_contract(edit self, edit rng: Rng) {
   id = one_of(edit rng, @contracts.keys())
   details = details_with(@contracts[id])
   if rng.below(3) == 0 {
-    @secretary.send(Server.contracts.remove(Seen.of(SavedContract { id, details })))
+    _ = @secretary.send(Server.contracts.remove(Seen.of(SavedContract { id, details })))
     _ = @contracts.swap_remove(id)
   } else {
     _ = @secretary.send(Server.contracts.update(id, Edit.of(details, details_with(terms))))

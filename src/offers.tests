@@ -19,7 +19,7 @@ with scenarios
 const not_stranded = "That contract is no longer stranded, so nobody was appointed."
 const no_help = "That would no longer save the contract, so nobody was appointed."
 
-fn offered(title: Str) -> List<Text> {
+pub fn offered(title: Str) -> List<Text> {
   secretary = as_secretary()
   advice = secretary.send(Server.offers.list(titled(secretary, title).saved.id))
   advice.offers.map(it => "{it.stand_in.name} for {it.holder.name} on {it.day.day}")
@@ -126,7 +126,7 @@ test "a choice is refused once the contract, the stand-in or the date has moved 
         _ = hana.client.send(Server.contracts.update(saved.id, Edit.of(saved.details, smaller)))
       "moved" =>
         _ = hana.client.send(Server.contracts.update(saved.id, Edit.of(saved.details, moved)))
-      "removed" => hana.client.send(Server.contracts.remove(Seen.of(saved)))
+      "removed" => _ = hana.client.send(Server.contracts.remove(Seen.of(saved)))
       "covered" => selam.client.send(saving_hamburg(hana, almaz, 12))
       "left" => selam.client.send(Server.people.set_disabled(dawit.id, true))
       else => wait(10 * 24h)

@@ -148,7 +148,7 @@ fn end(edit db: State, edit tx: Tx, author_name: Text, id: Str) {
   history.record_as(edit db, edit tx, author_name, :appointment, id, text)
 }
 
-fn described(db: State, appointment: Appointment) -> Text {
+pub fn described(db: State, appointment: Appointment) -> Text {
   (stand_in, holder) = (db.name_of(appointment.stand_in_id), db.name_of(appointment.holder_id))
   "{stand_in} as stand-in for {holder}, {term_of(appointment)}"
 }

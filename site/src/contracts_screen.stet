@@ -1,9 +1,11 @@
 // The contracts that are still to be signed.
 import calls
 import icons { Icon }
+import locale
 import extra/data_table { DataTable, column }
+import widgets/toasts
 import ../../src/account
-import ../../src/contracts { ListedContract, SavedContract }
+import ../../src/contracts { Aftermath, ListedContract, SavedContract }
 import ./contract_forms { ContractEditor, NewContractDialog }
 import ./contract_parts { StandingNote, is_stranded }
 import ./layout { Heading, Shell }
@@ -81,9 +83,33 @@ view ContractActions(saved: SavedContract, on.edit) {
       on.click={
         about = "{@details.amount.label()}, {@details.period.label()}"
         if await confirm_removal("Remove {@details.title}?", about) {
-          await Server.contracts.remove(@decision.seen)
+          outcome = await Server.contracts.remove(@decision.seen)
+          if outcome is some(aftermath) { tell(aftermath) }
         }
       }
     />
   </div>
+}
+
+// A stand-in who stays still has the authority, so that message waits to be dismissed.
+fn tell(aftermath: Aftermath) {
+  described = aftermath.appointments.join("; ")
+  (noun, pronoun, stay) = if aftermath.appointments.size == 1 {
+    ("appointment", "it", "it stays")
+  } else {
+    ("appointments", "them", "they stay")
+  }
+
+  match aftermath.fate {
+    :removed => toasts.show("Removed {described}.", kind: :success, duration: 10s)
+    :needed_by(titles) => {
+      need = if titles.size == 1 { "needs" } else { "need" }
+      toasts.show("{locale.list(titles)} still {need} the {noun}, so {stay}.", duration: 0s)
+    }
+    :left_for_secretary => toasts.show(
+      "Only a secretary can remove the {noun}, so ask one to remove {pronoun}: {described}.",
+      kind: :warning,
+      duration: 0s,
+    )
+  }
 }
