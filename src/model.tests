@@ -11,7 +11,7 @@ import /share/policy { Authority, Office, Place, Rule }
 import ./absences { Details }
 import ./account { as_secretary, signed_in }
 import ./calendar
-import ./contracts { SavedContract }
+import ./contracts { Fate, SavedContract }
 import ./departments
 import ./directory { set_authority }
 import ./main { play }
@@ -75,6 +75,8 @@ test "the planner, the calendar and the preview agree with a plain model" (seed:
       }
 
       for id in model.contracts.keys() { model.try_offers(edit rng, id) }
+      model.remove_a_saved_contract(edit rng)
+      model.compare_stand_ins()
     }
   })
 }
@@ -216,20 +218,55 @@ fn Model.change_absence(edit self, edit rng: Rng) {
 fn Model.change_contract(edit self, edit rng: Rng) {
   terms = random_terms(edit rng)
   if @contracts.size == 0 or rng.below(3) > 0 {
-    @secretary.send(Server.contracts.add(details_with(terms)))
-    ids = @secretary.send(Server.contracts.list()).map(it => it.saved.id)
-    @contracts[new_id(ids, @contracts.keys())] = terms
+    @add_contract(terms)
     return
   }
 
   id = one_of(edit rng, @contracts.keys())
   details = details_with(@contracts[id])
   if rng.below(3) == 0 {
-    _ = @secretary.send(Server.contracts.remove(Seen.of(SavedContract { id, details })))
-    _ = @contracts.swap_remove(id)
+    @remove_contract(id)
   } else {
     _ = @secretary.send(Server.contracts.update(id, Edit.of(details, details_with(terms))))
     @contracts[id] = terms
+  }
+}
+
+fn Model.add_contract(edit self, terms: Terms) {
+  @secretary.send(Server.contracts.add(details_with(terms)))
+  ids = @secretary.send(Server.contracts.list()).map(it => it.saved.id)
+  @contracts[new_id(ids, @contracts.keys())] = terms
+}
+
+// Removes a contract that has an appointment, which a twin that's added first may need too.
+fn Model.remove_a_saved_contract(edit self, edit rng: Rng) {
+  ids = @appointments.values().filter_map(it => it.contract_id)
+  if ids.is_empty() { return }
+  id = one_of(edit rng, ids)
+  if rng.below(3) == 0 { @add_contract(copy @contracts[id]) }
+  @remove_contract(id)
+}
+
+// It's always 1 March here, so no appointment's day has passed.
+fn Model.remove_contract(edit self, id: Text) {
+  saved = SavedContract { id, details: details_with(@contracts[id]) }
+  aftermath = @secretary.send(Server.contracts.remove(Seen.of(saved)))
+  _ = @contracts.swap_remove(id)
+
+  usual = @company()
+  without = Company { ..usual, appointments: usual.appointments.filter(it => it.contract_id != id) }
+  count = usual.appointments.size - without.appointments.size
+  needing = @contracts.values().filter(terms => {
+    model_standing(usual, terms, march(1)) is not :stranded(_, _)
+      and model_standing(without, terms, march(1)) is :stranded(_, _)
+  })
+
+  fate: Fate = if needing.is_empty() { :removed } else { :needed_by(needing.map(_ => "Lot")) }
+  expect aftermath.map(it => (it.appointments.size, it.fate))
+    == if count == 0 { none } else { (count, fate) }
+  if needing.is_empty() { @appointments.retain((_, it) => it.contract_id != id) }
+  for key in @appointments.keys() {
+    if @appointments[key].contract_id == id { @appointments[key].contract_id = none }
   }
 }
 
@@ -267,6 +304,7 @@ fn Model.try_offers(edit self, edit rng: Rng, id: Text) {
       stand_in_id,
       first: day,
       last: day,
+      contract_id: id,
     }
   }
 }
@@ -381,6 +419,14 @@ fn Model.compare_contracts(self) {
     terms = @contracts[contract.saved.id]
     expect contract.saved.details == details_with(terms)
     expect contract.standing == model_standing(@company(), terms, march(1))
+  }
+}
+
+fn Model.compare_stand_ins(self) {
+  listed = @secretary.send(Server.stand_ins.list())
+  expect listed.map(it => it.id).sorted() == @appointments.keys().sorted()
+  for row in listed {
+    expect (row.contract_title is none) == (@appointments[row.id].contract_id is none)
   }
 }
 
