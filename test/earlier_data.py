@@ -3,6 +3,9 @@
 
 data/two_hanas.zip was saved by commit 1429a1c. In it, the first secretary has added the department
 Export, and invited hana@example.com and girma@example.com, both as Hana.
+
+data/chosen_offer.zip was saved by commit 3d47bdc. In it, the secretary is the only director, and has
+chosen Dawit to stand in on 10 March 2100, to save the contract Hamburg.
 """
 import pathlib
 import shutil
@@ -11,9 +14,9 @@ import zipfile
 from server import Refused, call, running
 
 
-def restore():
+def restore(name):
     shutil.rmtree("data", ignore_errors=True)
-    zipfile.ZipFile(pathlib.Path(__file__).parent / "data/two_hanas.zip").extractall("data")
+    zipfile.ZipFile(pathlib.Path(__file__).parent / f"data/{name}.zip").extractall("data")
 
 
 def change(email, **details):
@@ -55,12 +58,24 @@ def rename_the_author():
     ]
 
 
-restore()
+def remove_the_saved_contract():
+    """Its appointment was saved for no contract, and so stays."""
+    [contract], [appointment], changes = call("contracts/list"), call("stand_ins/list"), call("history/list")
+    assert appointment["stand_in"] == "Dawit" and "contract_title" not in appointment
+    assert call("contracts/remove", seen=contract["saved"]) is None
+    assert (call("contracts/list"), call("stand_ins/list"), call("history/list")) == ([], [appointment], changes)
+
+
+restore("chosen_offer")
+with running():
+    remove_the_saved_contract()
+
+restore("two_hanas")
 with running():
     rename_the_author()
     assert call("contracts/list") == []
 
 for either in ["hana@example.com", "girma@example.com"]:
-    restore()
+    restore("two_hanas")
     with running():
         tell_hanas_apart(either)

@@ -98,10 +98,31 @@ def look_at_screens():
     beyond_help, lowest = listed[-1]["saved"]["id"], listed[0]["saved"]["id"]
     assert timed_screen("no offers", ("offers/list", {"contract_id": beyond_help}))["offers"] == []
     offer = timed_screen("the offers", ("offers/list", {"contract_id": lowest}))["offers"][0]
+    timed_screen("a choice", choosing(lowest, offer), contracts)
+
+
+def choosing(contract_id, offer):
     choice = {"stand_in_id": offer["stand_in"]["id"], "holder_id": offer["holder"]["id"], "day": offer["day"]}
-    timed_screen("a choice", ("offers/choose", {"contract_id": lowest, **choice}), contracts)
+    return "offers/choose", {"contract_id": contract_id, **choice}
+
+
+def remove_saved_contracts():
+    """The first one's appointment goes. The second one's is needed by as many contracts again."""
+    [first] = [it["saved"] for it in call("contracts/list") if it["saved"]["details"]["amount"] == "1.00"]
+    assert timed_screen("a removal", ("contracts/remove", {"seen": first}))["fate"] == "removed"
+
+    second = call("contracts/list")[0]["saved"]
+    offer = call("offers/list", contract_id=second["id"])["offers"][0]
+    timed_screen("another choice", choosing(second["id"], offer))
+    titles = [f"{number:ቡ>100}" for number in range(CONTRACTS)]
+    for title in titles:
+        call("contracts/add", details={**second["details"], "title": title})
+    aftermath = timed_screen("a removal that others wait on", ("contracts/remove", {"seen": second}))
+    assert sorted(aftermath["fate"]["needed_by"]) == sorted(titles)
+    assert len(timed_screen("the stand-ins", ("stand_ins/list", {}))) == 1
 
 
 with running():
     set_up_company()
     look_at_screens()
+    remove_saved_contracts()
