@@ -62,3 +62,7 @@
 td .standing { margin-block: .35rem }
 .find-stand-in { margin-bottom: .35rem }
 .offers > li { align-items: center }
+
+/* A message can name any number of contracts, so a long one scrolls. */
+.toast { max-height: 40dvh; overflow-y: auto; overflow-wrap: anywhere; align-items: safe center }
+.toast button { position: sticky; top: 0 }

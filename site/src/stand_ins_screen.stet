@@ -17,7 +17,7 @@ view StandInsScreen() at "/stand-ins" in Shell {
     column("holder", "Signs for"),
     column("term", "Appointed for", sortable: false),
     column("status", "Today"),
-    column("contract_title", "For contract", cell_class: "wrap"),
+    column("contract_title", "For contract", width: 200, cell_class: "wrap"),
     data_table.actions_column("Actions"),
   ].filter(it => @me.is_secretary or not it.is_actions)
   live table = data_table.table(@rows, row => row.id, @columns)
