@@ -26,41 +26,48 @@ fn shown(db: State, user: User, id: Str) -> OwnAbsence {
   OwnAbsence { id, details: Details { period, note: access.note_on(db, user, id) } }
 }
 
-// The amounts that nobody could sign for just because the user is away. If `period` is in place of
-// one of their absences, `replacing` is that one's id.
+// The amounts that nobody could sign for just because the user is away, and the contracts that
+// couldn't be signed, as they would then stand.
+pub data Preview { shortfalls: List<Shortfall>, stranded: List<ListedContract> }
+
+// If `period` is in place of one of the user's absences, `replacing` is that one's id. The tests of
+// secrets can try every combination of these inputs for one query, but not for two.
 // allow(mass-assignment): Nothing is saved.
-export query impact(user: User, db: State, period: Period, replacing: Text?) -> List<Shortfall> {
+export query preview(user: User, db: State, now: Now, period: Period, replacing: Text?) -> Preview {
   spec planned = Absence { person_id: user.id, period }
   claim if company_without(db, user.id, replacing) returns others {
-    succeeds and every day: Date {
-      every cents: Cents {
-        shows_gap(result, cents, day)
-          == (period.has(day) and is_lost(others, others.with_absence(planned), cents, day))
-      }
-    }
-  }
-
-  without = company_without(db, user.id, replacing)
-  coverage.shortfalls(without, without.with_absence(Absence { person_id: user.id, period }), period)
-}
-
-// The contracts that couldn't be signed just because the user is away, as they would then stand.
-// allow(mass-assignment): Nothing is saved.
-export query stranding(
-  user: User,
-  db: State,
-  now: Now,
-  period: Period,
-  replacing: Text?,
-) -> List<ListedContract> {
-  spec planned = Absence { person_id: user.id, period }
-  claim if company_without(db, user.id, replacing) returns others {
-    succeeds and are_lost(result, db, others, others.with_absence(planned), days.today_at(now))
+    succeeds
+      and shows_losses(result.shortfalls, others, planned)
+      and are_lost(result.stranded, db, others, others.with_absence(planned), days.today_at(now))
   }
 
   without = company_without(db, user.id, replacing)
   away = without.with_absence(Absence { person_id: user.id, period })
-  contracts.lost(db, user, without, away, days.today_at(now))
+  Preview {
+    shortfalls: coverage.shortfalls(without, away, period),
+    stranded: contracts.lost(db, user, without, away, days.today_at(now)),
+  }
+}
+
+// The amounts that nobody could sign for just because of one of the user's saved absences.
+export query impact(user: User, db: State, id: Text) -> List<Shortfall> {
+  claim if db.absences.row(id) is some(saved) and company_without(db, user.id, id) returns others {
+    succeeds and shows_losses(result, others, saved)
+  }
+
+  absence = access.own_absence(db, user.id, id)
+  without = company_without(db, user.id, id)
+  coverage.shortfalls(without, without.with_absence(absence), absence.period)
+}
+
+// Whether it has just the amounts and days that the absence adds to the gaps of `others`.
+spec fn shows_losses(shortfalls: [Shortfall], others: Company, absence: Absence) -> Bool {
+  every day: Date {
+    every cents: Cents {
+      shows_gap(shortfalls, cents, day)
+        == (absence.period.has(day) and is_lost(others, others.with_absence(absence), cents, day))
+    }
+  }
 }
 
 fn company_without(db: State, user_id: Str, absence_id: Text?) -> Company {

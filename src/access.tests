@@ -32,7 +32,8 @@ test "each route keeps users apart" with scenarios {
     :shared("/_calls/stand_ins/list"),
     :shared("/_calls/signing_rules/list"),
     :shared("/_calls/contracts/list"),
-    :shared_reply("/_calls/absences/stranding"),
+    :shared_reply("/_calls/absences/preview"),
+    :shared_reply("/_calls/absences/impact"),
   ])
 }
 
@@ -100,13 +101,13 @@ test "a colleague can't tell what a note was changed to" with scenarios {
   })
 }
 
-// These two have too many inputs for the tests above to try in every combination.
+// Gives the preview a gap and a contract to show, so that the tests above reach both of its parts.
 fn preview_absences(outsider: TestClient) {
   as_secretary()
     .send(Server.signing_rules.add(Rule { band: band("0.01"), places: [Place { office: none }] }))
   outsider.send(keeping("Hamburg", "100", 10, 12))
-  expect not outsider.send(Server.absences.impact(in_march(1, 31), none)).is_empty()
-  expect outsider.send(Server.absences.stranding(in_march(1, 31), none)).size == 1
+  preview = outsider.send(Server.absences.preview(in_march(1, 31), none))
+  expect not preview.shortfalls.is_empty() and preview.stranded.size == 1
 }
 
 const needs_an_account = "/_calls/* except /_calls/account/sign_in /_calls/reset/* /_calls/sign_out"

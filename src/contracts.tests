@@ -370,8 +370,10 @@ test "the preview leaves out a contract that's stranded already" with test_tabs 
     tab.click("Add an absence")
     expect previewed(tab, 10, 12) == ["Trieste", "$50,000.00 · 10 Mar 2027 · Hana"]
 
-    in_place_of_hers = Server.absences.stranding(in_march(1, 1), first_absence(almaz.client).id)
+    in_place_of_hers = Server.absences.preview(in_march(1, 1), first_absence(almaz.client).id)
     expect dawit.client.send(in_place_of_hers) fails e and e.kind is :forbidden
+    expect dawit.client.send(Server.absences.impact(first_absence(almaz.client).id)) fails e
+      and e.kind is :forbidden
   })
 }
 
@@ -379,7 +381,7 @@ test "the preview goes by the days that are left" {
   play(() => {
     _ = set_up_contracts()
     wait(11 * 24h)
-    named = signed_in("Almaz").send(Server.absences.stranding(in_march(12, 12), none))
+    named = signed_in("Almaz").send(Server.absences.preview(in_march(12, 12), none)).stranded
     expect named.map(it => it.saved.details.title) == ["Hamburg"]
   })
 }

@@ -400,16 +400,19 @@ fn Model.compare_preview(self, edit rng: Rng) {
   others = @absences.keys().filter(id => id != replacing).map(id => @absences[id])
   usual = Company { ..@company(), absences: others }
   actual = Company { ..usual, absences: others + [Absence { person_id, period }] }
-  expect day_by_day(@people[person_id].client.send(Server.absences.impact(period, replacing)))
-    == model_losses(usual, actual, period)
+  preview = @people[person_id].client.send(Server.absences.preview(period, replacing))
+  expect day_by_day(preview.shortfalls) == model_losses(usual, actual, period)
+  if replacing is some(id) {
+    expect day_by_day(@people[person_id].client.send(Server.absences.impact(id)))
+      == model_losses(usual, @company(), @absences[id].period)
+  }
 
   stranded = @contracts.keys().filter(id => {
     model_standing(usual, @contracts[id], march(1)) is :can_be_signed(_)
       and model_standing(actual, @contracts[id], march(1)) is not :can_be_signed(_)
   })
 
-  named = @people[person_id].client.send(Server.absences.stranding(period, replacing))
-  expect named.map(it => it.saved.id).sorted() == stranded.sorted()
+  expect preview.stranded.map(it => it.saved.id).sorted() == stranded.sorted()
 }
 
 fn Model.compare_contracts(self) {

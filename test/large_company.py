@@ -63,7 +63,7 @@ def ask_questions():
     assert len(timed_call("calendar/month", chosen="2100-01")["shortfalls"]) == 16
 
     always = {"first": "0000-01-01", "last": "9999-12-31"}
-    assert len(timed_call("absences/impact", period=always)) == ABSENCES + 1
+    assert len(timed_call("absences/preview", period=always)["shortfalls"]) == ABSENCES + 1
 
 
 def ask_of_more_managers():

@@ -93,7 +93,8 @@ def look_at_screens():
 
     [own] = call("absences/mine")
     planned = {"period": period(0, DAYS), "replacing": own["id"]}
-    assert len(timed_screen("the preview", ("absences/impact", planned), ("absences/stranding", planned))) == 100
+    assert len(timed_screen("the preview", ("absences/preview", planned))["stranded"]) == 100
+    assert timed_screen("a saved absence", ("absences/impact", {"id": own["id"]}))
 
     beyond_help, lowest = listed[-1]["saved"]["id"], listed[0]["saved"]["id"]
     assert timed_screen("no offers", ("offers/list", {"contract_id": beyond_help}))["offers"] == []

@@ -2,6 +2,7 @@
 import editing { Draft }
 import ../../share/days { Period }
 import ../../src/absences { Details, OwnAbsence }
+import ../../src/planning/coverage { Shortfall }
 import ./contract_parts { ContractList }
 import ./layout { Field }
 import ./parts { FormButtons, FormDialog, ShortfallList }
@@ -52,33 +53,34 @@ view AbsenceFields(edit absence: Draft<Details>, id: Text? = none) {
     value={edit @absence.note}
     placeholder="Only you and the secretary can read this"
   />
-  if @absence.period.value() is some(period) {
-    <Impact period={period} replacing={id}/>
-    <Stranding period={period} replacing={id}/>
-  }
-}
-
-view Stranding(period: Period, replacing: Text?) {
-  live stranding = Server.absences.stranding(period, replacing)
-
-  contracts = @stranding else return
-
-  if contracts.is_empty() { return }
-
-  <div class="impact stranded">
-    <p>
-      "It would strand {contracts.size.with_noun("contract", "contracts")}. You can still save it."
-    </p>
-    <ContractList contracts={contracts}/>
-  </div>
+  if @absence.period.value() is some(period) { <AbsencePreview period={period} replacing={id}/> }
 }
 
 // What being away would leave unsigned, so that it can be seen before the trip is booked.
-pub view Impact(period: Period, replacing: Text?) {
-  live impact = Server.absences.impact(period, replacing)
+view AbsencePreview(period: Period, replacing: Text?) {
+  live preview = Server.absences.preview(period, replacing)
 
-  shortfalls = @impact else return
+  found = @preview else return
 
+  <NewGaps shortfalls={found.shortfalls}/>
+  if not found.stranded.is_empty() {
+    <div class="impact stranded">
+      <p>
+        "It would strand {found.stranded.size.with_noun("contract", "contracts")}. You can still save it."
+      </p>
+      <ContractList contracts={found.stranded}/>
+    </div>
+  }
+}
+
+// What a saved absence leaves unsigned.
+pub view Impact(id: Str) {
+  live impact = Server.absences.impact(id)
+
+  if @impact is some(shortfalls) { <NewGaps shortfalls={shortfalls}/> }
+}
+
+view NewGaps(shortfalls: [Shortfall]) {
   <div class="impact">
     if shortfalls.is_empty() {
       <p class="status success">"This leaves no new gaps."</p>

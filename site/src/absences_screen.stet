@@ -53,7 +53,7 @@ view AbsenceRow(absence: OwnAbsence, today: Date) {
         {@period.day_count().with_noun("day", "days")}
         if not absence.details.note.is_blank() { " · {absence.details.note}" }
       </small>
-      if @period.last >= today { <Impact period={@period} replacing={absence.id}/> }
+      if @period.last >= today { <Impact id={absence.id}/> }
     </div>
     <div class="actions">
       <EditButton subject={@period.label()} on.click={@is_editing = true}/>
