@@ -9,6 +9,8 @@ import /share/money { Amount }
 import ./access
 import ./planning/company { Appointment, Company }
 import ./planning/deadlines { Standing, can_be_signed, is_right, is_stranded }
+import ./planning/groups
+import ./roles { Role }
 import ./stand_ins
 import ./state { Contract, State }
 
@@ -162,41 +164,132 @@ export mutation remove(
   edit tx: Tx,
   seen: Seen<SavedContract>,
 ) -> Aftermath? {
-  id = seen.value.id
+  spec before = old db
+  spec today = days.today_at((old tx).now)
+
+  // It never strands another contract.
+  claim if succeeds and before.company() returns usual and db.company() returns actual {
+    every other_id: Text {
+      if db.contracts.row(other_id) is some(other) and is_stranded(actual, other.terms(), today) {
+        before.contracts.row(other_id) == other and is_stranded(usual, other.terms(), today)
+      }
+    }
+  }
+
+  // It never removes an appointment that wasn't for it.
+  claim every key: Text {
+    if before.appointments.row(key) is some(it) and it.contract_id != seen.value.id {
+      db.appointments.row(key) == it
+    }
+  }
+
+  claim if succeeds {
+    db.contracts.row(seen.value.id) is none
+      and db.contracts.differs_only_at(before.contracts, seen.value.id)
+  }
+
+  // Its appointments whose day hasn't passed all go, just when a secretary removes it and no other
+  // contract needs them.
+  claim if succeeds
+      and before.company() returns usual
+      and once_ended(usual, seen.value.id, today) returns ended {
+    are_ended = (old tx).role >= Role.secretary.rank()
+      and not strands_another(before, seen.value.id, usual, ended, today)
+    every key: Text {
+      was = before.appointments.row(key)
+      is_gone = are_ended and was is some(it) and goes_with(it, seen.value.id, today)
+      db.appointments.row(key) == if is_gone { none } else { was }
+    }
+  }
+
+  (id, day) = (seen.value.id, days.today_at(tx.now))
   saved = access.contract_to_change(db, user, id)
   seen.check_unchanged(SavedContract { id, details: details_of(saved) })
+  aftermath = aftermath_of(db, user, id, day, access.may_end_appointments(tx))
   db.contracts.remove(id)
-  end_appointments(user, edit db, edit tx, id)
+  if aftermath?.fate is some(:removed) {
+    stand_ins.end_each(edit db, edit tx, db.name_of(tx.user_id), it => goes_with(it, id, day))
+  }
+
+  prove if before.company() returns usual and db.company() returns actual {
+    not strands_another(before, id, usual, actual, day)
+  } by {
+    if before.company() returns usual and db.company() returns actual {
+      if aftermath?.fate is not some(:removed) {
+        groups.stand_ins_never_hurt(usual, actual)
+      } else {
+        groups.stand_ins_never_hurt(once_ended(usual, id, day), actual)
+      }
+    }
+  }
+
+  aftermath
 }
 
-// The contract has just been removed, so it isn't among those that might need them.
-fn end_appointments(user: User, edit db: State, edit tx: Tx, contract_id: Str) -> Aftermath? {
-  today = days.today_at(tx.now)
-  ending = db.appointments.all().values().filter(it => goes_with(it, contract_id, today))
+fn aftermath_of(db: State, user: User, id: Str, today: Date, may_end: Bool) -> Aftermath? {
+  claim (result is none) == every key: Text {
+    not (db.appointments.row(key) is some(it) and goes_with(it, id, today))
+  }
+
+  claim if result is some(aftermath) and db.company() returns usual {
+    (aftermath.fate is :removed)
+      == (may_end and not strands_another(db, id, usual, once_ended(usual, id, today), today))
+  }
+
+  ending = db.appointments.all().values().filter(it => goes_with(it, id, today))
   if ending.is_empty() { return none }
-  appointments = ending.map(it => stand_ins.described(db, it))
 
   usual = db.company()
-  staying = usual.appointments.filter(it => not goes_with(it, contract_id, today))
-  needing = lost(db, user, usual, Company { ..usual, appointments: staying }, today)
-  if not needing.is_empty() {
-    return Aftermath { appointments, fate: :needed_by(needing.map(it => it.saved.details.title)) }
+  needing =
+    lost(db, user, usual, once_ended(usual, id, today), today).filter(it => it.saved.id != id)
+  prove if needing.first() is some(it) {
+    it.saved.id != id
+      and db.contracts.row(it.saved.id) is some(other)
+      and can_be_signed(usual, other.terms(), today)
+      and not can_be_signed(once_ended(usual, id, today), other.terms(), today)
   }
 
-  if not access.may_end_appointments(tx) {
-    return Aftermath { appointments, fate: :left_for_secretary }
+  fate: Fate = if not needing.is_empty() {
+    :needed_by(needing.map(it => it.saved.details.title))
+  } else if may_end {
+    :removed
+  } else {
+    :left_for_secretary
   }
 
-  stand_ins.end_each(
-    edit db,
-    edit tx,
-    db.name_of(tx.user_id),
-    it => goes_with(it, contract_id, today),
-  )
-  Aftermath { appointments, fate: :removed }
+  Aftermath { appointments: ending.map(it => stand_ins.described(db, it)), fate }
+}
+
+// Whether any contract but the one with this id could be signed in `usual`, but not in `actual`.
+spec fn strands_another(db: State, id: Str, usual: Company, actual: Company, today: Date) -> Bool {
+  any other_id: Text {
+    other_id != id
+      and db.contracts.row(other_id) is some(other)
+      and can_be_signed(usual, other.terms(), today)
+      and not can_be_signed(actual, other.terms(), today)
+  }
+}
+
+fn once_ended(usual: Company, contract_id: Str, today: Date) -> Company {
+  claim result.rules == usual.rules
+    and result.holders == usual.holders
+    and result.absences == usual.absences
+  claim every it: Appointment {
+    result.appointments.has(it)
+      == (usual.appointments.has(it) and not goes_with(it, contract_id, today))
+  }
+
+  Company {
+    ..usual,
+    appointments: usual.appointments.filter(it => not goes_with(it, contract_id, today)),
+  }
 }
 
 fn goes_with(appointment: Appointment, contract_id: Str, today: Date) -> Bool {
+  claim result
+    == (appointment.contract_id == contract_id
+      and not (appointment.last is some(last) and last < today))
+
   appointment.contract_id == contract_id and (appointment.last else today) >= today
 }
 

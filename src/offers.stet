@@ -109,8 +109,16 @@ export mutation choose(
       .first_where(it => it.stand_in_id == stand_in_id and it.holder_id == holder_id)
     else fail calls.invalid(would_not_save)
 
-  appointment = Appointment { ..offer, contract_id }
-  stand_ins.add(edit db, edit tx, appointment)
+  stand_ins.add(
+    edit db,
+    edit tx,
+    offer.stand_in_id,
+    offer.holder_id,
+    offer.first,
+    offer.last,
+    contract_id,
+  )
+  spec appointment = Appointment { ..offer, contract_id }
   prove any key: Text {
     before.appointments.row(key) is none
       and db.appointments.row(key) == appointment

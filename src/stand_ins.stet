@@ -65,6 +65,18 @@ export mutation appoint(
   first: Date,
   last: Date?,
 ) {
+  add(edit db, edit tx, stand_in_id, holder_id, first, last, none)
+}
+
+pub fn add(
+  edit db: State,
+  edit tx: Tx,
+  stand_in_id: Text,
+  holder_id: Text,
+  first: Date,
+  last: Date?,
+  contract_id: Text?,
+) {
   check_people(db, stand_in_id, holder_id)
   if last is some(day) {
     if day < first {
@@ -76,10 +88,7 @@ export mutation appoint(
     }
   }
 
-  add(edit db, edit tx, Appointment { holder_id, stand_in_id, first, last })
-}
-
-pub fn add(edit db: State, edit tx: Tx, appointment: Appointment) {
+  appointment = Appointment { holder_id, stand_in_id, first, last, contract_id }
   if db.appointments.all().values().any(other => repeats(appointment, other)) {
     fail calls.invalid("They already stand in for that colleague on some of those days.")
   }
@@ -121,6 +130,10 @@ pub fn end_each(
   is_ending: pure fn(Appointment) -> Bool,
 ) {
   claim every id: Text { not (db.appointments.row(id) is some(it) and is_ending(it)) }
+  claim every id: Text {
+    was = (old db).appointments.row(id)
+    db.appointments.row(id) == if was is some(it) and is_ending(it) { none } else { was }
+  }
 
   ids = db.appointments.all().keys()
   for done, id in ids {
@@ -128,6 +141,8 @@ pub fn end_each(
     invariant every other: Text {
       db.appointments.row(other) == (old db).appointments.row(other)
         or (db.appointments.row(other) is none
+          and (old db).appointments.row(other) is some(it)
+          and is_ending(it)
           and is_recorded(old db.history, db.history, :appointment, other))
     }
 

@@ -19,9 +19,10 @@ pub spec fn can_sign_with(company: Company, offer: Appointment, cents: Cents, da
 }
 
 // Whether the appointment is for just one of the contract's days left, and a group could then sign
-// it on that day.
+// it on that day. An offer isn't for any contract until it's chosen.
 pub spec fn saves(offer: Appointment, company: Company, terms: Terms, today: Date) -> Bool {
   offer.last == offer.first
+    and offer.contract_id is none
     and is_day_left(terms, today, offer.first)
     and can_sign_with(company, offer, terms.cents, offer.first)
 }

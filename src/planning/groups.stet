@@ -4,7 +4,7 @@ part proofs/groups
 import time { Date }
 import /share/money { Cents }
 import /share/policy { Rule }
-import ./company { Company, Signer, has_same_authority, is_available, is_away }
+import ./company { Appointment, Company, Holder, Signer, has_same_authority, is_available, is_away }
 import ./search { fills, meets }
 
 // The signers are in the order of the rule's places.
@@ -41,6 +41,28 @@ pub proof fn absences_never_help(company: Company, all_in: Company, day: Date, o
       way.map(it => Signer { person_id: it.holder.id, holder: it.holder }),
       other_day,
     )
+  }
+}
+
+// Whatever can be signed for could still be with more appointments.
+pub proof fn stand_ins_never_hurt(company: Company, helped: Company) {
+  require helped.rules == company.rules and helped.absences == company.absences
+  require every holder: Holder { helped.holders.has(holder) == company.holders.has(holder) }
+  require every it in company.appointments { helped.appointments.has(it) }
+  claim every cents: Cents {
+    every day: Date {
+      if can_sign(company, cents, day) { can_sign(helped, cents, day) }
+    }
+  }
+
+  prove every id: Text {
+    every day: Date { is_away(helped, id, day) == is_away(company, id, day) }
+  }
+
+  prove every signer: Signer {
+    every day: Date {
+      if is_available(company, signer, day) { is_available(helped, signer, day) }
+    }
   }
 }
 

@@ -2,7 +2,7 @@
 part of cover
 
 spec fn is_just_for(offer: Appointment, day: Date) -> Bool {
-  offer.first == day and offer.last == day
+  offer.first == day and offer.last == day and offer.contract_id is none
 }
 
 // Whether its colleague has authority and is away, and its stand-in is in.
