@@ -54,16 +54,6 @@ pub proof fn stand_ins_never_hurt(company: Company, helped: Company) {
       if can_sign(company, cents, day) { can_sign(helped, cents, day) }
     }
   }
-
-  prove every id: Text {
-    every day: Date { is_away(helped, id, day) == is_away(company, id, day) }
-  }
-
-  prove every signer: Signer {
-    every day: Date {
-      if is_available(company, signer, day) { is_available(helped, signer, day) }
-    }
-  }
 }
 
 spec fn is_valid(group: Group, company: Company, cents: Cents, day: Date) -> Bool {
