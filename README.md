@@ -2,7 +2,7 @@
 
 A signing planner for a coffee exporter. Enter a contract's amount and a date, and it lists the smallest groups who can sign, or else the next day when someone can. A calendar shows the amounts that nobody could sign for. Managers enter their own absences, and see the gaps that each would leave before they save it. The company secretary keeps the rules, people's authority and the stand-ins, and each such change goes in a history.
 
-Anyone can keep a contract that's to be signed, with its amount and days. It's shown as stranded as soon as nobody could sign it on any day that it has left, and the preview of an absence names those that it would strand. The secretary can then ask which stand-in would save it, and appoint one for the day.
+Anyone can keep a contract that's to be signed, with its amount and days. It's shown as stranded as soon as nobody could sign it on any day that it has left, and the preview of an absence names those that it would strand. The secretary can then ask which stand-in would save it, and appoint one for the day. That appointment goes when a secretary removes the contract, unless its day has passed or another contract needs it.
 
 The history shows the name that each entry's author had at the time, and today's too if that's different. Entries that were saved before it kept those names show today's name alone, so renaming their author changes who they seem to be by.
 
@@ -31,7 +31,7 @@ A person here is an account, so someone who is given two accounts, under differe
 **Of what the server works out from the saved rows,** up to the value that each query returns:
 - The calendar has every day of its month. It shows an amount as a gap, either on the day or above the days, exactly when no group could sign for it on that day. Its list of runs agrees with its days.
 - The gaps ahead are exactly the amounts and days, in the next three months, that could be signed for with everyone in but can't be as things stand.
-- The preview of an absence shows exactly the amounts and days that it would add to the gaps, given all the other absences but the one that it replaces.
+- The preview of an absence shows exactly the amounts and days that it would add to the gaps, given all the other absences but the one that it replaces. So does each of a person's saved absences.
 - The planner says that nobody can sign exactly when that's so, and then gives the earliest later day when someone can, if there is one. For each band of amounts, it gives the fewest signatures that would do.
 - Every contract is listed, with its saved title, amount and days. It's stranded exactly when it has days left and no group could sign it on any of them, and overdue exactly when it has none. The earliest day, the next possible day and whether a rule covers its amount are each right.
 - The preview of an absence names exactly the contracts that could be signed given all the other absences, and couldn't with this one too.
@@ -51,7 +51,9 @@ Which day is today, that the history lists every entry, the order of contracts a
 
 An invitation only succeeds if the account at that address has the name that was typed.
 
-Choosing an offer only succeeds if the contract was stranded, and a group can then sign it on the chosen day, which is one of its days left. It makes no appointment but the chosen one, for that day alone. That a good choice is accepted is only tested.
+Choosing an offer only succeeds if the contract was stranded, and a group can then sign it on the chosen day, which is one of its days left. It makes no appointment but the chosen one, for that day alone and for that contract. That a good choice is accepted is only tested.
+
+Removing a contract never strands another, and never removes or changes an appointment that wasn't for it. Its own appointments for today or later all go, exactly when a secretary removes it and no other contract would be stranded without them. The rest stay. That a removal is accepted, its message, and which contract the Stand-ins screen shows are only tested.
 
 **No mutation can break these,** if the rows met them before it. The server checks that they do when a build with new invariants first starts, and won't start otherwise.
 - A person's absences never overlap.
@@ -64,10 +66,11 @@ Only one function can look inside a saved note. It never fails, and gives a blan
 Only a secretary gives or takes a role, and each change of role goes in the history, apart from the first secretary's. Nobody leaves or comes back as a secretary. The rules above about mutations are also checked as each one runs.
 
 ## What's only tested
-- That a valid change is accepted, and saved as it was asked for. src/model.tests makes generated changes on the running server, with a restart, and compares the planner, the calendar, the gaps ahead, the contracts, the offers and the previews with a slow model. That covers names, titles, whom each person signs for, counts, who is away, and the replies' trip as JSON.
+- That a valid change is accepted, and saved as it was asked for. src/model.tests makes generated changes on the running server, with a restart, and compares the planner, the calendar, the gaps ahead, the contracts, their removal, the offers and the previews with a slow model. That covers names, titles, whom each person signs for, counts, who is away, and the replies' trip as JSON.
 - That the history has no entry for a change that changed nothing, and that two departments can't have the same name.
-- That a name that's free is accepted, which name ADMIN_EMAIL gives, that data with two people of one name still opens, and that an entry with no saved name shows today's. test/earlier_data.py starts the built server on such data.
-- That only a secretary sees offers, that a contract's title and days are within their limits, that a leaver's contracts stay, and that contracts make no entry in the history and no mail.
+- That a name that's free is accepted, which name ADMIN_EMAIL gives, that data with two people of one name still opens, that an entry with no saved name shows today's, and that an appointment from before they had contracts is for none. test/earlier_data.py starts the built server on such data.
+- That an appointment made by hand is for no contract, and that editing a contract leaves its appointments.
+- That only a secretary sees offers, that a contract's title and days are within their limits, that a leaver's contracts stay, and that contracts themselves make no entry in the history and no mail.
 - Reading typed amounts, the wording of rules and of the history, and Ethiopian dates.
 - Signing in, adding a secretary by ADMIN_EMAIL, that someone who has left is kept out, and that no reply gives away an email address.
 - The whole page, which includes picking out the contracts for the first screen and the calendar, and what happens with races, stale screens, lost replies and a restart.
@@ -80,7 +83,7 @@ Only a secretary gives or takes a role, and each change of role goes in the hist
 
 The planner tries every combination of up to three signers, which suits up to 99 signers. Where a rule takes any three of them, an answer takes about 0.1 s for 40 and 2.5 s for 99, and as long again for each such rule. From about 110, or past 10 s, it gives an error in place of an answer. test/large_company.py runs it with 99.
 
-With 30 people, 200 stranded contracts and 1,450 absences, the server answers each screen that shows contracts in under 0.05 s in test/many_contracts.py, which fails if one takes a second. Rules for three that can't be met, though enough departments are in, cost more: with two of those it took up to 0.3 s.
+With 30 people, 200 stranded contracts and 1,450 absences, the server answers each screen that shows contracts in under 0.05 s in test/many_contracts.py, which fails if one takes a second. Removing a contract whose stand-in 200 more contracts need is as quick. Rules for three that can't be met, though enough departments are in, cost more: with two of those it took up to 0.3 s.
 
 The page uses Stet's look, data tables, dialogs, menus, toasts, tooltips, avatars and icons. It leaves the combobox, since its lists of people and departments are short enough for a plain select, and tabs, since each screen has an address. The month is a grid of links and not a data table, since it has no rows to sort or search. The contracts on other screens than their own, and the offers, are plain lists, since they have one order.
 
