@@ -18,52 +18,57 @@ Open http://127.0.0.1:8081 and sign in with those details, as the secretary. The
 To check a change, run `stet prove --thorough` and `stet test --thorough --scripts`.
 
 ## What's proved
-The proofs take the word of Stet's libraries for storing rows and for who is calling, and say nothing of a call that panics or runs out of memory.
+The proofs are about the server, and not the page. They trust Stet's libraries to store rows and to say who is calling, and say nothing of a call that panics or runs out of memory. These hold for all that follows:
+- A person is an account. Someone who is given two accounts counts as two people, and can fill two places.
+- A stand-in counts for their colleague's office and department, and not their own.
+- Working out which day is today, and looking up a person's name, are only tested.
 
-**Of the search,** in src/planning/, for any rules, people, absences and stand-ins:
-- Each group that it lists meets a rule whose band has the amount, to the cent, with the offices and departments that the rule asks for.
+**Who can sign,** for any rules, people, absences and stand-ins:
+- Each group that the search finds meets a rule whose band has the amount, to the cent, with the offices and departments that the rule asks for.
 - No person fills two places in a group, even as a stand-in, and nor does one person's authority.
-- Nobody is listed while they're away. A stand-in is only listed during their appointment, while their colleague is away.
-- It lists every set of people who can sign and can't spare anyone, and no other. Each comes once, in a way with the fewest stand-ins, and the fewest people come first.
+- Nobody is in a group while they're away. A stand-in is in one only during their appointment, while their colleague is away.
+- The search finds every set of people who can sign and can't spare anyone, and no other. The smallest come first. Each comes once, signing with as few stand-ins as it can.
 
-A person here is an account, so someone who is given two accounts, under different names or in older data, counts as two people. Putting names on those groups, counting them and cutting a long list short are only tested.
+That the planner then shows just those groups, with the right names and counts, is only tested.
 
-**Of what the server works out from the saved rows,** up to the value that each query returns:
-- The calendar has every day of its month. It shows an amount as a gap, either on the day or above the days, exactly when no group could sign for it on that day. Its list of runs agrees with its days.
-- The gaps ahead are exactly the amounts and days, in the next three months, that could be signed for with everyone in but can't be as things stand.
-- The preview of an absence shows exactly the amounts and days that it would add to the gaps, given all the other absences but the one that it replaces. So does each of a person's saved absences.
+**What the server answers,** from what's saved:
 - The planner says that nobody can sign exactly when that's so, and then gives the earliest later day when someone can, if there is one. For each band of amounts, it gives the fewest signatures that would do.
-- Every contract is listed, with its saved title, amount and days. It's stranded exactly when it has days left and no group could sign it on any of them, and overdue exactly when it has none. The earliest day, the next possible day and whether a rule covers its amount are each right.
-- The preview of an absence names exactly the contracts that could be signed given all the other absences, and couldn't with this one too.
-- Only a stranded contract has offers. Each would let a group sign it on a day left, all are for the earliest day that has any, and none for that day is left out, among everyone who hasn't left.
-- Each entry that the history lists is shown under the name that was saved with it, if it has one, and with today's name just when that's different.
+- The calendar has every day of its month. It shows an amount as a gap, on the day or above the days, exactly when no group could sign for it on that day. The list of gaps below it agrees.
+- The gaps ahead are exactly the amounts and days, in the next three months, that could be signed for with everyone in but can't be as things stand.
+- An absence, whether saved or being previewed, shows exactly the gaps that wouldn't be there without it. Its preview also names exactly the contracts that it would strand. When an absence is being edited, its old days are left out.
+- Every contract is listed, with its saved title, amount and days. It's stranded exactly when it has days left and no group could sign it on any of them, and overdue exactly when it has none. Its earliest day, its next possible day and whether a rule covers its amount are each right.
+- Only a stranded contract has offers of a stand-in, and each would let a group sign it on one of its days left. They're all for the earliest day that has any, and none for that day is left out, among everyone who hasn't left.
+- An entry in the history is shown under the name that was saved with it, if it has one, and with today's name too just when that's different.
 
-Which day is today, that the history lists every entry, the order of contracts and of offers, the names on them, that none comes twice, and that neighboring days with the same gaps make one run, are only tested.
+Only tested are the order of contracts and of offers, the names on them, that none comes twice, that the history lists every entry, and that neighboring days with the same gaps are shown together.
 
-**Of every mutation,** including any that's added later:
+**Every change,** including any kind that's added later:
 - People change only their own absences.
-- No absence is added on days that are over, or moved there, unless it's being cut short or was over already.
+- A new absence isn't over already, though it may have begun. A current or coming one can be made to end in the past only on a day that it already had. Nothing limits how early an absence begins.
 - Only its owner or a secretary changes or removes a contract. Its owner is whoever added it and never changes, and its last day is never set to one that has passed.
 - Only a secretary changes the rules, authority, departments or stand-ins.
-- Nobody is given a name that someone else has, whether by an invitation, a renaming or ADMIN_EMAIL. Two people who shared one in older data may keep it. Which spellings count as the same name is only tested.
-- Each rule, authority, department and appointment that changes gets a new entry in the history that's about it. So does each person who is renamed, leaves or comes back. An entry has the caller, the name that they had just before the change, and its time, and is never edited or removed. Its wording is only tested.
-- Only one function can change an account's role, and it adds an entry about that account whenever it does. ADMIN_EMAIL can also add a new account as a secretary.
+- Nobody is given a name that someone else has, though two people who shared one in older data may keep it. Which spellings count as the same name is only tested, and REVIEWS.md has some that are missed.
+- Each rule, authority, department and appointment that changes gets a new entry in the history. So does each person who is renamed, leaves or comes back. An entry says who made the change, under the name that they had just before it, and when. It's never edited or removed. Its wording is only tested.
 
-An invitation only succeeds if the account at that address has the name that was typed.
+**Particular changes:**
+- Making a member a secretary, or a secretary a member, adds an entry in the history. Withdrawing an invitation adds none about its role, even if that was secretary. The entry for a secretary from ADMIN_EMAIL isn't proved.
+- An invitation is for the name that was typed. It's refused if that address already has another name.
+- Choosing an offer succeeds only if the contract was stranded, and can then be signed on the chosen day, which is one of its days left. It makes no appointment but the chosen one, for that day alone and for that contract.
+- Removing a contract never strands another, and never removes or changes an appointment that wasn't for it.
+- A removed contract's appointments for today or later all go if a secretary removes it and no other contract would be stranded without them. Otherwise they all stay, so **a stand-in keeps their authority when an owner who isn't a secretary removes the contract.** Past appointments always stay.
 
-Choosing an offer only succeeds if the contract was stranded, and a group can then sign it on the chosen day, which is one of its days left. It makes no appointment but the chosen one, for that day alone and for that contract. That a good choice is accepted is only tested.
+That a good choice or removal is accepted, the message after a removal, and which contract the Stand-ins screen shows are only tested.
 
-Removing a contract never strands another, and never removes or changes an appointment that wasn't for it. Its own appointments for today or later all go, exactly when a secretary removes it and no other contract would be stranded without them. The rest stay. That a removal is accepted, its message, and which contract the Stand-ins screen shows are only tested.
-
-**No mutation can break these,** if the rows met them before it. The server checks that they do when a build with new invariants first starts, and won't start otherwise.
+**The saved data.** No change can break these once they hold. The server checks them when it first starts with a build that adds to them, and won't start if one is broken.
 - A person's absences never overlap.
-- Nobody who has left has authority or is a stand-in, a stand-in's colleague has authority, and a department that's in use exists.
-- A note goes when its absence does, and only its writer changes it.
+- Nobody who has left has authority or is a stand-in.
+- A stand-in's colleague has authority, and a department that's in use exists.
+- A note goes when its absence does, and only its writer changes it. It can still be in the server's files and backups afterward.
 
-Only one function can look inside a saved note. It never fails, and gives a blank to anyone but the writer or a secretary. That no reply depends on a note in some other way, as by a copy made while it's being saved, is only tested. A note that's been removed can still be in the server's files and backups.
+**Notes on absences.** The function that reads a saved note gives a blank to anyone but its writer or a secretary. That they do get the note, and that no reply gives it away by some other route, are only tested.
 
 ## What's checked on every change
-Only a secretary gives or takes a role, and each change of role goes in the history, apart from the first secretary's. Nobody leaves or comes back as a secretary. The rules above about mutations are also checked as each one runs.
+Only a secretary gives or takes a role, and each role that's given or taken goes in the history, apart from the first secretary's and one that goes with a withdrawn invitation. Nobody leaves or comes back as a secretary. The rules under "Every change" are also checked as each change is made.
 
 ## What's only tested
 - That a valid change is accepted, and saved as it was asked for. src/model.tests makes generated changes on the running server, with a restart, and compares the planner, the calendar, the gaps ahead, the contracts, their removal, the offers and the previews with a slow model. That covers names, titles, whom each person signs for, counts, who is away, and the replies' trip as JSON.
