@@ -37,3 +37,45 @@ Each of these follows README.md or NOTES.md, and was seen to happen.
 6. **Renaming someone changes who their oldest history entries seem to be by.** That's only for entries from before names were saved with them.
 7. **Finding a stand-in can be slow within the 99 signers that README.md allows.** Take one director, in Export, 98 managers over Export, Finance and Legal, and the rule "a manager from Export, a manager and a director, each from a different department", which they can never meet. For a 31-day contract, the dialog has only its title and Close for 16 s with 10 managers away, and 26 s with 25. It took 2.5 s for 59 signers with 11 away, and 0.1 s for 29 with 4 away.
 8. **Past its limit, the planner gives no answer.** With 115 signers and a rule for any three, it fails for lack of memory. With 99 it took 3.4 s.
+
+## 8 January 2027, a second review, of 5b4972a
+
+It looked where the first one didn't, and found three small bugs. It found no wrong group, lost data, leak or panic. The code is the same, so the first review's bugs and gaps still stand.
+
+### What was tried
+It was on the built server, over HTTP and in Chromium, apart from the two cases marked as scenes.
+- Mail, through a relay that was down, stalled, or put off or refused an address, with a kill while one was waiting.
+- Links that were replaced, withdrawn or expired (a scene), and links and sessions after a new password or after leaving and coming back.
+- A session that ends under an open note, someone else then signing in, Back after signing out, and a secretary who loses the role with screens open.
+- Another user's request replayed with its key, and calls from another site's page.
+- A second server on the same data, and a data folder that's missing, reached through a link, or replaced while in use.
+- Two edits of one rule, contract, absence or person, the rule form, choices that vanish under a form, and a form left open over midnight (a scene).
+- Each table's search, a phone's width, far time zones, odd addresses, and an open screen while the server is down.
+- 5,000 absences with 3,000 appointments, where no call took over a second, and 16 questions at once with 99 signers.
+
+Backups weren't tried, since `stet deploy docker` needs a tool that this machine doesn't have.
+
+### Bugs
+**1. Searching a table says "No results" for words that are in its rows.**
+- Input: Almaz is away today, and Dawit is her stand-in, so his row on the Stand-ins screen reads "Standing in". Type "Standing in" in that screen's search.
+- Right answer: Dawit's row. Someone who asks who is standing in today is otherwise told that nobody is.
+- What it did: "No results", as for "Not needed" and "Not started". Those rows are found by "signing", "ready" and "upcoming", which the rows don't show.
+- Likewise on Contracts, with a stranded contract for $80,000.00 in January: "Stranded", "80,000" and "Jan" each find nothing. Nor do "Has left", "Invited" or an email address that's shown on People, or "Director" on Stand-ins.
+
+**2. A name with a right-to-left override passes for another, and garbles the history.** This is akin to the first review's bug 1, but ignoring more blank characters wouldn't catch it. Only a secretary can enter such a name.
+- Input: Almaz is a director. Invite U+202E followed by "zamlA", make that account a manager, and appoint it as her stand-in for 12 January 2027.
+- Right answer: the name is refused, or is shown so that it can be told from hers. NOTES.md says that invisible characters don't make a name different. The history stays readable in either case.
+- What it did: the planner lists "Almaz" with "Almaz" for $60,000. The history, which can't be edited, reads "Appointed 7202 naJ 21 ,zamlA rof ni-dnats sa Almaz".
+- Also accepted: "Almaz" followed by U+0007 or U+007F, "Almaz" with a Cyrillic А, and a name that's only U+3164, a blank filler.
+
+**3. The history records a change to a rule that changed nothing.**
+- Input: edit the rule "Up to $50,000.00: One director". Press "One more signer", tick "Each from a different department", press "One fewer", and save.
+- Right answer: no entry, since README.md says that the history has none "for a change that changed nothing".
+- What it did: it added "Changed the rule “Up to $50,000.00: One director” to “Up to $50,000.00: One director”".
+
+### For the owner to decide
+Each of these was seen to happen.
+1. **A leaver's address can't be given to a successor safely.** Inviting Kebede at the address of Dawit, who has left, is refused, and no address can be changed. The way that's left is to let Dawit back in and rename him. Kebede then resets the password, and reads Dawit's private note, "Surgery". This matters if addresses go with the job, as finance@ does.
+2. **The secretary isn't told when an invitation can't be delivered.** The invitation is accepted, the relay then refuses the address, and only the server's log says so. The account stays "Invited", like any other.
+3. **Removing a stand-in by hand strands a contract with no warning.** The question names only the two people and the day, even if the appointment is for that contract, and no message follows. The last ticket's case 7 allows it.
+4. **Several large questions at once take a lot of memory.** With 99 signers and a rule for any three, 16 at once took up to 10.5 s each, and the server's memory peaked at 3 GB in that run. All were answered. README.md doesn't say how much memory a host needs.
