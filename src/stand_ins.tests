@@ -344,3 +344,72 @@ test "a contract that's added during a removal either keeps the appointment or f
     })
   })
 }
+
+// ## Appointments that outlast their contract
+
+const dawit_outlasts: Text = "Dawit for Almaz, 10 Mar 2027: Contract removed"
+const dawit_listed: Text = "Dawit for Almaz, 10 Mar 2027"
+
+// The appointments that the first screen lists.
+pub fn left_over_for(client: TestClient) -> List<Text> {
+  tab = client.open_tab("/")
+  (pairs, terms) = (tab.texts(css(".left-over strong")), tab.texts(css(".left-over small")))
+  expect tab.count(css(".left-over")) == min(pairs.size, 1)
+  tab.close()
+  List.filled_by(pairs.size, i => "{pairs[i]}, {terms[i]}")
+}
+
+test "only the secretary is shown a stand-in whose contract its owner removed, until the day ends"
+    with test_tabs {
+  play(() => {
+    Office { hana, selam, .. } = set_up_stand_in()
+    expect left_over_for(selam.client).is_empty()
+    expect remove_contract(hana.client, "Hamburg").entries.is_empty()
+    for person in [hana, selam] { expect appointed(person.client) == [dawit_outlasts] }
+    expect left_over_for(selam.client) == [dawit_listed] and left_over_for(hana.client).is_empty()
+
+    kill()
+    start([])
+    expect left_over_for(selam.client) == [dawit_listed]
+    wait(march(10).start_of_day() + 21h - 1m - Clock.now())
+    expect left_over_for(as_secretary()) == [dawit_listed]
+    wait(1m)
+    expect left_over_for(as_secretary()).is_empty()
+    expect appointed(as_secretary()) == [dawit_outlasts]
+  })
+}
+
+test "an appointment is listed once the last contract that needs it goes, until it's removed"
+    with test_tabs {
+  play(() => {
+    Office { dawit, selam, .. } = set_up_stand_in()
+    dawit.client.send(keeping("Genoa", "60,000", 10, 10))
+    _ = remove_contract(selam.client, "Hamburg")
+    expect appointed(selam.client) == [dawit_outlasts] and left_over_for(selam.client).is_empty()
+
+    tab = selam.client.open_tab("/")
+    _ = remove_contract(dawit.client, "Genoa")
+    expect becomes_true(15s, () => tab.is_visible("Dawit for Almaz"))
+    tab.click("1 stand-in whose contract was removed")
+    for step in ["Remove Dawit as stand-in for Almaz", "Remove"] { tab.click(step) }
+    expect left_over_for(selam.client).is_empty()
+  })
+}
+
+test "neither a stranded contract nor one with other cover needs an appointment" with test_tabs {
+  play(() => {
+    Office { almaz, hana, selam, .. } = set_up_stand_in()
+    hana.client.send(keeping("Genoa", "80,000", 10, 10))
+    hana.client.send(keeping("Kobe", "80,000", 11, 11))
+    _ = remove_contract(selam.client, "Hamburg")
+    expect left_over_for(selam.client).is_empty()
+
+    selam.client.send(appointing(selam, almaz, 10, 10))
+    expect appointed(selam.client) == [dawit_outlasts, "Selam for Almaz, 10 Mar 2027: None"]
+    expect left_over_for(selam.client) == [dawit_listed]
+
+    tab = selam.client.open_tab("/stand-ins")
+    for step in ["Remove Selam as stand-in for Almaz", "Remove"] { tab.click(step) }
+    expect left_over_for(selam.client).is_empty()
+  })
+}
