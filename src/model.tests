@@ -1,8 +1,9 @@
 // Makes generated changes on the real server and in a plain model of the company, and compares what
-// the planner, the calendar, the contracts and the previews reply with what the slow models in
-// planning/ say.
+// the planner, the calendar, the contracts, the stand-ins and the previews show with what the slow
+// models in planning/ say.
 import calls { Edit, ExportCall, Seen }
 import random { Rng }
+import test_tabs
 import time { Date }
 import server/scenarios { TestClient, kill, start }
 import /share/days { Period, in_march, march }
@@ -13,7 +14,7 @@ import ./account { as_secretary, signed_in }
 import ./calendar
 import ./contracts { Fate, SavedContract }
 import ./departments
-import ./directory { set_authority }
+import ./directory { column_texts, set_authority }
 import ./main { play }
 import ./offers
 import ./people { id_of, invited }
@@ -24,7 +25,7 @@ import ./planning/coverage { amounts_in, day_by_day, model_gaps, model_losses, s
 import ./planning/deadlines { Terms, model_standing, random_terms }
 import ./planning/groups { Group, model_choices, model_groups, random_rule }
 import ./signing_rules { SavedRule }
-import ./stand_ins
+import ./stand_ins { left_over_for }
 
 data Colleague {
   name: Text,
@@ -42,10 +43,11 @@ data Model {
   appointments: Map<Text, Appointment> = Map(),
   absences: Map<Text, Absence> = Map(),
   contracts: Map<Text, Terms> = Map(),
+  owner_ids: Map<Text, Text> = Map(),  // for the contracts that aren't the secretary's
 }
 
 test "the planner, the calendar and the preview agree with a plain model" (seed: u64)
-    with scenarios {
+    with scenarios, test_tabs {
   set_time_limit(5m)
   play(() => {
     var rng = random.new(seed), model = Model { secretary: as_secretary() }
@@ -218,56 +220,72 @@ fn Model.change_absence(edit self, edit rng: Rng) {
 fn Model.change_contract(edit self, edit rng: Rng) {
   terms = random_terms(edit rng)
   if @contracts.size == 0 or rng.below(3) > 0 {
-    @add_contract(terms)
+    @add_contract(edit rng, terms)
     return
   }
 
   id = one_of(edit rng, @contracts.keys())
   details = details_with(@contracts[id])
   if rng.below(3) == 0 {
-    @remove_contract(id)
+    @remove_contract(edit rng, id)
   } else {
     _ = @secretary.send(Server.contracts.update(id, Edit.of(details, details_with(terms))))
     @contracts[id] = terms
   }
 }
 
-fn Model.add_contract(edit self, terms: Terms) {
-  @secretary.send(Server.contracts.add(details_with(terms)))
-  ids = @secretary.send(Server.contracts.list()).map(it => it.saved.id)
-  @contracts[new_id(ids, @contracts.keys())] = terms
+fn Model.add_contract(edit self, edit rng: Rng, terms: Terms) {
+  owner_id = one_of(edit rng, @people.keys())
+  owner = @client_of(owner_id)
+  (owner else @secretary).send(Server.contracts.add(details_with(terms)))
+  id = new_id(@secretary.send(Server.contracts.list()).map(it => it.saved.id), @contracts.keys())
+  @contracts[id] = terms
+  if owner is not none { @owner_ids[id] = owner_id }
+}
+
+fn Model.client_of(self, id: Str) -> TestClient? {
+  if @people[id].has_left { none } else { @people[id].client }
 }
 
 // Removes a contract that has an appointment, which a twin that's added first may need too.
 fn Model.remove_a_saved_contract(edit self, edit rng: Rng) {
-  ids = @appointments.values().filter_map(it => it.contract_id)
+  ids = @appointments.values().filter_map(it => it.contract_id).filter(id => @contracts.has(id))
   if ids.is_empty() { return }
   id = one_of(edit rng, ids)
-  if rng.below(3) == 0 { @add_contract(copy @contracts[id]) }
-  @remove_contract(id)
+  if rng.below(3) == 0 { @add_contract(edit rng, copy @contracts[id]) }
+  @remove_contract(edit rng, id)
 }
 
 // It's always 1 March here, so no appointment's day has passed.
-fn Model.remove_contract(edit self, id: Text) {
+fn Model.remove_contract(edit self, edit rng: Rng, id: Text) {
+  owner = if rng.below(2) == 0 and @owner_ids.get(id) is some(it) { @client_of(it) } else { none }
   saved = SavedContract { id, details: details_with(@contracts[id]) }
-  aftermath = @secretary.send(Server.contracts.remove(Seen.of(saved)))
+  aftermath = (owner else @secretary).send(Server.contracts.remove(Seen.of(saved)))
   _ = @contracts.swap_remove(id)
 
   usual = @company()
   without = Company { ..usual, appointments: usual.appointments.filter(it => it.contract_id != id) }
   count = usual.appointments.size - without.appointments.size
-  needing = @contracts.values().filter(terms => {
-    model_standing(usual, terms, march(1)) is not :stranded(_, _)
-      and model_standing(without, terms, march(1)) is :stranded(_, _)
-  })
+  needing = @stranded_in(without)
+  fate: Fate = if not needing.is_empty() {
+    :needed_by(needing.map(_ => "Lot"))
+  } else if owner is none {
+    :removed
+  } else {
+    :left_for_secretary
+  }
 
-  fate: Fate = if needing.is_empty() { :removed } else { :needed_by(needing.map(_ => "Lot")) }
   expect aftermath.map(it => (it.appointments.size, it.fate))
     == if count == 0 { none } else { (count, fate) }
-  if needing.is_empty() { @appointments.retain((_, it) => it.contract_id != id) }
-  for key in @appointments.keys() {
-    if @appointments[key].contract_id == id { @appointments[key].contract_id = none }
-  }
+  if fate is :removed { @appointments.retain((_, it) => it.contract_id != id) }
+}
+
+// The contracts that aren't stranded now, and would be in the `changed` company.
+fn Model.stranded_in(self, changed: Company) -> List<Terms> {
+  @contracts.values().filter(terms => {
+    model_standing(@company(), terms, march(1)) is not :stranded(_, _)
+      and model_standing(changed, terms, march(1)) is :stranded(_, _)
+  })
 }
 
 fn details_with(terms: Terms) -> contracts.Details {
@@ -428,9 +446,27 @@ fn Model.compare_contracts(self) {
 fn Model.compare_stand_ins(self) {
   listed = @secretary.send(Server.stand_ins.list())
   expect listed.map(it => it.id).sorted() == @appointments.keys().sorted()
-  for row in listed {
-    expect (row.contract_title is none) == (@appointments[row.id].contract_id is none)
-  }
+  tab = @secretary.open_tab("/stand-ins")
+  expect listed.is_empty() or column_texts(tab, 5) == listed.map(row => @contract_of(row.id))
+  tab.close()
+
+  left_over = @appointments.keys().filter(id => {
+    others = @appointments.keys().filter(it => it != id).map(it => @appointments[it])
+    @contract_of(id) == "Contract removed"
+      and @stranded_in(Company { ..@company(), appointments: others }).is_empty()
+  })
+
+  described = left_over.map(id => {
+    Appointment { stand_in_id, holder_id, first, .. } = @appointments[id]
+    "{@people[stand_in_id].name} for {@people[holder_id].name}, {first.day} Mar 2027"
+  })
+
+  expect left_over_for(@secretary).sorted() == described.sorted()
+}
+
+fn Model.contract_of(self, appointment_id: Str) -> Text {
+  id = @appointments[appointment_id].contract_id else return "None"
+  if @contracts.has(id) { "Lot" } else { "Contract removed" }
 }
 
 fn Model.compare_plan(self, cents: Cents, day: Date, limit: Size) {
