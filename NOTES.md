@@ -1,7 +1,7 @@
 # Notes
 
 ## Open questions
-- **Should an owner who isn't a secretary end a contract's stand-ins by removing it?** The ticket removes the appointments whenever a contract is removed, but only the secretary changes who has authority. That rule is kept. So the contract goes, its appointments stay, for no contract, and the owner is told to ask a secretary to remove them. Until one does, the stand-in keeps the authority for that day.
+There are none.
 
 ## Rules that must always hold
 
@@ -42,6 +42,7 @@
 - Only a secretary sees offers or chooses one. A choice appoints nobody unless the contract is still stranded, and the offer would still save it.
 - Removing a contract never strands another.
 - Removing a contract never removes an appointment that wasn't for it.
+- The secretary is shown exactly the appointments, for today or later, whose contract was removed and that no contract needs. A contract needs an appointment if it isn't stranded now, and would be without that one.
 
 ## Other rules that a user would notice
 - Rules whose bands overlap are alternatives. A rule doesn't apply below its band, and nobody can sign for an amount that no rule covers.
@@ -86,5 +87,7 @@
 - That appointment is for the contract, however the contract is edited, and the Stand-ins screen gives its current title. One that's made by hand, or was saved before appointments had contracts, is for none.
 - When a secretary removes a contract, its appointments for today or later go too, each with an entry in the history. If that would strand another contract that isn't stranded now, they all stay.
 - When an owner who isn't a secretary removes a contract, its appointments all stay.
-- An appointment that outlasts its contract is for no contract, and that makes no entry in the history.
+- An appointment that outlasts its contract says "Contract removed" on the Stand-ins screen, and that makes no entry in the history. "None" is for one that never had a contract.
+- A secretary's first screen lists those that no contract needs, earliest first, with both people and the day, and links to the Stand-ins screen. The list isn't shown when it's empty, or to anyone else.
+- If either of two such appointments would do for a contract, both are listed until one is removed.
 - After a contract is removed, a message says whose appointments were removed, which contracts still need them, or else that they stay until a secretary removes them. There's none if it had no appointment for today or later.

@@ -2,7 +2,7 @@
 
 A signing planner for a coffee exporter. Enter a contract's amount and a date, and it lists the smallest groups who can sign, or else the next day when someone can. A calendar shows the amounts that nobody could sign for. Managers enter their own absences, and see the gaps that each would leave before they save it. The company secretary keeps the rules, people's authority and the stand-ins, and each such change goes in a history.
 
-Anyone can keep a contract that's to be signed, with its amount and days. It's shown as stranded as soon as nobody could sign it on any day that it has left, and the preview of an absence names those that it would strand. The secretary can then ask which stand-in would save it, and appoint one for the day. That appointment goes when a secretary removes the contract, unless its day has passed or another contract needs it.
+Anyone can keep a contract that's to be signed, with its amount and days. It's shown as stranded as soon as nobody could sign it on any day that it has left, and the preview of an absence names those that it would strand. The secretary can then ask which stand-in would save it, and appoint one for the day. That appointment goes when a secretary removes the contract, unless its day has passed or another contract needs it. One that outlasts its contract says so on the Stand-ins screen, and a secretary's first screen lists it once no contract needs it.
 
 The history shows the name that each entry's author had at the time, and today's too if that's different. Entries that were saved before it kept those names show today's name alone, so renaming their author changes who they seem to be by.
 
@@ -38,9 +38,10 @@ That the planner then shows just those groups, with the right names and counts, 
 - An absence, whether saved or being previewed, shows exactly the gaps that wouldn't be there without it. Its preview also names exactly the contracts that it would strand. When an absence is being edited, its old days are left out.
 - Every contract is listed, with its saved title, amount and days. It's stranded exactly when it has days left and no group could sign it on any of them, and overdue exactly when it has none. Its earliest day, its next possible day and whether a rule covers its amount are each right.
 - Only a stranded contract has offers of a stand-in, and each would let a group sign it on one of its days left. They're all for the earliest day that has any, and none for that day is left out, among everyone who hasn't left.
+- A secretary's list of leftover stand-ins has exactly the appointments, for today or later, whose contract was removed and that no contract needs. A contract needs one if it isn't stranded, and would be without it.
 - An entry in the history is shown under the name that was saved with it, if it has one, and with today's name too just when that's different.
 
-Only tested are the order of contracts and of offers, the names on them, that none comes twice, that the history lists every entry, and that neighboring days with the same gaps are shown together.
+Only tested are the order of contracts, offers and leftover stand-ins, the names and words on them, that none comes twice, that the history lists every entry, and that neighboring days with the same gaps are shown together.
 
 **Every change,** including any kind that's added later:
 - People change only their own absences.
@@ -57,7 +58,7 @@ Only tested are the order of contracts and of offers, the names on them, that no
 - Removing a contract never strands another, and never removes or changes an appointment that wasn't for it.
 - A removed contract's appointments for today or later all go if a secretary removes it and no other contract would be stranded without them. Otherwise they all stay, so **a stand-in keeps their authority when an owner who isn't a secretary removes the contract.** Past appointments always stay.
 
-That a good choice or removal is accepted, the message after a removal, and which contract the Stand-ins screen shows are only tested.
+That a good choice or removal is accepted, the message after a removal, and which contract the Stand-ins screen shows, or that it was removed, are only tested.
 
 **The saved data.** No change can break these once they hold. The server checks them when it first starts with a build that adds to them, and won't start if one is broken.
 - A person's absences never overlap.
@@ -71,11 +72,11 @@ That a good choice or removal is accepted, the message after a removal, and whic
 Only a secretary gives or takes a role, and each role that's given or taken goes in the history, apart from the first secretary's and one that goes with a withdrawn invitation. Nobody leaves or comes back as a secretary. The rules under "Every change" are also checked as each change is made.
 
 ## What's only tested
-- That a valid change is accepted, and saved as it was asked for. src/model.tests makes generated changes on the running server, with a restart, and compares the planner, the calendar, the gaps ahead, the contracts, their removal, the offers and the previews with a slow model. That covers names, titles, whom each person signs for, counts, who is away, and the replies' trip as JSON.
+- That a valid change is accepted, and saved as it was asked for. src/model.tests makes generated changes on the running server, with a restart, and compares the planner, the calendar, the gaps ahead, the contracts, their removal, the offers, the leftover stand-ins and the previews with a slow model. That covers names, titles, whom each person signs for, counts, who is away, and the replies' trip as JSON.
 - That the history has no entry for a change that changed nothing, and that two departments can't have the same name.
 - That a name that's free is accepted, which name ADMIN_EMAIL gives, that data with two people of one name still opens, that an entry with no saved name shows today's, and that an appointment from before they had contracts is for none. test/earlier_data.py starts the built server on such data.
 - That an appointment made by hand is for no contract, and that editing a contract leaves its appointments.
-- That only a secretary sees offers, that a contract's title and days are within their limits, that a leaver's contracts stay, and that contracts themselves make no entry in the history and no mail.
+- That only a secretary sees offers and leftover stand-ins, that a contract's title and days are within their limits, that a leaver's contracts stay, and that contracts themselves make no entry in the history and no mail.
 - Reading typed amounts, the wording of rules and of the history, and Ethiopian dates.
 - Signing in, adding a secretary by ADMIN_EMAIL, that someone who has left is kept out, and that no reply gives away an email address.
 - The whole page, which includes picking out the contracts for the first screen and the calendar, and what happens with races, stale screens, lost replies and a restart.
@@ -88,9 +89,9 @@ Only a secretary gives or takes a role, and each role that's given or taken goes
 
 The planner tries every combination of up to three signers, which suits up to 99 signers. Where a rule takes any three of them, an answer takes about 0.1 s for 40 and 2.5 s for 99, and as long again for each such rule. From about 110, or past 10 s, it gives an error in place of an answer. test/large_company.py runs it with 99.
 
-With 30 people, 200 stranded contracts and 1,450 absences, the server answers each screen that shows contracts in under 0.05 s in test/many_contracts.py, which fails if one takes a second. Removing a contract whose stand-in 200 more contracts need is as quick. Rules for three that can't be met, though enough departments are in, cost more: with two of those it took up to 0.3 s.
+With 30 people, 200 stranded contracts and 1,450 absences, the server answers each screen that shows contracts in under 0.05 s in test/many_contracts.py, which fails if one takes a second. Removing a contract whose stand-in 200 more contracts need is as quick, and so is listing 50 leftover stand-ins. Rules for three that can't be met, though enough departments are in, cost more: with two of those it took up to 0.3 s.
 
-The page uses Stet's look, data tables, dialogs, menus, toasts, tooltips, avatars and icons. It leaves the combobox, since its lists of people and departments are short enough for a plain select, and tabs, since each screen has an address. The month is a grid of links and not a data table, since it has no rows to sort or search. The contracts on other screens than their own, and the offers, are plain lists, since they have one order.
+The page uses Stet's look, data tables, dialogs, menus, toasts, tooltips, avatars and icons. It leaves the combobox, since its lists of people and departments are short enough for a plain select, and tabs, since each screen has an address. The month is a grid of links and not a data table, since it has no rows to sort or search. The contracts on other screens than their own, the offers and the leftover stand-ins are plain lists, since they have one order.
 
 ## Putting it online
 Stet's pages are experimental, and `stet doc KNOWN.pages` lists their known bugs.

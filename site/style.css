@@ -58,7 +58,8 @@
 .contracts > li > :first-child { flex: 1 1 14rem; min-width: 0; overflow-wrap: anywhere }
 .contracts .standing { flex: 0 0 12.5rem }
 .stranded h2 a { color: var(--gap-text) }
-.stranded .contracts { max-height: 21rem; overflow-y: auto }
+.stranded .contracts, .left-over .list { max-height: 21rem; overflow-y: auto }
+.left-over li > div { min-width: 0; overflow-wrap: anywhere }
 td .standing { margin-block: .35rem }
 .find-stand-in { margin-bottom: .35rem }
 .offers > li { align-items: center }

@@ -290,7 +290,7 @@ fn goes_with(appointment: Appointment, contract_id: Str, today: Date) -> Bool {
     == (appointment.contract_id == contract_id
       and not (appointment.last is some(last) and last < today))
 
-  appointment.contract_id == contract_id and (appointment.last else today) >= today
+  appointment.contract_id == contract_id and not appointment.is_over(today)
 }
 
 fn check_not_passed(last: Date, now: Moment) {

@@ -6,7 +6,8 @@ import server/backend { Now, Staff, Tx, User }
 import /share/days { Period }
 import ./directory
 import ./history
-import ./planning/company { Appointment }
+import ./planning/company { Appointment, Company }
+import ./planning/deadlines { needs }
 import ./state { State, is_extended, is_recorded }
 
 // A stand-in is `ready` while their colleague is in.
@@ -21,6 +22,7 @@ pub data StandInRow {
   term: Text,
   status: Status,
   contract_title: Text?,
+  is_contract_removed: Bool,
 }
 
 pub StandInRow is fields.Fields
@@ -39,6 +41,7 @@ export query list(_: User, db: State, now: Now) -> List<StandInRow> {
       term: term_of(appointment),
       status: status_of(appointment, today, away),
       contract_title: contract_title_of(db, appointment),
+      is_contract_removed: is_contract_removed(db, appointment),
     }
   })
 
@@ -49,11 +52,83 @@ fn contract_title_of(db: State, appointment: Appointment) -> Text? {
   db.contracts.get(try appointment.contract_id)?.title
 }
 
+fn is_contract_removed(db: State, appointment: Appointment) -> Bool {
+  appointment.contract_id is some(id) and not db.contracts.has(id)
+}
+
 fn status_of(appointment: Appointment, today: Date, away: [Text]) -> Status {
   if today < appointment.first { return :upcoming }
   if not appointment.has(today) { return :ended }
   if not away.has(appointment.holder_id) { return :ready }
   if away.has(appointment.stand_in_id) { :also_away } else { :signing }
+}
+
+pub data LeftOver { key id: Text, stand_in: Text, holder: Text, term: Text }
+
+// The appointments that still give authority for no reason, earliest first.
+export query left_over(_: Staff, db: State, now: Now) -> List<LeftOver> {
+  claim succeeds and are_left_over(result, db, db.company(), days.today_at(now))
+
+  left_over_in(db, db.company(), days.today_at(now))
+}
+
+fn left_over_in(db: State, company: Company, today: Date) -> List<LeftOver> {
+  claim are_left_over(result, db, company, today)
+
+  rows = db.appointments.all().to_list()
+  outlasting =
+    rows.map(row => row.1).filter(it => is_contract_removed(db, it) and not it.is_over(today))
+  contracts = db.contracts.all().values().map(it => it.terms())
+  unneeded = deadlines.unneeded(company, contracts, outlasting, today)
+  prove every id: Text {
+    if db.contracts.row(id) is some(contract) { contracts.has(contract.terms()) }
+  }
+
+  prove every terms in contracts {
+    any id: Text {
+      db.contracts.row(id) is some(contract) and contract.terms() == terms
+    }
+  }
+
+  prove every row in rows {
+    unneeded.has(row.1) == is_left_over(row.1, db, company, today)
+  }
+
+  found = rows.filter(row => unneeded.has(row.1)).sorted_by(row => row.1.first)
+  prove every row in found {
+    db.appointments.row(row.0) == row.1 and is_left_over(row.1, db, company, today)
+  }
+
+  prove every id: Text {
+    if db.appointments.row(id) is some(it) and is_left_over(it, db, company, today) {
+      any row in found { row.0 == id }
+    }
+  }
+
+  found.map(((id, it)) => LeftOver {
+    id,
+    stand_in: db.name_of(it.stand_in_id),
+    holder: db.name_of(it.holder_id),
+    term: term_of(it),
+  })
+}
+
+spec fn are_left_over(listed: [LeftOver], db: State, company: Company, today: Date) -> Bool {
+  every id: Text {
+    (any shown in listed { shown.id == id })
+      == (db.appointments.row(id) is some(it) and is_left_over(it, db, company, today))
+  }
+}
+
+// Whether it's for today or later, its contract has been removed, and no contract needs it.
+spec fn is_left_over(it: Appointment, db: State, company: Company, today: Date) -> Bool {
+  opaque
+  not (it.last is some(last) and last < today)
+    and it.contract_id is some(removed_id)
+    and db.contracts.row(removed_id) is none
+    and every id: Text {
+      not (db.contracts.row(id) is some(contract) and needs(company, contract.terms(), it, today))
+    }
 }
 
 export mutation appoint(

@@ -153,7 +153,7 @@ test "everyone sees which contract an appointment is for, however that's edited"
 
 // ## Removing a contract
 
-const dawit_for_none: Text = "Dawit for Almaz, 10 Mar 2027: None"
+const dawit_outlasts: Text = "Dawit for Almaz, 10 Mar 2027: Contract removed"
 const dawit_removed: Text = "Removed Dawit as stand-in for Almaz, 10 Mar 2027"
 
 // What the page says afterward, and the history's new entries, with the newest first.
@@ -213,9 +213,9 @@ test "an appointment that another contract needs stays, and doesn't go with that
     hana.client.send(keeping("Genoa", "80,000", 10, 10))
     expect remove_contract(each(selam, hana).client, "Hamburg")
       == Effect { messages: ["Genoa still needs the appointment, so it stays."] }
-    expect appointed(hana.client) == [dawit_for_none]
+    expect appointed(hana.client) == [dawit_outlasts]
     expect remove_contract(selam.client, "Genoa") == Effect {}
-    expect appointed(hana.client) == [dawit_for_none]
+    expect appointed(hana.client) == [dawit_outlasts]
   })
 }
 
@@ -239,7 +239,7 @@ test "today's appointment goes, but stays from midnight in Addis Ababa" with tes
     wait(march(10).start_of_day() + 21h - (if has_passed { 0s } else { 1m }) - Clock.now())
     selam = as_secretary()
     expect remove_contract(selam, "Hamburg") == if has_passed { Effect {} } else { dawit_goes() }
-    expect appointed(selam) == if has_passed { [dawit_for_none] } else { [] }
+    expect appointed(selam) == if has_passed { [dawit_outlasts] } else { [] }
   })
 }
 
@@ -252,7 +252,7 @@ test "of one contract's appointments, a past one stays while a later one goes" w
     removed = "Removed Hana as stand-in for Almaz, 11 Mar 2027"
     expect remove_contract(selam, "Hamburg")
       == Effect { messages: ["{removed}."], entries: ["Selam: {removed}"] }
-    expect appointed(selam) == [dawit_for_none]
+    expect appointed(selam) == [dawit_outlasts]
   })
 }
 
@@ -273,7 +273,11 @@ test "a contract's appointments all stay if others need any of them" with test_t
     needing = if has_genoa { "Genoa and Trieste still need" } else { "Trieste still needs" }
     expect remove_contract(selam.client, "Hamburg")
       == Effect { messages: ["{needing} the appointments, so they stay."] }
-    expect appointed(hana.client) == [dawit_for_none, "Selam for Almaz, 10 Mar 2027: None"]
+    expect appointed(hana.client)
+      == [dawit_outlasts, "Selam for Almaz, 10 Mar 2027: Contract removed"]
+
+    // Dawit is away, so only Selam's is needed.
+    expect left_over_for(selam.client) == [dawit_listed]
   })
 }
 
@@ -310,7 +314,7 @@ test "an owner who isn't a secretary removes the contract alone, and is told who
     hana = set_up_stand_in().hana.client
     message = "Only a secretary can remove the appointment, so ask one to remove it: Dawit as stand-in for Almaz, 10 Mar 2027."
     expect remove_contract(hana, "Hamburg") == Effect { messages: [message] }
-    expect appointed(hana) == [dawit_for_none]
+    expect appointed(hana) == [dawit_outlasts]
   })
 }
 
@@ -347,7 +351,6 @@ test "a contract that's added during a removal either keeps the appointment or f
 
 // ## Appointments that outlast their contract
 
-const dawit_outlasts: Text = "Dawit for Almaz, 10 Mar 2027: Contract removed"
 const dawit_listed: Text = "Dawit for Almaz, 10 Mar 2027"
 
 // The appointments that the first screen lists.
@@ -367,6 +370,7 @@ test "only the secretary is shown a stand-in whose contract its owner removed, u
     expect remove_contract(hana.client, "Hamburg").entries.is_empty()
     for person in [hana, selam] { expect appointed(person.client) == [dawit_outlasts] }
     expect left_over_for(selam.client) == [dawit_listed] and left_over_for(hana.client).is_empty()
+    expect hana.client.send(Server.stand_ins.left_over()) fails e and e.kind is :forbidden
 
     kill()
     start([])

@@ -62,6 +62,7 @@ def remove_the_saved_contract():
     """Its appointment was saved for no contract, and so stays."""
     [contract], [appointment], changes = call("contracts/list"), call("stand_ins/list"), call("history/list")
     assert appointment["stand_in"] == "Dawit" and "contract_title" not in appointment
+    assert not appointment["is_contract_removed"]
     assert call("contracts/remove", seen=contract["saved"]) is None
     assert (call("contracts/list"), call("stand_ins/list"), call("history/list")) == ([], [appointment], changes)
 

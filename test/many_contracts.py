@@ -10,6 +10,7 @@ from server import PASSWORD, call, new_browser, running
 
 PEOPLE = 30
 CONTRACTS = 200
+LEFT_OVER = 50
 ABSENCES_EACH = 50
 DAYS = 1500
 rng = random.Random(1)
@@ -41,7 +42,7 @@ def invited(name):
 
 
 def set_up_company():
-    """The secretary is the only director, and is away throughout. The managers come and go."""
+    """The secretary is the only director, and is away throughout. Returns one of the managers, who come and go."""
     departments = [call("departments/add", name=name) for name in ["Export", "Finance"]]
     managers = [invited(f"Manager {number}") for number in range(PEOPLE - 1)]
     for number, person in enumerate(call("directory/list")):
@@ -70,6 +71,7 @@ def set_up_company():
     for number in range(CONTRACTS):
         days = period(7 * number, 7 * number + 30)
         call("contracts/add", details={"title": f"{number:x>100}", "amount": str(number + 1), "period": days})
+    return managers[0]
 
 
 def timed_screen(name, *calls):
@@ -121,9 +123,27 @@ def remove_saved_contracts():
     aftermath = timed_screen("a removal that others wait on", ("contracts/remove", {"seen": second}))
     assert sorted(aftermath["fate"]["needed_by"]) == sorted(titles)
     assert len(timed_screen("the stand-ins", ("stand_ins/list", {}))) == 1
+    assert timed_screen("a stand-in who is still needed", ("stand_ins/left_over", {})) == []
+
+
+def leave_stand_ins_over(owner):
+    """Each is for a day on which another contract could first be signed, and that one has other cover."""
+    [director] = [it["id"] for it in call("directory/list") if it["office"] == "Director"]
+    for number in range(LEFT_OVER):
+        details = {"title": "Dropped", "amount": "1", "period": period(40 + 7 * number, 40 + 7 * number)}
+        call("contracts/add", by=owner, details=details)
+        [saved] = [it["saved"] for it in call("contracts/list") if it["saved"]["details"]["title"] == "Dropped"]
+        first, second = call("offers/list", contract_id=saved["id"])["offers"][:2]
+        export, choice = choosing(saved["id"], first)
+        call(export, **choice)
+        call("contracts/remove", by=owner, seen=saved)
+        days = {"first": first["day"], "last": first["day"]}
+        call("stand_ins/appoint", stand_in_id=second["stand_in"]["id"], holder_id=director, **days)
+    assert len(timed_screen("the stand-ins who are left over", ("stand_ins/left_over", {}))) == LEFT_OVER
 
 
 with running():
-    set_up_company()
+    manager = set_up_company()
     look_at_screens()
     remove_saved_contracts()
+    leave_stand_ins_over(manager)

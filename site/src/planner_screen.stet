@@ -8,6 +8,7 @@ import ../../src/account
 import ../../src/calendar
 import ../../src/contracts
 import ../../src/planner
+import ../../src/stand_ins
 import ./answer { AnswerSection }
 import ./contract_forms { NewContractDialog }
 import ./contract_parts { ContractList, is_stranded }
@@ -96,6 +97,7 @@ view PlannerScreen(
       <ContractList contracts={@stranded}/>
     </section>
   }
+  if @me.is_secretary { <LeftOverSection/> }
   <div class="columns">
     <TiersSection
       tiers={@plan.tiers}
@@ -111,4 +113,27 @@ view PlannerScreen(
       <ShortfallList shortfalls={@ahead}/>
     </section>
   }
+}
+
+view LeftOverSection() {
+  live found = Server.stand_ins.left_over()
+
+  all = @found else return
+  if all.is_empty() { return }
+
+  <section class="left-over">
+    <h2>
+      <a href="/stand-ins">
+        {all.size.with_noun("stand-in", "stand-ins")}" whose contract was removed"
+      </a>
+    </h2>
+    <p class="muted">
+      "Each keeps the authority for that day until you remove the appointment, though no contract needs it."
+    </p>
+    <ul class="list">
+      for it in all {
+        <li><div><strong>"{it.stand_in} for {it.holder}"</strong><small>{it.term}</small></div></li>
+      }
+    </ul>
+  </section>
 }

@@ -42,6 +42,7 @@ view StandInsScreen() at "/stand-ins" in Shell {
         "status" => <StatusBadge status={row.status}/>
         "contract_title" => match row.contract_title {
           some(title) => "{title}"
+          none if row.is_contract_removed => <span class="badge warning">"Contract removed"</span>
           none => <span class="muted">"None"</span>
         }
         else => <RemoveAppointment row={row}/>

@@ -15,8 +15,8 @@ pub data Appointment {
   first: Date,
   last: Date?,
 
-  // The contract that it was chosen to save, which has no bearing on who can sign. An appointment
-  // is never edited and an id is never reused, so once that contract is gone, it's for none.
+  // The contract that it was chosen to save, which has no bearing on who can sign. An id is never
+  // reused, so if no contract has this one, that contract has been removed.
   contract_id: Text? = none,
 }
   where holder_id != stand_in_id, "Nobody can stand in for themselves.",
@@ -26,6 +26,12 @@ pub fn Appointment.has(self, day: Date) -> Bool {
   claim result == not (day < @first or (@last is some(last) and day > last))
 
   @first <= day <= (@last else day)
+}
+
+pub fn Appointment.is_over(self, today: Date) -> Bool {
+  claim result == (@last is some(last) and last < today)
+
+  (@last else today) < today
 }
 
 pub data Company {
@@ -45,6 +51,15 @@ pub fn Company.with_absence(self, absence: Absence) -> Company {
   claim has_same_authority(result, self) and result.absences == @absences + [absence]
 
   Company { ..self, absences: @absences + [absence] }
+}
+
+pub fn Company.without(self, appointment: Appointment) -> Company {
+  claim result.rules == @rules and result.holders == @holders and result.absences == @absences
+  claim every it: Appointment {
+    result.appointments.has(it) == (@appointments.has(it) and it != appointment)
+  }
+
+  Company { ..self, appointments: @appointments.filter(it => it != appointment) }
 }
 
 pub spec fn has_same_authority(a: Company, b: Company) -> Bool {

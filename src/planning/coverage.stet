@@ -25,6 +25,13 @@ fn signable_on(company: Company, day: Date) -> List<Band> {
   usable_on(company, day).map(rule => rule.band)
 }
 
+pub fn is_signable(company: Company, cents: Cents, day: Date) -> Bool {
+  claim result == can_sign(company, cents, day)
+
+  signers = company.signers_on(day)
+  company.rules.any(rule => rule.band.has(cents) and search.can_be_met(rule, signers))
+}
+
 // The amounts that nobody could sign for, lowest first.
 pub fn gaps_on(company: Company, day: Date) -> List<Band> {
   claim every cents: Cents { covers(result, cents) != can_sign(company, cents, day) }

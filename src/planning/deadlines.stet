@@ -2,7 +2,7 @@
 import time { Date }
 import /share/days { Period }
 import /share/money { Cents }
-import ./company { Company }
+import ./company { Appointment, Company }
 import ./coverage { is_first_chance }
 import ./groups { can_sign }
 
@@ -68,4 +68,73 @@ fn standing_of(company: Company, terms: Terms, today: Date, chance: Date?) -> St
   if terms.period.last < today { return :overdue }
   if chance is some(day) and day <= terms.period.last { return :can_be_signed(day) }
   :stranded(company.rules.any(rule => rule.band.has(terms.cents)), chance)
+}
+
+pub spec fn needs(company: Company, terms: Terms, appointment: Appointment, today: Date) -> Bool {
+  not is_stranded(company, terms, today) and is_stranded(company.without(appointment), terms, today)
+}
+
+// The appointments among these that none of the contracts needs. Each is judged with all the others
+// in place.
+pub fn unneeded(
+  company: Company,
+  contracts: [Terms],
+  appointments: [Appointment],
+  today: Date,
+) -> List<Appointment> {
+  claim every it: Appointment {
+    result.has(it)
+      == (appointments.has(it)
+        and every terms in contracts { not needs(company, terms, it, today) })
+  }
+
+  if appointments.is_empty() { return [] }
+  found = standings(company, contracts, today)
+  appointments.filter(it => not is_needed(company, contracts, found, it, today))
+}
+
+fn is_needed(
+  company: Company,
+  contracts: [Terms],
+  found: [Standing],
+  appointment: Appointment,
+  today: Date,
+) -> Bool {
+  proved require found.size == contracts.size
+  proved require every i in 0..contracts.size { is_right(found[i], company, contracts[i], today) }
+  claim result == any terms in contracts { needs(company, terms, appointment, today) }
+
+  without = company.without(appointment)
+  for i, terms in contracts {
+    invariant every done in contracts[..i] { not needs(company, done, appointment, today) }
+
+    // A contract keeps its earliest day unless the appointment is for that day.
+    :can_be_signed(earliest) = found[i] else {
+      prove not needs(company, terms, appointment, today)
+      continue
+    }
+
+    proof groups.stand_ins_never_hurt(without, company)
+    if not appointment.has(earliest) {
+      proof groups.no_loss_on_other_days(company, without, appointment, earliest)
+      prove can_be_signed(without, terms, today)
+      continue
+    }
+
+    if not has_chance(without, terms.cents, Period { first: earliest, last: terms.period.last }) {
+      prove not can_be_signed(without, terms, today)
+      prove needs(company, terms, appointment, today)
+      return true
+    }
+
+    prove can_be_signed(without, terms, today)
+  }
+
+  false
+}
+
+fn has_chance(company: Company, cents: Cents, period: Period) -> Bool {
+  claim result == any day: Date { period.has(day) and can_sign(company, cents, day) }
+
+  period.first.through(period.last).any(day => coverage.is_signable(company, cents, day))
 }

@@ -53,3 +53,22 @@ test "each contract stands where the groups on its days say that it does" (seed:
   expect standings(company, contracts, today)
     == contracts.map(terms => model_standing(company, terms, today))
 }
+
+test "an appointment is unneeded unless it alone keeps a contract from being stranded" (seed: u64) {
+  var rng = random.new(seed +% 1)
+  (company, today) = (random_company(seed), march(1 + rng.below(6)))
+  contracts = List.filled_by(rng.below(12), _ => random_terms(edit rng))
+  expected = company.appointments.filter(appointment => {
+    others = Company {
+      ..company,
+      appointments: company.appointments.filter(it => it != appointment),
+    }
+
+    contracts.all(terms => {
+      model_standing(company, terms, today) is :stranded(_, _)
+        or model_standing(others, terms, today) is not :stranded(_, _)
+    })
+  })
+
+  expect unneeded(company, contracts, company.appointments, today) == expected
+}

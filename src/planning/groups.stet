@@ -4,7 +4,7 @@ part proofs/groups
 import time { Date }
 import /share/money { Cents }
 import /share/policy { Rule }
-import ./company { Appointment, Company, Holder, Signer, has_same_authority, is_available, is_away }
+import ./company { Appointment, Appointment, Company, Holder, Signer, has_same_authority, is_available, is_away }
 import ./search { fills, meets }
 
 // The signers are in the order of the rule's places.
@@ -53,6 +53,21 @@ pub proof fn stand_ins_never_hurt(company: Company, helped: Company) {
     every day: Date {
       if can_sign(company, cents, day) { can_sign(helped, cents, day) }
     }
+  }
+}
+
+// Taking an appointment away loses nothing on the days that it isn't for.
+pub proof fn no_loss_on_other_days(
+  company: Company,
+  without: Company,
+  appointment: Appointment,
+  day: Date,
+) {
+  require without.rules == company.rules and without.absences == company.absences
+  require without.holders == company.holders and not appointment.has(day)
+  require every it in company.appointments { it == appointment or without.appointments.has(it) }
+  claim every cents: Cents {
+    if can_sign(company, cents, day) { can_sign(without, cents, day) }
   }
 }
 
