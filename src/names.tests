@@ -1,9 +1,11 @@
 // Scenes about telling people apart by their names.
 import calls { Edit }
 import tasks
-import test_tabs { css }
+import test_tabs { BrowserTab, css }
 import server/scenarios { TestClient, checkpoint, start, wait }
 import ./account { as_secretary, mailed_code, signed_in }
+import ./contracts { keeping }
+import ./departments
 import ./directory { Details, details_of, hire }
 import ./history
 import ./main { play }
@@ -144,5 +146,84 @@ test "a leaver can't be renamed, so a newcomer with their name adds the grandfat
     expect secretary.send(Server.people.invite("Dawit Bekele", "new@example.com")) fails e
       and e.message == taken
     secretary.send(Server.people.invite("Dawit Bekele Alemu", "new@example.com"))
+  })
+}
+
+test "spaces, punctuation and symbols don't make a name different, but numbers and accents do" {
+  play(() => {
+    (secretary, hana) = (as_secretary(), hire("Hana", :manager, "Finance"))
+    _ = hire("Almaz", :director, "Board")
+    secretary.send(Server.people.invite("Almaz Tesfaye", "tesfaye@example.com"))
+    secretary.send(Server.people.invite("አልማዝ ተስፋዬ", "amharic@example.com"))
+    for name in ["Almaz\u{2800}", "Al maz", "AlmazTesfaye", "almaz-tesfaye.", "አልማዝ፡ተስፋዬ"] {
+      expect secretary.send(Server.people.invite(name, "new@example.com")) fails e
+        and e.message == taken
+      expect rename(secretary, hana.id, name) fails e and e.message == taken
+    }
+
+    expect secretary.send(Server.departments.add("Finance\u{2800}")) fails e
+      and e.message == "There's already a department with that name."
+    for i, name in ["Almaz 2", "Almáz", "W/ro Hirut G/Mariam"] {
+      secretary.send(Server.people.invite(name, "new{i}@example.com"))
+    }
+
+    rename(secretary, id_of(secretary, "tesfaye"), "Almaz-Tesfaye")
+    expect everyone(secretary).has("Almaz-Tesfaye")
+  })
+}
+
+const no_letter = "This has no visible letter or number. Try typing it afresh."
+const hidden_character = "This has a hidden control character, or one that sets the direction of text. Try typing it afresh."
+
+// Opens a form by the first of `buttons`, and sends it by the last.
+fn refusal_in(tab: BrowserTab, buttons: [Str], fields: [(Str, Str)]) -> Text {
+  tab.click(buttons[0])
+  for (label, text) in fields { tab.type(label, text) }
+  tab.click(buttons[1])
+  expect tab.attribute(fields[0].0, "aria-invalid") == "true"
+  message = [no_letter, hidden_character].first_where(it => tab.is_visible(it)) else ""
+  tab.click("Cancel")
+  message
+}
+
+test "each form refuses a name or a title that's blank to the eye or has a hidden control"
+    with test_tabs {
+  play(() => {
+    (secretary, _) = (as_secretary(), hire("Hana", :manager, "Export"))
+    secretary.send(keeping("Hamburg", "100", 10, 12))
+    (changes, since) = (secretary.send(Server.history.list()), checkpoint())
+    (name, why) = each(
+      ("\u{202e}zamlA", hidden_character),
+      ("Kebede\u{7}", hidden_character),
+      ("\u{3164}", no_letter),
+      ("---", no_letter),
+    )
+
+    tab = secretary.open_tab("/people")
+    invitation = [("Their name", name), ("Their email", "new@example.com")]
+    expect refusal_in(tab, ["Invite someone", "Invite"], invitation) == why
+    expect refusal_in(tab, ["Edit Hana", "Save"], [("Full name", name)]) == why
+    expect refusal_in(tab, ["Edit Export", "Save"], [("New name", name)]) == why
+    tab.type("New department", name)
+    tab.click("Add department")
+    expect tab.is_visible(why)
+
+    tab.click("Contracts")
+    contract = [
+      ("Title", name),
+      ("Amount ($)", "100"),
+      ("First day to sign", "2027-03-10"),
+      ("Last day to sign", "2027-03-10"),
+    ]
+
+    for button in ["Add a contract", "Edit Hamburg"] {
+      expect refusal_in(tab, [button, "Save"], contract) == why
+    }
+
+    wait(1m)
+    expect since.outgoing_calls("MAIL").is_empty()
+    expect secretary.send(Server.history.list()) == changes
+    expect everyone(secretary) == ["Company secretary", "Hana"]
+    expect secretary.send(Server.contracts.list()).map(it => it.saved.details.title) == ["Hamburg"]
   })
 }

@@ -6,12 +6,17 @@ Export, and invited hana@example.com and girma@example.com, both as Hana.
 
 data/chosen_offer.zip was saved by commit 3d47bdc. In it, the secretary is the only director, and has
 chosen Dawit to stand in on 10 March 2100, to save the contract Hamburg.
+
+data/odd_names.zip was saved by commit e1a793b. It has a person, a department and a contract for each
+of ODD_NAMES. The people are only invited, at person0@example.com and so on.
 """
 import pathlib
 import shutil
 import zipfile
 
 from server import Refused, call, running
+
+ODD_NAMES = ["\u202ezamlA", "Kebede\u0007", "\u3164", "---", "Almaz", "Al maz"]
 
 
 def restore(name):
@@ -66,6 +71,36 @@ def remove_the_saved_contract():
     assert call("contracts/remove", seen=contract["saved"]) is None
     assert (call("contracts/list"), call("stand_ins/list"), call("history/list")) == ([], [appointment], changes)
 
+
+def change_all_but_the_odd_names():
+    departments = {it["name"]: it["id"] for it in call("departments/list")}
+    for number, name in enumerate(ODD_NAMES):
+        email = f"person{number}@example.com"
+        change(email, authority={"office": "manager", "department_id": departments[name]})
+        call("people/invite", name=name, email=email)
+        call("departments/rename", id=departments[name], name={"was": name, "now": name})
+    for contract in call("contracts/list"):
+        was = contract["saved"]["details"]
+        call("contracts/update", id=contract["saved"]["id"], change={"was": was, "now": {**was, "amount": "7"}})
+
+    signers = [(it["details"]["name"], it["department"]) for it in call("directory/list") if it["office"]]
+    assert sorted(signers) == sorted(zip(ODD_NAMES, ODD_NAMES))
+    contracts = [it["saved"]["details"] for it in call("contracts/list")]
+    assert sorted((it["title"], it["amount"]) for it in contracts) == sorted((it, "7.00") for it in ODD_NAMES)
+
+
+def correct_the_odd_names():
+    """Al maz shares her letters with Almaz already, but can't be given another name that has them."""
+    for name in ["Almaz", "Al-maz"]:
+        assert is_taken(lambda: change("person5@example.com", name=name))
+    for number, name in [(0, "Zamla"), (1, "Kebede"), (2, "Hirut"), (3, "Yonas"), (5, "Almaz Bekele")]:
+        change(f"person{number}@example.com", name=name)
+
+
+restore("odd_names")
+with running():
+    change_all_but_the_odd_names()
+    correct_the_odd_names()
 
 restore("chosen_offer")
 with running():
