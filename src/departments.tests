@@ -41,8 +41,8 @@ test "names that look alike on the page are one department, and others aren't" {
   for (first, second) in [("Quality", "Control"), ("ጥራት", "ቁጥጥር")] {
     plain: Name = "{first} {second}"
     odd: Name = "{unseen}{first}{space}{second}{unseen}{space}"
-    expect is_taken(plain, odd) and is_taken(odd, plain)
-    expect not is_taken(odd, "{second} {first}") and not is_taken(odd, "{first}{second}")
+    expect is_taken(plain, odd) and is_taken(odd, plain) and is_taken(odd, "{first}{second}")
+    expect not is_taken(odd, "{second} {first}")
   }
 }
 

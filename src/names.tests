@@ -1,4 +1,4 @@
-// Scenes about telling people apart by their names.
+// Telling people apart by their names.
 import calls { Edit }
 import tasks
 import test_tabs { BrowserTab, css }
@@ -226,4 +226,60 @@ test "each form refuses a name or a title that's blank to the eye or has a hidde
     expect everyone(secretary) == ["Company secretary", "Hana"]
     expect secretary.send(Server.contracts.list()).map(it => it.saved.details.title) == ["Hamburg"]
   })
+}
+
+// ## Every character of each kind
+
+// These come from Unicode's own lists, and not from the tests that the code makes.
+fn characters(properties: [Str]) -> List<Char> {
+  var all = List<Char>()
+  for property in properties {
+    for range in (unicode.property_ranges(property) else panic("no such property")).chunks(2) {
+      for code in range[0]..=range[1] { all.push(Char.of(code) else panic("not a character")) }
+    }
+  }
+
+  all
+}
+
+const blanks: List<Char> = ['\u{13441}', '\u{13442}', '\u{16fe4}']
+
+fn unseen() -> List<Char> { characters(["Default_Ignorable_Code_Point"]) + blanks }
+
+test "no space, punctuation, symbol or invisible character makes a name, or makes one different" {
+  for c in characters(["Z", "P", "S", "Cc", "Cf", "Me"]) + unseen() {
+    expect are_same("{c}Al{c}maz{c}", "almaz") and are_same("አልማዝ{c}ተስፋዬ", "አልማዝ ተስፋዬ")
+    expect not is_legible("{c}")
+  }
+}
+
+test "each visible letter and number makes a name, and makes one different" {
+  invisible = Set.of(unseen())
+  for c in characters(["L", "N"]).filter(it => not invisible.has(it)) {
+    expect is_legible("{c}") and not are_same("A{c}", "A")
+  }
+}
+
+test "an accent counts on a letter, however it was typed, and not on a space or a symbol" {
+  invisible = Set.of(unseen())
+  for c in characters(["Mn", "Mc"]).filter(it => not invisible.has(it)) {
+    expect not are_same("Alma{c}z", "Almaz") and not is_legible("{c}")
+    expect are_same("Alma\u{200b}{c}z", unicode.nfc("Alma{c}z"))
+    expect are_same("{c}Alma {c}z={c}", "Almaz")
+  }
+}
+
+test "capitals make no difference, but the order and the script of the letters do" {
+  for c in characters(["Ll"]).filter(it => it != 'ı') {
+    expect are_same("a{c}", unicode.upper("a{c}"))
+  }
+
+  expect not are_same("Almaz", "Alamz") and not are_same("Almaz", "\u{410}lmaz")
+}
+
+test "a name with letters is refused just for a control, or a character that sets direction" {
+  controls = characters(["Cc", "Bidi_Control"])
+  for c in controls + characters(["Z", "P", "S", "Cf", "M"]) + unseen() {
+    expect is_legible("Al{c}maz") != controls.has(c)
+  }
 }

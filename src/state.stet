@@ -9,7 +9,7 @@ import server/store
 import /share/days { SigningDays }
 import /share/money { Amount }
 import /share/policy { Authority, Rule }
-import ./names
+import ./names { is_legible }
 import ./planning/company { Absence, Appointment, Company, Holder }
 import ./planning/deadlines { Terms }
 import ./roles { Role }
@@ -125,12 +125,18 @@ pub State is saved_state.Stored {
     // This isn't an invariant, since two people may share a name in data from an earlier release.
     are_names_free = people.all_changes(before.people, (id, was, now) => {
       person = now else return true
-      (was is some(saved) and names.are_same(saved.name, person.name))
-        or not after.is_name_taken(id, person.name)
+      was?.name == person.name or not after.is_name_taken(id, person.name)
     })
 
     kept_names = tx.keeps_rule("nobody is given a name that someone else has", are_names_free)
     proved require kept_names
+
+    // Nor is this, since such data may have any name or title.
+    are_legible = people.all_new_values(before.people, it => it.name, it => is_legible(it))
+      and departments.all_new_values(before.departments, it => it, it => is_legible(it))
+      and contracts.all_new_values(before.contracts, it => it.title, it => is_legible(it))
+    kept_legible = tx.keeps_rule("a new name or title is legible", are_legible)
+    proved require kept_legible
 
     is_authority_unchanged = authorities.all_changes(before.authorities, (_, _, _) => false)
       and departments.all_changes(before.departments, (_, _, _) => false)

@@ -90,8 +90,22 @@ test "nobody is given a name that someone else has, though an old namesake keeps
   }
 
   // Everyone in the sample is called Someone.
-  expect refusal(secretary, db => db.people.put("hana", Person { name: "SOMEONE" })) is none
+  leaving = refusal(secretary, db => {
+    db.people.put("dawit", Person { name: "Someone", has_left: true })
+    db.appointments.remove("1")
+  })
+
+  expect leaving is none
+  expect refusal(secretary, db => db.people.put("hana", Person { name: "SOMEONE" })) == rule
   expect refusal(secretary, db => db.people.put("new", Person { name: "Someone" })) == rule
+}
+
+test "a new name or title is legible" {
+  (name, rule) = (each("---", "Kebede\u{7}"), "a new name or title is legible")
+  expect refusal(secretary, db => db.people.put("hana", Person { name })) == rule
+  expect refusal(secretary, db => db.departments.put("export", name)) == rule
+  retitled = Contract { ..contract_of("hana"), title: name }
+  expect refusal(secretary, db => db.contracts.put("1", retitled)) == rule
 }
 
 test "only the secretary changes who has authority" {
