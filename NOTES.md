@@ -16,7 +16,8 @@ There are none.
 - A secretary who leaves stops being one, and comes back as an ordinary member.
 
 ### Telling people apart
-- No change gives a person a name that someone else has, even someone who has left or is only invited. Capitals, spacing and invisible characters don't make a name different.
+- No change gives someone a name with the same visible letters and numbers as another person's, even one who has left or is only invited. Accents count. Capitals, spaces, punctuation and symbols don't.
+- No change saves a new name, for a person or a department, or a new title, that has no visible letter or number, or has a control character or one that sets the direction of text.
 - No later change alters the name under which an entry in the history was made. That's the name that its author had just before the change, or the one that ADMIN_EMAIL gives a new secretary.
 
 ### Who can sign
@@ -57,7 +58,7 @@ There are none.
 - A new absence may have begun already, but can't be over. Nor can I move a current or coming one to days that have passed, though I can cut it short. I can correct or remove a past one.
 - An absence that leaves a gap is allowed, with a warning.
 - Each signer has one office and one department. A department can't be removed while a signer or a rule has it.
-- A department can't take another's name, even with other capitals, extra spaces or invisible characters.
+- A department can't take another's name, and they're compared as people's are.
 - Anyone with an account can be a stand-in, even with no authority of their own. They carry whatever authority their colleague has at the time.
 - An appointment isn't edited, but removed and made again. It's removed if either person leaves, or the colleague loses their authority.
 - Someone who has been invited counts as a signer as soon as they're given authority, even before they've chosen a password.
@@ -71,10 +72,12 @@ There are none.
 - Someone who has left can't be renamed, so a newcomer with their name adds the grandfather's name.
 - A name is free again once its invitation is withdrawn, or its holder is renamed.
 - Two people who share a name in older data keep it until either is renamed, and all else about them can be changed as usual.
-- Anyone's name can be changed in its capitals or spacing alone, even if they share it in that way.
+- A name can be changed in its capitals, spacing or punctuation alone, unless it's shared in older data. Any new name for one of those two has to tell them apart.
+- An accent counts only on a letter or a number. A tab and a line break are control characters.
+- The form says why a name or a title is illegible, and suggests typing it afresh. One that's already saved stays, and blocks no other change, nor sending an invitation again.
 - A secretary from ADMIN_EMAIL gets the first name that's free of "Company secretary", "Company secretary 2", "Company secretary 3" and so on.
 - If an author's name is different today, even just in its capitals, the history shows both, as "Meron (now Meron Abebe)".
-- A contract's title has up to 100 characters, and isn't blank. Titles may repeat.
+- A contract's title has up to 100 characters. Titles may repeat.
 - An overdue contract, which has no days left, can be edited so long as its last day stays or moves to today or later.
 - Contracts stay until they're removed. They don't go in the history, and no mail is sent about them.
 - Contracts are listed as stranded, overdue and then those that can be signed, and within each by last day and title, whatever its capitals.

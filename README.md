@@ -6,6 +6,8 @@ Anyone can keep a contract that's to be signed, with its amount and days. It's s
 
 The history shows the name that each entry's author had at the time, and today's too if that's different. Entries that were saved before it kept those names show today's name alone, so renaming their author changes who they seem to be by.
 
+Two names are the same if their visible letters and numbers are. **Different letters that look or sound alike remain different,** such as a Latin A, a Cyrillic А and a full-width Ａ, or ሰ and ሠ, so a name that's spelled with those can still pass for another. A name from older data that turns text backward goes on doing so until it's changed, and in the history's entries for good.
+
 NOTES.md has the rules.
 
 ## Starting it
@@ -48,7 +50,9 @@ Only tested are the order of contracts, offers and leftover stand-ins, the names
 - A new absence isn't over already, though it may have begun. A current or coming one can be made to end in the past only on a day that it already had. Nothing limits how early an absence begins.
 - Only its owner or a secretary changes or removes a contract. Its owner is whoever added it and never changes, and its last day is never set to one that has passed.
 - Only a secretary changes the rules, authority, departments or stand-ins.
-- Nobody is given a name that someone else has, though two people who shared one in older data may keep it. Which spellings count as the same name is only tested, and REVIEWS.md has some that are missed.
+- Nobody is given a name that someone else has, though two people who shared one in older data may keep it as it's spelled.
+- No illegible name or title is saved, though one from older data may stay. That leaves out the name that ADMIN_EMAIL gives.
+- Which names count as the same, and which as illegible, is only tested, with every letter, number, accent, space, symbol and control in Unicode.
 - Each rule, authority, department and appointment that changes gets a new entry in the history. So does each person who is renamed, leaves or comes back. An entry says who made the change, under the name that they had just before it, and when. It's never edited or removed. Its wording is only tested.
 
 **Particular changes:**
@@ -74,7 +78,7 @@ Only a secretary gives or takes a role, and each role that's given or taken goes
 ## What's only tested
 - That a valid change is accepted, and saved as it was asked for. src/model.tests makes generated changes on the running server, with a restart, and compares the planner, the calendar, the gaps ahead, the contracts, their removal, the offers, the leftover stand-ins and the previews with a slow model. That covers names, titles, whom each person signs for, counts, who is away, and the replies' trip as JSON.
 - That the history has no entry for a change that changed nothing, and that two departments can't have the same name.
-- That a name that's free is accepted, which name ADMIN_EMAIL gives, that data with two people of one name still opens, that an entry with no saved name shows today's, and that an appointment from before they had contracts is for none. test/earlier_data.py starts the built server on such data.
+- That a name that's free is accepted, which name ADMIN_EMAIL gives, that data with two people of one name, or with illegible names and titles, still opens and can be changed, that an entry with no saved name shows today's, and that an appointment from before they had contracts is for none. test/earlier_data.py starts the built server on such data.
 - That an appointment made by hand is for no contract, and that editing a contract leaves its appointments.
 - That only a secretary sees offers and leftover stand-ins, that a contract's title and days are within their limits, that a leaver's contracts stay, and that contracts themselves make no entry in the history and no mail.
 - Reading typed amounts, the wording of rules and of the history, and Ethiopian dates.

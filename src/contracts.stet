@@ -7,6 +7,7 @@ import server/backend { Now, Tx, User }
 import /share/days { SigningDays }
 import /share/money { Amount }
 import ./access
+import ./names
 import ./planning/company { Appointment, Company }
 import ./planning/deadlines { Standing, can_be_signed, is_right, is_stranded }
 import ./planning/groups
@@ -129,6 +130,7 @@ fn details_of(contract: Contract) -> Details {
 // allow(mass-assignment): An Amount and a Period are just what the person types.
 export mutation add(edit db: State, edit tx: Tx, details: Details) {
   Details { title, amount, period } = details
+  names.check_legible(title, "title")
   check_not_passed(period.last, tx.now)
   db.contracts.insert(tx.new_id(), Contract { owner_id: tx.user_id, title, amount, period })
 }
@@ -144,6 +146,7 @@ export mutation update(
   saved = access.contract_to_change(db, user, id)
   details = change.over(details_of(saved))
   Details { title, amount, period } = details
+  if title != saved.title { names.check_legible(title, "title") }
 
   // An overdue contract can be corrected without being moved.
   if period.last != saved.period.last { check_not_passed(period.last, tx.now) }

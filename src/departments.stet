@@ -19,6 +19,7 @@ export query list(_: User, db: State) -> List<Department> {
 
 export mutation add(_: Staff, edit db: State, edit tx: Tx, name: Name) -> Text {
   id = tx.new_id()
+  names.check_legible(name, "name")
   check_name_is_free(db, id, name)
   db.departments.insert(id, name)
   history.record(edit db, edit tx, :department, id, "Added the department {name}")
@@ -29,6 +30,7 @@ export mutation rename(_: Staff, edit db: State, edit tx: Tx, id: Text, name: Ed
   saved = db.departments.get(id) else fail calls.not_found(removed)
   new_name = name.over(saved)
   if new_name != saved {
+    names.check_legible(new_name, "name")
     check_name_is_free(db, id, new_name)
     db.departments.put(id, new_name)
     history.record(

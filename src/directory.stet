@@ -61,7 +61,7 @@ export mutation update(
   // A secretary may be renaming themselves.
   author_name = db.name_of(tx.user_id)
   if details.name != saved.name {
-    if not names.are_same(saved.name, details.name) { check_name_is_free(db, id, details.name) }
+    check_new_name(db, id, details.name)
     db.people.put(id, Person { name: details.name })
     history.record_as(
       edit db,
@@ -83,7 +83,8 @@ export mutation update(
   details
 }
 
-pub fn check_name_is_free(db: State, id: Str, name: Str) {
+pub fn check_new_name(db: State, id: Str, name: Str) {
+  names.check_legible(name, "name")
   if db.is_name_taken(id, name) {
     fail calls.invalid(
       "That name is taken. Add the grandfather's name to tell them apart.",

@@ -88,7 +88,7 @@ Invitation is backend.Change {
 
     member = password_reset.invite(edit tx, @email, members.as_staff(staff), database)
     known = db.people.get(member.id) else {
-      directory.check_name_is_free(db, member.id, @name)
+      directory.check_new_name(db, member.id, @name)
       db.people.insert(member.id, state.Person { name: @name })
       return
     }

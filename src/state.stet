@@ -131,8 +131,10 @@ pub State is saved_state.Stored {
     kept_names = tx.keeps_rule("nobody is given a name that someone else has", are_names_free)
     proved require kept_names
 
-    // Nor is this, since such data may have any name or title.
-    are_legible = people.all_new_values(before.people, it => it.name, it => is_legible(it))
+    // Nor is this, since such data may have any name or title. Nobody types the name of a secretary
+    // who is just arriving.
+    are_legible = (is_just_arriving
+        or people.all_new_values(before.people, it => it.name, it => is_legible(it)))
       and departments.all_new_values(before.departments, it => it, it => is_legible(it))
       and contracts.all_new_values(before.contracts, it => it.title, it => is_legible(it))
     kept_legible = tx.keeps_rule("a new name or title is legible", are_legible)

@@ -42,7 +42,7 @@ def tell_hanas_apart(email):
     [export] = call("departments/list")
     change(email, authority={"office": "manager", "department_id": export["id"]})
     call("people/invite", name="Hana", email=email)
-    change(email, name="HANA")
+    assert is_taken(lambda: change(email, name="HANA"))
     assert is_taken(lambda: call("people/invite", name="Hana", email="third@example.com"))
 
     change(email, name="Hana Girma")

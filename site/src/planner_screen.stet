@@ -119,6 +119,7 @@ view LeftOverSection() {
   live found = Server.stand_ins.left_over()
 
   all = @found else return
+
   if all.is_empty() { return }
 
   <section class="left-over">

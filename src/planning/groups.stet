@@ -4,7 +4,9 @@ part proofs/groups
 import time { Date }
 import /share/money { Cents }
 import /share/policy { Rule }
-import ./company { Appointment, Appointment, Company, Holder, Signer, has_same_authority, is_available, is_away }
+import ./company {
+  Appointment, Appointment, Company, Holder, Signer, has_same_authority, is_available, is_away,
+}
 import ./search { fills, meets }
 
 // The signers are in the order of the rule's places.
