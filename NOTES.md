@@ -94,3 +94,4 @@ There are none.
 - A secretary's first screen lists those that no contract needs, earliest first, with both people and the day, and links to the Stand-ins screen. The list isn't shown when it's empty, or to anyone else.
 - If either of two such appointments would do for a contract, both are listed until one is removed.
 - After a contract is removed, a message says whose appointments were removed, which contracts still need them, or else that they stay until a secretary removes them. There's none if it had no appointment for today or later.
+- A table's search goes by just the words that each row shows to the person searching. That leaves out its buttons, the initials in a person's picture, and any column that they've hidden.

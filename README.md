@@ -83,7 +83,7 @@ Only a secretary gives or takes a role, and each role that's given or taken goes
 - That only a secretary sees offers and leftover stand-ins, that a contract's title and days are within their limits, that a leaver's contracts stay, and that contracts themselves make no entry in the history and no mail.
 - Reading typed amounts, the wording of rules and of the history, and Ethiopian dates.
 - Signing in, adding a secretary by ADMIN_EMAIL, that someone who has left is kept out, and that no reply gives away an email address.
-- The whole page, which includes picking out the contracts for the first screen and the calendar, and what happens with races, stale screens, lost replies and a restart.
+- The whole page, which includes picking out the contracts for the first screen and the calendar, each table's search, which src/search.tests compares with what its rows show, and what happens with races, stale screens, lost replies and a restart.
 
 ## Finding your way
 - src/planning/ works out who can sign, from plain values. Read company, search, groups and coverage, in that order, and then deadlines and cover for the contracts.

@@ -119,8 +119,12 @@ test "each table's search goes by just what its rows show to the person searchin
     check_search(tab, words)
 
     tab.click("Columns")
-    tab.click(role(:checkbox, tab.texts(css("th"))[1]))
+    (all, second) = (rows_on(tab), role(:checkbox, tab.texts(css("th"))[1]))
+    tab.click(second)
+    expect rows_on(tab) != all
     check_search(tab, words)
+    tab.click(second)
+    expect rows_on(tab) == all
   })
 }
 

@@ -33,14 +33,11 @@ pub view InviteButton() {
   }
 }
 
-pub view AccountSummary(id: Str) {
-  live accounts = Server.people.list()
-
-  account = @accounts?.first_where(it => it.id == id) else return
-
-  {account.email}
-  if account.role is :secretary { " · Secretary" }
-  if account.is_invited { " · Invited" }
+pub fn account_summary(account: Account) -> Text {
+  var summary = copy account.email
+  if account.role is :secretary { summary.add(" · Secretary") }
+  if account.is_invited { summary.add(" · Invited") }
+  summary
 }
 
 pub view AccountMenu(id: Str) {

@@ -4,30 +4,34 @@ import ../../share/days
 import ../../src/contracts { ListedContract }
 
 pub view StandingNote(contract: ListedContract) {
+  (verdict, detail) = standing_words(contract)
+
   <div class="standing">
     match contract.standing {
-      :stranded(has_rule, next_chance) => {
-        <span class="badge danger"><Icon name={icons.triangle_alert}/>"Stranded"</span>
-        <span class="detail">
-          match next_chance {
-            some(day) => "Next possible on {days.label(day)}"
-            none if has_rule => "No later day would work either"
-            none => "No rule covers its amount"
-          }
-        </span>
+      :stranded(_, _) => {
+        <span class="badge danger"><Icon name={icons.triangle_alert}/>{verdict}</span>
+        <span class="detail">{detail}</span>
       }
       :overdue => {
-        <span class="badge warning">"Overdue"</span>
-        <span class="detail">"No days left"</span>
+        <span class="badge warning">{verdict}</span>
+        <span class="detail">{detail}</span>
       }
       :can_be_signed(day) => {
-        <span class="badge success">"Can be signed"</span>
-        <a class="detail" href="/?amount={contract.saved.details.amount}&day={day}">
-          "Earliest on {days.label(day)}"
-        </a>
+        <span class="badge success">{verdict}</span>
+        <a class="detail" href="/?amount={contract.saved.details.amount}&day={day}">{detail}</a>
       }
     }
   </div>
+}
+
+pub fn standing_words(contract: ListedContract) -> (Text, Text) {
+  match contract.standing {
+    :stranded(_, some(day)) => ("Stranded", "Next possible on {days.label(day)}")
+    :stranded(true, none) => ("Stranded", "No later day would work either")
+    :stranded(false, none) => ("Stranded", "No rule covers its amount")
+    :overdue => ("Overdue", "No days left")
+    :can_be_signed(day) => ("Can be signed", "Earliest on {days.label(day)}")
+  }
 }
 
 pub fn is_stranded(contract: ListedContract) -> Bool { contract.standing is :stranded(_, _) }

@@ -1,5 +1,6 @@
 // The contracts that are still to be signed.
 import calls
+import fields
 import icons { Icon }
 import locale
 import extra/data_table { DataTable, column }
@@ -7,23 +8,31 @@ import widgets/toasts
 import ../../src/account
 import ../../src/contracts { Aftermath, ListedContract, SavedContract }
 import ./contract_forms { ContractEditor, NewContractDialog }
-import ./contract_parts { StandingNote, is_stranded }
+import ./contract_parts { StandingNote, is_stranded, standing_words }
 import ./layout { Heading, Shell }
 import ./offers_dialog { OffersDialog }
 import ./parts { EditButton, RemoveButton, confirm_removal }
+import ./tables { searching_shown }
+
+data Row { contract: ListedContract, amount: Text, days: Text, standing: Text }
+
+Row is fields.Fields
 
 view ContractsScreen() at "/contracts" in Shell {
   live me = await Server.account.me()
   live all = await Server.contracts.list()
+  live rows = @all.map(it => row_of(it))
   live columns = [
-    column("saved.details.title", "Contract", cell_class: "wrap"),
-    column("amount", "Amount", numeric: true, has_data: false),
-    column("days", "Days to sign", has_data: false),
-    column("owner", "Owner", cell_class: "wrap"),
-    column("standing", "Where it stands", width: 216, cell_class: "wrap", has_data: false),
+    column("contract.saved.details.title", "Contract", cell_class: "wrap"),
+    column("amount", "Amount", sortable: false, numeric: true),
+    column("days", "Days to sign", sortable: false),
+    column("contract.owner", "Owner", cell_class: "wrap"),
+    column("standing", "Where it stands", sortable: false, width: 216, cell_class: "wrap"),
     data_table.actions_column("Actions", width: 104),
   ]
-  live table = data_table.table(@all, it => it.saved.id, @columns)
+  live choices = data_table.column_choices()
+  live shown = searching_shown(@choices.arrange(@columns))
+  live table = data_table.table(@rows, row => row.contract.saved.id, @shown, choices: @choices)
   var is_adding = false
 
   // A row's dialogs are drawn here, since someone else's change can move the row to another page.
@@ -39,12 +48,14 @@ view ContractsScreen() at "/contracts" in Shell {
     </button>
   </Heading>
   <DataTable table={@table} label="Contracts" empty="No contracts are waiting to be signed.">
-    view cell(contract, field) {
+    view cell(row, field) {
+      contract = row.contract
+
       match field {
-        "saved.details.title" => <strong>{contract.saved.details.title}</strong>
-        "amount" => "{contract.saved.details.amount.label()}"
-        "days" => "{contract.saved.details.period.label()}"
-        "owner" => "{contract.owner}"
+        "contract.saved.details.title" => <strong>{contract.saved.details.title}</strong>
+        "amount" => "{row.amount}"
+        "days" => "{row.days}"
+        "contract.owner" => "{contract.owner}"
         "standing" => <div>
           <StandingNote contract={contract}/>
           if @me.is_secretary and is_stranded(contract) {
@@ -69,6 +80,16 @@ view ContractsScreen() at "/contracts" in Shell {
   }
   if @all.first_where(it => it.saved.id == @asking_id) is some(contract) {
     <OffersDialog contract={contract.saved} on.close={@asking_id = none}/>
+  }
+}
+
+fn row_of(contract: ListedContract) -> Row {
+  (details, (verdict, detail)) = (contract.saved.details, standing_words(contract))
+  Row {
+    contract,
+    amount: details.amount.label(),
+    days: details.period.label(),
+    standing: "{verdict} {detail}",
   }
 }
 

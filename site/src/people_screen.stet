@@ -1,48 +1,90 @@
 // Everyone in the company, and their authority. The secretary also looks after accounts here.
 import editing { Draft }
+import fields
 import extra/data_table { DataTable, column }
 import ../../share/policy { Office }
 import ../../src/account
 import ../../src/departments
 import ../../src/directory { Colleague }
-import ./account_controls { AccountMenu, AccountSummary, InviteButton }
+import ../../src/people { Account }
+import ./account_controls { AccountMenu, InviteButton, account_summary }
 import ./departments_section { DepartmentsSection }
 import ./layout { Field, Heading, Shell }
 import ./parts { EditButton, FormButtons, FormDialog, Nameplate }
+import ./tables { searching_shown }
+
+// `account` is blank for anyone but a secretary.
+data Row { person: Colleague, account: Text, office: Text }
+
+Row is fields.Fields
 
 view PeopleScreen() at "/people" in Shell {
   live me = await Server.account.me()
   live everyone = await Server.directory.list()
   live all_departments = await Server.departments.list()
-  live columns = [
-    column("details.name", "Name"),
-    column("office", "Office"),
-    column("department", "Department"),
-    data_table.actions_column("Actions", width: 104),
-  ].filter(it => @me.is_secretary or not it.is_actions)
-  live table = data_table.table(@everyone, person => person.id, @columns)
 
   <Heading title="People" summary="Who has authority to sign, and for which department.">
     if @me.is_secretary { <InviteButton/> }
   </Heading>
-  <DataTable table={@table} label="People">
-    view cell(person, field) {
-      match field {
-        "details.name" => <PersonName person={person} shows_account={@me.is_secretary}/>
-        "office" if person.has_left => <span class="badge">"Has left"</span>
-        "office" if person.office.is_empty() => <span class="muted">"No authority"</span>
-        "actions" => <PersonActions person={person} choices={@all_departments}/>
-        else => "{@table.cell_text(person, field)}"
-      }
-    }
-  </DataTable>
+  if @me.is_secretary {
+    <SecretaryTable everyone={@everyone} all_departments={@all_departments}/>
+  } else {
+    <PeopleTable everyone={@everyone}/>
+  }
   <DepartmentsSection all={@all_departments} may_change={@me.is_secretary}/>
 }
 
-view PersonName(person: Colleague, shows_account: Bool) {
-  <Nameplate name={person.details.name}>
-    if shows_account { <AccountSummary id={person.id}/> }
-  </Nameplate>
+// Only a secretary may ask for the accounts.
+view SecretaryTable(everyone: [Colleague], all_departments: [departments.Department]) {
+  live accounts = Server.people.list()
+
+  <PeopleTable
+    everyone={everyone}
+    accounts={@accounts else []}
+    all_departments={all_departments}
+    may_change={true}
+  />
+}
+
+view PeopleTable(
+  everyone: [Colleague],
+  accounts: [Account] = [],
+  all_departments: [departments.Department] = [],
+  may_change: Bool = false,
+) {
+  live rows = everyone.map(person => row_of(person, accounts))
+  live columns = [
+    column("person.details.name", "Name", also_shows: ["account"]),
+    column("person.office", "Office", also_shows: ["office"]),
+    column("person.department", "Department"),
+    data_table.actions_column("Actions", width: 104),
+  ].filter(it => may_change or not it.is_actions)
+  live choices = data_table.column_choices()
+  live shown = searching_shown(@choices.arrange(@columns))
+  live table = data_table.table(@rows, row => row.person.id, @shown, choices: @choices)
+
+  <DataTable table={@table} label="People">
+    view cell(row, field) {
+      person = row.person
+
+      match field {
+        "person.details.name" => <Nameplate name={person.details.name}>{row.account}</Nameplate>
+        "person.office" if person.has_left => <span class="badge">{row.office}</span>
+        "person.office" if person.office.is_empty() => <span class="muted">{row.office}</span>
+        "actions" => <PersonActions person={person} choices={all_departments}/>
+        else => "{@table.cell_text(row, field)}"
+      }
+    }
+  </DataTable>
+}
+
+fn row_of(person: Colleague, accounts: [Account]) -> Row {
+  no_office = if person.has_left { "Has left" } else { "No authority" }
+  Row {
+    person,
+    account: accounts.first_where(it => it.id == person.id).map(it => account_summary(it)) else "",
+    office: if person.office.is_empty() { no_office } else { person.office },
+  }
 }
 
 view PersonActions(person: Colleague, choices: [departments.Department]) {

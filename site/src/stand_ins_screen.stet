@@ -1,4 +1,5 @@
 // Who stands in for whom.
+import fields
 import icons { Icon }
 import time { Date }
 import extra/data_table { DataTable, column }
@@ -7,20 +8,34 @@ import ../../src/directory { Colleague }
 import ../../src/stand_ins { StandInRow, Status }
 import ./layout { Field, Heading, Shell }
 import ./parts { FormButtons, FormDialog, Nameplate, RemoveButton, confirm_removal }
+import ./tables { searching_shown }
+
+data Row { appointment: StandInRow, status: Text, contract: Text }
+
+Row is fields.Fields
 
 view StandInsScreen() at "/stand-ins" in Shell {
   live me = await Server.account.me()
-  live rows = await Server.stand_ins.list()
+  live appointments = await Server.stand_ins.list()
   live everyone = await Server.directory.list()
+  live rows = @appointments.map(it => row_of(it))
   live columns = [
-    column("stand_in", "Stand-in"),
-    column("holder", "Signs for"),
-    column("term", "Appointed for", sortable: false),
-    column("status", "Today"),
-    column("contract_title", "For contract", width: 200, cell_class: "wrap"),
+    column("appointment.stand_in", "Stand-in", also_shows: ["appointment.own_title"]),
+    column("appointment.holder", "Signs for", also_shows: ["appointment.holder_title"]),
+    column("appointment.term", "Appointed for", sortable: false),
+    column("appointment.status", "Today", searchable: false, also_shows: ["status"]),
+    column(
+      "appointment.contract_title",
+      "For contract",
+      width: 200,
+      cell_class: "wrap",
+      also_shows: ["contract"],
+    ),
     data_table.actions_column("Actions"),
   ].filter(it => @me.is_secretary or not it.is_actions)
-  live table = data_table.table(@rows, row => row.id, @columns)
+  live choices = data_table.column_choices()
+  live shown = searching_shown(@choices.arrange(@columns))
+  live table = data_table.table(@rows, row => row.appointment.id, @shown, choices: @choices)
   var is_adding = false
 
   <Heading
@@ -35,17 +50,15 @@ view StandInsScreen() at "/stand-ins" in Shell {
   </Heading>
   <DataTable table={@table} label="Stand-ins" empty="No stand-ins have been appointed.">
     view cell(row, field) {
+      it = row.appointment
+
       match field {
-        "stand_in" => <Nameplate name={row.stand_in}>{row.own_title}</Nameplate>
-        "holder" => <Nameplate name={row.holder}>{row.holder_title}</Nameplate>
-        "term" => "{row.term}"
-        "status" => <StatusBadge status={row.status}/>
-        "contract_title" => match row.contract_title {
-          some(title) => "{title}"
-          none if row.is_contract_removed => <span class="badge warning">"Contract removed"</span>
-          none => <span class="muted">"None"</span>
-        }
-        else => <RemoveAppointment row={row}/>
+        "appointment.stand_in" => <Nameplate name={it.stand_in}>{it.own_title}</Nameplate>
+        "appointment.holder" => <Nameplate name={it.holder}>{it.holder_title}</Nameplate>
+        "appointment.term" => "{it.term}"
+        "appointment.status" => <span class={status_class(it.status)}>{row.status}</span>
+        "appointment.contract_title" => <span class={contract_class(it)}>{row.contract}</span>
+        else => <RemoveAppointment row={it}/>
       }
     }
   </DataTable>
@@ -54,14 +67,33 @@ view StandInsScreen() at "/stand-ins" in Shell {
   }
 }
 
-view StatusBadge(status: Status) {
-  match status {
-    :signing => <span class="badge success">"Standing in"</span>
-    :also_away => <span class="badge danger">"Both are away"</span>
-    :ready => <span class="badge">"Not needed"</span>
-    :upcoming => <span class="muted">"Not started"</span>
-    :ended => <span class="muted">"Ended"</span>
+fn row_of(appointment: StandInRow) -> Row {
+  no_contract = if appointment.is_contract_removed { "Contract removed" } else { "None" }
+  Row {
+    appointment,
+    status: status_label(appointment.status),
+    contract: appointment.contract_title else no_contract,
   }
+}
+
+table status_label(status: Status) -> Str {
+  :signing   => "Standing in"
+  :also_away => "Both are away"
+  :ready     => "Not needed"
+  :upcoming  => "Not started"
+  :ended     => "Ended"
+}
+
+table status_class(status: Status) -> Literal {
+  :signing            => "badge success"
+  :also_away          => "badge danger"
+  :ready              => "badge"
+  :upcoming or :ended => "muted"
+}
+
+fn contract_class(appointment: StandInRow) -> Literal {
+  if appointment.is_contract_removed { return "badge warning" }
+  if appointment.contract_title is none { "muted" } else { "" }
 }
 
 view RemoveAppointment(row: StandInRow) {
