@@ -120,3 +120,18 @@ test "an address that was invited as one person can't be invited as another" wit
     expect secretary.send(Server.people.list()).map(it => it.name) == ["Company secretary", "Biruk"]
   })
 }
+
+test "withdrawing an invitation is in the history just if it loses a secretary" with scenarios {
+  play(() => {
+    (selam, _) = invited("Selam", :secretary)
+    for name in ["Zed", "Yonas"] { selam.send(Server.people.invite(name, email_of(name))) }
+    zed_id = id_of(selam, "Zed")
+    selam.send(Server.people.set_role(zed_id, :secretary))
+    selam.send(Server.people.withdraw(zed_id))
+    changes = selam.send(Server.history.list())
+    expect changes[0].text == "Removed Zed as secretary" and changes[0].author == "Selam"
+
+    selam.send(Server.people.withdraw(id_of(selam, "Yonas")))
+    expect selam.send(Server.history.list()) == changes
+  })
+}
