@@ -25,6 +25,11 @@ claim never uses private_rows.read_as except [access.note_on]
 claim never uses members.set_role except [people.set_role]
 claim never uses members.add_admin_from_env_with except [people.add_first_secretary]
 
+// A role also goes with its account. Only this removes one, and it records that too.
+claim never uses members.withdraw_invitation except [people.withdraw]
+claim never uses members.remove_account
+claim never uses members.delete_account
+
 fn main() {
   system.private_file_modes()  // so that this machine's other users can't read what it saves
   host = settings.host("HOST") else "127.0.0.1"

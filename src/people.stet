@@ -103,6 +103,11 @@ Invitation is backend.Change {
 
 // Removes someone who hasn't accepted, which ends their link and frees their address.
 export mutation withdraw(staff: Staff, edit db: State, edit tx: Tx, id: Text) {
+  claim before members.withdraw_invitation(_, member_id, _, _) { member_id == id }
+  claim if succeeds and (old tx).members.get(id)?.role == Role.secretary.rank() {
+    is_recorded(old db.history, db.history, :role, id)
+  }
+
   members.withdraw_invitation(edit tx, id, members.as_staff(staff), database)
   directory.stop_signing(edit db, edit tx, id)
   db.people.remove(id)

@@ -1,5 +1,5 @@
 import test_tabs { open_tab }
-import server/scenarios { TestClient, anonymous, checkpoint, start, wait }
+import server/scenarios { Checkpoint, TestClient, anonymous, checkpoint, start, wait }
 import ./account { as_secretary, email_of, mailed_code, signed_in }
 import ./departments
 import ./history { latest_change }
@@ -133,5 +133,51 @@ test "withdrawing an invitation is in the history just if it loses a secretary" 
 
     selam.send(Server.people.withdraw(id_of(selam, "Yonas")))
     expect selam.send(Server.history.list()) == changes
+  })
+}
+
+// ## Whatever is done to an account
+
+type Step = invite | accept | promote | demote | disable | enable | withdraw | restart_as_admin
+type Steps = List<Step> where it.size <= 8
+
+// Any step may be refused.
+fn take_step(secretary: TestClient, step: Step, since: Checkpoint) {
+  account = secretary.send(Server.people.list()).first_where(it => it.name == "Zed")
+  id = account?.id else "nobody"
+  match step {
+    :invite => _ = secretary.post_call(Server.people.invite("Zed", email_of("Zed")))
+    :accept => if account?.is_invited == true {
+      wait(1m)
+      _ = anonymous().post_call(Server.reset.set_password(mailed_code("Zed", since), "a-password"))
+    }
+    :promote => _ = secretary.post_call(Server.people.set_role(id, :secretary))
+    :demote => _ = secretary.post_call(Server.people.set_role(id, :member))
+    :disable => _ = secretary.post_call(Server.people.set_disabled(id, true))
+    :enable => _ = secretary.post_call(Server.people.set_disabled(id, false))
+    :withdraw => _ = secretary.post_call(Server.people.withdraw(id))
+    :restart_as_admin => if account is not none { start(["ADMIN_EMAIL={email_of("Zed")}"]) }
+  }
+}
+
+test "the history has each gain and loss of the role, and no other" (steps: Steps) with scenarios {
+  set_time_limit(120s)
+  play(() => {
+    (secretary, since) = (as_secretary(), checkpoint())
+    var expected = List<Text>(), was_secretary = false
+    for step in [Step.invite, :promote] + steps {
+      take_step(secretary, step, since)
+      is_secretary =
+        secretary.send(Server.people.list()).any(it => it.name == "Zed" and it.role is :secretary)
+      if is_secretary != was_secretary {
+        expected.push(
+          if is_secretary { "Made Zed a secretary" } else { "Removed Zed as secretary" }
+        )
+      }
+
+      was_secretary = is_secretary
+      texts = secretary.send(Server.history.list()).reversed().map(it => it.text)
+      expect texts.filter(text => text.contains("secretary")) == expected
+    }
   })
 }
