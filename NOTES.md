@@ -13,6 +13,7 @@ There are none.
 - Only the secretary and I can read the note on my absence, which is deleted with it. Only the secretary sees email addresses.
 - Only the secretary changes who has authority: the rules, people, their offices, departments and stand-ins.
 - Every change of authority goes in the history, which nobody can edit. So does making or removing a secretary, even by ADMIN_EMAIL, apart from the first.
+- The history records every loss of a secretary's role, even with a withdrawn invitation.
 - A secretary who leaves stops being one, and comes back as an ordinary member.
 
 ### Telling people apart
@@ -63,7 +64,7 @@ There are none.
 - An appointment isn't edited, but removed and made again. It's removed if either person leaves, or the colleague loses their authority.
 - Someone who has been invited counts as a signer as soon as they're given authority, even before they've chosen a password.
 - An address with an open invitation can be invited again only under the same name, typed just as it's saved.
-- Sending or withdrawing an invitation isn't in the history, though any authority that's lost with it is.
+- Sending or withdrawing an invitation isn't in the history, though any authority or secretary's role that's lost with it is.
 - Someone who left and is let back in has no authority until it's given again.
 - The notes of someone who has left are kept, and no screen shows them.
 - A secretary needs no second approval, even to give themselves authority.

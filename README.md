@@ -56,7 +56,7 @@ Only tested are the order of contracts, offers and leftover stand-ins, the names
 - Each rule, authority, department and appointment that changes gets a new entry in the history. So does each person who is renamed, leaves or comes back. An entry says who made the change, under the name that they had just before it, and when. It's never edited or removed. Its wording is only tested.
 
 **Particular changes:**
-- Making a member a secretary, or a secretary a member, adds an entry in the history. Withdrawing an invitation adds none about its role, even if that was secretary. The entry for a secretary from ADMIN_EMAIL isn't proved.
+- Making a member a secretary, or a secretary a member, adds an entry in the history. So does withdrawing a secretary's invitation, which is the only way that an account is removed. The entry for a secretary from ADMIN_EMAIL isn't proved.
 - An invitation is for the name that was typed. It's refused if that address already has another name.
 - Choosing an offer succeeds only if the contract was stranded, and can then be signed on the chosen day, which is one of its days left. It makes no appointment but the chosen one, for that day alone and for that contract.
 - Removing a contract never strands another, and never removes or changes an appointment that wasn't for it.
@@ -73,7 +73,7 @@ That a good choice or removal is accepted, the message after a removal, and whic
 **Notes on absences.** The function that reads a saved note gives a blank to anyone but its writer or a secretary. That they do get the note, and that no reply gives it away by some other route, are only tested.
 
 ## What's checked on every change
-Only a secretary gives or takes a role, and each role that's given or taken goes in the history, apart from the first secretary's and one that goes with a withdrawn invitation. Nobody leaves or comes back as a secretary. The rules under "Every change" are also checked as each change is made.
+Only a secretary gives or takes a role, and each role that's given or taken goes in the history, apart from the first secretary's. These checks don't see a role that goes with its account, which is proved above. Nobody leaves or comes back as a secretary. The rules under "Every change" are also checked as each change is made.
 
 ## What's only tested
 - That a valid change is accepted, and saved as it was asked for. src/model.tests makes generated changes on the running server, with a restart, and compares the planner, the calendar, the gaps ahead, the contracts, their removal, the offers, the leftover stand-ins and the previews with a slow model. That covers names, titles, whom each person signs for, counts, who is away, and the replies' trip as JSON.

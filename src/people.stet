@@ -108,8 +108,10 @@ export mutation withdraw(staff: Staff, edit db: State, edit tx: Tx, id: Text) {
     is_recorded(old db.history, db.history, :role, id)
   }
 
+  was_secretary = tx.members.get(id)?.role == Role.secretary.rank()
   members.withdraw_invitation(edit tx, id, members.as_staff(staff), database)
   directory.stop_signing(edit db, edit tx, id)
+  if was_secretary { record_role(edit db, edit tx, id, :member) }
   db.people.remove(id)
 }
 
@@ -129,6 +131,10 @@ export mutation set_role(staff: Staff, edit db: State, edit tx: Tx, id: Text, ro
   }
 
   members.set_role(edit tx, id, role.rank(), members.as_staff(staff), database)
+  record_role(edit db, edit tx, id, role)
+}
+
+fn record_role(edit db: State, edit tx: Tx, id: Str, role: Role) {
   name = db.name_of(id)
   change = if role is :secretary {
     "Made {name} a secretary"
