@@ -142,3 +142,23 @@ test "the server only takes a rule for one to three people" {
     expect statuses == [400, 200, 200, 400]
   })
 }
+
+test "a tick that's left on a rule for one signer isn't a change" with test_tabs {
+  play(() => {
+    // An earlier release saved the tick.
+    different_departments = each(false, true)
+    record_rules([Rule { band: band("0.01", "50000"), places: [director], different_departments }])
+    (secretary, editing) = (as_secretary(), "Edit Up to $50,000.00: One director")
+    (tab, changes) = (secretary.open_tab("/rules"), secretary.send(Server.history.list()))
+    (more, tick) = ("One more signer", "Each from a different department")
+    for step in [editing, "Save", editing, more, tick, "One fewer", "Save"] { tab.click(step) }
+    expect secretary.send(Server.history.list()) == changes and not tab.is_visible("Save")
+
+    for step in [editing, more] { tab.click(step) }
+    if not tab.is_checked(tick) { tab.click(tick) }
+    tab.click("Save")
+    expect secretary.send(Server.history.list()).size == changes.size + 1
+    expect column_texts(tab, 2)
+      == ["One director and one manager, each from a different department"]
+  })
+}
