@@ -7,7 +7,7 @@ import ./account { as_secretary }
 import ./directory { column_texts, hire }
 import ./history { latest_change }
 import ./main { play }
-import ./planning/groups { director, usual_rules }
+import ./planning/groups { director, manager, usual_rules }
 
 with scenarios
 
@@ -160,5 +160,45 @@ test "a tick that's left on a rule for one signer isn't a change" with test_tabs
     expect secretary.send(Server.history.list()).size == changes.size + 1
     expect column_texts(tab, 2)
       == ["One director and one manager, each from a different department"]
+  })
+}
+
+// The 28 rules of up to three directors and managers.
+fn small_rules() -> List<Rule> {
+  var all = List<Rule>()
+  for size in 1..=3 {
+    for bits in 0..(1 << size) {
+      places = List.filled_by(size, i => if (bits >> i) & 1 == 0 { director } else { manager })
+      for different_departments in [false, true] {
+        all.push(Rule { band: band("1"), places, different_departments })
+      }
+    }
+  }
+
+  all
+}
+
+fn words_of(rule: Rule) -> Text { "{rule.band.label()}: {rule.signers_label(id => Text(id))}" }
+
+test "an edit from any rule to any other is saved and recorded just when the words change" {
+  set_time_limit(120s)
+  play(() => {
+    (secretary, before) = (as_secretary(), copy small_rules()[each(0..28)])
+    for after in small_rules() + [Rule { ..before, band: band("1", "2") }] {
+      record_rules([copy before])
+      (id, added) = (first_rule(secretary).id, latest_change(secretary))
+      saved = secretary.send(Server.signing_rules.update(id, Edit.of(before, after)))
+      is_changed = words_of(after) != words_of(before)
+      expect latest_change(secretary)
+        == if is_changed {
+          "Changed the rule “{words_of(before)}” to “{words_of(after)}”"
+        } else {
+          added
+        }
+
+      expect saved == if is_changed { after } else { before }
+      expect first_rule(secretary).rule == saved
+      secretary.send(Server.signing_rules.remove(Seen.of(first_rule(secretary))))
+    }
   })
 }
