@@ -48,6 +48,7 @@ There are none.
 
 ## Other rules that a user would notice
 - Rules whose bands overlap are alternatives. A rule doesn't apply below its band, and nobody can sign for an amount that no rule covers.
+- A rule for one signer is the same rule with or without "Each from a different department". An edit that changes just that, or reorders the signers without changing the rule's words, saves nothing and makes no entry in the history.
 - A director doesn't count as a manager. A rule can ask for "a director or manager" where either will do.
 - An absence is whole days, and includes its first and last. Weekends and holidays are like any other day.
 - "Today" is the date in Addis Ababa.

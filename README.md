@@ -77,7 +77,7 @@ Only a secretary gives or takes a role, and each role that's given or taken goes
 
 ## What's only tested
 - That a valid change is accepted, and saved as it was asked for. src/model.tests makes generated changes on the running server, with a restart, and compares the planner, the calendar, the gaps ahead, the contracts, their removal, the offers, the leftover stand-ins and the previews with a slow model. That covers names, titles, whom each person signs for, counts, who is away, and the replies' trip as JSON.
-- That the history has no entry for a change that changed nothing, and that two departments can't have the same name.
+- That the history has no entry for a change that changed nothing, such as an edit that leaves a rule's words as they were, and that two departments can't have the same name.
 - That a name that's free is accepted, which name ADMIN_EMAIL gives, that data with two people of one name, or with illegible names and titles, still opens and can be changed, that an entry with no saved name shows today's, and that an appointment from before they had contracts is for none. test/earlier_data.py starts the built server on such data.
 - That an appointment made by hand is for no contract, and that editing a contract leaves its appointments.
 - That only a secretary sees offers and leftover stand-ins, that a contract's title and days are within their limits, that a leaver's contracts stay, and that contracts themselves make no entry in the history and no mail.

@@ -35,11 +35,25 @@ pub fn Place.accepts(self, authority: Authority) -> Bool {
     and (@department_id is none or @department_id == authority.department_id)
 }
 
+// Two rules can differ in ways that their words don't show, and that make no difference to who can
+// sign.
+pub fn Rule.is_same_as(self, other: Rule) -> Bool {
+  @band == other.band
+    and @tally() == other.tally()
+    and (@places.size == 1 or @different_departments == other.different_departments)
+}
+
+// How many there are of each kind of place, in the order that the kinds first come.
+fn Rule.tally(self) -> List<(Place, Int)> {
+  var counts = List<(Place, Int)>()
+  for place in Set.of(@places) { counts.push((place, @places.count(other => other == place))) }
+  counts
+}
+
 // Such as "One director and two managers from Finance".
 pub fn Rule.signers_label(self, department_name: fn(Str) -> Text) -> Text {
   var parts = List<Text>()
-  for place in Set.of(@places) {
-    count = @places.count(other => other == place)
+  for (place, count) in @tally() {
     origin = place.department_id.map(id => " from {department_name(id)}") else ""
     parts.push("{number_word(count)} {office_noun(place.office, is_plural: count > 1)}{origin}")
   }

@@ -150,7 +150,7 @@ fn Model.change_rule(edit self, edit rng: Rng) {
   } else {
     rule = @some_rule(edit rng)
     _ = @secretary.send(Server.signing_rules.update(id, Edit.of(@rules[id], rule)))
-    @rules[id] = rule
+    if rule.band != @rules[id].band or @label(rule) != @label(@rules[id]) { @rules[id] = rule }
   }
 }
 

@@ -52,18 +52,12 @@ export mutation update(
 ) -> Rule {
   saved = db.signing_rules.get(id) else fail calls.not_found("That rule has been removed.")
   rule = change.over(saved)
-  if rule != saved {
-    check_departments(db, rule)
-    db.signing_rules.put(id, rule)
-    history.record(
-      edit db,
-      edit tx,
-      :rule,
-      id,
-      "Changed the rule {quoted(db, saved)} to {quoted(db, rule)}",
-    )
-  }
+  if rule.is_same_as(saved) { return saved }
 
+  check_departments(db, rule)
+  db.signing_rules.put(id, rule)
+  text = "Changed the rule {quoted(db, saved)} to {quoted(db, rule)}"
+  history.record(edit db, edit tx, :rule, id, text)
   rule
 }
 

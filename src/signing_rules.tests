@@ -158,7 +158,7 @@ test "a tick that's left on a rule for one signer isn't a change" with test_tabs
     if not tab.is_checked(tick) { tab.click(tick) }
     tab.click("Save")
     expect secretary.send(Server.history.list()).size == changes.size + 1
-    expect column_texts(tab, 2)
+    expect secretary.send(Server.signing_rules.list()).rules.map(it => it.signers)
       == ["One director and one manager, each from a different department"]
   })
 }
