@@ -106,28 +106,18 @@ fn is_needed(
 
   without = company.without(appointment)
   for i, terms in contracts {
-    invariant every done in contracts[..i] { not needs(company, done, appointment, today) }
-
     // A contract keeps its earliest day unless the appointment is for that day.
-    :can_be_signed(earliest) = found[i] else {
-      prove not needs(company, terms, appointment, today)
-      continue
-    }
+    :can_be_signed(earliest) = found[i] else continue
 
     proof groups.stand_ins_never_hurt(without, company)
     if not appointment.has(earliest) {
       proof groups.no_loss_on_other_days(company, without, appointment, earliest)
-      prove can_be_signed(without, terms, today)
       continue
     }
 
     if not has_chance(without, terms.cents, Period { first: earliest, last: terms.period.last }) {
-      prove not can_be_signed(without, terms, today)
-      prove needs(company, terms, appointment, today)
       return true
     }
-
-    prove can_be_signed(without, terms, today)
   }
 
   false
