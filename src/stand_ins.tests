@@ -417,3 +417,15 @@ test "neither a stranded contract nor one with other cover needs an appointment"
     expect left_over_for(selam.client).is_empty()
   })
 }
+
+test "a first screen that's left open stops listing an appointment at midnight" with test_tabs {
+  play(() => {
+    _ = remove_contract(set_up_stand_in().hana.client, "Hamburg")
+    wait(march(10).start_of_day() + 21h - 10m - Clock.now())
+    tab = as_secretary().open_tab("/")
+    wait(9m)
+    expect tab.is_visible("Dawit for Almaz")
+    wait(3m)
+    expect tab.count(css(".left-over")) == 0
+  })
+}

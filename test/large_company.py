@@ -77,6 +77,20 @@ def ask_of_more_managers():
     assert count_groups("100") == math.comb(MOST_MANAGERS, 3)
 
 
+def ask_of_left_over_stand_ins():
+    """Ten contracts need the one stand-in, which takes a search of all their days to find out."""
+    call("absences/add", details={"period": {"first": "2200-01-01", "last": "2200-01-31"}, "note": ""})
+    details = {"title": "Lot", "amount": "200", "period": {"first": "2200-01-01", "last": "2200-01-31"}}
+    for _ in range(11):
+        call("contracts/add", details=details)
+    saved = call("contracts/list")[0]["saved"]
+    offer = call("offers/list", contract_id=saved["id"])["offers"][0]
+    people = {"stand_in_id": offer["stand_in"]["id"], "holder_id": offer["holder"]["id"]}
+    call("offers/choose", contract_id=saved["id"], day=offer["day"], **people)
+    assert len(call("contracts/remove", seen=saved)["fate"]["needed_by"]) == 10
+    assert timed_call("stand_ins/left_over") == []
+
+
 def count_groups(amount):
     plan = timed_call("planner/plan", amount=amount, day="2100-01-01", limit=12)
     return plan["answer"]["by_size"][0]["count"]
@@ -86,3 +100,4 @@ with running():
     set_up_company()
     ask_questions()
     ask_of_more_managers()
+    ask_of_left_over_stand_ins()

@@ -118,6 +118,11 @@ view PlannerScreen(
 view LeftOverSection() {
   live found = Server.stand_ins.left_over()
 
+  // Otherwise it would look as if there were none.
+  if @found.failure is some(error) and error.kind is not :forbidden {
+    <p class="alert warning">"Couldn't check for stand-ins whose contract was removed."</p>
+  }
+
   all = @found else return
 
   if all.is_empty() { return }
