@@ -76,7 +76,7 @@ There are none.
 - Two people who share a name in older data keep it until either is renamed, and all else about them can be changed as usual.
 - A name can be changed in its capitals, spacing or punctuation alone, unless it's shared in older data. Any new name for one of those two has to tell them apart.
 - An accent counts only on a letter or a number. A tab and a line break are control characters.
-- The form says why a name or a title is illegible, and suggests typing it afresh. One that's already saved stays, and blocks no other change, nor sending an invitation again.
+- The form says why a name or a title is illegible, and suggests typing it afresh, or just asks for one if it's all spaces. One that's already saved stays, and blocks no other change, nor sending an invitation again.
 - A secretary from ADMIN_EMAIL gets the first name that's free of "Company secretary", "Company secretary 2", "Company secretary 3" and so on.
 - If an author's name is different today, even just in its capitals, the history shows both, as "Meron (now Meron Abebe)".
 - A contract's title has up to 100 characters. Titles may repeat.

@@ -6,7 +6,7 @@ Anyone can keep a contract that's to be signed, with its amount and days. It's s
 
 The history shows the name that each entry's author had at the time, and today's too if that's different. Entries that were saved before it kept those names show today's name alone, so renaming their author changes who they seem to be by.
 
-Two names are the same if their visible letters and numbers are. **Different letters that look or sound alike remain different,** such as a Latin A, a Cyrillic А and a full-width Ａ, or ሰ and ሠ, so a name that's spelled with those can still pass for another. A name from older data that turns text backward goes on doing so until it's changed, and in the history's entries for good.
+A name or a title is refused as illegible if it has no visible letter or number, or has a control character or one that sets the direction of text. Two names are the same if their visible letters and numbers are, with their accents. **Different letters that look or sound alike remain different,** such as a Latin A, a Cyrillic А and a full-width Ａ, or ሰ and ሠ, so a name that's spelled with those can still pass for another. So can one from older data that turns text backward, until it's changed, and the history's entries that have it stay garbled.
 
 NOTES.md has the rules.
 
@@ -40,7 +40,7 @@ That the planner then shows just those groups, with the right names and counts, 
 - An absence, whether saved or being previewed, shows exactly the gaps that wouldn't be there without it. Its preview also names exactly the contracts that it would strand. When an absence is being edited, its old days are left out.
 - Every contract is listed, with its saved title, amount and days. It's stranded exactly when it has days left and no group could sign it on any of them, and overdue exactly when it has none. Its earliest day, its next possible day and whether a rule covers its amount are each right.
 - Only a stranded contract has offers of a stand-in, and each would let a group sign it on one of its days left. They're all for the earliest day that has any, and none for that day is left out, among everyone who hasn't left.
-- A secretary's list of leftover stand-ins has exactly the appointments, for today or later, whose contract was removed and that no contract needs. A contract needs one if it isn't stranded, and would be without it.
+- A secretary's list of leftover stand-ins has exactly the appointments, for today or later, whose contract was removed and that no contract needs. A contract needs one if it isn't stranded, and would be without it. The proof counts two identical appointments as one, and that a repeat is refused is only tested.
 - An entry in the history is shown under the name that was saved with it, if it has one, and with today's name too just when that's different.
 
 Only tested are the order of contracts, offers and leftover stand-ins, the names and words on them, that none comes twice, that the history lists every entry, and that neighboring days with the same gaps are shown together.
