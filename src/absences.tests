@@ -1,26 +1,13 @@
-import calls { ExportCall }
-import test_tabs { BrowserTab, css }
-import server/scenarios { TestClient, wait }
+import test_tabs { css }
+import server/scenarios { wait }
 import /share/days { in_march }
-import ./account { as_secretary, signed_in }
+import ./helpers/requests { first_absence, going_away }
+import ./helpers/screens { type_days }
+import ./helpers/staff { as_secretary, invited, signed_in }
+import ./helpers/teams { set_up_team }
 import ./main { play }
-import ./people { invited }
-import ./planner { set_up_team }
 
 with scenarios
-
-pub fn going_away(first: Int, last: Int, note: Note = "") -> ExportCall<()> {
-  Server.absences.add(Details { period: in_march(first, last), note })
-}
-
-pub fn first_absence(client: TestClient) -> OwnAbsence {
-  copy client.send(Server.absences.mine())[0]
-}
-
-pub fn type_days(tab: BrowserTab, first: Str, last: Str) {
-  tab.type("First day away", first)
-  tab.type("Last day away", last)
-}
 
 test "a manager adds an absence, extends it and removes it" with test_tabs {
   play(() => {

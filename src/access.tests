@@ -5,16 +5,17 @@ import server/two_worlds
 import /share/days { in_march, march }
 import /share/money { band }
 import /share/policy { Place, Rule }
-import ./absences { Details, OwnAbsence, first_absence, going_away }
-import ./account { as_secretary }
-import ./contracts { keeping, retitling, titled }
-import ./directory { Employee, hire }
-import ./main { play }
-import ./people { invited }
-import ./planning/groups { usual_rules }
-import ./signing_rules { record_rules }
+import ./absences { Details, OwnAbsence }
 import ./calendar
+import ./contracts
+import ./directory
+import ./helpers/requests { first_absence, going_away, keeping, record_rules, retitling, titled }
+import ./helpers/staff { Employee, as_secretary, hire, invited }
+import ./main { play }
 import ./offers
+import ./people
+import ./planning/groups { usual_rules }
+import ./signing_rules
 import ./stand_ins
 
 // This finds each export by itself, and fails if a user can see or change what's another's, or use

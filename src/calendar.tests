@@ -1,12 +1,11 @@
 import test_tabs { css }
 import server/scenarios { becomes_true }
 import /share/days { date }
-import ./absences { Details, going_away }
-import ./account { as_secretary }
-import ./directory { set_authority }
+import ./absences { Details }
+import ./helpers/requests { appointing, going_away }
+import ./helpers/staff { as_secretary, set_authority }
+import ./helpers/teams { set_up_team }
 import ./main { play }
-import ./planner { set_up_team }
-import ./stand_ins { appointing }
 import ./people
 
 with scenarios

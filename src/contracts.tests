@@ -1,61 +1,20 @@
-import calls { ExportCall }
 import tasks
 import test_tabs { BrowserTab, css }
-import server/scenarios { TestClient, anonymous, becomes_true, checkpoint, kill, start, wait }
+import server/scenarios { anonymous, becomes_true, checkpoint, kill, start, wait }
 import /share/days { in_march, march }
 import /share/money { dollars }
-import ./absences { first_absence, going_away, type_days }
-import ./account { as_secretary, signed_in }
-import ./directory { Employee, column_texts, hire, set_authority }
+import ./absences
+import ./helpers/requests {
+  first_absence, going_away, keeping, remove_rule_for_large_amounts, retitling, titled,
+}
+import ./helpers/screens { column_texts, standings, type_days, verdict }
+import ./helpers/staff { as_secretary, hire, set_authority, signed_in }
+import ./helpers/teams { Office, set_up_contracts }
 import ./history
 import ./main { play }
-import ./names { rename }
-import ./people { id_of }
-import ./planner { verdict }
-import ./planning/groups { usual_rules }
-import ./signing_rules { record_rules }
+import ./people
 
 with scenarios
-
-pub data Office { almaz: Employee, dawit: Employee, hana: Employee, selam: Employee }
-
-// Hamburg takes Almaz and a manager. Trieste takes Almaz, or Dawit with Hana. Selam is the
-// secretary, and has no authority.
-pub fn set_up_contracts() -> Office {
-  selam = Employee { client: as_secretary(), id: id_of(as_secretary(), "secretary") }
-  rename(selam.client, selam.id, "Selam")
-  record_rules(usual_rules())
-  hana = hire("Hana", :manager, "Export")
-  hana.client.send(keeping("Hamburg", "50,000.01", 10, 12))
-  hana.client.send(keeping("Trieste", "50,000.00", 10, 10))
-  Office {
-    dawit: hire("Dawit", :manager, "Finance"),
-    almaz: hire("Almaz", :director, "Board"),
-    hana,
-    selam,
-  }
-}
-
-pub fn keeping(title: Title, amount: Str, first: Int, last: Int) -> ExportCall<()> {
-  Server.contracts.add(Details { title, amount: dollars(amount), period: in_march(first, last) })
-}
-
-pub fn titled(client: TestClient, title: Str) -> ListedContract {
-  all = client.send(Server.contracts.list())
-  copy (all.first_where(it => it.saved.details.title == title) else panic("not listed"))
-}
-
-pub fn retitling(saved: SavedContract, title: Title) -> ExportCall<Details> {
-  Server.contracts.update(saved.id, Edit.of(saved.details, Details { ..saved.details, title }))
-}
-
-// Each row's title, and where it stands.
-pub fn standings(client: TestClient) -> List<Text> {
-  tab = client.open_tab("/contracts")
-  (titles, parts) = (column_texts(tab, 1), tab.texts(css(".standing > :is(.badge, .detail)")))
-  tab.close()
-  List.filled_by(titles.size, i => "{titles[i]}: {parts[2 * i]}. {parts[2 * i + 1]}")
-}
 
 fn save_form(tab: BrowserTab, title: Str, amount: Str, first: Str, last: Str) {
   tab.type("Title", title)
@@ -256,11 +215,6 @@ test "a contract that no rule covers is stranded, until its amount is changed" w
     tab.click("Save")
     expect standings(hana.client)[1] == "Hamburg: Can be signed. Earliest on 10 Mar 2027"
   })
-}
-
-pub fn remove_rule_for_large_amounts(secretary: TestClient) {
-  saved = copy secretary.send(Server.signing_rules.list()).rules[2].saved
-  secretary.send(Server.signing_rules.remove(Seen.of(saved)))
 }
 
 test "contracts that stand alike go by last day, and then by title in any capitals" with test_tabs {

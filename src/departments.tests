@@ -1,9 +1,8 @@
 import test_tabs { css }
 import server/scenarios
-import ./account { as_secretary }
-import ./directory { column_texts, hire }
+import ./helpers/screens { column_texts }
+import ./helpers/staff { as_secretary, hire, invited }
 import ./main { play }
-import ./people { invited }
 
 with scenarios
 

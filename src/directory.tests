@@ -1,37 +1,12 @@
-import test_tabs { BrowserTab, css }
-import server/scenarios { TestClient }
-import /share/policy { Office }
-import ./account { as_secretary }
-import ./history { latest_change }
+import test_tabs { css }
+import server/scenarios
+import ./helpers/requests { latest_change }
+import ./helpers/screens { column_texts }
+import ./helpers/staff { as_secretary, details_of, hire, invited, set_authority }
 import ./main { play }
-import ./people { invited }
+import ./people
 
 with scenarios
-
-pub data Employee { client: TestClient, id: Text }
-
-// Invites someone and gives them authority, adding their department if it's new.
-pub fn hire(name: Str, office: Office, department: Str) -> Employee {
-  (secretary, (client, id)) = (as_secretary(), invited(name))
-  known = secretary.send(Server.departments.list()).filter(it => it.name == department)
-  department_id = known.first()?.id else secretary.send(Server.departments.add(department))
-  set_authority(secretary, id, Authority { office, department_id })
-  Employee { client, id }
-}
-
-pub fn details_of(client: TestClient, id: Str) -> Details {
-  copy client.send(Server.directory.list()).filter(it => it.id == id)[0].details
-}
-
-pub fn set_authority(client: TestClient, id: Str, authority: Authority?) {
-  saved = details_of(client, id)
-  _ = client.send(Server.directory.update(id, Edit.of(saved, Details { ..saved, authority })))
-}
-
-// The texts in one of a table's columns, counting from 1.
-pub fn column_texts(tab: BrowserTab, number: Int) -> List<Text> {
-  tab.texts(css("tbody td:nth-child({number})"))
-}
 
 test "the secretary gives someone authority, and takes it away" with test_tabs {
   play(() => {

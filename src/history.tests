@@ -3,17 +3,16 @@ import test_tabs { css }
 import server/scenarios { TestClient, kill, start }
 import /share/money { band }
 import /share/policy { Rule }
-import ./account { as_secretary }
 import ./departments
-import ./directory { column_texts, details_of, hire }
+import ./directory
+import ./helpers/requests { appointing, latest_change }
+import ./helpers/screens { column_texts }
+import ./helpers/staff { as_secretary, details_of, hire, invited, rename }
 import ./main { play }
-import ./names { rename }
-import ./people { invited }
+import ./people
 import ./planning/groups { director, manager }
 import ./signing_rules { SavedRule }
-import ./stand_ins { appointing }
-
-pub fn latest_change(client: TestClient) -> Text { copy client.send(Server.history.list())[0].text }
+import ./stand_ins
 
 test "anyone can read who changed what, newest first" with scenarios, test_tabs {
   play(() => {

@@ -6,15 +6,18 @@ import test_tabs { css }
 import server/scenarios { anonymous, becomes_true, kill, start, wait }
 import /share/days { in_march }
 import /share/money { Amount, max_cents }
-import ./absences { Details, first_absence, going_away, type_days }
-import ./account { as_secretary }
+import ./absences { Details }
 import ./calendar
-import ./directory { details_of }
+import ./directory
+import ./helpers/requests { appointing, first_absence, going_away }
+import ./helpers/screens { type_days, verdict }
+import ./helpers/staff { as_secretary, invited }
+import ./helpers/teams { set_up_team }
 import ./history
-import ./people { invited }
-import ./planner { set_up_team, verdict }
+import ./people
+import ./planner
 import ./signing_rules
-import ./stand_ins { appointing }
+import ./stand_ins
 
 // Starts the server and runs a scene.
 pub fn play(scene: fn()) {

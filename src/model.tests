@@ -10,14 +10,14 @@ import /share/days { Period, in_march, march }
 import /share/money { Amount, Cents }
 import /share/policy { Authority, Office, Place, Rule }
 import ./absences { Details }
-import ./account { as_secretary, signed_in }
 import ./calendar
 import ./contracts { Fate, SavedContract }
 import ./departments
-import ./directory { column_texts, set_authority }
+import ./helpers/screens { column_texts, left_over_for }
+import ./helpers/staff { as_secretary, id_of, invited, set_authority, signed_in }
 import ./main { play }
 import ./offers
-import ./people { id_of, invited }
+import ./people
 import ./planner { ShownGroup, Signature }
 import ./planning/company { Absence, Appointment, Company, Holder }
 import ./planning/cover { model_offers }
@@ -25,7 +25,7 @@ import ./planning/coverage { amounts_in, day_by_day, model_gaps, model_losses, s
 import ./planning/deadlines { Terms, model_standing, random_terms }
 import ./planning/groups { Group, model_choices, model_groups, random_rule }
 import ./signing_rules { SavedRule }
-import ./stand_ins { left_over_for }
+import ./stand_ins
 
 data Colleague {
   name: Text,

@@ -3,22 +3,21 @@ import calls { Edit }
 import tasks
 import test_tabs { BrowserTab, css }
 import server/scenarios { TestClient, checkpoint, start, wait }
-import ./account { as_secretary, mailed_code, signed_in }
-import ./contracts { keeping }
+import ./account
+import ./contracts
 import ./departments
-import ./directory { Details, details_of, hire }
+import ./directory { Details }
+import ./helpers/requests { keeping }
+import ./helpers/staff {
+  as_secretary, details_of, hire, id_of, invited, mailed_code, rename, signed_in,
+}
 import ./history
 import ./main { play }
-import ./people { id_of, invited }
+import ./people
 
 with scenarios
 
 const taken = "That name is taken. Add the grandfather's name to tell them apart."
-
-pub fn rename(client: TestClient, id: Str, name: Str) {
-  saved = details_of(client, id)
-  _ = client.send(Server.directory.update(id, Edit.of(saved, Details { ..saved, name })))
-}
 
 fn everyone(client: TestClient) -> List<Text> {
   client.send(Server.directory.list()).map(it => it.details.name)

@@ -1,34 +1,26 @@
-import calls { Edit, ExportCall, Seen }
+import calls { Edit, Seen }
 import tasks
 import test_tabs { BrowserTab, css }
 import server/scenarios { TestClient, becomes_true, wait }
-import /share/days { in_march, march }
+import /share/days { in_march }
 import /share/money { dollars }
-import ./absences { first_absence, going_away }
-import ./account { as_secretary }
-import ./contracts {
-  Details, Office, remove_rule_for_large_amounts, set_up_contracts, standings, titled,
+import ./absences
+import ./contracts { Details }
+import ./helpers/requests {
+  first_absence, going_away, latest_change, offered, remove_rule_for_large_amounts, saving_hamburg,
+  titled,
 }
-import ./directory { Employee, column_texts, hire }
-import ./history { latest_change }
+import ./helpers/screens { column_texts, standings }
+import ./helpers/staff { as_secretary, hire, invited }
+import ./helpers/teams { Office, set_up_contracts }
+import ./history
 import ./main { play }
-import ./people { invited }
+import ./people
 
 with scenarios
 
 const not_stranded = "That contract is no longer stranded, so nobody was appointed."
 const no_help = "That would no longer save the contract, so nobody was appointed."
-
-pub fn offered(title: Str) -> List<Text> {
-  secretary = as_secretary()
-  advice = secretary.send(Server.offers.list(titled(secretary, title).saved.id))
-  advice.offers.map(it => "{it.stand_in.name} for {it.holder.name} on {it.day.day}")
-}
-
-pub fn saving_hamburg(stand_in: Employee, holder: Employee, day: Int) -> ExportCall<()> {
-  id = titled(as_secretary(), "Hamburg").saved.id
-  Server.offers.choose(id, stand_in.id, holder.id, march(day))
-}
 
 fn asking_about_hamburg() -> BrowserTab {
   tab = as_secretary().open_tab("/contracts")

@@ -1,27 +1,13 @@
-import test_tabs { open_tab }
+import test_tabs
 import server/scenarios { Checkpoint, TestClient, anonymous, checkpoint, start, wait }
-import ./account { as_secretary, email_of, mailed_code, signed_in }
+import ./account
 import ./departments
-import ./history { latest_change }
+import ./helpers/requests { latest_change }
+import ./helpers/staff { as_secretary, email_of, id_of, invited, mailed_code, signed_in }
+import ./history
 import ./main { play }
 import ./people
 import ./reset
-import ./roles { Role }
-
-// Returns someone whom the secretary has invited, and their account's id.
-pub fn invited(name: Str, role: Role = :member) -> (TestClient, Text) {
-  (secretary, since) = (as_secretary(), checkpoint())
-  secretary.send(Server.people.invite(name, email_of(name)))
-  anonymous().send(Server.reset.set_password(mailed_code(name, since), "a-password"))
-  id = id_of(secretary, name)
-  if role is :secretary { secretary.send(Server.people.set_role(id, role)) }
-  (signed_in(name), id)
-}
-
-pub fn id_of(secretary: TestClient, name: Str) -> Text {
-  everyone = secretary.send(Server.people.list())
-  copy (everyone.first_where(it => it.email == email_of(name)) else panic("not listed")).id
-}
 
 test "a secretary invites another, demotes them, and disables them" with scenarios, test_tabs {
   play(() => {

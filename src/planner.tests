@@ -2,31 +2,16 @@ import test_tabs { BrowserTab, css }
 import server/scenarios
 import /share/money { band }
 import /share/policy { Rule }
-import ./absences { going_away }
-import ./account { as_secretary }
-import ./directory { Employee, hire }
+import ./helpers/requests { appointing, going_away, record_rules }
+import ./helpers/screens { verdict }
+import ./helpers/staff { as_secretary, hire }
+import ./helpers/teams { set_up_team }
 import ./main { play }
-import ./planning/groups { manager, usual_rules }
-import ./signing_rules { record_rules }
-import ./stand_ins { appointing }
 import ./people
+import ./planning/groups { manager, usual_rules }
 
 with scenarios
 
-pub data Team { almaz: Employee, dawit: Employee, hana: Employee, yonas: Employee }
-
-// Up to $50,000.00 takes Almaz, or Dawit with Hana or Yonas. More takes Almaz and any of those.
-pub fn set_up_team() -> Team {
-  record_rules(usual_rules())
-  Team {
-    yonas: hire("Yonas", :manager, "Export"),
-    almaz: hire("Almaz", :director, "Board"),
-    dawit: hire("Dawit", :manager, "Finance"),
-    hana: hire("Hana", :manager, "Export"),
-  }
-}
-
-pub fn verdict(tab: BrowserTab) -> Text { tab.texts(css(".verdict")).join("") }
 fn names(tab: BrowserTab) -> Text { tab.texts(css(".groups .name")).join(" ") }
 
 test "the groups change at the cent where the bands meet" with test_tabs {

@@ -4,16 +4,16 @@ import test_tabs { BrowserTab, css, role }
 import text_search
 import unicode
 import server/scenarios { wait }
-import ./absences { going_away }
-import ./account { as_secretary, signed_in }
-import ./contracts { Office, keeping, set_up_contracts, titled }
-import ./directory { column_texts }
-import ./main { play }
-import ./offers { saving_hamburg }
-import ./people { invited }
-import ./stand_ins { appointing }
-import ./history
+import ./contracts
 import ./departments
+import ./helpers/requests { appointing, going_away, keeping, saving_hamburg, titled }
+import ./helpers/screens { column_texts }
+import ./helpers/staff { as_secretary, invited, signed_in }
+import ./helpers/teams { Office, set_up_contracts }
+import ./history
+import ./main { play }
+import ./people
+import ./stand_ins
 
 with scenarios
 

@@ -2,19 +2,14 @@ import test_tabs { css }
 import server/scenarios { TestClient }
 import /share/money { band }
 import /share/policy { Place }
-import ./absences { going_away }
-import ./account { as_secretary }
-import ./directory { column_texts, hire }
-import ./history { latest_change }
+import ./helpers/requests { going_away, latest_change, record_rules }
+import ./helpers/screens { column_texts }
+import ./helpers/staff { as_secretary, hire }
+import ./history
 import ./main { play }
 import ./planning/groups { director, manager, usual_rules }
 
 with scenarios
-
-pub fn record_rules(rules: [Rule]) {
-  secretary = as_secretary()
-  for rule in rules { secretary.send(Server.signing_rules.add(rule)) }
-}
 
 fn first_rule(client: TestClient) -> SavedRule {
   copy client.send(Server.signing_rules.list()).rules[0].saved

@@ -1,27 +1,20 @@
-import calls { Edit, ExportCall, Seen }
+import calls { Edit, Seen }
 import tasks
 import test_tabs { BrowserTab, css }
 import server/scenarios { TestClient, becomes_true, kill, start, wait }
 import /share/days { date, in_march, march }
-import ./absences { going_away }
-import ./account { as_secretary }
-import ./contracts { Details, Fate, Office, SavedContract, keeping, set_up_contracts, titled }
-import ./directory { Employee, column_texts, hire, set_authority }
-import ./history { latest_change }
+import ./contracts { Details, Fate, SavedContract }
+import ./helpers/requests {
+  appointing, going_away, keeping, latest_change, offered, saving_hamburg, titled,
+}
+import ./helpers/screens { column_texts, left_over_for }
+import ./helpers/staff { Employee, as_secretary, hire, set_authority }
+import ./helpers/teams { Office, set_up_contracts }
+import ./history
 import ./main { play }
-import ./offers { offered, saving_hamburg }
 import ./people
 
 with scenarios
-
-pub fn appointing(
-  stand_in: Employee,
-  holder: Employee,
-  first: Int = 1,
-  last: Int? = none,
-) -> ExportCall<()> {
-  Server.stand_ins.appoint(stand_in.id, holder.id, march(first), last.map(day => march(day)))
-}
 
 fn director_and_manager() -> (Employee, Employee) {
   (hire("Almaz", :director, "Board"), hire("Hana", :manager, "Export"))
@@ -352,15 +345,6 @@ test "a contract that's added during a removal either keeps the appointment or f
 // ## Appointments that outlast their contract
 
 const dawit_listed: Text = "Dawit for Almaz, 10 Mar 2027"
-
-// The appointments that the first screen lists.
-pub fn left_over_for(client: TestClient) -> List<Text> {
-  tab = client.open_tab("/")
-  (pairs, terms) = (tab.texts(css(".left-over strong")), tab.texts(css(".left-over small")))
-  expect tab.count(css(".left-over")) == min(pairs.size, 1)
-  tab.close()
-  List.filled_by(pairs.size, i => "{pairs[i]}, {terms[i]}")
-}
 
 test "only the secretary is shown a stand-in whose contract its owner removed, until the day ends"
     with test_tabs {
