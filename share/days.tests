@@ -7,10 +7,15 @@ pub fn in_march(first: Int, last: Int) -> Period {
   Period { first: march(first), last: march(last) }
 }
 
+// Midnight in Addis Ababa is 9 pm in UTC.
+fn end_of(day: Date) -> Moment { day.start_of_day() + 21h }
+
+// How long a scene has to wait for that day to be over.
+pub fn time_until_end_of(day: Date) -> Duration { end_of(day) - Clock.now() }
+
 test "the day changes at midnight in Addis Ababa" {
-  nine_pm_utc = march(1).start_of_day() + 21h
-  expect today_at(nine_pm_utc - 1ms) == march(1)
-  expect today_at(nine_pm_utc) == march(2)
+  expect today_at(end_of(march(1)) - 1ms) == march(1)
+  expect today_at(end_of(march(1))) == march(2)
 }
 
 test "periods overlap if they share a day" {

@@ -4,7 +4,7 @@ import /share/days { in_march }
 import ./helpers/requests { first_absence, going_away }
 import ./helpers/screens { type_days }
 import ./helpers/staff { as_secretary, invited, signed_in }
-import ./helpers/teams { set_up_team }
+import ./helpers/teams { set_up_team_with_yonas }
 import ./main { play }
 
 with scenarios
@@ -121,7 +121,7 @@ test "neither a colleague nor the secretary can change someone's absence" {
 
 test "before an absence is saved, it shows the gaps that it alone would leave" with test_tabs {
   play(() => {
-    team = set_up_team()
+    team = set_up_team_with_yonas()
     team.almaz.client.send(going_away(10, 12))
     tab = team.dawit.client.open_tab("/absences")
     tab.click("Add an absence")

@@ -3,8 +3,8 @@ import server/scenarios { becomes_true }
 import /share/days { date }
 import ./absences { Details }
 import ./helpers/requests { appointing, going_away }
-import ./helpers/staff { as_secretary, set_authority }
-import ./helpers/teams { set_up_team }
+import ./helpers/staff { as_secretary, set_authority, signed_in }
+import ./helpers/teams { set_up_team_with_yonas }
 import ./main { play }
 import ./people
 
@@ -12,7 +12,7 @@ with scenarios
 
 test "the calendar shows each day's gaps, and who is away" with test_tabs {
   play(() => {
-    team = set_up_team()
+    team = set_up_team_with_yonas()
     team.almaz.client.send(going_away(10, 12))
     team.dawit.client.send(going_away(12, 13))
     tab = team.hana.client.open_tab("/calendar")
@@ -32,8 +32,8 @@ test "the calendar shows each day's gaps, and who is away" with test_tabs {
 
 test "an open calendar follows an absence, and then the stand-in who covers it" with test_tabs {
   play(() => {
-    team = set_up_team()
-    tab = team.yonas.client.open_tab("/calendar")
+    team = set_up_team_with_yonas()
+    tab = signed_in("Yonas").open_tab("/calendar")
     team.almaz.client.send(going_away(1, 3))
     expect becomes_true(15s, () => tab.texts(css(".has-gap b")) == ["1", "2", "3"])
     expect tab.count(css(".standing-gaps")) == 0
@@ -44,7 +44,7 @@ test "an open calendar follows an absence, and then the stand-in who covers it" 
 
 test "a gap that's there on every day is shown once, above the days" with test_tabs {
   play(() => {
-    set_authority(as_secretary(), set_up_team().almaz.id, none)
+    set_authority(as_secretary(), set_up_team_with_yonas().almaz.id, none)
     tab = as_secretary().open_tab("/calendar")
     expect tab.texts(css(".standing-gaps strong")) == ["$50,000.01 and above"]
     expect tab.count(css(".has-gap")) == 0
@@ -71,7 +71,7 @@ test "the first screen says how to begin, and later warns of the gaps ahead" wit
     tab = as_secretary().open_tab("/")
     expect tab.is_visible("There are no signing rules yet")
     period = Period { first: date("2027-02-20"), last: date("2027-07-01") }
-    set_up_team().almaz.client.send(Server.absences.add(Details { period, note: "" }))
+    set_up_team_with_yonas().almaz.client.send(Server.absences.add(Details { period, note: "" }))
     tab.reload()
     expect not tab.is_visible("There are no signing rules yet")
     expect tab.texts(css(".shortfalls li > *")) == ["1 Mar – 1 Jun 2027", "$50,000.01 and above"]
@@ -81,13 +81,12 @@ test "the first screen says how to begin, and later warns of the gaps ahead" wit
 test "someone who has left isn't shown as away, and someone with no authority needs no stand-in"
     with test_tabs {
   play(() => {
-    (hana, secretary) = (set_up_team().hana, as_secretary())
+    (hana, secretary) = (set_up_team_with_yonas().hana, as_secretary())
     for client in [copy hana.client, copy secretary] { client.send(going_away(1, 1)) }
     secretary.send(Server.people.set_disabled(hana.id, true))
     tab = secretary.open_tab("/calendar")
     expect tab.texts(css(".absentee")).size == 1
-    tab.click("1 Mar 2027. Company secretary is away")
-    expect tab.texts(css(".away .name")) == ["Company secretary"]
-      and tab.count(css(".away .badge")) == 0
+    tab.click("1 Mar 2027. Selam is away")
+    expect tab.texts(css(".away .name")) == ["Selam"] and tab.count(css(".away .badge")) == 0
   })
 }

@@ -1,7 +1,7 @@
 import tasks
 import test_tabs { BrowserTab, css }
 import server/scenarios { anonymous, becomes_true, checkpoint, kill, start, wait }
-import /share/days { in_march, march }
+import /share/days { in_march, march, time_until_end_of }
 import /share/money { dollars }
 import ./absences
 import ./helpers/requests {
@@ -9,7 +9,7 @@ import ./helpers/requests {
 }
 import ./helpers/screens { column_texts, standings, type_days, verdict }
 import ./helpers/staff { as_secretary, hire, set_authority, signed_in }
-import ./helpers/teams { Office, set_up_contracts }
+import ./helpers/teams { Team, set_up_contracts }
 import ./history
 import ./main { play }
 import ./people
@@ -106,7 +106,7 @@ test "a visitor sees no contract, and a colleague sees them all but can't change
 test "a contract stays its owner's when a secretary edits it, and after the owner leaves"
     with test_tabs {
   play(() => {
-    Office { hana, selam, .. } = set_up_contracts()
+    Team { hana, selam, .. } = set_up_contracts()
     _ = selam.client.send(retitling(titled(selam.client, "Hamburg").saved, "Bremen"))
     expect titled(hana.client, "Bremen").may_change
     selam.client.send(Server.people.set_disabled(hana.id, true))
@@ -143,7 +143,7 @@ test "a contract whose days have passed can be corrected, but not moved to anoth
 test "of an owner's and a secretary's edits at once, one is saved, and a stale removal is refused" {
   set_time_limit(120s)
   play(() => {
-    Office { hana, selam, .. } = set_up_contracts()
+    Team { hana, selam, .. } = set_up_contracts()
     (clients, stale) = ([hana.client, selam.client], titled(hana.client, "Hamburg").saved)
     simulate(only: [], () => {
       replies = tasks.map_index(2, i => clients[i].post_call(retitling(stale, "Bremen {i}")))
@@ -159,7 +159,7 @@ test "of an owner's and a secretary's edits at once, one is saved, and a stale r
 
 test "a contract that can be signed links to the answer for its earliest day left" with test_tabs {
   play(() => {
-    Office { almaz, hana, .. } = set_up_contracts()
+    Team { almaz, hana, .. } = set_up_contracts()
     almaz.client.send(going_away(10, 11))
     tab = hana.client.open_tab("/contracts")
     tab.click("Add a contract")
@@ -179,7 +179,7 @@ test "at midnight in Addis Ababa a day is no longer left, and an overdue contrac
     with test_tabs {
   play(() => {
     set_up_contracts().almaz.client.send(going_away(11, 12))
-    wait(march(10).start_of_day() + 21h - 1m - Clock.now())
+    wait(time_until_end_of(march(10)) - 1m)
     expect standings(signed_in("Hana")) == [
       "Trieste: Can be signed. Earliest on 10 Mar 2027",
       "Hamburg: Can be signed. Earliest on 10 Mar 2027",
@@ -204,7 +204,7 @@ test "at midnight in Addis Ababa a day is no longer left, and an overdue contrac
 
 test "a contract that no rule covers is stranded, until its amount is changed" with test_tabs {
   play(() => {
-    Office { hana, selam, .. } = set_up_contracts()
+    Team { hana, selam, .. } = set_up_contracts()
     remove_rule_for_large_amounts(selam.client)
     expect standings(hana.client)[0] == "Hamburg: Stranded. No rule covers its amount"
     expect titled(hana.client, "Hamburg").standing == :stranded(false, none)
@@ -219,7 +219,7 @@ test "a contract that no rule covers is stranded, until its amount is changed" w
 
 test "contracts that stand alike go by last day, and then by title in any capitals" with test_tabs {
   play(() => {
-    Office { almaz, hana, selam, .. } = set_up_contracts()
+    Team { almaz, hana, selam, .. } = set_up_contracts()
     set_authority(selam.client, almaz.id, none)
     for (title, last) in [("bremen", 12), ("Oslo", 11), ("Hamburg", 12), ("Antwerp", 13)] {
       hana.client.send(keeping(title, "60,000", 9, last))
@@ -235,7 +235,7 @@ test "contracts that stand alike go by last day, and then by title in any capita
 
 test "the first screen lists just the stranded contracts, as soon as they are" with test_tabs {
   play(() => {
-    Office { almaz, dawit, .. } = set_up_contracts()
+    Team { almaz, dawit, .. } = set_up_contracts()
     tab = dawit.client.open_tab("/")
     expect tab.count(css(".stranded")) == 0
     almaz.client.send(going_away(10, 12))
@@ -247,7 +247,7 @@ test "the first screen lists just the stranded contracts, as soon as they are" w
 
 test "the calendar has each contract on its last day, and says which are stranded" with test_tabs {
   play(() => {
-    Office { almaz, dawit, .. } = set_up_contracts()
+    Team { almaz, dawit, .. } = set_up_contracts()
     almaz.client.send(going_away(10, 12))
     tab = dawit.client.open_tab("/calendar")
     expect [10, 11, 12].map(day => tab.texts(css(".day:nth-of-type({day}) .due")).join(""))
@@ -318,7 +318,7 @@ test "the preview names a contract whose last chance it takes, and its old days 
 
 test "the preview leaves out a contract that's stranded already" with test_tabs {
   play(() => {
-    Office { almaz, dawit, .. } = set_up_contracts()
+    Team { almaz, dawit, .. } = set_up_contracts()
     almaz.client.send(going_away(10, 12))
     tab = dawit.client.open_tab("/absences")
     tab.click("Add an absence")
@@ -343,7 +343,7 @@ test "the preview goes by the days that are left" {
 test "a screen that's left open moves on at midnight, though nobody saves anything" with test_tabs {
   play(() => {
     set_up_contracts().almaz.client.send(going_away(11, 12))
-    wait(march(10).start_of_day() + 21h - 10m - Clock.now())
+    wait(time_until_end_of(march(10)) - 10m)
     tab = signed_in("Hana").open_tab("/")
     wait(9m)
     expect tab.count(css(".stranded")) == 0

@@ -12,7 +12,7 @@ import ./directory
 import ./helpers/requests { appointing, first_absence, going_away }
 import ./helpers/screens { type_days, verdict }
 import ./helpers/staff { as_secretary, invited }
-import ./helpers/teams { set_up_team }
+import ./helpers/teams { set_up_team_with_yonas }
 import ./history
 import ./people
 import ./planner
@@ -46,7 +46,7 @@ test "a visitor is shown the sign-in form, and the server tells them nothing"
 
 test "an answer that's on the screen changes when a signer goes away" with scenarios, test_tabs {
   play(() => {
-    team = set_up_team()
+    team = set_up_team_with_yonas()
     tab = team.hana.client.open_tab("/?amount=60000")
     team.almaz.client.send(going_away(1, 1))
     expect becomes_true(15s, () => verdict(tab) == "Nobody can sign for $60,000.00 on 1 Mar 2027")
@@ -99,7 +99,8 @@ test "someone who is appointed by one secretary as another sees them off isn't l
     with scenarios {
   set_time_limit(120s)
   play(() => {
-    (team, first, second) = (set_up_team(), as_secretary(), invited("Selam", :secretary).0)
+    team = set_up_team_with_yonas()
+    (first, second) = (as_secretary(), invited("Meron", :secretary).0)
     simulate(only: [], () => {
       replies = tasks.map_index(2, i => {
         if i == 0 {
@@ -165,7 +166,7 @@ test "an absence is saved once and without complaint, whatever the network does"
 test "the answers and the history are the same after the server is killed"
     with scenarios, test_tabs {
   play(() => {
-    team = set_up_team()
+    team = set_up_team_with_yonas()
     team.almaz.client.send(going_away(1, 9))
     as_secretary().send(appointing(team.hana, team.almaz, 5))
     changes = team.hana.client.send(Server.history.list())

@@ -12,7 +12,7 @@ import ./helpers/requests {
 }
 import ./helpers/screens { column_texts, standings }
 import ./helpers/staff { as_secretary, hire, invited }
-import ./helpers/teams { Office, set_up_contracts }
+import ./helpers/teams { Team, set_up_contracts }
 import ./history
 import ./main { play }
 import ./people
@@ -36,7 +36,7 @@ fn counts(client: TestClient) -> (Int, Int) {
 test "the secretary is shown each offer and what it gives, and the owner can't see or choose one"
     with test_tabs {
   play(() => {
-    Office { almaz, dawit, hana, .. } = set_up_contracts()
+    Team { almaz, dawit, hana, .. } = set_up_contracts()
     almaz.client.send(going_away(10, 12))
     tab = asking_about_hamburg()
     expect not tab.is_visible("Find a stand-in for Trieste")
@@ -54,7 +54,7 @@ test "the secretary is shown each offer and what it gives, and the owner can't s
 
 test "choosing an offer makes one appointment, for that day alone, and one entry" with test_tabs {
   play(() => {
-    Office { almaz, dawit, selam, .. } = set_up_contracts()
+    Team { almaz, dawit, selam, .. } = set_up_contracts()
     for person in [almaz, dawit] { person.client.send(going_away(10, 12)) }
     expect offered("Trieste")
       == ["Hana for Almaz on 10", "Selam for Almaz on 10", "Selam for Dawit on 10"]
@@ -77,7 +77,7 @@ test "choosing an offer makes one appointment, for that day alone, and one entry
 test "an offer that an absence overtakes is refused, and the next day's takes its place"
     with test_tabs {
   play(() => {
-    Office { almaz, dawit, hana, selam } = set_up_contracts()
+    Team { almaz, dawit, hana, selam } = set_up_contracts()
     for person in [almaz, dawit] { person.client.send(going_away(10, 12)) }
     (tab, before) = (asking_about_hamburg(), counts(selam.client))
     tab.set_network(:late_request(5s))
@@ -100,7 +100,7 @@ test "an offer that an absence overtakes is refused, and the next day's takes it
 
 test "a choice is refused once the contract, the stand-in or the date has moved on" {
   play(() => {
-    Office { almaz, dawit, hana, selam } = set_up_contracts()
+    Team { almaz, dawit, hana, selam } = set_up_contracts()
     almaz.client.send(going_away(10, 14))
     (choice, saved) = (saving_hamburg(dawit, almaz, 10), titled(hana.client, "Hamburg").saved)
     (what, message) = each(
@@ -132,7 +132,7 @@ test "a choice is refused once the contract, the stand-in or the date has moved 
 
 test "an overdue contract has no offers, and nor has one that no rule covers" {
   play(() => {
-    Office { almaz, selam, .. } = set_up_contracts()
+    Team { almaz, selam, .. } = set_up_contracts()
     almaz.client.send(going_away(10, 12))
     if each(true, false) { wait(12 * 24h) } else { remove_rule_for_large_amounts(selam.client) }
     expect offered("Hamburg").is_empty() and offered("Trieste").is_empty()
@@ -141,7 +141,7 @@ test "an overdue contract has no offers, and nor has one that no rule covers" {
 
 test "signers come first, then names in any capitals, and a leaver is never offered" {
   play(() => {
-    Office { almaz, selam, .. } = set_up_contracts()
+    Team { almaz, selam, .. } = set_up_contracts()
     _ = (invited("Abebe"), hire("eden", :manager, "Export"))
     selam.client.send(Server.people.invite("Biruk", "biruk@example.com"))
     selam.client.send(Server.people.set_disabled(invited("Chala").1, true))
@@ -154,7 +154,7 @@ test "signers come first, then names in any capitals, and a leaver is never offe
 test "of two secretaries who choose different offers at once, just one appoints anyone" {
   set_time_limit(120s)
   play(() => {
-    Office { almaz, dawit, hana, selam } = set_up_contracts()
+    Team { almaz, dawit, hana, selam } = set_up_contracts()
     almaz.client.send(going_away(10, 12))
     clients = [copy selam.client, invited("Meron", :secretary).0]
     choices = [saving_hamburg(dawit, almaz, 10), saving_hamburg(hana, almaz, 10)]

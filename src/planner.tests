@@ -4,8 +4,8 @@ import /share/money { band }
 import /share/policy { Rule }
 import ./helpers/requests { appointing, going_away, record_rules }
 import ./helpers/screens { verdict }
-import ./helpers/staff { as_secretary, hire }
-import ./helpers/teams { set_up_team }
+import ./helpers/staff { as_secretary, hire, signed_in }
+import ./helpers/teams { set_up_team_with_yonas }
 import ./main { play }
 import ./people
 import ./planning/groups { manager, usual_rules }
@@ -16,7 +16,7 @@ fn names(tab: BrowserTab) -> Text { tab.texts(css(".groups .name")).join(" ") }
 
 test "the groups change at the cent where the bands meet" with test_tabs {
   play(() => {
-    tab = set_up_team().hana.client.open_tab("/")
+    tab = set_up_team_with_yonas().hana.client.open_tab("/")
     tab.type("Amount in US dollars", "50,000")
     expect verdict(tab) == "1 signature will do for $50,000.00 on 1 Mar 2027"
     expect tab.texts(css(".answer h3")) == ["1 smallest group", "2 larger groups of 2, also valid"]
@@ -46,9 +46,9 @@ test "zero and a trillion are each refused with the range of amounts" with test_
 
 test "a stand-in is named as one, and fills only one place" with test_tabs {
   play(() => {
-    team = set_up_team()
+    team = set_up_team_with_yonas()
     as_secretary().send(appointing(team.hana, team.almaz))
-    for person in [team.almaz, team.yonas] { person.client.send(going_away(10, 12)) }
+    for name in ["Almaz", "Yonas"] { signed_in(name).send(going_away(10, 12)) }
     tab = team.dawit.client.open_tab("/?amount=60000")
     tab.type("Signing date", "2027-03-12")
     expect tab.is_visible("3 Megabit 2019 E.C.")
@@ -61,7 +61,7 @@ test "a stand-in is named as one, and fills only one place" with test_tabs {
 
 test "when nobody can sign, it says what's needed and offers the next day" with test_tabs {
   play(() => {
-    team = set_up_team()
+    team = set_up_team_with_yonas()
     team.almaz.client.send(going_away(10, 12))
     tab = team.hana.client.open_tab("/?day=2027-03-10")
     expect tab.texts(css(".tiers .band")) == ["Up to $50,000.00", "$50,000.01 and above"]
@@ -98,7 +98,7 @@ test "an amount with no rule, and a day that has passed, are each explained" wit
 
 test "a note is shown to its writer and the secretary, and to nobody else" with test_tabs {
   play(() => {
-    team = set_up_team()
+    team = set_up_team_with_yonas()
     team.hana.client.send(going_away(1, 2, "Dentist"))
     for reader in [team.hana.client, as_secretary()] {
       expect reader.open_tab("/").texts(css(".away small"))

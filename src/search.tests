@@ -9,7 +9,7 @@ import ./departments
 import ./helpers/requests { appointing, going_away, keeping, saving_hamburg, titled }
 import ./helpers/screens { column_texts }
 import ./helpers/staff { as_secretary, invited, signed_in }
-import ./helpers/teams { Office, set_up_contracts }
+import ./helpers/teams { Team, set_up_contracts }
 import ./history
 import ./main { play }
 import ./people
@@ -19,7 +19,7 @@ with scenarios
 
 // Dawit is standing in for Almaz today, to save Hamburg. Genoa is stranded, and Zed is invited.
 fn set_up_tenth_of_march() {
-  Office { almaz, dawit, hana, selam } = set_up_contracts()
+  Team { almaz, dawit, hana, selam } = set_up_contracts()
   _ = hana.client.send(Server.contracts.remove(Seen.of(titled(hana.client, "Trieste").saved)))
   almaz.client.send(going_away(10, 12))
   selam.client.send(saving_hamburg(dawit, almaz, 10))
@@ -56,7 +56,7 @@ test "a search finds the words that a row shows, and not those behind them" with
 
 // Each table has each kind of row. It ends on 10 March.
 fn set_up_every_kind_of_row() {
-  Office { almaz, dawit, hana, selam } = set_up_contracts()
+  Team { almaz, dawit, hana, selam } = set_up_contracts()
   almaz.client.send(going_away(10, 12))
   selam.client.send(saving_hamburg(dawit, almaz, 10))
   _ = hana.client.send(Server.contracts.remove(Seen.of(titled(hana.client, "Hamburg").saved)))

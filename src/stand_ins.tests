@@ -2,14 +2,14 @@ import calls { Edit, Seen }
 import tasks
 import test_tabs { BrowserTab, css }
 import server/scenarios { TestClient, becomes_true, kill, start, wait }
-import /share/days { date, in_march, march }
+import /share/days { date, in_march, march, time_until_end_of }
 import ./contracts { Details, Fate, SavedContract }
 import ./helpers/requests {
   appointing, going_away, keeping, latest_change, offered, saving_hamburg, titled,
 }
 import ./helpers/screens { column_texts, left_over_for }
 import ./helpers/staff { Employee, as_secretary, hire, set_authority }
-import ./helpers/teams { Office, set_up_contracts }
+import ./helpers/teams { Team, set_up_contracts }
 import ./history
 import ./main { play }
 import ./people
@@ -104,11 +104,11 @@ test "the list says what each appointment amounts to today" with test_tabs {
 // ## Appointments that are for a contract
 
 // Almaz is away on all of Hamburg's days, and Selam has chosen Dawit to save it on 10 March.
-fn set_up_stand_in() -> Office {
-  office = set_up_contracts()
-  office.almaz.client.send(going_away(10, 12))
-  office.selam.client.send(saving_hamburg(office.dawit, office.almaz, 10))
-  office
+fn set_up_stand_in() -> Team {
+  team = set_up_contracts()
+  team.almaz.client.send(going_away(10, 12))
+  team.selam.client.send(saving_hamburg(team.dawit, team.almaz, 10))
+  team
 }
 
 // Each row of the Stand-ins screen.
@@ -130,7 +130,7 @@ fn move_hamburg_to_bremen(client: TestClient) {
 
 test "everyone sees which contract an appointment is for, however that's edited" with test_tabs {
   play(() => {
-    Office { almaz, dawit, hana, selam } = set_up_stand_in()
+    Team { almaz, dawit, hana, selam } = set_up_stand_in()
     for person in [almaz, dawit, hana, selam] {
       expect appointed(person.client) == ["Dawit for Almaz, 10 Mar 2027: Hamburg"]
     }
@@ -176,7 +176,7 @@ fn signers_on_the_tenth(client: TestClient, amount: Str) -> List<Text> {
 
 test "an appointment goes with its contract, even after an edit and a restart" with test_tabs {
   play(() => {
-    Office { hana, selam, .. } = set_up_stand_in()
+    Team { hana, selam, .. } = set_up_stand_in()
     move_hamburg_to_bremen(hana.client)
     kill()
     start([])
@@ -190,7 +190,7 @@ test "an appointment goes with its contract, even after an edit and a restart" w
 test "an appointment that was made by hand stays, and can be all that another contract needs"
     with test_tabs {
   play(() => {
-    Office { almaz, hana, selam, .. } = set_up_stand_in()
+    Team { almaz, hana, selam, .. } = set_up_stand_in()
     selam.client.send(appointing(selam, almaz, 10, 10))
     hana.client.send(keeping("Genoa", "80,000", 10, 10))
     expect remove_contract(selam.client, "Hamburg") == dawit_goes()
@@ -202,7 +202,7 @@ test "an appointment that was made by hand stays, and can be all that another co
 test "an appointment that another contract needs stays, and doesn't go with that one"
     with test_tabs {
   play(() => {
-    Office { hana, selam, .. } = set_up_stand_in()
+    Team { hana, selam, .. } = set_up_stand_in()
     hana.client.send(keeping("Genoa", "80,000", 10, 10))
     expect remove_contract(each(selam, hana).client, "Hamburg")
       == Effect { messages: ["Genoa still needs the appointment, so it stays."] }
@@ -215,7 +215,7 @@ test "an appointment that another contract needs stays, and doesn't go with that
 test "a contract that has a later day, or is stranded already, doesn't keep an appointment"
     with test_tabs {
   play(() => {
-    Office { hana, selam, .. } = set_up_stand_in()
+    Team { hana, selam, .. } = set_up_stand_in()
     hana.client.send(keeping("Genoa", "80,000", 10, 13))
     hana.client.send(keeping("Kobe", "80,000", 11, 11))
     expect remove_contract(selam.client, "Hamburg") == dawit_goes()
@@ -229,7 +229,7 @@ test "today's appointment goes, but stays from midnight in Addis Ababa" with tes
   play(() => {
     _ = set_up_stand_in()
     has_passed = each(false, true)
-    wait(march(10).start_of_day() + 21h - (if has_passed { 0s } else { 1m }) - Clock.now())
+    wait(time_until_end_of(march(10)) - (if has_passed { 0s } else { 1m }))
     selam = as_secretary()
     expect remove_contract(selam, "Hamburg") == if has_passed { Effect {} } else { dawit_goes() }
     expect appointed(selam) == if has_passed { [dawit_outlasts] } else { [] }
@@ -238,7 +238,7 @@ test "today's appointment goes, but stays from midnight in Addis Ababa" with tes
 
 test "of one contract's appointments, a past one stays while a later one goes" with test_tabs {
   play(() => {
-    Office { almaz, hana, .. } = set_up_stand_in()
+    Team { almaz, hana, .. } = set_up_stand_in()
     wait(10 * 24h)
     selam = as_secretary()
     selam.send(saving_hamburg(hana, almaz, 11))
@@ -250,17 +250,17 @@ test "of one contract's appointments, a past one stays while a later one goes" w
 }
 
 // Dawit's absence strands Hamburg again, and Selam chooses herself too.
-fn set_up_two_stand_ins() -> Office {
-  office = set_up_stand_in()
-  office.dawit.client.send(going_away(10, 10))
+fn set_up_two_stand_ins() -> Team {
+  team = set_up_stand_in()
+  team.dawit.client.send(going_away(10, 10))
   expect offered("Hamburg") == ["Selam for Almaz on 10"]
-  office.selam.client.send(saving_hamburg(office.selam, office.almaz, 10))
-  office
+  team.selam.client.send(saving_hamburg(team.selam, team.almaz, 10))
+  team
 }
 
 test "a contract's appointments all stay if others need any of them" with test_tabs {
   play(() => {
-    Office { hana, selam, .. } = set_up_two_stand_ins()
+    Team { hana, selam, .. } = set_up_two_stand_ins()
     has_genoa = each(false, true)
     if has_genoa { hana.client.send(keeping("Genoa", "80,000", 10, 10)) }
     needing = if has_genoa { "Genoa and Trieste still need" } else { "Trieste still needs" }
@@ -290,7 +290,7 @@ test "a contract's appointments all go if no other needs them, each with its ent
 
 test "an appointment doesn't go with another contract, and can be removed by hand" with test_tabs {
   play(() => {
-    Office { hana, selam, .. } = set_up_stand_in()
+    Team { hana, selam, .. } = set_up_stand_in()
     expect remove_contract(each(hana, selam).client, "Trieste") == Effect {}
     expect appointed(hana.client) == ["Dawit for Almaz, 10 Mar 2027: Hamburg"]
 
@@ -326,7 +326,7 @@ test "a removal whose reply is lost still gives its message, and makes one entry
 test "a contract that's added during a removal either keeps the appointment or finds it gone" {
   set_time_limit(120s)
   play(() => {
-    Office { hana, selam, .. } = set_up_stand_in()
+    Team { hana, selam, .. } = set_up_stand_in()
     removal = Server.contracts.remove(Seen.of(titled(selam.client, "Hamburg").saved))
     simulate(only: [], () => {
       fates = tasks.map_index(2, i => {
@@ -349,7 +349,7 @@ const dawit_listed: Text = "Dawit for Almaz, 10 Mar 2027"
 test "only the secretary is shown a stand-in whose contract its owner removed, until the day ends"
     with test_tabs {
   play(() => {
-    Office { hana, selam, .. } = set_up_stand_in()
+    Team { hana, selam, .. } = set_up_stand_in()
     expect left_over_for(selam.client).is_empty()
     expect remove_contract(hana.client, "Hamburg").entries.is_empty()
     for person in [hana, selam] { expect appointed(person.client) == [dawit_outlasts] }
@@ -359,7 +359,7 @@ test "only the secretary is shown a stand-in whose contract its owner removed, u
     kill()
     start([])
     expect left_over_for(selam.client) == [dawit_listed]
-    wait(march(10).start_of_day() + 21h - 1m - Clock.now())
+    wait(time_until_end_of(march(10)) - 1m)
     expect left_over_for(as_secretary()) == [dawit_listed]
     wait(1m)
     expect left_over_for(as_secretary()).is_empty()
@@ -370,7 +370,7 @@ test "only the secretary is shown a stand-in whose contract its owner removed, u
 test "an appointment is listed once the last contract that needs it goes, until it's removed"
     with test_tabs {
   play(() => {
-    Office { dawit, selam, .. } = set_up_stand_in()
+    Team { dawit, selam, .. } = set_up_stand_in()
     dawit.client.send(keeping("Genoa", "60,000", 10, 10))
     _ = remove_contract(selam.client, "Hamburg")
     expect appointed(selam.client) == [dawit_outlasts] and left_over_for(selam.client).is_empty()
@@ -386,7 +386,7 @@ test "an appointment is listed once the last contract that needs it goes, until 
 
 test "neither a stranded contract nor one with other cover needs an appointment" with test_tabs {
   play(() => {
-    Office { almaz, hana, selam, .. } = set_up_stand_in()
+    Team { almaz, hana, selam, .. } = set_up_stand_in()
     hana.client.send(keeping("Genoa", "80,000", 10, 10))
     hana.client.send(keeping("Kobe", "80,000", 11, 11))
     _ = remove_contract(selam.client, "Hamburg")
@@ -405,7 +405,7 @@ test "neither a stranded contract nor one with other cover needs an appointment"
 test "a first screen that's left open stops listing an appointment at midnight" with test_tabs {
   play(() => {
     _ = remove_contract(set_up_stand_in().hana.client, "Hamburg")
-    wait(march(10).start_of_day() + 21h - 10m - Clock.now())
+    wait(time_until_end_of(march(10)) - 10m)
     tab = as_secretary().open_tab("/")
     wait(9m)
     expect tab.is_visible("Dawit for Almaz")
