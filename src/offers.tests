@@ -6,10 +6,7 @@ import /share/days { in_march }
 import /share/money { dollars }
 import ./absences
 import ./contracts { Details }
-import ./helpers/requests {
-  first_absence, going_away, latest_change, offered, remove_rule_for_large_amounts, saving_hamburg,
-  titled,
-}
+import ./helpers/requests { first_absence, going_away, latest_change, offered, remove_rule_for_large_amounts, saving_hamburg, titled }
 import ./helpers/screens { column_texts, standings }
 import ./helpers/staff { as_secretary, hire, invited }
 import ./helpers/teams { Team, set_up_contracts }

@@ -52,6 +52,12 @@ pub fn retitling(saved: SavedContract, title: Title) -> ExportCall<Details> {
   Server.contracts.update(saved.id, Edit.of(saved.details, Details { ..saved.details, title }))
 }
 
+pub fn move_hamburg_to_bremen(client: TestClient) {
+  SavedContract { id, details } = titled(client, "Hamburg").saved
+  bremen = Details { ..details, title: "Bremen", period: in_march(13, 14) }
+  _ = client.send(Server.contracts.update(id, Edit.of(details, bremen)))
+}
+
 // ## Stand-ins
 
 pub fn appointing(

@@ -29,6 +29,17 @@ pub fn standings(client: TestClient) -> List<Text> {
   List.filled_by(titles.size, i => "{titles[i]}: {parts[2 * i]}. {parts[2 * i + 1]}")
 }
 
+// Each row of the Stand-ins screen.
+pub fn appointed(client: TestClient) -> List<Text> {
+  tab = client.open_tab("/stand-ins")
+  names = tab.texts(css("tbody .name"))
+  (terms, titles) = (column_texts(tab, 3), column_texts(tab, 5))
+  tab.close()
+  List.filled_by(names.size / 2, i => {
+    "{names[2 * i]} for {names[2 * i + 1]}, {terms[i]}: {titles[i]}"
+  })
+}
+
 // The appointments that the first screen lists.
 pub fn left_over_for(client: TestClient) -> List<Text> {
   tab = client.open_tab("/")

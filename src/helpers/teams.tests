@@ -1,6 +1,6 @@
 // The small companies that scenes start from.
 import ../planning/groups { usual_rules }
-import ./requests { keeping, record_rules }
+import ./requests { going_away, keeping, record_rules, saving_hamburg }
 import ./staff { Employee, as_secretary, hire, id_of, rename }
 
 pub data Team { almaz: Employee, dawit: Employee, hana: Employee, selam: Employee }
@@ -31,5 +31,13 @@ pub fn set_up_contracts() -> Team {
   team = set_up_team()
   team.hana.client.send(keeping("Hamburg", "50,000.01", 10, 12))
   team.hana.client.send(keeping("Trieste", "50,000.00", 10, 10))
+  team
+}
+
+// Almaz is away on all of Hamburg's days, and Selam has chosen Dawit to save it on 10 March.
+pub fn set_up_stand_in() -> Team {
+  team = set_up_contracts()
+  team.almaz.client.send(going_away(10, 12))
+  team.selam.client.send(saving_hamburg(team.dawit, team.almaz, 10))
   team
 }
