@@ -1,5 +1,6 @@
 // These tests break each rule in `State.rules` on purpose. The mutations never do, so nothing else
 // would notice if a rule were weakened or removed.
+import time { Date }
 import /share/days { in_march, march }
 import /share/money { band, dollars }
 import /share/policy { Place }
@@ -46,21 +47,34 @@ fn rule_for(department_id: Text) -> Rule {
   Rule { band: band("1"), places: [Place { office: none, department_id }] }
 }
 
-// Returns the name of the rule that refuses this edit, or none if they all allow it. The edit
-// finds an entry in the history already for each row that it might change.
-fn refusal(user_id: Str, make_edit: fn(edit State)) -> Text? {
-  before = sample_state()
+fn tx_by(user_id: Str, now: Moment = Moment.epoch()) -> saved_state.Tx {
   role: Role = if user_id == secretary { :secretary } else { :member }
-  var after = copy before, tx = saved_state.fake_tx(user_id, Moment.epoch(), role.rank())
-  for topic in Topic.all {
-    for id in ["hana", "dawit", "export", "1"] {
-      after.history.insert("{topic.name} {id}", entry(user_id, topic, id))
-    }
-  }
+  saved_state.fake_tx(user_id, now, role.rank())
+}
 
+// Returns the name of the rule that refuses this edit, or none if they all allow it.
+fn broken_rule(before: State, take tx: saved_state.Tx, make_edit: fn(edit State)) -> Text? {
+  var after = copy before
   make_edit(edit after)
   saved_state.run_rules(before, after, edit tx)
   tx.broken_rule.map(broken => "{broken.text()}")
+}
+
+// The edit finds an entry in the history already for each row that it might change.
+fn refusal(user_id: Str, make_edit: fn(edit State)) -> Text? {
+  broken_rule(sample_state(), tx_by(user_id), db => {
+    for topic in Topic.all {
+      for id in ["hana", "dawit", "export", "1"] {
+        db.history.insert("{topic.name} {id}", entry(user_id, topic, id))
+      }
+    }
+
+    make_edit(edit db)
+  })
+}
+
+fn refusal_on(today: Date, user_id: Str, make_edit: fn(edit State)) -> Text? {
+  broken_rule(sample_state(), tx_by(user_id, now: today.start_of_day()), make_edit)
 }
 
 fn is_only_for_secretary(make_edit: fn(edit State)) -> Bool {
@@ -144,11 +158,8 @@ test "an absence only becomes past by being cut short" {
     (4, "1", in_march(3, 3), true),
     (5, "1", in_march(1, 2), true),
   ] {
-    before = sample_state()
-    var after = copy before, tx = saved_state.fake_tx("dawit", march(today).start_of_day(), 0)
-    after.absences.put(id, Absence { person_id: "dawit", period })
-    saved_state.run_rules(before, after, edit tx)
-    expect tx.broken_rule.map(broken => "{broken.text()}")
+    absence = Absence { person_id: "dawit", period }
+    expect refusal_on(march(today), "dawit", db => db.absences.put(id, absence))
       == if is_allowed { none } else { "an absence only becomes past by being cut short" }
   }
 }
@@ -177,11 +188,8 @@ test "a contract's last day isn't set to one that has passed, though it may stay
     ("1", in_march(1, 4), true),
     ("1", in_march(3, 5), false),
   ] {
-    before = sample_state()
-    var after = copy before, tx = saved_state.fake_tx("hana", march(6).start_of_day(), 0)
-    after.contracts.put(id, Contract { ..contract_of("hana"), period })
-    saved_state.run_rules(before, after, edit tx)
-    expect tx.broken_rule.map(broken => "{broken.text()}")
+    contract = Contract { ..contract_of("hana"), period }
+    expect refusal_on(march(6), "hana", db => db.contracts.put(id, contract))
       == if is_allowed { none } else { "a contract's last day isn't set to one that has passed" }
   }
 }
@@ -241,40 +249,38 @@ test "each change of authority needs a new entry that's about it" {
   expect needs_entry("person hana", db => db.people.put("hana", Person { name: "Hana" }))
 }
 
-// Returns the name of the rule that refuses to make a new member a secretary.
-fn refusal_of_promotion(role: Role, topic: Topic) -> Text? {
-  before = sample_state()
-  var after = copy before, tx = saved_state.fake_tx("hana", Moment.epoch(), role.rank())
+// Returns the new account's id.
+fn add_account(edit tx: saved_state.Tx, role: Role) -> Text {
   id = members.add_account(edit tx, "abebe@example.com", members.no_password(), database)
     .to_member().id
-  members.set_role(edit tx, id, Role.secretary.rank(), members.allowed_by_app(), database)
-  after.history.insert("new", entry("hana", topic, id))
-  saved_state.run_rules(before, after, edit tx)
-  tx.broken_rule.map(broken => "{broken.text()}")
+  members.set_role(edit tx, id, role.rank(), members.allowed_by_app(), database)
+  id
+}
+
+// Returns the name of the rule that refuses to make a new member a secretary.
+fn refusal_of_promotion(user_id: Str, topic: Topic) -> Text? {
+  var tx = tx_by(user_id)
+  id = add_account(edit tx, :secretary)
+  broken_rule(sample_state(), tx, db => db.history.insert("new", entry(user_id, topic, id)))
 }
 
 test "only a secretary makes another, and it goes in the history" {
-  expect refusal_of_promotion(:secretary, :role) is none
-  expect refusal_of_promotion(:member, :role) == "only the secretary changes roles"
-  expect refusal_of_promotion(:secretary, :person) == "every change of role goes in the history"
+  expect refusal_of_promotion(secretary, :role) is none
+  expect refusal_of_promotion("hana", :role) == "only the secretary changes roles"
+  expect refusal_of_promotion(secretary, :person) == "every change of role goes in the history"
 }
 
 // Returns the name of the rule that refuses a change which leaves someone with this role.
 fn refusal_of_move(role: Role, had_left: Bool, has_left: Bool) -> Text? {
-  var before = sample_state()
-  var tx = saved_state.fake_tx(secretary, Moment.epoch(), Role.secretary.rank())
-  id = members.add_account(edit tx, "abebe@example.com", members.no_password(), database)
-    .to_member().id
-  members.set_role(edit tx, id, role.rank(), members.allowed_by_app(), database)
+  var before = sample_state(), tx = tx_by(secretary)
+  id = add_account(edit tx, role)
   before.people.insert(id, Person { name: "Abebe", has_left: had_left })
-  var after = copy before
-  if has_left != had_left { after.people.put(id, Person { name: "Abebe", has_left }) }
-  for topic in [Topic.role, Topic.person] {
-    after.history.insert(topic.name, entry(secretary, topic, id))
-  }
-
-  saved_state.run_rules(before, after, edit tx)
-  tx.broken_rule.map(broken => "{broken.text()}")
+  broken_rule(before, tx, db => {
+    if has_left != had_left { db.people.put(id, Person { name: "Abebe", has_left }) }
+    for topic in [Topic.role, Topic.person] {
+      db.history.insert(topic.name, entry(secretary, topic, id))
+    }
+  })
 }
 
 test "nobody leaves or comes back as a secretary, or is made one in between" {
