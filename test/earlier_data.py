@@ -15,6 +15,7 @@ import shutil
 import zipfile
 
 from server import Refused, call, running
+from steps import update_person
 
 ODD_NAMES = ["\u202ezamlA", "Kebede\u0007", "\u3164", "---", "Almaz", "Al maz"]
 
@@ -26,8 +27,8 @@ def restore(name):
 
 def change(email, **details):
     [id] = [account["id"] for account in call("people/list") if account["email"] == email]
-    [was] = [person["details"] for person in call("directory/list") if person["id"] == id]
-    call("directory/update", id=id, change={"was": was, "now": {**was, **details}})
+    [person] = [person for person in call("directory/list") if person["id"] == id]
+    update_person(person, **details)
 
 
 def is_taken(attempt):

@@ -2,9 +2,9 @@
 """Asks the built server its heaviest questions, for a company far larger than the exporter."""
 import datetime
 import math
-import time
 
 from server import call, running
+from steps import choose, give_everyone_authority, offers_for, timed
 
 MANAGERS = 40
 MORE_MANAGERS = 70
@@ -12,26 +12,10 @@ MOST_MANAGERS = 98  # With the director, that's as many as README.md allows for.
 ABSENCES = 1000
 
 
-def timed_call(export, **arguments):
-    start = time.monotonic()
-    result = call(export, **arguments)
-    print(f"{export} took {time.monotonic() - start:.3f} s")
-    return result
-
-
 def hire_managers(numbers):
-    """Everyone who has no authority yet is given some."""
-    departments = call("departments/list")
     for number in numbers:
         call("people/invite", name=f"Manager {number}", email=f"manager{number}@example.com")
-
-    for number, person in enumerate(call("directory/list")):
-        was = person["details"]
-        if "authority" in was:
-            continue
-        office = "manager" if was["name"].startswith("Manager") else "director"
-        authority = {"office": office, "department_id": departments[number % 2]["id"]}
-        call("directory/update", id=person["id"], change={"was": was, "now": {**was, "authority": authority}})
+    give_everyone_authority()
 
 
 def set_up_company():
@@ -57,13 +41,14 @@ def set_up_company():
 def ask_questions():
     assert count_groups("100") == math.comb(MANAGERS, 3)
 
-    plan = timed_call("planner/plan", amount="100.01", day="2100-01-01", limit=12)
-    assert plan["answer"]["next_chance"] == "2100-01-02"
+    assert answer_for("100.01")["next_chance"] == "2100-01-02"
 
-    assert len(timed_call("calendar/month", chosen="2100-01")["shortfalls"]) == 16
+    with timed("the calendar"):
+        assert len(call("calendar/month", chosen="2100-01")["shortfalls"]) == 16
 
     always = {"first": "0000-01-01", "last": "9999-12-31"}
-    assert len(timed_call("absences/preview", period=always)["shortfalls"]) == ABSENCES + 1
+    with timed("the preview"):
+        assert len(call("absences/preview", period=always)["shortfalls"]) == ABSENCES + 1
 
 
 def ask_of_more_managers():
@@ -84,16 +69,19 @@ def ask_of_left_over_stand_ins():
     for _ in range(11):
         call("contracts/add", details=details)
     saved = call("contracts/list")[0]["saved"]
-    offer = call("offers/list", contract_id=saved["id"])["offers"][0]
-    people = {"stand_in_id": offer["stand_in"]["id"], "holder_id": offer["holder"]["id"]}
-    call("offers/choose", contract_id=saved["id"], day=offer["day"], **people)
+    choose(saved["id"], offers_for(saved["id"])[0])
     assert len(call("contracts/remove", seen=saved)["fate"]["needed_by"]) == 10
-    assert timed_call("stand_ins/left_over") == []
+    with timed("a stand-in who is still needed"):
+        assert call("stand_ins/left_over") == []
+
+
+def answer_for(amount):
+    with timed(f"the answer for ${amount}"):
+        return call("planner/plan", amount=amount, day="2100-01-01", limit=12)["answer"]
 
 
 def count_groups(amount):
-    plan = timed_call("planner/plan", amount=amount, day="2100-01-01", limit=12)
-    return plan["answer"]["by_size"][0]["count"]
+    return answer_for(amount)["by_size"][0]["count"]
 
 
 with running():

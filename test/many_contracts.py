@@ -7,6 +7,7 @@ import re
 import time
 
 from server import PASSWORD, call, new_browser, running
+from steps import choose, give_everyone_authority, offers_for, timed
 
 PEOPLE = 30
 CONTRACTS = 200
@@ -43,13 +44,10 @@ def invited(name):
 
 def set_up_company():
     """The secretary is the only director, and is away throughout. Returns one of the managers, who come and go."""
-    departments = [call("departments/add", name=name) for name in ["Export", "Finance"]]
+    for name in ["Export", "Finance"]:
+        call("departments/add", name=name)
     managers = [invited(f"Manager {number}") for number in range(PEOPLE - 1)]
-    for number, person in enumerate(call("directory/list")):
-        was = person["details"]
-        office = "manager" if was["name"].startswith("Manager") else "director"
-        authority = {"office": office, "department_id": departments[number % 2]}
-        call("directory/update", id=person["id"], change={"was": was, "now": {**was, "authority": authority}})
+    give_everyone_authority()
 
     # Each of these only fails at its last place, which takes a search the longest to find out.
     manager, director = {"office": "manager"}, {"office": "director"}
@@ -74,56 +72,59 @@ def set_up_company():
     return managers[0]
 
 
-def timed_screen(name, *calls):
-    """Returns the last call's result."""
-    start = time.monotonic()
-    results = [call(export, **arguments) for export, arguments in calls]
-    seconds = time.monotonic() - start
-    print(f"{name} took {seconds:.3f} s")
-    assert seconds < 1
-    return results[-1]
+def within_a_second(name):
+    return timed(name, limit=1)
 
 
 def look_at_screens():
-    contracts = ("contracts/list", {})
-    listed = timed_screen("the contracts", contracts)
+    with within_a_second("the contracts"):
+        listed = call("contracts/list")
     waiting, hopeless = {"stranded": [True, day(DAYS + 1)]}, {"stranded": [True, None]}
     assert [it["standing"] for it in listed] == [waiting] * 100 + [hopeless] * 100
-    plan = ("planner/plan", {"amount": "1", "day": day(9), "limit": 12})
-    timed_screen("the first screen", plan, ("calendar/ahead", {}), contracts)
-    timed_screen("the calendar", ("calendar/month", {"chosen": "2100-02"}), contracts)
+
+    with within_a_second("the first screen"):
+        call("planner/plan", amount="1", day=day(9), limit=12)
+        call("calendar/ahead")
+        call("contracts/list")
+    with within_a_second("the calendar"):
+        call("calendar/month", chosen="2100-02")
+        call("contracts/list")
 
     [own] = call("absences/mine")
-    planned = {"period": period(0, DAYS), "replacing": own["id"]}
-    assert len(timed_screen("the preview", ("absences/preview", planned))["stranded"]) == 100
-    assert timed_screen("a saved absence", ("absences/impact", {"id": own["id"]}))
+    with within_a_second("the preview"):
+        assert len(call("absences/preview", period=period(0, DAYS), replacing=own["id"])["stranded"]) == 100
+    with within_a_second("a saved absence"):
+        assert call("absences/impact", id=own["id"])
 
     beyond_help, lowest = listed[-1]["saved"]["id"], listed[0]["saved"]["id"]
-    assert timed_screen("no offers", ("offers/list", {"contract_id": beyond_help}))["offers"] == []
-    offer = timed_screen("the offers", ("offers/list", {"contract_id": lowest}))["offers"][0]
-    timed_screen("a choice", choosing(lowest, offer), contracts)
-
-
-def choosing(contract_id, offer):
-    choice = {"stand_in_id": offer["stand_in"]["id"], "holder_id": offer["holder"]["id"], "day": offer["day"]}
-    return "offers/choose", {"contract_id": contract_id, **choice}
+    with within_a_second("no offers"):
+        assert offers_for(beyond_help) == []
+    with within_a_second("the offers"):
+        offer = offers_for(lowest)[0]
+    with within_a_second("a choice"):
+        choose(lowest, offer)
+        call("contracts/list")
 
 
 def remove_saved_contracts():
     """The first one's appointment goes. The second one's is needed by as many contracts again."""
     [first] = [it["saved"] for it in call("contracts/list") if it["saved"]["details"]["amount"] == "1.00"]
-    assert timed_screen("a removal", ("contracts/remove", {"seen": first}))["fate"] == "removed"
+    with within_a_second("a removal"):
+        assert call("contracts/remove", seen=first)["fate"] == "removed"
 
     second = call("contracts/list")[0]["saved"]
-    offer = call("offers/list", contract_id=second["id"])["offers"][0]
-    timed_screen("another choice", choosing(second["id"], offer))
+    offer = offers_for(second["id"])[0]
+    with within_a_second("another choice"):
+        choose(second["id"], offer)
     titles = [f"{number:ቡ>100}" for number in range(CONTRACTS)]
     for title in titles:
         call("contracts/add", details={**second["details"], "title": title})
-    aftermath = timed_screen("a removal that others wait on", ("contracts/remove", {"seen": second}))
-    assert sorted(aftermath["fate"]["needed_by"]) == sorted(titles)
-    assert len(timed_screen("the stand-ins", ("stand_ins/list", {}))) == 1
-    assert timed_screen("a stand-in who is still needed", ("stand_ins/left_over", {})) == []
+    with within_a_second("a removal that others wait on"):
+        assert sorted(call("contracts/remove", seen=second)["fate"]["needed_by"]) == sorted(titles)
+    with within_a_second("the stand-ins"):
+        assert len(call("stand_ins/list")) == 1
+    with within_a_second("a stand-in who is still needed"):
+        assert call("stand_ins/left_over") == []
 
 
 def leave_stand_ins_over(owner):
@@ -133,13 +134,13 @@ def leave_stand_ins_over(owner):
         details = {"title": "Dropped", "amount": "1", "period": period(40 + 7 * number, 40 + 7 * number)}
         call("contracts/add", by=owner, details=details)
         [saved] = [it["saved"] for it in call("contracts/list") if it["saved"]["details"]["title"] == "Dropped"]
-        first, second = call("offers/list", contract_id=saved["id"])["offers"][:2]
-        export, choice = choosing(saved["id"], first)
-        call(export, **choice)
+        first, second = offers_for(saved["id"])[:2]
+        choose(saved["id"], first)
         call("contracts/remove", by=owner, seen=saved)
         days = {"first": first["day"], "last": first["day"]}
         call("stand_ins/appoint", stand_in_id=second["stand_in"]["id"], holder_id=director, **days)
-    assert len(timed_screen("the stand-ins who are left over", ("stand_ins/left_over", {}))) == LEFT_OVER
+    with within_a_second("the stand-ins who are left over"):
+        assert len(call("stand_ins/left_over")) == LEFT_OVER
 
 
 with running():
