@@ -1,18 +1,21 @@
 // What becomes of a removed contract's appointments.
 import calls { Seen }
 import tasks
-import test_tabs { BrowserTab, css }
+import test_tabs { BrowserTab, css, role }
 import server/scenarios { TestClient, becomes_true, kill, start, wait }
-import /share/days { march, time_until_end_of }
+import /share/days { in_march, march, time_until_end_of }
+import ./absences
 import ./contracts { Fate }
 import ./helpers/requests {
-  appointing, going_away, keeping, move_hamburg_to_bremen, offered, saving_hamburg, titled,
+  appointing, entries_added, first_absence, going_away, keeping, move_hamburg_to_bremen, offered,
+  saving, titled,
 }
-import ./helpers/screens { appointed, left_over_for }
+import ./helpers/screens { appointed, found, left_over_for }
 import ./helpers/staff { as_secretary }
-import ./helpers/teams { Team, set_up_stand_in }
+import ./helpers/teams { Team, set_up_stand_in, set_up_stranded_hamburg }
 import ./history
 import ./main { play }
+import ./people
 import ./stand_ins
 
 with scenarios
@@ -114,7 +117,7 @@ test "of one contract's appointments, a past one stays while a later one goes" w
     Team { almaz, hana, .. } = set_up_stand_in()
     wait(10 * 24h)
     selam = as_secretary()
-    selam.send(saving_hamburg(hana, almaz, 11))
+    selam.send(saving("Hamburg", hana, almaz, 11))
     removed = "Removed Hana as stand-in for Almaz, 11 Mar 2027"
     expect remove_contract(selam, "Hamburg")
       == Effect { messages: ["{removed}."], entries: ["Selam: {removed}"] }
@@ -127,7 +130,7 @@ fn set_up_two_stand_ins() -> Team {
   team = set_up_stand_in()
   team.dawit.client.send(going_away(10, 10))
   expect offered("Hamburg") == ["Selam for Almaz on 10"]
-  team.selam.client.send(saving_hamburg(team.selam, team.almaz, 10))
+  team.selam.client.send(saving("Hamburg", team.selam, team.almaz, 10))
   team
 }
 
@@ -284,5 +287,77 @@ test "a first screen that's left open stops listing an appointment at midnight" 
     expect tab.is_visible("Dawit for Almaz")
     wait(3m)
     expect tab.count(css(".left-over")) == 0
+  })
+}
+
+test "if either of two appointments would do, both are listed until one is removed" with test_tabs {
+  play(() => {
+    Team { almaz, dawit, hana, selam } = set_up_stranded_hamburg()
+    selam.client.send(saving("Hamburg", dawit, almaz, 10))
+    dawit.client.send(going_away(10, 10))
+    selam.client.send(saving("Hamburg", selam, almaz, 10))
+    dawit.client.send(Server.absences.remove(Seen.of(first_absence(dawit.client))))
+    hana.client.send(keeping("Genoa", "80,000", 10, 10))
+    expect remove_contract(selam.client, "Hamburg")
+      == Effect { messages: ["Genoa still needs the appointments, so they stay."] }
+    expect left_over_for(selam.client) == [dawit_listed, "Selam for Almaz, 10 Mar 2027"]
+
+    tab = selam.client.open_tab("/stand-ins")
+    for step in ["Remove Selam as stand-in for Almaz", "Remove"] { tab.click(step) }
+    expect left_over_for(selam.client).is_empty()
+  })
+}
+
+test "the earliest is listed first, and a search for them goes by the columns that are shown"
+    with test_tabs {
+  play(() => {
+    Team { almaz, dawit, hana, selam } = set_up_stranded_hamburg()
+    hana.client.send(keeping("Genoa", "80,000", 11, 11))
+    hana.client.send(keeping("Kobe", "80,000", 10, 10))
+    selam.client.send(saving("Genoa", hana, almaz, 11))
+    selam.client.send(saving("Kobe", dawit, almaz, 10))
+    for title in ["Hamburg", "Genoa", "Kobe"] { _ = remove_contract(hana.client, title) }
+    expect left_over_for(selam.client) == [dawit_listed, "Hana for Almaz, 11 Mar 2027"]
+
+    tab = selam.client.open_tab("/")
+    tab.click("2 stand-ins whose contract was removed")
+    expect found(tab, "Contract removed") == ["Hana", "Dawit"]
+    tab.click("Columns")
+    tab.click(role(:checkbox, "For contract"))
+    expect found(tab, "Contract removed").is_empty() and found(tab, "Almaz") == ["Hana", "Dawit"]
+  })
+}
+
+test "an appointment isn't listed while an absence makes a contract need it" with test_tabs {
+  play(() => {
+    Team { almaz, dawit, hana, selam } = set_up_stranded_hamburg()
+    selam.client.send(saving("Hamburg", dawit, almaz, 10))
+    _ = remove_contract(hana.client, "Hamburg")
+    hana.client.send(keeping("Trieste", "50,000.00", 10, 10))
+    expect left_over_for(selam.client) == [dawit_listed]
+
+    expect hana.client.send(Server.absences.preview(in_march(10, 10), none)).stranded.is_empty()
+    hana.client.send(going_away(10, 10))
+    expect left_over_for(selam.client).is_empty()
+    hana.client.send(Server.absences.remove(Seen.of(first_absence(hana.client))))
+    expect left_over_for(selam.client) == [dawit_listed]
+  })
+}
+
+test "a leftover appointment goes when its stand-in leaves" with test_tabs {
+  play(() => {
+    Team { almaz, dawit, hana, selam } = set_up_stranded_hamburg()
+    selam.client.send(saving("Hamburg", dawit, almaz, 10))
+    _ = remove_contract(hana.client, "Hamburg")
+    selam.client.send(Server.people.set_role(dawit.id, :secretary))
+    leaving = Server.people.set_disabled(dawit.id, true)
+    expect entries_added(selam.client, () => selam.client.send(leaving)) == [
+      "Selam: Took away Dawit's authority as Manager, Finance",
+      "Selam: {dawit_removed}",
+      "Selam: Removed Dawit as secretary",
+      "Selam: Marked Dawit as having left",
+    ]
+
+    expect left_over_for(selam.client).is_empty() and appointed(selam.client).is_empty()
   })
 }

@@ -4,7 +4,9 @@ import server/scenarios { anonymous, becomes_true, checkpoint, kill, start, wait
 import /share/days { in_march, march, time_until_end_of }
 import /share/money { dollars }
 import ./absences
-import ./helpers/requests { first_absence, going_away, keeping, remove_rule_for_large_amounts, retitling, titled }
+import ./helpers/requests {
+  first_absence, going_away, keeping, remove_rule_for_large_amounts, retitling, titled,
+}
 import ./helpers/screens { column_texts, standings, type_days, verdict }
 import ./helpers/staff { as_secretary, hire, set_authority, signed_in }
 import ./helpers/teams { Team, set_up_contracts }

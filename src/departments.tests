@@ -1,7 +1,9 @@
 import test_tabs { css }
 import server/scenarios
+import ./helpers/requests { entries_added }
 import ./helpers/screens { column_texts }
-import ./helpers/staff { as_secretary, hire, invited }
+import ./helpers/staff { as_secretary, details_of, hire, invited }
+import ./helpers/teams { Team, set_up_stranded_hamburg }
 import ./main { play }
 
 with scenarios
@@ -68,5 +70,22 @@ test "a department can be renamed, and removed only if it isn't in use" with tes
     for step in ["Remove Finance", "Remove", "Remove Sales", "Remove"] { tab.click(step) }
     expect tab.screen().contains("Sales can't be removed while someone signs for it")
     expect tab.texts(css(".departments li p")) == ["Sales"]
+  })
+}
+
+test "a department's new name can't be taken or illegible, but can be its own respelled" {
+  play(() => {
+    Team { dawit, selam, .. } = set_up_stranded_hamburg()
+    secretary = selam.client
+    id = details_of(secretary, dawit.id).authority?.department_id else panic("he's a manager")
+    entries = entries_added(secretary, () => {
+      expect secretary.send(Server.departments.rename(id, Edit.of("Finance", "Ex-port"))) fails e
+        and e.message == "There's already a department with that name."
+      expect secretary.send(Server.departments.rename(id, Edit.of("Finance", "---"))) fails e
+        and e.message == "This has no visible letter or number. Try typing it afresh."
+      _ = secretary.send(Server.departments.rename(id, Edit.of("Finance", "FINANCE.")))
+    })
+
+    expect entries == ["Selam: Renamed the department Finance to FINANCE."]
   })
 }

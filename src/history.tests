@@ -5,9 +5,10 @@ import /share/money { band }
 import /share/policy { Rule }
 import ./departments
 import ./directory
-import ./helpers/requests { appointing, latest_change }
+import ./helpers/requests { appointing, entries_added, latest_change }
 import ./helpers/screens { column_texts }
-import ./helpers/staff { as_secretary, details_of, hire, invited, rename }
+import ./helpers/staff { as_secretary, details_of, hire, invited, rename, set_authority }
+import ./helpers/teams { Team, set_up_stranded_hamburg }
 import ./main { play }
 import ./people
 import ./planning/groups { director, manager }
@@ -125,6 +126,26 @@ test "each entry from a save in which a secretary renames herself has her earlie
     expect changes[earlier].text == "Renamed Meron to Selam"
       and latest_change(hana.client) == expected
     expect changes[earlier..].all(it => it.author == "Meron (now Selam)")
+  })
+}
+
+test "a secretary's earlier name is on all that her renaming brings about, and on nothing later"
+    with scenarios {
+  play(() => {
+    Team { hana, selam, .. } = set_up_stranded_hamburg()
+    secretary = selam.client
+    set_authority(secretary, selam.id, details_of(secretary, hana.id).authority)
+    secretary.send(appointing(hana, selam, 20, 20))
+    renamed = directory.Details { name: "Selam Tadesse", authority: none }
+    save = Server.directory.update(selam.id, Edit.of(details_of(secretary, selam.id), renamed))
+    expect entries_added(secretary, () => _ = secretary.send(save)) == [
+      "Selam (now Selam Tadesse): Renamed Selam to Selam Tadesse",
+      "Selam (now Selam Tadesse): Took away Selam Tadesse's authority as Manager, Export",
+      "Selam (now Selam Tadesse): Removed Hana as stand-in for Selam Tadesse, 20 Mar 2027",
+    ]
+
+    expect entries_added(secretary, () => _ = secretary.send(Server.departments.add("Legal")))
+      == ["Selam Tadesse: Added the department Legal"]
   })
 }
 

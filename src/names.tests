@@ -8,7 +8,9 @@ import ./contracts
 import ./departments
 import ./directory { Details }
 import ./helpers/requests { keeping }
-import ./helpers/staff { as_secretary, details_of, hire, id_of, invited, mailed_code, rename, signed_in }
+import ./helpers/staff {
+  as_secretary, details_of, hire, id_of, invited, mailed_code, rename, signed_in,
+}
 import ./history
 import ./main { play }
 import ./people

@@ -6,7 +6,9 @@ import /share/days { in_march }
 import /share/money { dollars }
 import ./absences
 import ./contracts { Details }
-import ./helpers/requests { first_absence, going_away, latest_change, offered, remove_rule_for_large_amounts, saving_hamburg, titled }
+import ./helpers/requests {
+  first_absence, going_away, latest_change, offered, remove_rule_for_large_amounts, saving, titled,
+}
 import ./helpers/screens { column_texts, standings }
 import ./helpers/staff { as_secretary, hire, invited }
 import ./helpers/teams { Team, set_up_contracts }
@@ -45,7 +47,7 @@ test "the secretary is shown each offer and what it gives, and the owner can't s
     expect not hana.client.open_tab("/contracts").screen().contains("Find a stand-in")
     id = titled(hana.client, "Hamburg").saved.id
     expect hana.client.send(Server.offers.list(id)) fails e and e.kind is :forbidden
-    expect hana.client.send(saving_hamburg(dawit, almaz, 10)) fails e and e.kind is :forbidden
+    expect hana.client.send(saving("Hamburg", dawit, almaz, 10)) fails e and e.kind is :forbidden
   })
 }
 
@@ -99,7 +101,7 @@ test "a choice is refused once the contract, the stand-in or the date has moved 
   play(() => {
     Team { almaz, dawit, hana, selam } = set_up_contracts()
     almaz.client.send(going_away(10, 14))
-    (choice, saved) = (saving_hamburg(dawit, almaz, 10), titled(hana.client, "Hamburg").saved)
+    (choice, saved) = (saving("Hamburg", dawit, almaz, 10), titled(hana.client, "Hamburg").saved)
     (what, message) = each(
       ("smaller", not_stranded),
       ("removed", not_stranded),
@@ -116,7 +118,7 @@ test "a choice is refused once the contract, the stand-in or the date has moved 
       "moved" =>
         _ = hana.client.send(Server.contracts.update(saved.id, Edit.of(saved.details, moved)))
       "removed" => _ = hana.client.send(Server.contracts.remove(Seen.of(saved)))
-      "covered" => selam.client.send(saving_hamburg(hana, almaz, 12))
+      "covered" => selam.client.send(saving("Hamburg", hana, almaz, 12))
       "left" => selam.client.send(Server.people.set_disabled(dawit.id, true))
       else => wait(10 * 24h)
     }
@@ -154,7 +156,7 @@ test "of two secretaries who choose different offers at once, just one appoints 
     Team { almaz, dawit, hana, selam } = set_up_contracts()
     almaz.client.send(going_away(10, 12))
     clients = [copy selam.client, invited("Meron", :secretary).0]
-    choices = [saving_hamburg(dawit, almaz, 10), saving_hamburg(hana, almaz, 10)]
+    choices = [saving("Hamburg", dawit, almaz, 10), saving("Hamburg", hana, almaz, 10)]
     simulate(only: [], () => {
       replies = tasks.map_index(2, i => clients[i].post_call(choices[i]))
       expect replies.map(reply => reply.status()).sorted() == [200, 400]

@@ -3,9 +3,9 @@ import server/scenarios
 import /share/money { band }
 import /share/policy { Rule }
 import ./helpers/requests { appointing, going_away, record_rules }
-import ./helpers/screens { verdict }
+import ./helpers/screens { standings, verdict }
 import ./helpers/staff { as_secretary, hire, signed_in }
-import ./helpers/teams { set_up_team_with_yonas }
+import ./helpers/teams { Team, set_up_stranded_hamburg, set_up_team_with_yonas }
 import ./main { play }
 import ./people
 import ./planning/groups { manager, usual_rules }
@@ -129,5 +129,21 @@ test "a long list of groups is counted in full, and shown on request" with test_
     expect tab.is_visible("20 smallest groups") and tab.count(css(".groups li")) == 12
     tab.click("Show more groups of 3")
     expect tab.count(css(".groups li")) == 20 and not tab.is_visible("Show more groups of 3")
+  })
+}
+
+test "the planner and a stranded contract give the same next possible day" with test_tabs {
+  play(() => {
+    Team { almaz, hana, selam, .. } = set_up_stranded_hamburg()
+    for (client, change, day) in [
+      (almaz.client, going_away(13, 15), 16),
+      (selam.client, appointing(selam, almaz, 14, 14), 14),
+      (selam.client, going_away(14, 14), 16),
+    ] {
+      client.send(change)
+      next = "Next possible on {day} Mar 2027"
+      expect hana.client.open_tab("/?amount=50000.01&day=2027-03-10").has_text(css(".answer"), next)
+      expect standings(hana.client) == ["Hamburg: Stranded. {next}"]
+    }
   })
 }

@@ -6,8 +6,8 @@ import unicode
 import server/scenarios { wait }
 import ./contracts
 import ./departments
-import ./helpers/requests { appointing, going_away, keeping, saving_hamburg, titled }
-import ./helpers/screens { column_texts }
+import ./helpers/requests { appointing, going_away, keeping, saving, titled }
+import ./helpers/screens { column_texts, found }
 import ./helpers/staff { as_secretary, invited, signed_in }
 import ./helpers/teams { Team, set_up_contracts }
 import ./history
@@ -22,16 +22,10 @@ fn set_up_tenth_of_march() {
   Team { almaz, dawit, hana, selam } = set_up_contracts()
   _ = hana.client.send(Server.contracts.remove(Seen.of(titled(hana.client, "Trieste").saved)))
   almaz.client.send(going_away(10, 12))
-  selam.client.send(saving_hamburg(dawit, almaz, 10))
+  selam.client.send(saving("Hamburg", dawit, almaz, 10))
   wait(9 * 24h)
   signed_in("Hana").send(keeping("Genoa", "80,000", 11, 11))
   as_secretary().send(Server.people.invite("Zed", "zed@example.com"))
-}
-
-// The name or the title that each row begins with.
-fn found(tab: BrowserTab, search: Str) -> List<Text> {
-  tab.type("Search", search)
-  tab.texts(css("tbody td:first-child :is(.name, strong)"))
 }
 
 test "a search finds the words that a row shows, and not those behind them" with test_tabs {
@@ -58,10 +52,10 @@ test "a search finds the words that a row shows, and not those behind them" with
 fn set_up_every_kind_of_row() {
   Team { almaz, dawit, hana, selam } = set_up_contracts()
   almaz.client.send(going_away(10, 12))
-  selam.client.send(saving_hamburg(dawit, almaz, 10))
+  selam.client.send(saving("Hamburg", dawit, almaz, 10))
   _ = hana.client.send(Server.contracts.remove(Seen.of(titled(hana.client, "Hamburg").saved)))
   dawit.client.send(keeping("Hamburg", "70,000", 11, 11))
-  selam.client.send(saving_hamburg(hana, almaz, 11))
+  selam.client.send(saving("Hamburg", hana, almaz, 11))
   hana.client.send(keeping("Oslo", "7.50", 2, 3))
   hana.client.send(keeping("Genoa", "80,000", 12, 12))
   selam.client.send(appointing(selam, dawit))

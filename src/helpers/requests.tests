@@ -27,6 +27,13 @@ pub fn remove_rule_for_large_amounts(secretary: TestClient) {
 
 pub fn latest_change(client: TestClient) -> Text { copy client.send(Server.history.list())[0].text }
 
+// The entries that `action` adds to the history, oldest first, each after its author.
+pub fn entries_added(client: TestClient, action: fn()) -> List<Text> {
+  known = client.send(Server.history.list()).size
+  action()
+  client.send(Server.history.list()).reversed()[known..].map(it => "{it.author}: {it.text}")
+}
+
 // ## Absences
 
 pub fn going_away(first: Int, last: Int, note: Note = "") -> ExportCall<()> {
@@ -75,7 +82,7 @@ pub fn offered(title: Str) -> List<Text> {
   advice.offers.map(it => "{it.stand_in.name} for {it.holder.name} on {it.day.day}")
 }
 
-pub fn saving_hamburg(stand_in: Employee, holder: Employee, day: Int) -> ExportCall<()> {
-  id = titled(as_secretary(), "Hamburg").saved.id
+pub fn saving(title: Str, stand_in: Employee, holder: Employee, day: Int) -> ExportCall<()> {
+  id = titled(as_secretary(), title).saved.id
   Server.offers.choose(id, stand_in.id, holder.id, march(day))
 }

@@ -19,6 +19,12 @@ pub fn column_texts(tab: BrowserTab, number: Int) -> List<Text> {
   tab.texts(css("tbody td:nth-child({number})"))
 }
 
+// Searches a table, and returns the name or the title that each row begins with.
+pub fn found(tab: BrowserTab, search: Str) -> List<Text> {
+  tab.type("Search", search)
+  tab.texts(css("tbody td:first-child :is(.name, strong)"))
+}
+
 pub fn verdict(tab: BrowserTab) -> Text { tab.texts(css(".verdict")).join("") }
 
 // Each row's title, and where it stands.

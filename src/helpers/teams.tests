@@ -1,6 +1,6 @@
 // The small companies that scenes start from.
 import ../planning/groups { usual_rules }
-import ./requests { going_away, keeping, record_rules, saving_hamburg }
+import ./requests { going_away, keeping, record_rules, saving }
 import ./staff { Employee, as_secretary, hire, id_of, rename }
 
 pub data Team { almaz: Employee, dawit: Employee, hana: Employee, selam: Employee }
@@ -34,10 +34,18 @@ pub fn set_up_contracts() -> Team {
   team
 }
 
+// Hamburg is the only contract, and Almaz is away on all of its days.
+pub fn set_up_stranded_hamburg() -> Team {
+  team = set_up_team()
+  team.hana.client.send(keeping("Hamburg", "50,000.01", 10, 12))
+  team.almaz.client.send(going_away(10, 12))
+  team
+}
+
 // Almaz is away on all of Hamburg's days, and Selam has chosen Dawit to save it on 10 March.
 pub fn set_up_stand_in() -> Team {
   team = set_up_contracts()
   team.almaz.client.send(going_away(10, 12))
-  team.selam.client.send(saving_hamburg(team.dawit, team.almaz, 10))
+  team.selam.client.send(saving("Hamburg", team.dawit, team.almaz, 10))
   team
 }
