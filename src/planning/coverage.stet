@@ -7,6 +7,7 @@ import /share/money { Band, Cents, covers, max_cents }
 import /share/policy { Rule }
 import ./company { Company, Signer, has_same_authority, is_available, is_away }
 import ./groups { can_meet, can_meet_with, can_sign }
+import ./proofs/order { is_ascending }
 import ./search
 
 // The rules that the people who are there can meet.

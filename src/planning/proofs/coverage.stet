@@ -1,12 +1,6 @@
 // Why one day can answer for a whole stretch of days.
 part of coverage
 
-spec fn is_ascending<T: Ordered>(items: [T]) -> Bool {
-  every i in 0..items.size {
-    every j in 0..i { items[j] < items[i] }
-  }
-}
-
 spec fn is_day_before(day: Date, next: Date) -> Bool {
   time.epoch_day(day) + 1 == time.epoch_day(next)
 }

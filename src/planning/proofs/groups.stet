@@ -111,12 +111,6 @@ spec fn are_people_of(listed: Set<List<Text>>, groups: [Group]) -> Bool {
   }
 }
 
-spec fn is_ascending(ids: [Text]) -> Bool {
-  every i in 0..ids.size {
-    every j in 0..i { ids[j] < ids[i] }
-  }
-}
-
 spec fn is_from(ids: [Text], people: [Text]) -> Bool {
   every id in ids { people.has(id) }
 }
