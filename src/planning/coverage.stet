@@ -143,22 +143,6 @@ fn add_run(edit runs: List<Shortfall>, next: Shortfall) {
   }
 }
 
-// For an amount that can't be signed for on `day`, returns the next day when it can.
-pub fn next_chance(company: Company, cents: Cents, day: Date) -> Date? {
-  claim if result is some(chance) { chance > day and can_sign(company, cents, chance) }
-  claim can_sign(company, cents, day) or every later: Date {
-    if later > day and can_sign(company, cents, later) {
-      result is some(chance) and chance <= later
-    }
-  }
-
-  changes = days_of_change(company)
-  proof chances_begin_at_changes(company, changes, cents, day)
-  changes.first_where(
-    later => later > day and signable_on(company, later).any(band => band.has(cents))
-  )
-}
-
 // Whether `chance` is the first day, from `start` on, when the amount could be signed for.
 pub spec fn is_first_chance(chance: Date?, company: Company, cents: Cents, start: Date) -> Bool {
   (if chance is some(day) { day >= start and can_sign(company, cents, day) }) and every day: Date {
@@ -166,8 +150,7 @@ pub spec fn is_first_chance(chance: Date?, company: Company, cents: Cents, start
   }
 }
 
-// The first chance for each amount, from the day that's beside it. Each day is worked out once for
-// all of them, since hundreds may have to wait through the same absences.
+// The first chance for each amount, from the day that's beside it.
 pub fn first_chances(company: Company, questions: [(Cents, Date)]) -> List<Date?> {
   claim result.size == questions.size
   claim every i in 0..questions.size {
@@ -176,21 +159,78 @@ pub fn first_chances(company: Company, questions: [(Cents, Date)]) -> List<Date?
 
   starts = questions.map(((_, start)) => start)
   earliest = starts.min() else return []
-  changes = distinct(days_of_change(company) + starts)
-  outlook = changes.filter(day => day >= earliest).map(day => (day, signable_on(company, day)))
-  prove every question in questions { is_outlook(outlook, company, question.1) } by {
-    outlook_of_changes(outlook, company, changes, question.1)
+  changes = days_of_change(company)
+  to_try = distinct(starts + changes.filter(day => day > earliest))
+  prove every question in questions { are_enough(to_try, company, question.0, question.1) } by {
+    changes_are_enough(to_try, company, changes, question.0, question.1)
   }
 
-  questions.map(((cents, start)) => first_in(outlook, cents, start))
+  first_among(company, to_try, questions)
 }
 
-fn first_in(outlook: [(Date, List<Band>)], cents: Cents, start: Date) -> Date? {
-  claim every company: Company {
-    if is_outlook(outlook, company, start) { is_first_chance(result, company, cents, start) }
+// The first chance for an amount that can't be signed for on `day`, which needn't be tried again.
+pub fn next_chance(company: Company, cents: Cents, day: Date) -> Date? {
+  proved require not can_sign(company, cents, day)
+  claim is_first_chance(result, company, cents, day)
+
+  changes = days_of_change(company)
+  to_try = distinct(changes.filter(later => later > day))
+  proof changes_are_enough(to_try, company, changes, cents, day)
+  first_among(company, to_try, [(cents, day)])[0]
+}
+
+// Answers all of the questions in one pass, since hundreds may have to wait through the same
+// absences.
+fn first_among(company: Company, to_try: [Date], questions: [(Cents, Date)]) -> List<Date?> {
+  proved require is_ascending(to_try)
+  claim result.size == questions.size
+  claim every i in 0..questions.size {
+    is_first_of(result[i], to_try, company, questions[i].0, questions[i].1)
   }
 
-  outlook.first_where(((day, bands)) => day >= start and bands.any(band => band.has(cents)))?.0
+  positions = List.filled_by(questions.size, i => i)
+  var chances = List<Date?>.filled(questions.size, none)
+  for done, day in to_try {
+    invariant chances.size == questions.size
+    invariant every i in 0..questions.size {
+      is_first_of(chances[i], to_try[..done], company, questions[i].0, questions[i].1)
+    }
+
+    waiting = positions.filter(i => chances[i] is none and questions[i].1 <= day)
+    if waiting.is_empty() { continue }
+    bands = signable_among(company, waiting.map(i => questions[i].0), day)
+    spec before = chances
+    for answered, i in waiting {
+      invariant chances.size == questions.size and every j in 0..questions.size {
+        is_found = waiting[..answered].has(j) and covers(bands, questions[j].0)
+        chances[j] == if is_found { some(day) } else { before[j] }
+      }
+
+      if bands.any(band => band.has(questions[i].0)) { chances[i] = day }
+    }
+  }
+
+  chances
+}
+
+// This is `signable_on` for just these amounts. A rule can be slow to try, so it skips any that
+// wouldn't add one of them.
+fn signable_among(company: Company, amounts: [Cents], day: Date) -> List<Band> {
+  claim every cents in amounts { covers(result, cents) == can_sign(company, cents, day) }
+
+  signers = company.signers_on(day)
+  var bands = List<Band>()
+  for done, rule in company.rules {
+    invariant every cents in amounts {
+      covers(bands, cents)
+        == any it in company.rules[..done] { it.band.has(cents) and can_meet(company, it, day) }
+    }
+
+    would_add = amounts.any(cents => rule.band.has(cents) and not bands.any(it => it.has(cents)))
+    if would_add and search.can_be_met(rule, signers) { bands.push(rule.band) }
+  }
+
+  bands
 }
 
 // Cuts a period wherever the signers may change, so that a long one costs no more than a short one.
@@ -201,7 +241,7 @@ fn steady_stretches(company: Company, period: Period) -> List<Period> {
     period.first <= stretch.first and is_steady(company, stretch)
   }
 
-  changes = days_of_change(company)
+  changes = distinct(days_of_change(company))
   var stretches = List<Period>(), first = period.first
   for i, day in changes {
     invariant period.has(first) and every done in changes[..i] { not (first < done <= period.last) }
@@ -232,13 +272,13 @@ fn steady_stretches(company: Company, period: Period) -> List<Period> {
   stretches
 }
 
-// The days that may have other signers than the day before, in order.
+// The days that may have other signers than the day before, in no order.
 fn days_of_change(company: Company) -> List<Date> {
-  claim is_ascending(result) and has_every_change(result, company)
+  claim has_every_change(result, company)
 
   starts = company.absences.map(it => it.period.first) + company.appointments.map(it => it.first)
   ends = company.absences.map(it => it.period.last) + company.appointments.filter_map(it => it.last)
-  distinct(starts + ends.filter_map(last => last.plus_days(1)))
+  starts + ends.filter_map(last => last.plus_days(1))
 }
 
 // Amounts to which the same rules apply. `fewest` is how many people it takes to sign for them, and

@@ -73,61 +73,51 @@ proof fn steady_losses(usual: Company, actual: Company, stretch: Period) {
   }
 }
 
-proof fn chances_begin_at_changes(company: Company, changes: [Date], cents: Cents, day: Date) {
-  require is_ascending(changes) and has_every_change(changes, company)
-  claim every later: Date {
-    if later > day and can_sign(company, cents, later) and not can_sign(company, cents, day) {
-      any change in changes { day < change <= later and can_sign(company, cents, change) }
-    }
-  } by {
-    first = changes.last_where(change => day < change <= later) else day
-    uncut_is_steady(company, changes, Period { first, last: later })
-    alike_days_agree(company, first, later)
-  }
-}
-
-// Whether it has the amounts that can be signed for on each of its days, which are in order.
-spec fn is_true_to(outlook: [(Date, List<Band>)], company: Company) -> Bool {
-  every i in 0..outlook.size {
-    every j in 0..i { outlook[j].0 < outlook[i].0 }
-  }
-    and every entry in outlook {
-      every cents: Cents { covers(entry.1, cents) == can_sign(company, cents, entry.0) }
+// Whether `chance` is the first of these days, from `start` on, when the amount could be signed
+// for.
+spec fn is_first_of(
+  chance: Date?,
+  days: [Date],
+  company: Company,
+  cents: Cents,
+  start: Date,
+) -> Bool {
+  (if chance is some(day) {
+    days.has(day) and day >= start and can_sign(company, cents, day)
+  })
+    and every day in days {
+      if day >= start and can_sign(company, cents, day) { chance is some(first) and first <= day }
     }
 }
 
-// Whether it also has the first day, from `start` on, when each amount can be signed for.
-spec fn is_outlook(outlook: [(Date, List<Band>)], company: Company, start: Date) -> Bool {
-  is_true_to(outlook, company) and every cents: Cents {
-    every day: Date {
-      if day >= start and can_sign(company, cents, day) {
-        any entry in outlook { start <= entry.0 <= day and covers(entry.1, cents) }
-      }
+// Whether the first chance, if there is one, is among these days.
+spec fn are_enough(days: [Date], company: Company, cents: Cents, start: Date) -> Bool {
+  every day: Date {
+    if day >= start and can_sign(company, cents, day) {
+      any tried in days { start <= tried <= day and can_sign(company, cents, tried) }
     }
   }
 }
 
-proof fn outlook_of_changes(
-  outlook: [(Date, List<Band>)],
+proof fn changes_are_enough(
+  days: [Date],
   company: Company,
   changes: [Date],
+  cents: Cents,
   start: Date,
 ) {
-  require is_true_to(outlook, company)
-  require is_ascending(changes) and has_every_change(changes, company) and changes.has(start)
-  require every day in changes {
-    day < start or any entry in outlook { entry.0 == day }
-  }
+  require has_every_change(changes, company)
+  require every change in changes { change <= start or days.has(change) }
+  require days.has(start) or not can_sign(company, cents, start)
+  claim are_enough(days, company, cents, start)
 
-  claim is_outlook(outlook, company, start)
-
-  prove every cents: Cents {
-    every day: Date {
-      if day >= start and can_sign(company, cents, day) {
-        any change in changes { start <= change <= day and can_sign(company, cents, change) }
-      }
+  prove every day: Date {
+    if day >= start and can_sign(company, cents, day) {
+      any tried in days { start <= tried <= day and can_sign(company, cents, tried) }
     }
   } by {
-    chances_begin_at_changes(company, changes, cents, start)
+    first = changes.filter(change => start < change <= day).max() else start
+    uncut_is_steady(company, changes, Period { first, last: day })
+    alike_days_agree(company, first, day)
   }
 }
