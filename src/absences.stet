@@ -6,7 +6,7 @@ import server/private_rows { Private }
 import /share/days { Period }
 import /share/money { Cents }
 import ./access
-import ./contracts { ListedContract, are_lost }
+import ./contracts { ListedContract }
 import ./planning/company { Absence, Company, has_same_authority }
 import ./planning/coverage { Shortfall, is_lost, shows_gap }
 import ./state { State }
@@ -36,16 +36,17 @@ pub data Preview { shortfalls: List<Shortfall>, stranded: List<ListedContract> }
 export query preview(user: User, db: State, now: Now, period: Period, replacing: Text?) -> Preview {
   spec planned = Absence { person_id: user.id, period }
   claim if company_without(db, user.id, replacing) returns others {
-    succeeds
-      and shows_losses(result.shortfalls, others, planned)
-      and are_lost(result.stranded, db, others, others.with_absence(planned), days.today_at(now))
+    succeeds and shows_losses(result.shortfalls, others, planned) and every id: Text {
+      (any it in result.stranded { it.saved.id == id })
+        == contracts.is_lost(db, id, others, others.with_absence(planned), days.today_at(now))
+    }
   }
 
-  without = company_without(db, user.id, replacing)
+  (without, today) = (company_without(db, user.id, replacing), days.today_at(now))
   away = without.with_absence(Absence { person_id: user.id, period })
   Preview {
     shortfalls: coverage.shortfalls(without, away, period),
-    stranded: contracts.lost(db, user, without, away, days.today_at(now)),
+    stranded: contracts.listed(db, user, away, contracts.lost(db, without, away, today), today),
   }
 }
 

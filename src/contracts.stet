@@ -9,7 +9,7 @@ import /share/money { Amount }
 import ./access
 import ./names
 import ./planning/company { Appointment, Company }
-import ./planning/deadlines { Standing, can_be_signed, is_right, is_stranded }
+import ./planning/deadlines { Standing, is_right, is_stranded, strands }
 import ./planning/groups
 import ./roles { Role }
 import ./stand_ins
@@ -22,10 +22,13 @@ pub data ListedContract { saved: SavedContract, owner: Text, standing: Standing,
 
 pub ListedContract is fields.Fields
 
+// A saved contract, after its id.
+pub type Row = (Text, Contract)
+
 export query list(user: User, db: State, now: Now) -> List<ListedContract> {
   claim succeeds and lists_rightly(result, db, db.company(), days.today_at(now))
 
-  listed(db, user, db.company(), days.today_at(now))
+  listed(db, user, db.company(), in_order(db.contracts.all().to_list()), days.today_at(now))
 }
 
 // Whether it has every contract and no other, each as it's saved and where it really stands.
@@ -40,65 +43,62 @@ spec fn lists_rightly(all: [ListedContract], db: State, company: Company, today:
     }
 }
 
-// Whether it has just the contracts that could be signed in `usual`, but not in `actual`.
-pub spec fn are_lost(
-  named: [ListedContract],
-  db: State,
-  usual: Company,
-  actual: Company,
-  today: Date,
-) -> Bool {
-  every id: Text {
-    (any it in named { it.saved.id == id })
-      == (db.contracts.row(id) is some(contract)
-        and can_be_signed(usual, contract.terms(), today)
-        and not can_be_signed(actual, contract.terms(), today))
-  }
+// Whether the change from the `usual` company to the `actual` one strands the contract with this
+// id.
+pub spec fn is_lost(db: State, id: Text, usual: Company, actual: Company, today: Date) -> Bool {
+  db.contracts.row(id) is some(contract) and strands(usual, actual, contract.terms(), today)
 }
 
 // `actual` is the `usual` company after a change, such as another absence. Returns the contracts
 // that the change strands.
-pub fn lost(
-  db: State,
-  user: User,
-  usual: Company,
-  actual: Company,
-  today: Date,
-) -> List<ListedContract> {
-  claim are_lost(result, db, usual, actual, today)
-
-  (before, after) = (listed(db, user, usual, today), listed(db, user, actual, today))
-  signable_ids = before.filter(it => it.standing is :can_be_signed(_)).map(it => it.saved.id)
-  prove every id: Text {
-    signable_ids.has(id)
-      == (db.contracts.row(id) is some(contract) and can_be_signed(usual, contract.terms(), today))
+pub fn lost(db: State, usual: Company, actual: Company, today: Date) -> List<Row> {
+  claim every id: Text {
+    (any row in result { row.0 == id }) == is_lost(db, id, usual, actual, today)
   }
-
-  prove every it in after {
-    db.contracts.row(it.saved.id) is some(contract)
-      and (it.standing is :stranded(_, _)) == is_stranded(actual, contract.terms(), today)
-  }
-
-  after.filter(it => it.standing is :stranded(_, _) and signable_ids.has(it.saved.id))
-}
-
-fn listed(db: State, user: User, company: Company, today: Date) -> List<ListedContract> {
-  claim lists_rightly(result, db, company, today)
 
   rows = db.contracts.all().to_list()
-  standings = deadlines.standings(company, rows.map(row => row.1.terms()), today)
-  all = List.filled_by(rows.size, i => shown(db, user, rows[i].0, rows[i].1, standings[i]))
+  stranded = deadlines.stranded_by(usual, actual, rows.map(row => row.1.terms()), today)
+  prove every row in rows {
+    stranded.has(row.1.terms()) == is_lost(db, row.0, usual, actual, today)
+  }
 
   prove every id: Text {
     if db.contracts.has(id) {
-      any i in 0..rows.size { rows[i].0 == id }
+      any row in rows { row.0 == id }
     }
   }
 
-  prove lists_rightly(all, db, company, today)
-  all.sorted_by(it => {
-    (rank(it.standing), it.saved.details.period.last, unicode.lower(it.saved.details.title))
-  })
+  in_order(rows.filter(row => stranded.has(row.1.terms())))
+}
+
+fn in_order(take rows: List<Row>) -> List<Row> {
+  rows.sort_by(((_, contract)) => (contract.period.last, unicode.lower(contract.title)))
+  rows
+}
+
+// Those that stand alike stay in the order of `rows`.
+pub fn listed(
+  db: State,
+  user: User,
+  company: Company,
+  rows: [Row],
+  today: Date,
+) -> List<ListedContract> {
+  claim every row in rows {
+    any it in result { it.saved.id == row.0 }
+  }
+
+  claim every it in result {
+    any row in rows {
+      it.saved.id == row.0
+        and is_shown_as(it, row.1)
+        and is_right(it.standing, company, row.1.terms(), today)
+    }
+  }
+
+  standings = deadlines.standings(company, rows.map(row => row.1.terms()), today)
+  all = List.filled_by(rows.size, i => shown(db, user, rows[i].0, rows[i].1, standings[i]))
+  all.sorted_by(it => rank(it.standing))
 }
 
 spec fn is_shown_as(it: ListedContract, contract: Contract) -> Bool {
@@ -208,7 +208,7 @@ export mutation remove(
   (id, day) = (seen.value.id, days.today_at(tx.now))
   saved = access.contract_to_change(db, user, id)
   seen.check_unchanged(SavedContract { id, details: details_of(saved) })
-  aftermath = aftermath_of(db, user, id, day, access.may_end_appointments(tx))
+  aftermath = aftermath_of(db, id, day, access.may_end_appointments(tx))
   db.contracts.remove(id)
   if aftermath?.fate is some(:removed) {
     stand_ins.end_each(edit db, edit tx, db.name_of(tx.user_id), it => goes_with(it, id, day))
@@ -229,7 +229,7 @@ export mutation remove(
   aftermath
 }
 
-fn aftermath_of(db: State, user: User, id: Str, today: Date, may_end: Bool) -> Aftermath? {
+fn aftermath_of(db: State, id: Str, today: Date, may_end: Bool) -> Aftermath? {
   claim (result is none) == every key: Text {
     not (db.appointments.row(key) is some(it) and goes_with(it, id, today))
   }
@@ -243,17 +243,13 @@ fn aftermath_of(db: State, user: User, id: Str, today: Date, may_end: Bool) -> A
   if ending.is_empty() { return none }
 
   usual = db.company()
-  needing =
-    lost(db, user, usual, once_ended(usual, id, today), today).filter(it => it.saved.id != id)
-  prove if needing.first() is some(it) {
-    it.saved.id != id
-      and db.contracts.row(it.saved.id) is some(other)
-      and can_be_signed(usual, other.terms(), today)
-      and not can_be_signed(once_ended(usual, id, today), other.terms(), today)
+  needing = lost(db, usual, once_ended(usual, id, today), today).filter(row => row.0 != id)
+  prove if needing.first() is some(row) {
+    row.0 != id and is_lost(db, row.0, usual, once_ended(usual, id, today), today)
   }
 
   fate: Fate = if not needing.is_empty() {
-    :needed_by(needing.map(it => it.saved.details.title))
+    :needed_by(needing.map(row => row.1.title))
   } else if may_end {
     :removed
   } else {
@@ -266,10 +262,7 @@ fn aftermath_of(db: State, user: User, id: Str, today: Date, may_end: Bool) -> A
 // Whether any contract but the one with this id could be signed in `usual`, but not in `actual`.
 spec fn strands_another(db: State, id: Str, usual: Company, actual: Company, today: Date) -> Bool {
   any other_id: Text {
-    other_id != id
-      and db.contracts.row(other_id) is some(other)
-      and can_be_signed(usual, other.terms(), today)
-      and not can_be_signed(actual, other.terms(), today)
+    other_id != id and is_lost(db, other_id, usual, actual, today)
   }
 }
 

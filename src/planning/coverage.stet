@@ -26,13 +26,6 @@ fn signable_on(company: Company, day: Date) -> List<Band> {
   usable_on(company, day).map(rule => rule.band)
 }
 
-pub fn is_signable(company: Company, cents: Cents, day: Date) -> Bool {
-  claim result == can_sign(company, cents, day)
-
-  signers = company.signers_on(day)
-  company.rules.any(rule => rule.band.has(cents) and search.can_be_met(rule, signers))
-}
-
 // The amounts that nobody could sign for, lowest first.
 pub fn gaps_on(company: Company, day: Date) -> List<Band> {
   claim every cents: Cents { covers(result, cents) != can_sign(company, cents, day) }
@@ -143,26 +136,51 @@ fn add_run(edit runs: List<Shortfall>, next: Shortfall) {
   }
 }
 
-// Whether `chance` is the first day, from `start` on, when the amount could be signed for.
-pub spec fn is_first_chance(chance: Date?, company: Company, cents: Cents, start: Date) -> Bool {
-  (if chance is some(day) { day >= start and can_sign(company, cents, day) }) and every day: Date {
-    if day >= start and can_sign(company, cents, day) { chance is some(first) and first <= day }
-  }
+// With no `until`, the days go on for ever.
+fn is_within(day: Date, start: Date, until: Date?) -> Bool {
+  claim result == not (day < start or (until is some(last) and day > last))
+
+  start <= day <= (until else day)
+}
+
+// Whether `chance` is the first day, from `start` to `until`, when the amount could be signed for.
+pub spec fn is_first_chance(
+  chance: Date?,
+  company: Company,
+  cents: Cents,
+  start: Date,
+  until: Date?,
+) -> Bool {
+  (if chance is some(day) {
+    is_within(day, start, until) and can_sign(company, cents, day)
+  })
+    and every day: Date {
+      if is_within(day, start, until) and can_sign(company, cents, day) {
+        chance is some(first) and first <= day
+      }
+    }
 }
 
 // The first chance for each amount, from the day that's beside it.
-pub fn first_chances(company: Company, questions: [(Cents, Date)]) -> List<Date?> {
+pub fn first_chances(
+  company: Company,
+  questions: [(Cents, Date)],
+  until: Date? = none,
+) -> List<Date?> {
   claim result.size == questions.size
   claim every i in 0..questions.size {
-    is_first_chance(result[i], company, questions[i].0, questions[i].1)
+    is_first_chance(result[i], company, questions[i].0, questions[i].1, until)
   }
 
   starts = questions.map(((_, start)) => start)
   earliest = starts.min() else return []
-  changes = days_of_change(company)
-  to_try = distinct(starts + changes.filter(day => day > earliest))
-  prove every question in questions { are_enough(to_try, company, question.0, question.1) } by {
-    changes_are_enough(to_try, company, changes, question.0, question.1)
+  to_try = distinct(
+    starts.filter(day => is_within(day, earliest, until)) + days_of_change(company, earliest, until)
+  )
+  prove every question in questions {
+    are_enough(to_try, company, question.0, question.1, until)
+  } by {
+    changes_are_enough(to_try, company, question.0, question.1, until)
   }
 
   first_among(company, to_try, questions)
@@ -171,11 +189,10 @@ pub fn first_chances(company: Company, questions: [(Cents, Date)]) -> List<Date?
 // The first chance for an amount that can't be signed for on `day`, which needn't be tried again.
 pub fn next_chance(company: Company, cents: Cents, day: Date) -> Date? {
   proved require not can_sign(company, cents, day)
-  claim is_first_chance(result, company, cents, day)
+  claim is_first_chance(result, company, cents, day, none)
 
-  changes = days_of_change(company)
-  to_try = distinct(changes.filter(later => later > day))
-  proof changes_are_enough(to_try, company, changes, cents, day)
+  to_try = days_of_change(company, day, none)
+  proof changes_are_enough(to_try, company, cents, day, none)
   first_among(company, to_try, [(cents, day)])[0]
 }
 
@@ -196,18 +213,20 @@ fn first_among(company: Company, to_try: [Date], questions: [(Cents, Date)]) -> 
       is_first_of(chances[i], to_try[..done], company, questions[i].0, questions[i].1)
     }
 
-    waiting = positions.filter(i => chances[i] is none and questions[i].1 <= day)
-    if waiting.is_empty() { continue }
-    bands = signable_among(company, waiting.map(i => questions[i].0), day)
-    spec before = chances
-    for answered, i in waiting {
-      invariant chances.size == questions.size and every j in 0..questions.size {
-        is_found = waiting[..answered].has(j) and covers(bands, questions[j].0)
-        chances[j] == if is_found { some(day) } else { before[j] }
-      }
+    waiting = positions.filter_map(i => {
+      (cents, start) = questions[i]
+      if chances[i] is none and start <= day { cents } else { none }
+    })
 
-      if bands.any(band => band.has(questions[i].0)) { chances[i] = day }
-    }
+    if waiting.is_empty() { continue }
+    bands = signable_among(company, waiting, day)
+    if bands.is_empty() { continue }
+
+    chances = positions.map(i => {
+      (cents, start) = questions[i]
+      is_answered = chances[i] is none and start <= day and bands.any(band => band.has(cents))
+      if is_answered { some(day) } else { chances[i] }
+    })
   }
 
   chances
@@ -241,7 +260,7 @@ fn steady_stretches(company: Company, period: Period) -> List<Period> {
     period.first <= stretch.first and is_steady(company, stretch)
   }
 
-  changes = distinct(days_of_change(company))
+  changes = days_of_change(company, period.first, period.last)
   var stretches = List<Period>(), first = period.first
   for i, day in changes {
     invariant period.has(first) and every done in changes[..i] { not (first < done <= period.last) }
@@ -256,7 +275,7 @@ fn steady_stretches(company: Company, period: Period) -> List<Period> {
     }
 
     invariant every stretch in stretches {
-      period.first <= stretch.first and is_uncut(stretch, changes)
+      period.first <= stretch.first and stretch.last <= period.last and is_uncut(stretch, changes)
     }
 
     if not (first < day <= period.last) { continue }
@@ -272,13 +291,17 @@ fn steady_stretches(company: Company, period: Period) -> List<Period> {
   stretches
 }
 
-// The days that may have other signers than the day before, in no order.
-fn days_of_change(company: Company) -> List<Date> {
-  claim has_every_change(result, company)
+// The days after `start`, up to `until`, that may have other signers than the day before, in order.
+fn days_of_change(company: Company, start: Date, until: Date?) -> List<Date> {
+  claim is_ascending(result) and every day in result { is_within(day, start, until) }
+  claim has_every_change(result, company, start, until)
 
-  starts = company.absences.map(it => it.period.first) + company.appointments.map(it => it.first)
-  ends = company.absences.map(it => it.period.last) + company.appointments.filter_map(it => it.last)
-  starts + ends.filter_map(last => last.plus_days(1))
+  firsts = company.absences.map(it => it.period.first) + company.appointments.map(it => it.first)
+  lasts =
+    company.absences.map(it => it.period.last) + company.appointments.filter_map(it => it.last)
+  ending = lasts.filter(last => is_within(last, start, until))
+  changes = firsts + ending.filter_map(last => last.plus_days(1))
+  distinct(changes.filter(day => day != start and is_within(day, start, until)))
 }
 
 // Amounts to which the same rules apply. `fewest` is how many people it takes to sign for them, and

@@ -54,6 +54,20 @@ test "each contract stands where the groups on its days say that it does" (seed:
     == contracts.map(terms => model_standing(company, terms, today))
 }
 
+test "a change strands just the contracts that could be signed before it, and can't after" (
+  seed: u64,
+) {
+  var rng = random.new(seed +% 1)
+  (usual, today) = (random_company(seed), march(1 + rng.below(6)))
+  other = random_company(seed +% 2)
+  actual = Company { ..usual, absences: other.absences, appointments: other.appointments }
+  contracts = List.filled_by(rng.below(12), _ => random_terms(edit rng))
+  expect stranded_by(usual, actual, contracts, today) == contracts.filter(terms => {
+    model_standing(usual, terms, today) is :can_be_signed(_)
+      and model_standing(actual, terms, today) is :stranded(_, _)
+  })
+}
+
 test "an appointment is unneeded unless it alone keeps a contract from being stranded" (seed: u64) {
   var rng = random.new(seed +% 1)
   (company, today) = (random_company(seed), march(1 + rng.below(6)))

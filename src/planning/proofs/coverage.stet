@@ -10,17 +10,18 @@ proof fn no_day_between(last: Date, next: Date) {
   claim every day: Date { (day <= last) == (day < next) }
 }
 
-spec fn has_day_after(days: [Date], last: Date) -> Bool {
-  if last.plus_days(1) is some(next) { days.has(next) }
+// Whether it has each day, after `start` and up to `until`, that begins an absence or an
+// appointment, or follows one.
+spec fn has_every_change(changes: [Date], company: Company, start: Date, until: Date?) -> Bool {
+  every it in company.absences {
+    has_ends(changes, it.period.first, it.period.last, start, until)
+  } and every it in company.appointments { has_ends(changes, it.first, it.last, start, until) }
 }
 
-spec fn has_every_change(changes: [Date], company: Company) -> Bool {
-  every absence in company.absences {
-    changes.has(absence.period.first) and has_day_after(changes, absence.period.last)
-  }
-    and every appointment in company.appointments {
-      changes.has(appointment.first)
-        and if appointment.last is some(last) { has_day_after(changes, last) }
+spec fn has_ends(changes: [Date], first: Date, last: Date?, start: Date, until: Date?) -> Bool {
+  (if start < first and is_within(first, start, until) { changes.has(first) })
+    and if last is some(day) and start <= day and day.plus_days(1) is some(next) {
+      changes.has(next) or not is_within(next, start, until)
     }
 }
 
@@ -41,7 +42,8 @@ spec fn are_alike(company: Company, a: Date, b: Date) -> Bool {
 }
 
 proof fn uncut_is_steady(company: Company, changes: [Date], period: Period) {
-  require has_every_change(changes, company) and is_uncut(period, changes)
+  require has_every_change(changes, company, period.first, period.last)
+    and is_uncut(period, changes)
 
   claim is_steady(company, period)
 }
@@ -91,9 +93,15 @@ spec fn is_first_of(
 }
 
 // Whether the first chance, if there is one, is among these days.
-spec fn are_enough(days: [Date], company: Company, cents: Cents, start: Date) -> Bool {
+spec fn are_enough(
+  days: [Date],
+  company: Company,
+  cents: Cents,
+  start: Date,
+  until: Date?,
+) -> Bool {
   every day: Date {
-    if day >= start and can_sign(company, cents, day) {
+    if is_within(day, start, until) and can_sign(company, cents, day) {
       any tried in days { start <= tried <= day and can_sign(company, cents, tried) }
     }
   }
@@ -102,22 +110,23 @@ spec fn are_enough(days: [Date], company: Company, cents: Cents, start: Date) ->
 proof fn changes_are_enough(
   days: [Date],
   company: Company,
-  changes: [Date],
   cents: Cents,
   start: Date,
+  until: Date?,
 ) {
-  require has_every_change(changes, company)
-  require every change in changes { change <= start or days.has(change) }
-  require days.has(start) or not can_sign(company, cents, start)
-  claim are_enough(days, company, cents, start)
+  require has_every_change(days, company, start, until)
+  require if is_within(start, start, until) and can_sign(company, cents, start) { days.has(start) }
+  claim are_enough(days, company, cents, start, until)
 
   prove every day: Date {
-    if day >= start and can_sign(company, cents, day) {
+    if is_within(day, start, until) and can_sign(company, cents, day) {
       any tried in days { start <= tried <= day and can_sign(company, cents, tried) }
     }
   } by {
-    first = changes.filter(change => start < change <= day).max() else start
-    uncut_is_steady(company, changes, Period { first, last: day })
-    alike_days_agree(company, first, day)
+    if is_within(day, start, until) {
+      first = days.filter(tried => start < tried <= day).max() else start
+      uncut_is_steady(company, days, Period { first, last: day })
+      alike_days_agree(company, first, day)
+    }
   }
 }
