@@ -1,11 +1,9 @@
-// What becomes of a removed contract's appointments.
 import calls { Seen }
 import tasks
 import test_tabs { BrowserTab, css, role }
 import server/scenarios { TestClient, becomes_true, kill, start, wait }
 import /share/days { in_march, march, time_until_end_of }
 import ./absences
-import ./contracts { Fate }
 import ./helpers/requests {
   appointing, entries_added, first_absence, going_away, keeping, move_hamburg_to_bremen, offered,
   saving, titled,
@@ -16,7 +14,6 @@ import ./helpers/teams { Team, set_up_stand_in, set_up_stranded_hamburg }
 import ./history
 import ./main { play }
 import ./people
-import ./stand_ins
 
 with scenarios
 

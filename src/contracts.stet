@@ -7,12 +7,11 @@ import server/backend { Now, Tx, User }
 import /share/days { SigningDays }
 import /share/money { Amount }
 import ./access
+import ./aftermath { Aftermath }
 import ./names
-import ./planning/company { Appointment, Company }
-import ./planning/deadlines { Standing, is_right, is_stranded, strands }
-import ./planning/groups
+import ./planning/company { Company }
+import ./planning/deadlines { Standing, is_right, strands }
 import ./roles { Role }
-import ./stand_ins
 import ./state { Contract, State }
 
 pub type Title = state.Title
@@ -154,11 +153,6 @@ export mutation update(
   details
 }
 
-pub type Fate = removed | needed_by(titles: List<Text>) | left_for_secretary
-
-// A removed contract's appointments for today or later, in words, and what became of them.
-pub data Aftermath { appointments: List<Text>, fate: Fate }
-
 // Returns none if it had no appointment for today or later.
 // allow(mass-assignment): What was seen is only compared.
 export mutation remove(
@@ -167,126 +161,23 @@ export mutation remove(
   edit tx: Tx,
   seen: Seen<SavedContract>,
 ) -> Aftermath? {
-  spec before = old db
   spec today = days.today_at((old tx).now)
-
-  // It never strands another contract.
-  claim if succeeds and before.company() returns usual and db.company() returns actual {
-    every other_id: Text {
-      if db.contracts.row(other_id) is some(other) and is_stranded(actual, other.terms(), today) {
-        before.contracts.row(other_id) == other and is_stranded(usual, other.terms(), today)
-      }
-    }
-  }
-
-  // It never removes an appointment that wasn't for it.
-  claim every key: Text {
-    if before.appointments.row(key) is some(it) and it.contract_id != seen.value.id {
-      db.appointments.row(key) == it
-    }
-  }
-
+  spec is_secretary = (old tx).role >= Role.secretary.rank()
   claim if succeeds {
     db.contracts.row(seen.value.id) is none
-      and db.contracts.differs_only_at(before.contracts, seen.value.id)
+      and db.contracts.differs_only_at((old db).contracts, seen.value.id)
   }
 
-  // Its appointments whose day hasn't passed all go, just when a secretary removes it and no other
-  // contract needs them.
-  claim if succeeds
-      and before.company() returns usual
-      and once_ended(usual, seen.value.id, today) returns ended {
-    are_ended = (old tx).role >= Role.secretary.rank()
-      and not strands_another(before, seen.value.id, usual, ended, today)
-    every key: Text {
-      was = before.appointments.row(key)
-      is_gone = are_ended and was is some(it) and goes_with(it, seen.value.id, today)
-      db.appointments.row(key) == if is_gone { none } else { was }
-    }
+  claim if succeeds { aftermath.strands_none(old db, db, today) }
+  claim aftermath.spares_others(old db, db, seen.value.id)
+  claim if succeeds {
+    aftermath.ends_rightly(old db, db, seen.value.id, is_secretary, today)
   }
 
-  (id, day) = (seen.value.id, days.today_at(tx.now))
+  id = seen.value.id
   saved = access.contract_to_change(db, user, id)
   seen.check_unchanged(SavedContract { id, details: details_of(saved) })
-  aftermath = aftermath_of(db, id, day, access.may_end_appointments(tx))
-  db.contracts.remove(id)
-  if aftermath?.fate is some(:removed) {
-    stand_ins.end_each(edit db, edit tx, db.name_of(tx.user_id), it => goes_with(it, id, day))
-  }
-
-  prove if before.company() returns usual and db.company() returns actual {
-    not strands_another(before, id, usual, actual, day)
-  } by {
-    if before.company() returns usual and db.company() returns actual {
-      if aftermath?.fate is not some(:removed) {
-        groups.stand_ins_never_hurt(usual, actual)
-      } else {
-        groups.stand_ins_never_hurt(once_ended(usual, id, day), actual)
-      }
-    }
-  }
-
-  aftermath
-}
-
-fn aftermath_of(db: State, id: Str, today: Date, may_end: Bool) -> Aftermath? {
-  claim (result is none) == every key: Text {
-    not (db.appointments.row(key) is some(it) and goes_with(it, id, today))
-  }
-
-  claim if result is some(aftermath) and db.company() returns usual {
-    (aftermath.fate is :removed)
-      == (may_end and not strands_another(db, id, usual, once_ended(usual, id, today), today))
-  }
-
-  ending = db.appointments.all().values().filter(it => goes_with(it, id, today))
-  if ending.is_empty() { return none }
-
-  usual = db.company()
-  needing = lost(db, usual, once_ended(usual, id, today), today).filter(row => row.0 != id)
-  prove if needing.first() is some(row) {
-    row.0 != id and is_lost(db, row.0, usual, once_ended(usual, id, today), today)
-  }
-
-  fate: Fate = if not needing.is_empty() {
-    :needed_by(needing.map(row => row.1.title))
-  } else if may_end {
-    :removed
-  } else {
-    :left_for_secretary
-  }
-
-  Aftermath { appointments: ending.map(it => stand_ins.described(db, it)), fate }
-}
-
-// Whether any contract but the one with this id could be signed in `usual`, but not in `actual`.
-spec fn strands_another(db: State, id: Str, usual: Company, actual: Company, today: Date) -> Bool {
-  any other_id: Text {
-    other_id != id and is_lost(db, other_id, usual, actual, today)
-  }
-}
-
-fn once_ended(usual: Company, contract_id: Str, today: Date) -> Company {
-  claim result.rules == usual.rules
-    and result.holders == usual.holders
-    and result.absences == usual.absences
-  claim every it: Appointment {
-    result.appointments.has(it)
-      == (usual.appointments.has(it) and not goes_with(it, contract_id, today))
-  }
-
-  Company {
-    ..usual,
-    appointments: usual.appointments.filter(it => not goes_with(it, contract_id, today)),
-  }
-}
-
-fn goes_with(appointment: Appointment, contract_id: Str, today: Date) -> Bool {
-  claim result
-    == (appointment.contract_id == contract_id
-      and not (appointment.last is some(last) and last < today))
-
-  appointment.contract_id == contract_id and not appointment.is_over(today)
+  aftermath.remove_with_appointments(edit db, edit tx, id)
 }
 
 fn check_not_passed(last: Date, now: Moment) {

@@ -10,8 +10,9 @@ import /share/days { Period, in_march, march }
 import /share/money { Amount, Cents }
 import /share/policy { Authority, Office, Place, Rule }
 import ./absences { Details }
+import ./aftermath { Fate }
 import ./calendar
-import ./contracts { Fate, SavedContract }
+import ./contracts { SavedContract }
 import ./departments
 import ./helpers/screens { column_texts, left_over_for }
 import ./helpers/staff { as_secretary, id_of, invited, set_authority, signed_in }

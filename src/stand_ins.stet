@@ -4,10 +4,10 @@ import fields
 import time { Date }
 import server/backend { Now, Staff, Tx, User }
 import /share/days { Period }
+import ./aftermath { LeftOver }
 import ./directory
 import ./history
-import ./planning/company { Appointment, Company }
-import ./planning/deadlines { needs }
+import ./planning/company { Appointment }
 import ./state { State, is_extended, is_recorded }
 
 // A stand-in is `ready` while their colleague is in.
@@ -41,7 +41,7 @@ export query list(_: User, db: State, now: Now) -> List<StandInRow> {
       term: term_of(appointment),
       status: status_of(appointment, today, away),
       contract_title: contract_title_of(db, appointment),
-      is_contract_removed: is_contract_removed(db, appointment),
+      is_contract_removed: aftermath.is_contract_removed(db, appointment),
     }
   })
 
@@ -52,10 +52,6 @@ fn contract_title_of(db: State, appointment: Appointment) -> Text? {
   db.contracts.get(try appointment.contract_id)?.title
 }
 
-fn is_contract_removed(db: State, appointment: Appointment) -> Bool {
-  appointment.contract_id is some(id) and not db.contracts.has(id)
-}
-
 fn status_of(appointment: Appointment, today: Date, away: [Text]) -> Status {
   if today < appointment.first { return :upcoming }
   if not appointment.has(today) { return :ended }
@@ -63,72 +59,11 @@ fn status_of(appointment: Appointment, today: Date, away: [Text]) -> Status {
   if away.has(appointment.stand_in_id) { :also_away } else { :signing }
 }
 
-pub data LeftOver { key id: Text, stand_in: Text, holder: Text, term: Text }
-
 // The appointments that still give authority for no reason, earliest first.
 export query left_over(_: Staff, db: State, now: Now) -> List<LeftOver> {
-  claim succeeds and are_left_over(result, db, db.company(), days.today_at(now))
+  claim succeeds and aftermath.are_left_over(result, db, db.company(), days.today_at(now))
 
-  left_over_in(db, db.company(), days.today_at(now))
-}
-
-fn left_over_in(db: State, company: Company, today: Date) -> List<LeftOver> {
-  claim are_left_over(result, db, company, today)
-
-  rows = db.appointments.all().to_list()
-  outlasting =
-    rows.map(row => row.1).filter(it => is_contract_removed(db, it) and not it.is_over(today))
-  contracts = db.contracts.all().values().map(it => it.terms())
-  unneeded = deadlines.unneeded(company, contracts, outlasting, today)
-  prove every id: Text {
-    if db.contracts.row(id) is some(contract) { contracts.has(contract.terms()) }
-  }
-
-  prove every terms in contracts {
-    any id: Text {
-      db.contracts.row(id) is some(contract) and contract.terms() == terms
-    }
-  }
-
-  prove every row in rows {
-    unneeded.has(row.1) == is_left_over(row.1, db, company, today)
-  }
-
-  found = rows.filter(row => unneeded.has(row.1)).sorted_by(row => row.1.first)
-  prove every row in found {
-    db.appointments.row(row.0) == row.1 and is_left_over(row.1, db, company, today)
-  }
-
-  prove every id: Text {
-    if db.appointments.row(id) is some(it) and is_left_over(it, db, company, today) {
-      any row in found { row.0 == id }
-    }
-  }
-
-  found.map(((id, it)) => LeftOver {
-    id,
-    stand_in: db.name_of(it.stand_in_id),
-    holder: db.name_of(it.holder_id),
-    term: term_of(it),
-  })
-}
-
-spec fn are_left_over(listed: [LeftOver], db: State, company: Company, today: Date) -> Bool {
-  every id: Text {
-    (any shown in listed { shown.id == id })
-      == (db.appointments.row(id) is some(it) and is_left_over(it, db, company, today))
-  }
-}
-
-// Whether it's for today or later, its contract has been removed, and no contract needs it.
-spec fn is_left_over(it: Appointment, db: State, company: Company, today: Date) -> Bool {
-  opaque
-  not (it.last is some(last) and last < today)
-    and it.contract_id is some(removed_id)
-    and db.contracts.row(removed_id) is none
-    and every id: Text {
-      not (db.contracts.row(id) is some(contract) and needs(company, contract.terms(), it, today))
-    }
+  aftermath.left_over_in(db, db.company(), days.today_at(now))
 }
 
 export mutation appoint(
@@ -243,7 +178,7 @@ pub fn described(db: State, appointment: Appointment) -> Text {
   "{stand_in} as stand-in for {holder}, {term_of(appointment)}"
 }
 
-fn term_of(appointment: Appointment) -> Text {
+pub fn term_of(appointment: Appointment) -> Text {
   last = appointment.last else return "{days.label(appointment.first)} onward"
   Period { first: appointment.first, last }.label()
 }

@@ -6,7 +6,8 @@ import locale
 import extra/data_table { DataTable, column }
 import widgets/toasts
 import ../../src/account
-import ../../src/contracts { Aftermath, ListedContract, SavedContract }
+import ../../src/aftermath { Aftermath }
+import ../../src/contracts { ListedContract, SavedContract }
 import ./contract_forms { ContractEditor, NewContractDialog }
 import ./contract_parts { StandingNote, is_stranded, standing_words }
 import ./layout { Heading, Shell }
