@@ -27,7 +27,7 @@ pub fn remove_with_appointments(edit db: State, edit tx: Tx, id: Text) -> Afterm
   aftermath = aftermath_of(db, id, today, access.may_end_appointments(tx))
   db.contracts.remove(id)
   if aftermath?.fate is some(:removed) {
-    stand_ins.end_each(edit db, edit tx, db.name_of(tx.user_id), it => goes_with(it, id, today))
+    stand_ins.end_each(edit db, edit tx, it => goes_with(it, id, today))
   }
 
   prove if before.company() returns usual and db.company() returns actual {

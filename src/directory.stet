@@ -58,26 +58,23 @@ export mutation update(
   saved = colleague(db, id).details
   details = change.over(saved)
 
-  // A secretary may be renaming themselves.
-  author_name = db.name_of(tx.user_id)
+  earlier = copy db.history
   if details.name != saved.name {
     check_new_name(db, id, details.name)
     db.people.put(id, Person { name: details.name })
-    history.record_as(
-      edit db,
-      edit tx,
-      author_name,
-      :person,
-      id,
-      "Renamed {saved.name} to {details.name}",
-    )
+    history.record(edit db, edit tx, :person, id, "Renamed {saved.name} to {details.name}")
   }
 
   if details.authority != saved.authority {
     match details.authority {
-      some(authority) => give_authority(edit db, edit tx, author_name, id, authority)
-      none => take_authority(edit db, edit tx, author_name, id)
+      some(authority) => give_authority(edit db, edit tx, id, authority)
+      none => take_authority(edit db, edit tx, id)
     }
+  }
+
+  // A secretary who renames themselves made all of this change under their old name.
+  if id == tx.user_id and details.name != saved.name {
+    history.sign_new_entries(edit db, earlier, saved.name)
   }
 
   details
@@ -93,37 +90,24 @@ pub fn check_new_name(db: State, id: Str, name: Str) {
   }
 }
 
-fn give_authority(edit db: State, edit tx: Tx, author_name: Text, id: Str, authority: Authority) {
+fn give_authority(edit db: State, edit tx: Tx, id: Str, authority: Authority) {
   departments.check_exists(db, authority.department_id)
   db.authorities.put(id, authority)
-  history.record_as(
-    edit db,
-    edit tx,
-    author_name,
-    :authority,
-    id,
-    "Gave {db.name_of(id)} authority as {title_of(db, id)}",
-  )
+  text = "Gave {db.name_of(id)} authority as {title_of(db, id)}"
+  history.record(edit db, edit tx, :authority, id, text)
 }
 
 // Their stand-ins go too, or they'd come back unnoticed with any later authority.
-fn take_authority(edit db: State, edit tx: Tx, author_name: Text, id: Str) {
+fn take_authority(edit db: State, edit tx: Tx, id: Str) {
   if not db.authorities.has(id) { return }
-  history.record_as(
-    edit db,
-    edit tx,
-    author_name,
-    :authority,
-    id,
-    "Took away {db.name_of(id)}'s authority as {title_of(db, id)}",
-  )
+  text = "Took away {db.name_of(id)}'s authority as {title_of(db, id)}"
+  history.record(edit db, edit tx, :authority, id, text)
   db.authorities.remove(id)
-  stand_ins.end_each(edit db, edit tx, author_name, appointment => appointment.holder_id == id)
+  stand_ins.end_each(edit db, edit tx, appointment => appointment.holder_id == id)
 }
 
 // For someone who is leaving.
 pub fn stop_signing(edit db: State, edit tx: Tx, id: Str) {
-  author_name = db.name_of(tx.user_id)
-  take_authority(edit db, edit tx, author_name, id)
-  stand_ins.end_each(edit db, edit tx, author_name, appointment => appointment.stand_in_id == id)
+  take_authority(edit db, edit tx, id)
+  stand_ins.end_each(edit db, edit tx, appointment => appointment.stand_in_id == id)
 }

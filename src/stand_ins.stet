@@ -130,15 +130,10 @@ fn repeats(a: Appointment, b: Appointment) -> Bool {
 
 // An appointment is never edited, so its id is enough to say what the secretary saw.
 export mutation remove(_: Staff, edit db: State, edit tx: Tx, id: Text) {
-  end(edit db, edit tx, db.name_of(tx.user_id), id)
+  end(edit db, edit tx, id)
 }
 
-pub fn end_each(
-  edit db: State,
-  edit tx: Tx,
-  author_name: Text,
-  is_ending: pure fn(Appointment) -> Bool,
-) {
+pub fn end_each(edit db: State, edit tx: Tx, is_ending: pure fn(Appointment) -> Bool) {
   claim every id: Text { not (db.appointments.row(id) is some(it) and is_ending(it)) }
   claim every id: Text {
     was = (old db).appointments.row(id)
@@ -148,6 +143,13 @@ pub fn end_each(
   ids = db.appointments.all().keys()
   for done, id in ids {
     invariant is_extended(old db.history, db.history)
+
+    // No entry is put under any name but the one that its author has now.
+    invariant every key: Text {
+      db.history.row(key) == (old db).history.row(key)
+        or db.history.row(key)?.author_name == (old db).name_of((old tx).user_id)
+    }
+
     invariant every other: Text {
       db.appointments.row(other) == (old db).appointments.row(other)
         or (db.appointments.row(other) is none
@@ -161,16 +163,15 @@ pub fn end_each(
     }
 
     if db.appointments.get(id) is some(appointment) and is_ending(appointment) {
-      end(edit db, edit tx, author_name, id)
+      end(edit db, edit tx, id)
     }
   }
 }
 
-fn end(edit db: State, edit tx: Tx, author_name: Text, id: Str) {
+fn end(edit db: State, edit tx: Tx, id: Str) {
   appointment = db.appointments.get(id) else return
   db.appointments.remove(id)
-  text = "Removed {described(db, appointment)}"
-  history.record_as(edit db, edit tx, author_name, :appointment, id, text)
+  history.record(edit db, edit tx, :appointment, id, "Removed {described(db, appointment)}")
 }
 
 pub fn described(db: State, appointment: Appointment) -> Text {
