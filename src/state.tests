@@ -83,10 +83,14 @@ fn is_only_for_secretary(make_edit: fn(edit State)) -> Bool {
     and rule.contains("only the secretary")
 }
 
+// ## People
+
 test "only the secretary changes people" {
   expect is_only_for_secretary(db => db.people.put("hana", Person { name: "The director" }))
   expect is_only_for_secretary(db => db.people.put("new", Person { name: "A friend" }))
 }
+
+// ## Names and titles
 
 test "nobody is given a name that someone else has, though an old namesake keeps theirs" {
   (id, rule) = (each("hana", "new"), "nobody is given a name that someone else has")
@@ -122,111 +126,14 @@ test "a new name or title is legible" {
   expect refusal(secretary, db => db.contracts.put("1", retitled)) == rule
 }
 
+// ## Authority
+
 test "only the secretary changes who has authority" {
   promoted = Authority { office: :director, department_id: "export" }
   expect is_only_for_secretary(db => db.authorities.put("hana", promoted))
   expect is_only_for_secretary(db => db.departments.put("export", "Sales"))
   expect is_only_for_secretary(db => db.signing_rules.put("1", rule_for("export")))
   expect is_only_for_secretary(db => db.appointments.remove("1"))
-}
-
-test "people change only their own absences, even if they're the secretary" {
-  (other, rule) = (each("hana", secretary), "people change only their own absences")
-  expect refusal(other, db => db.absences.put("2", absence_of(other))) is none
-  expect refusal(other, db => db.absences.put("2", absence_of("dawit"))) == rule
-  expect refusal(other, db => db.absences.put("1", absence_of(other))) == rule
-  expect refusal(other, db => db.absences.remove("1")) == rule
-}
-
-test "a person's absences never overlap, though two people's may" {
-  rule = "a person's absences never overlap"
-  (clashing, apart) = (each(in_march(1, 3), in_march(4, 9), in_march(1, 9)), in_march(5, 9))
-  adding = Absence { person_id: "dawit", period: clashing }
-  expect refusal("dawit", db => db.absences.put("2", adding)) == rule
-  expect refusal("dawit", db => db.absences.put("1", adding)) is none
-  expect refusal("dawit", db => db.absences.put("2", Absence { ..adding, period: apart })) is none
-  expect refusal("hana", db => db.absences.put("2", Absence { ..adding, person_id: "hana" }))
-    is none
-}
-
-test "an absence only becomes past by being cut short" {
-  // Dawit's absence "1" is 3–4 March.
-  for (today, id, period, is_allowed) in [
-    (4, "2", in_march(1, 2), false),
-    (2, "2", in_march(1, 2), true),
-    (4, "1", in_march(1, 2), false),
-    (4, "1", in_march(3, 3), true),
-    (5, "1", in_march(1, 2), true),
-  ] {
-    absence = Absence { person_id: "dawit", period }
-    expect refusal_on(march(today), "dawit", db => db.absences.put(id, absence))
-      == if is_allowed { none } else { "an absence only becomes past by being cut short" }
-  }
-}
-
-test "only its owner or a secretary changes or removes a contract" {
-  renamed = Contract { ..contract_of("hana"), title: "Bremen" }
-  (user_id, rule) =
-    (each("hana", secretary, "dawit"), "only its owner or a secretary changes a contract")
-  expected: Text? = if user_id == "dawit" { rule } else { none }
-  expect refusal(user_id, db => db.contracts.put("1", renamed)) == expected
-  expect refusal(user_id, db => db.contracts.remove("1")) == expected
-}
-
-test "a contract's owner is whoever added it, and not even a secretary changes that" {
-  (user_id, rule) = (each("hana", secretary), "a contract's owner is whoever added it")
-  expect refusal(user_id, db => db.contracts.put("2", contract_of(user_id))) is none
-  expect refusal(user_id, db => db.contracts.put("2", contract_of("dawit"))) == rule
-  expect refusal(user_id, db => db.contracts.put("1", contract_of(secretary))) == rule
-}
-
-test "a contract's last day isn't set to one that has passed, though it may stay one" {
-  // It's 6 March, and Hana's contract "1" is for 3–4 March.
-  for (id, period, is_allowed) in [
-    ("2", in_march(1, 6), true),
-    ("2", in_march(3, 4), false),
-    ("1", in_march(1, 4), true),
-    ("1", in_march(3, 5), false),
-  ] {
-    contract = Contract { ..contract_of("hana"), period }
-    expect refusal_on(march(6), "hana", db => db.contracts.put(id, contract))
-      == if is_allowed { none } else { "a contract's last day isn't set to one that has passed" }
-  }
-}
-
-test "people change only their own notes" {
-  rule = "people change only their own notes"
-  expect refusal("dawit", db => db.notes.remove("1")) is none
-  expect refusal(secretary, db => db.notes.remove("1")) == rule
-  expect refusal("hana", db => db.notes.put("2", Private("dawit", "Fishing"))) == rule
-}
-
-test "a note is on its writer's absence, and doesn't outlast it" {
-  rule = "a note is on its writer's absence"
-  expect refusal("dawit", db => db.absences.remove("1")) == rule
-  expect refusal("hana", db => db.notes.put("2", Private("hana", "Fishing"))) == rule
-  removed = refusal("dawit", db => {
-    db.absences.remove("1")
-    db.notes.remove("1")
-  })
-
-  expect removed is none
-}
-
-test "nobody who has left can sign, as themselves or as a stand-in" {
-  (id, gone) = (each("hana", "dawit"), Person { name: "Someone", has_left: true })
-  expect refusal(secretary, db => db.people.put(id, gone)) == "nobody who has left can sign"
-}
-
-test "a stand-in's colleague has authority" {
-  expect refusal(secretary, db => db.authorities.remove("hana"))
-    == "a stand-in's colleague has authority"
-}
-
-test "a department that's in use exists" {
-  rule = "a department that's in use exists"
-  expect refusal(secretary, db => db.departments.remove("export")) == rule
-  expect refusal(secretary, db => db.signing_rules.put("1", rule_for("nowhere"))) == rule
 }
 
 // All the other entries stay, as does an old one about the same appointment.
@@ -248,6 +155,24 @@ test "each change of authority needs a new entry that's about it" {
   expect needs_entry("appointment 1", db => db.appointments.remove("1"))
   expect needs_entry("person hana", db => db.people.put("hana", Person { name: "Hana" }))
 }
+
+test "nobody who has left can sign, as themselves or as a stand-in" {
+  (id, gone) = (each("hana", "dawit"), Person { name: "Someone", has_left: true })
+  expect refusal(secretary, db => db.people.put(id, gone)) == "nobody who has left can sign"
+}
+
+test "a stand-in's colleague has authority" {
+  expect refusal(secretary, db => db.authorities.remove("hana"))
+    == "a stand-in's colleague has authority"
+}
+
+test "a department that's in use exists" {
+  rule = "a department that's in use exists"
+  expect refusal(secretary, db => db.departments.remove("export")) == rule
+  expect refusal(secretary, db => db.signing_rules.put("1", rule_for("nowhere"))) == rule
+}
+
+// ## Roles
 
 // Returns the new account's id.
 fn add_account(edit tx: saved_state.Tx, role: Role) -> Text {
@@ -291,6 +216,8 @@ test "nobody leaves or comes back as a secretary, or is made one in between" {
   expect refusal_of_move(:secretary, false, false) is none
 }
 
+// ## The history
+
 test "an entry can't be put down to someone else, or to another time" {
   honest = entry(secretary, :rule, "1")
   forged = each(Entry { ..honest, author_id: "hana" }, Entry { ..honest, at: honest.at + 1s })
@@ -317,4 +244,91 @@ test "nobody edits the history" {
   expect refusal(secretary, db => db.history.put("old", entry(secretary, :rule, "1")))
     == "nobody edits the history"
   expect refusal(secretary, db => db.history.remove("old")) == "nobody edits the history"
+}
+
+// ## Absences and their notes
+
+test "people change only their own absences, even if they're the secretary" {
+  (other, rule) = (each("hana", secretary), "people change only their own absences")
+  expect refusal(other, db => db.absences.put("2", absence_of(other))) is none
+  expect refusal(other, db => db.absences.put("2", absence_of("dawit"))) == rule
+  expect refusal(other, db => db.absences.put("1", absence_of(other))) == rule
+  expect refusal(other, db => db.absences.remove("1")) == rule
+}
+
+test "a person's absences never overlap, though two people's may" {
+  rule = "a person's absences never overlap"
+  (clashing, apart) = (each(in_march(1, 3), in_march(4, 9), in_march(1, 9)), in_march(5, 9))
+  adding = Absence { person_id: "dawit", period: clashing }
+  expect refusal("dawit", db => db.absences.put("2", adding)) == rule
+  expect refusal("dawit", db => db.absences.put("1", adding)) is none
+  expect refusal("dawit", db => db.absences.put("2", Absence { ..adding, period: apart })) is none
+  expect refusal("hana", db => db.absences.put("2", Absence { ..adding, person_id: "hana" }))
+    is none
+}
+
+test "an absence only becomes past by being cut short" {
+  // Dawit's absence "1" is 3–4 March.
+  for (today, id, period, is_allowed) in [
+    (4, "2", in_march(1, 2), false),
+    (2, "2", in_march(1, 2), true),
+    (4, "1", in_march(1, 2), false),
+    (4, "1", in_march(3, 3), true),
+    (5, "1", in_march(1, 2), true),
+  ] {
+    absence = Absence { person_id: "dawit", period }
+    expect refusal_on(march(today), "dawit", db => db.absences.put(id, absence))
+      == if is_allowed { none } else { "an absence only becomes past by being cut short" }
+  }
+}
+
+test "people change only their own notes" {
+  rule = "people change only their own notes"
+  expect refusal("dawit", db => db.notes.remove("1")) is none
+  expect refusal(secretary, db => db.notes.remove("1")) == rule
+  expect refusal("hana", db => db.notes.put("2", Private("dawit", "Fishing"))) == rule
+}
+
+test "a note is on its writer's absence, and doesn't outlast it" {
+  rule = "a note is on its writer's absence"
+  expect refusal("dawit", db => db.absences.remove("1")) == rule
+  expect refusal("hana", db => db.notes.put("2", Private("hana", "Fishing"))) == rule
+  removed = refusal("dawit", db => {
+    db.absences.remove("1")
+    db.notes.remove("1")
+  })
+
+  expect removed is none
+}
+
+// ## Contracts
+
+test "only its owner or a secretary changes or removes a contract" {
+  renamed = Contract { ..contract_of("hana"), title: "Bremen" }
+  (user_id, rule) =
+    (each("hana", secretary, "dawit"), "only its owner or a secretary changes a contract")
+  expected: Text? = if user_id == "dawit" { rule } else { none }
+  expect refusal(user_id, db => db.contracts.put("1", renamed)) == expected
+  expect refusal(user_id, db => db.contracts.remove("1")) == expected
+}
+
+test "a contract's owner is whoever added it, and not even a secretary changes that" {
+  (user_id, rule) = (each("hana", secretary), "a contract's owner is whoever added it")
+  expect refusal(user_id, db => db.contracts.put("2", contract_of(user_id))) is none
+  expect refusal(user_id, db => db.contracts.put("2", contract_of("dawit"))) == rule
+  expect refusal(user_id, db => db.contracts.put("1", contract_of(secretary))) == rule
+}
+
+test "a contract's last day isn't set to one that has passed, though it may stay one" {
+  // It's 6 March, and Hana's contract "1" is for 3–4 March.
+  for (id, period, is_allowed) in [
+    ("2", in_march(1, 6), true),
+    ("2", in_march(3, 4), false),
+    ("1", in_march(1, 4), true),
+    ("1", in_march(3, 5), false),
+  ] {
+    contract = Contract { ..contract_of("hana"), period }
+    expect refusal_on(march(6), "hana", db => db.contracts.put(id, contract))
+      == if is_allowed { none } else { "a contract's last day isn't set to one that has passed" }
+  }
 }

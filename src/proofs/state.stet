@@ -65,6 +65,13 @@ pub proof fn new_state_is_valid() { claim State {}.is_valid() }
 
 // ## The history
 
+pub spec fn is_recorded(before: History, after: History, topic: Topic, id: Text) -> Bool {
+  opaque
+  any key: Text {
+    before.row(key) is none and after.row(key)?.subject == Subject { topic, id }
+  }
+}
+
 pub spec fn is_extended(before: History, after: History) -> Bool {
   opaque
   every key: Text { before.row(key) is none or after.row(key) == before.row(key) }
