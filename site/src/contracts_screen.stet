@@ -3,7 +3,7 @@ import calls
 import fields
 import icons { Icon }
 import locale
-import extra/data_table { DataTable, column }
+import extra/data_table { column }
 import widgets/toasts
 import ../../src/account
 import ../../src/aftermath { Aftermath }
@@ -13,7 +13,7 @@ import ./contract_parts { StandingNote, is_stranded, standing_words }
 import ./layout { Heading, Shell }
 import ./offers_dialog { OffersDialog }
 import ./parts { EditButton, RemoveButton, confirm_removal }
-import ./tables { searching_shown }
+import ./tables { SearchableTable }
 
 data Row { contract: ListedContract, amount: Text, days: Text, standing: Text }
 
@@ -31,9 +31,6 @@ view ContractsScreen() at "/contracts" in Shell {
     column("standing", "Where it stands", sortable: false, width: 216, cell_class: "wrap"),
     data_table.actions_column("Actions", width: 104),
   ]
-  live choices = data_table.column_choices()
-  live shown = searching_shown(@choices.arrange(@columns))
-  live table = data_table.table(@rows, row => row.contract.saved.id, @shown, choices: @choices)
   var is_adding = false
 
   // A row's dialogs are drawn here, since someone else's change can move the row to another page.
@@ -48,7 +45,13 @@ view ContractsScreen() at "/contracts" in Shell {
       <Icon name={icons.plus}/>"Add a contract"
     </button>
   </Heading>
-  <DataTable table={@table} label="Contracts" empty="No contracts are waiting to be signed.">
+  <SearchableTable
+    rows={@rows}
+    id_of={row => row.contract.saved.id}
+    columns={@columns}
+    label="Contracts"
+    empty="No contracts are waiting to be signed."
+  >
     view cell(row, field) {
       contract = row.contract
 
@@ -74,7 +77,7 @@ view ContractsScreen() at "/contracts" in Shell {
         }
       }
     }
-  </DataTable>
+  </SearchableTable>
   if @is_adding { <NewContractDialog on.close={@is_adding = false}/> }
   if @all.first_where(it => it.saved.id == @editing_id) is some(contract) {
     <ContractEditor saved={contract.saved} on.close={@editing_id = none}/>

@@ -1,10 +1,10 @@
 // Every change to who has authority.
 import fields
-import extra/data_table { DataTable, column }
+import extra/data_table { column }
 import ../../share/days
 import ../../src/history { Change }
 import ./layout { Heading, Shell }
-import ./tables { searching_shown }
+import ./tables { SearchableTable, worded_by }
 
 data Row { change: Change, date: Text }
 
@@ -15,17 +15,24 @@ view HistoryScreen() at "/history" in Shell {
   live rows = @changes.map(change => Row { change, date: days.label(change.day) })
   live columns = [
     column("change.text", "Change", sortable: false, cell_class: "wrap"),
-    column("change.day", "Date", searchable: false, also_shows: ["date"]),
+    worded_by(column("change.day", "Date"), "date"),
     column("change.author", "By", cell_class: "wrap"),
   ]
-  live choices = data_table.column_choices()
-  live shown = searching_shown(@choices.arrange(@columns))
-  live table = data_table.table(@rows, row => row.change.id, @shown, choices: @choices)
 
   <Heading title="History" summary="Every change to who has authority. Nobody can edit it."/>
-  <DataTable table={@table} label="History" empty="Nothing has been changed yet.">
+  <SearchableTable
+    rows={@rows}
+    id_of={row => row.change.id}
+    columns={@columns}
+    label="History"
+    empty="Nothing has been changed yet."
+  >
     view cell(row, field) {
-      if field == "change.day" { {row.date} } else { {@table.cell_text(row, field)} }
+      match field {
+        "change.text" => "{row.change.text}"
+        "change.day" => "{row.date}"
+        else => "{row.change.author}"
+      }
     }
-  </DataTable>
+  </SearchableTable>
 }

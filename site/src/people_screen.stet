@@ -1,7 +1,7 @@
 // Everyone in the company, and their authority. The secretary also looks after accounts here.
 import editing { Draft }
 import fields
-import extra/data_table { DataTable, column }
+import extra/data_table { column }
 import ../../share/policy { Office }
 import ../../src/account
 import ../../src/departments
@@ -11,7 +11,7 @@ import ./account_controls { AccountMenu, InviteButton, account_summary }
 import ./departments_section { DepartmentsSection }
 import ./layout { Field, Heading, Shell }
 import ./parts { EditButton, FormButtons, FormDialog, Nameplate }
-import ./tables { searching_shown }
+import ./tables { SearchableTable, worded_by }
 
 // `account` is blank for anyone but a secretary.
 data Row { person: Colleague, account: Text, office: Text }
@@ -55,15 +55,12 @@ view PeopleTable(
   live rows = everyone.map(person => row_of(person, accounts))
   live columns = [
     column("person.details.name", "Name", also_shows: ["account"]),
-    column("person.office", "Office", also_shows: ["office"]),
+    worded_by(column("person.office", "Office"), "office"),
     column("person.department", "Department"),
     data_table.actions_column("Actions", width: 104),
   ].filter(it => may_change or not it.is_actions)
-  live choices = data_table.column_choices()
-  live shown = searching_shown(@choices.arrange(@columns))
-  live table = data_table.table(@rows, row => row.person.id, @shown, choices: @choices)
 
-  <DataTable table={@table} label="People">
+  <SearchableTable rows={@rows} id_of={row => row.person.id} columns={@columns} label="People">
     view cell(row, field) {
       person = row.person
 
@@ -71,11 +68,12 @@ view PeopleTable(
         "person.details.name" => <Nameplate name={person.details.name}>{row.account}</Nameplate>
         "person.office" if person.has_left => <span class="badge">{row.office}</span>
         "person.office" if person.office.is_empty() => <span class="muted">{row.office}</span>
-        "actions" => <PersonActions person={person} choices={all_departments}/>
-        else => "{@table.cell_text(row, field)}"
+        "person.office" => "{row.office}"
+        "person.department" => "{person.department}"
+        else => <PersonActions person={person} choices={all_departments}/>
       }
     }
-  </DataTable>
+  </SearchableTable>
 }
 
 fn row_of(person: Colleague, accounts: [Account]) -> Row {

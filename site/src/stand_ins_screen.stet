@@ -2,13 +2,13 @@
 import fields
 import icons { Icon }
 import time { Date }
-import extra/data_table { DataTable, column }
+import extra/data_table { column }
 import ../../src/account
 import ../../src/directory { Colleague }
 import ../../src/stand_ins { StandInRow, Status }
 import ./layout { Field, Heading, Shell }
 import ./parts { FormButtons, FormDialog, Nameplate, RemoveButton, confirm_removal }
-import ./tables { searching_shown }
+import ./tables { SearchableTable, worded_by }
 
 data Row { appointment: StandInRow, status: Text, contract: Text }
 
@@ -23,19 +23,13 @@ view StandInsScreen() at "/stand-ins" in Shell {
     column("appointment.stand_in", "Stand-in", also_shows: ["appointment.own_title"]),
     column("appointment.holder", "Signs for", also_shows: ["appointment.holder_title"]),
     column("appointment.term", "Appointed for", sortable: false),
-    column("appointment.status", "Today", searchable: false, also_shows: ["status"]),
-    column(
-      "appointment.contract_title",
-      "For contract",
-      width: 200,
-      cell_class: "wrap",
-      also_shows: ["contract"],
+    worded_by(column("appointment.status", "Today"), "status"),
+    worded_by(
+      column("appointment.contract_title", "For contract", width: 200, cell_class: "wrap"),
+      "contract",
     ),
     data_table.actions_column("Actions"),
   ].filter(it => @me.is_secretary or not it.is_actions)
-  live choices = data_table.column_choices()
-  live shown = searching_shown(@choices.arrange(@columns))
-  live table = data_table.table(@rows, row => row.appointment.id, @shown, choices: @choices)
   var is_adding = false
 
   <Heading
@@ -48,7 +42,13 @@ view StandInsScreen() at "/stand-ins" in Shell {
       </button>
     }
   </Heading>
-  <DataTable table={@table} label="Stand-ins" empty="No stand-ins have been appointed.">
+  <SearchableTable
+    rows={@rows}
+    id_of={row => row.appointment.id}
+    columns={@columns}
+    label="Stand-ins"
+    empty="No stand-ins have been appointed."
+  >
     view cell(row, field) {
       it = row.appointment
 
@@ -61,7 +61,7 @@ view StandInsScreen() at "/stand-ins" in Shell {
         else => <RemoveAppointment row={it}/>
       }
     }
-  </DataTable>
+  </SearchableTable>
   if @is_adding {
     <AppointmentDialog everyone={@everyone} today={@me.today} on.close={@is_adding = false}/>
   }
