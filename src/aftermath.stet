@@ -156,8 +156,9 @@ pub fn left_over_in(db: State, company: Company, today: Date) -> List<LeftOver> 
   claim are_left_over(result, db, company, today)
 
   rows = db.appointments.all().to_list()
-  outlasting =
-    rows.map(row => row.1).filter(it => is_contract_removed(db, it) and not it.is_over(today))
+  outlasting = rows
+    .map(row => row.1)
+    .filter(it => stand_ins.contract_of(db, it) is :removed and not it.is_over(today))
   contracts = db.contracts.all().values().map(it => it.terms())
   unneeded = deadlines.unneeded(company, contracts, outlasting, today)
   prove every id: Text {
@@ -216,8 +217,4 @@ spec fn is_left_over(it: Appointment, db: State, company: Company, today: Date) 
     and every id: Text {
       not (db.contracts.row(id) is some(contract) and needs(company, contract.terms(), it, today))
     }
-}
-
-pub fn is_contract_removed(db: State, appointment: Appointment) -> Bool {
-  appointment.contract_id is some(id) and not db.contracts.has(id)
 }

@@ -13,6 +13,9 @@ import ./state { State, is_extended, is_recorded }
 // A stand-in is `ready` while their colleague is in.
 pub type Status = signing | also_away | ready | upcoming | ended
 
+// The contract that an appointment was chosen to save.
+pub type ForContract = never_had_one | titled(Text) | removed
+
 pub data StandInRow {
   key id: Text,
   stand_in: Text,
@@ -21,8 +24,7 @@ pub data StandInRow {
   holder_title: Text,
   term: Text,
   status: Status,
-  contract_title: Text?,
-  is_contract_removed: Bool,
+  contract: ForContract,
 }
 
 pub StandInRow is fields.Fields
@@ -40,16 +42,17 @@ export query list(_: User, db: State, now: Now) -> List<StandInRow> {
       holder_title: directory.title_of(db, appointment.holder_id),
       term: term_of(appointment),
       status: status_of(appointment, today, away),
-      contract_title: contract_title_of(db, appointment),
-      is_contract_removed: aftermath.is_contract_removed(db, appointment),
+      contract: contract_of(db, appointment),
     }
   })
 
   rows.sorted_by(row => Int(row.status))
 }
 
-fn contract_title_of(db: State, appointment: Appointment) -> Text? {
-  db.contracts.get(try appointment.contract_id)?.title
+pub fn contract_of(db: State, appointment: Appointment) -> ForContract {
+  id = appointment.contract_id else return :never_had_one
+  contract = db.contracts.get(id) else return :removed
+  :titled(contract.title)
 }
 
 fn status_of(appointment: Appointment, today: Date, away: [Text]) -> Status {

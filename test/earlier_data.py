@@ -67,8 +67,7 @@ def rename_the_author():
 def remove_the_saved_contract():
     """Its appointment was saved for no contract, and so stays."""
     [contract], [appointment], changes = call("contracts/list"), call("stand_ins/list"), call("history/list")
-    assert appointment["stand_in"] == "Dawit" and "contract_title" not in appointment
-    assert not appointment["is_contract_removed"]
+    assert appointment["stand_in"] == "Dawit" and appointment["contract"] == "never_had_one"
     assert call("contracts/remove", seen=contract["saved"]) is None
     assert (call("contracts/list"), call("stand_ins/list"), call("history/list")) == ([], [appointment], changes)
 

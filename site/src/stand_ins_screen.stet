@@ -5,12 +5,13 @@ import time { Date }
 import extra/data_table { column }
 import ../../src/account
 import ../../src/directory { Colleague }
-import ../../src/stand_ins { StandInRow, Status }
+import ../../src/stand_ins { ForContract, StandInRow, Status }
 import ./layout { Field, Heading, Shell }
 import ./parts { FormButtons, FormDialog, Nameplate, RemoveButton, confirm_removal }
 import ./tables { SearchableTable, worded_by }
 
-data Row { appointment: StandInRow, status: Text, contract: Text }
+// `contract_title` is only for sorting, which puts the rows that have none last.
+data Row { appointment: StandInRow, status: Text, contract: Text, contract_title: Text? }
 
 Row is fields.Fields
 
@@ -24,10 +25,7 @@ view StandInsScreen() at "/stand-ins" in Shell {
     column("appointment.holder", "Signs for", also_shows: ["appointment.holder_title"]),
     column("appointment.term", "Appointed for", sortable: false),
     worded_by(column("appointment.status", "Today"), "status"),
-    worded_by(
-      column("appointment.contract_title", "For contract", width: 200, cell_class: "wrap"),
-      "contract",
-    ),
+    worded_by(column("contract_title", "For contract", width: 200, cell_class: "wrap"), "contract"),
     data_table.actions_column("Actions"),
   ].filter(it => @me.is_secretary or not it.is_actions)
   var is_adding = false
@@ -57,7 +55,7 @@ view StandInsScreen() at "/stand-ins" in Shell {
         "appointment.holder" => <Nameplate name={it.holder}>{it.holder_title}</Nameplate>
         "appointment.term" => "{it.term}"
         "appointment.status" => <span class={status_class(it.status)}>{row.status}</span>
-        "appointment.contract_title" => <span class={contract_class(it)}>{row.contract}</span>
+        "contract_title" => <span class={contract_class(it.contract)}>{row.contract}</span>
         else => <RemoveAppointment row={it}/>
       }
     }
@@ -68,12 +66,13 @@ view StandInsScreen() at "/stand-ins" in Shell {
 }
 
 fn row_of(appointment: StandInRow) -> Row {
-  no_contract = if appointment.is_contract_removed { "Contract removed" } else { "None" }
-  Row {
-    appointment,
-    status: status_label(appointment.status),
-    contract: appointment.contract_title else no_contract,
+  (contract, contract_title): (Text, Text?) = match appointment.contract {
+    :never_had_one => ("None", none)
+    :titled(title) => (title, title)
+    :removed => ("Contract removed", none)
   }
+
+  Row { appointment, status: status_label(appointment.status), contract, contract_title }
 }
 
 table status_label(status: Status) -> Str {
@@ -91,9 +90,10 @@ table status_class(status: Status) -> Literal {
   :upcoming or :ended => "muted"
 }
 
-fn contract_class(appointment: StandInRow) -> Literal {
-  if appointment.is_contract_removed { return "badge warning" }
-  if appointment.contract_title is none { "muted" } else { "" }
+table contract_class(contract: ForContract) -> Literal {
+  :never_had_one => "muted"
+  :titled(_)     => ""
+  :removed       => "badge warning"
 }
 
 view RemoveAppointment(row: StandInRow) {
