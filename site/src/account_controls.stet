@@ -40,21 +40,21 @@ pub fn account_summary(account: Account) -> Text {
   summary
 }
 
-pub view AccountMenu(id: Str) {
-  live accounts = Server.people.list()
-
-  account = @accounts?.first_where(it => it.id == id and it.may_change) else return
+pub view AccountMenu(account: Account) {
+  if not account.may_change { return }
 
   <Menu class="ghost icon" aria-label="{account.name}'s account">
     view label() { <Icon name={icons.ellipsis}/> }
     if account.is_disabled {
-      <MenuItem on.click={await Server.people.set_disabled(id, false)}>"Let them back in"</MenuItem>
+      <MenuItem on.click={await Server.people.set_disabled(account.id, false)}>
+        "Let them back in"
+      </MenuItem>
     } else if account.is_invited {
       <MenuItem on.click={await invite_again(account)}>"Send the invitation again"</MenuItem>
       <MenuItem on.click={withdraw(account)}>"Withdraw the invitation"</MenuItem>
     } else {
       if account.role is :secretary {
-        <MenuItem on.click={await Server.people.set_role(id, :member)}>
+        <MenuItem on.click={await Server.people.set_role(account.id, :member)}>
           "Remove as secretary"
         </MenuItem>
       } else {

@@ -52,7 +52,7 @@ view PeopleTable(
   all_departments: [departments.Department] = [],
   may_change: Bool = false,
 ) {
-  live rows = everyone.map(person => row_of(person, accounts))
+  live rows = everyone.map(person => row_of(person, account_of(person, accounts)))
   live columns = [
     column("person.details.name", "Name", also_shows: ["account"]),
     worded_by(column("person.office", "Office"), "office"),
@@ -70,29 +70,37 @@ view PeopleTable(
         "person.office" if person.office.is_empty() => <span class="muted">{row.office}</span>
         "person.office" => "{row.office}"
         "person.department" => "{person.department}"
-        else => <PersonActions person={person} choices={all_departments}/>
+        else => <PersonActions
+          person={person}
+          account={account_of(person, accounts)}
+          choices={all_departments}
+        />
       }
     }
   </SearchableTable>
 }
 
-fn row_of(person: Colleague, accounts: [Account]) -> Row {
+fn account_of(person: Colleague, accounts: [Account]) -> Account? {
+  accounts.first_where(it => it.id == person.id)
+}
+
+fn row_of(person: Colleague, account: Account?) -> Row {
   no_office = if person.has_left { "Has left" } else { "No authority" }
   Row {
     person,
-    account: accounts.first_where(it => it.id == person.id).map(it => account_summary(it)) else "",
+    account: account.map(it => account_summary(it)) else "",
     office: if person.office.is_empty() { no_office } else { person.office },
   }
 }
 
-view PersonActions(person: Colleague, choices: [departments.Department]) {
+view PersonActions(person: Colleague, account: Account?, choices: [departments.Department]) {
   var is_editing = false
 
   <div class="actions">
     if not person.has_left {
       <EditButton subject={person.details.name} on.click={@is_editing = true}/>
     }
-    <AccountMenu id={person.id}/>
+    if account is some(known) { <AccountMenu account={known}/> }
   </div>
   if @is_editing {
     <PersonEditor person={person} choices={choices} on.close={@is_editing = false}/>
