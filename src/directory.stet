@@ -58,23 +58,23 @@ export mutation update(
   saved = colleague(db, id).details
   details = change.over(saved)
 
-  earlier = copy db.history
-  if details.name != saved.name {
+  // A secretary may be renaming themselves, and makes all of this change under their old name. So
+  // the renaming is recorded before it's made, and any entries after it are signed again.
+  is_renamed = details.name != saved.name
+  if is_renamed {
     check_new_name(db, id, details.name)
-    db.people.put(id, Person { name: details.name })
     history.record(edit db, edit tx, :person, id, "Renamed {saved.name} to {details.name}")
+    db.people.put(id, Person { name: details.name })
   }
 
   if details.authority != saved.authority {
+    earlier = copy db.history
     match details.authority {
       some(authority) => give_authority(edit db, edit tx, id, authority)
       none => take_authority(edit db, edit tx, id)
     }
-  }
 
-  // A secretary who renames themselves made all of this change under their old name.
-  if id == tx.user_id and details.name != saved.name {
-    history.sign_new_entries(edit db, earlier, saved.name)
+    if is_renamed and id == tx.user_id { history.sign_new_entries(edit db, earlier, saved.name) }
   }
 
   details
