@@ -136,14 +136,8 @@ fn add_run(edit runs: List<Shortfall>, next: Shortfall) {
   }
 }
 
-// With no `until`, the days go on for ever.
-fn is_within(day: Date, start: Date, until: Date?) -> Bool {
-  claim result == not (day < start or (until is some(last) and day > last))
-
-  start <= day <= (until else day)
-}
-
 // Whether `chance` is the first day, from `start` to `until`, when the amount could be signed for.
+// With no `until`, the days go on for ever.
 pub spec fn is_first_chance(
   chance: Date?,
   company: Company,
@@ -152,10 +146,10 @@ pub spec fn is_first_chance(
   until: Date?,
 ) -> Bool {
   (if chance is some(day) {
-    is_within(day, start, until) and can_sign(company, cents, day)
+    start <= day <= (until else day) and can_sign(company, cents, day)
   })
     and every day: Date {
-      if is_within(day, start, until) and can_sign(company, cents, day) {
+      if start <= day <= (until else day) and can_sign(company, cents, day) {
         chance is some(first) and first <= day
       }
     }
@@ -302,6 +296,12 @@ fn days_of_change(company: Company, start: Date, until: Date?) -> List<Date> {
   ending = lasts.filter(last => is_within(last, start, until))
   changes = firsts + ending.filter_map(last => last.plus_days(1))
   distinct(changes.filter(day => day != start and is_within(day, start, until)))
+}
+
+fn is_within(day: Date, start: Date, until: Date?) -> Bool {
+  claim result == not (day < start or (until is some(last) and day > last))
+
+  start <= day <= (until else day)
 }
 
 // Amounts to which the same rules apply. `fewest` is how many people it takes to sign for them, and

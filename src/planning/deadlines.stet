@@ -60,6 +60,7 @@ pub fn standings(company: Company, contracts: [Terms], today: Date) -> List<Stan
   List.filled_by(contracts.size, i => standing_of(company, contracts[i], today, chances[i]))
 }
 
+// Each contract's amount, and the first of its days left.
 fn questions_for(contracts: [Terms], today: Date) -> List<(Cents, Date)> {
   contracts.map(terms => (terms.cents, max(terms.period.first, today)))
 }
